@@ -1,0 +1,65 @@
+// The ways in which a shortage or a surplus can come about without any goods being lost.
+import ./stock { Pack, Place }
+
+// `short` is the line that was counted under the books, and `over` the one counted over them.
+pub type Cause =
+  | wrong_shelf(short: Place, over: Place)
+  | mix_up(short: Place, over: Place)
+  // The count sheet has a code that doesn't exist, in place of one that does.
+  | mistyped(short: Place, over: Place)
+  | cartons_as_singles(short: Place, pack: Pack)
+  | singles_as_cartons(over: Place, pack: Pack)
+  // These two are for goods that have one code for the carton and another for the single.
+  | unpacked(short: Place, over: Place, pack: Pack)
+  | packed(short: Place, over: Place, pack: Pack)
+
+pub fn Cause.short(self) -> Place? {
+  match self {
+    :wrong_shelf(short, _) | :mix_up(short, _) | :mistyped(short, _) => short
+    :cartons_as_singles(short, _) | :unpacked(short, _, _) | :packed(short, _, _) => short
+    :singles_as_cartons(_, _) => none
+  }
+}
+
+pub fn Cause.over(self) -> Place? {
+  match self {
+    :wrong_shelf(_, over) | :mix_up(_, over) | :mistyped(_, over) => over
+    :singles_as_cartons(over, _) | :unpacked(_, over, _) | :packed(_, over, _) => over
+    :cartons_as_singles(_, _) => none
+  }
+}
+
+pub type Quantity = Int where it >= 1
+
+// How many units go missing each time that this happens. A carton of 12 that's counted as one
+// single leaves 11 missing.
+pub fn Cause.missing_each(self) -> Quantity {
+  match self {
+    :cartons_as_singles(_, pack) => pack - 1
+    :packed(_, _, pack) => pack
+    else => 1
+  }
+}
+
+// How many extra units turn up each time that this happens.
+pub fn Cause.extra_each(self) -> Quantity {
+  match self {
+    :singles_as_cartons(_, pack) => pack - 1
+    :unpacked(_, _, pack) => pack
+    else => 1
+  }
+}
+
+// `quantity` is in cartons if the cause has a pack size, and otherwise in units.
+pub data Explanation { cause: Cause, quantity: Quantity }
+
+pub fn Explanation.missing(self) -> Quantity { @quantity * @cause.missing_each() }
+pub fn Explanation.extra(self) -> Quantity { @quantity * @cause.extra_each() }
+
+pub fn Explanation.missing_at(self, place: Place) -> Int {
+  if @cause.short() == place { @missing() } else { 0 }
+}
+
+pub fn Explanation.extra_at(self, place: Place) -> Int {
+  if @cause.over() == place { @extra() } else { 0 }
+}

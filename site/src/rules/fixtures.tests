@@ -1,0 +1,29 @@
+import ./explanation { Cause, Explanation, Quantity }
+import ./stock { Cost, Line, Pack, Place }
+
+// Reads a place that's written as "BOLT@A1".
+pub fn at(text: Str) -> Place {
+  (code, shelf) = text.cut('@')
+  Place { code, shelf: shelf else "" }
+}
+
+pub fn stocked(
+  place: Str,
+  book: Int,
+  counted: Int,
+  cost: Cost? = 1,
+  pack: Pack? = none,
+  name: Str = "",
+) -> Line {
+  Line { place: at(place), name, cost, pack, book, counted }
+}
+
+pub fn times(quantity: Quantity, cause: Cause) -> Explanation { Explanation { cause, quantity } }
+
+pub fn moved(quantity: Quantity, short: Str, over: Str) -> Explanation {
+  times(quantity, :wrong_shelf(at(short), at(over)))
+}
+
+pub fn mixed(quantity: Quantity, short: Str, over: Str) -> Explanation {
+  times(quantity, :mix_up(at(short), at(over)))
+}

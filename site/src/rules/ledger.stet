@@ -1,0 +1,112 @@
+// The lines of a count, and the explanations that have been confirmed for them. Every figure that
+// the page shows comes from a Ledger, and only this file can change one.
+import ./explanation { Cause, Explanation }
+import ./stock { Line, Place }
+
+pub data Balance { line: Line, corrected: Int, unexplained: Int }
+
+pub spec fn missing_explained(explanations: [Explanation], place: Place) -> Int {
+  explanations.sum(each => each.missing_at(place))
+}
+
+pub spec fn extra_explained(explanations: [Explanation], place: Place) -> Int {
+  explanations.sum(each => each.extra_at(place))
+}
+
+pub type Ledger {
+  pub readonly balances: Map<Place, Balance>,
+  pub readonly confirmed: List<Explanation>,
+}
+  // The book quantity plus confirmed corrections plus the unexplained remainder equals the count.
+  claim every _, it in @balances {
+    it.line.book + it.corrected + it.unexplained == it.line.counted
+  }
+  claim every place, it in @balances {
+    it.corrected == extra_explained(@confirmed, place) - missing_explained(@confirmed, place)
+  }
+  // No missing unit is explained twice, and nor is an extra one.
+  claim every place, it in @balances {
+    0 <= missing_explained(@confirmed, place) <= max(it.line.book - it.line.counted, 0)
+  }
+  claim every place, it in @balances {
+    0 <= extra_explained(@confirmed, place) <= max(it.line.counted - it.line.book, 0)
+  }
+  claim every place, it in @balances { it.line.place == place }
+
+// Starts with nothing explained. Each line should have a place of its own.
+pub fn Ledger.new(lines: [Line]) -> Ledger {
+  claim result.confirmed.is_empty()
+  claim every line in lines { result.balances.has(line.place) }
+  claim every _, balance in result.balances { lines.has(balance.line) }
+
+  var balances = Map<Place, Balance>()
+  for line in lines {
+    balances[line.place] = Balance { line, corrected: 0, unexplained: line.difference() }
+  }
+
+  Ledger { balances, confirmed: [] }
+}
+
+pub fn Ledger.line(self, place: Place) -> Line? { (try @balances.get(place)).line }
+
+pub fn Ledger.unexplained(self, place: Place) -> Int { @balances.get(place)?.unexplained else 0 }
+
+fn Ledger.is_priced(self, place: Place) -> Bool { @balances.get(place)?.line.cost is not none }
+
+// Whether these are the right kinds of line for the cause, whatever their quantities.
+pub fn Ledger.suits(self, cause: Cause) -> Bool {
+  match cause {
+    :wrong_shelf(short, over) => short.code == over.code
+    :mistyped(short, over) => short.shelf == over.shelf and not @is_priced(over)
+    :cartons_as_singles(_, _) | :singles_as_cartons(_, _) => true
+    // Without both costs, there would be no way to show the gain or loss.
+    :mix_up(short, over) | :unpacked(short, over, _) | :packed(short, over, _) =>
+      short.code != over.code and @is_priced(short) and @is_priced(over)
+  }
+}
+
+// Whether all the units that this would explain are still unexplained.
+pub fn Ledger.has_room_for(self, explanation: Explanation) -> Bool {
+  if explanation.cause.short() is some(short) and @unexplained(short) > -explanation.missing() {
+    return false
+  }
+
+  over = explanation.cause.over() else return true
+  @unexplained(over) >= explanation.extra()
+}
+
+// Returns false, and changes nothing, if the explanation doesn't fit.
+pub fn Ledger.confirm(edit self, explanation: Explanation) -> Bool {
+  claim result == (old @suits(explanation.cause) and old @has_room_for(explanation))
+  claim if result {
+    @confirmed == old @confirmed + [explanation]
+  } else {
+    identical(self, old self)
+  }
+
+  // The sum is never made to come out by changing what was booked or counted.
+  claim every place: Place { @line(place) == (old self).line(place) }
+
+  // Explaining never makes a difference larger, or turns a shortage into a surplus.
+  claim every place: Place {
+    0 <= @unexplained(place) <= (old self).unexplained(place)
+      or (old self).unexplained(place) <= @unexplained(place) <= 0
+  }
+
+  if not @suits(explanation.cause) or not @has_room_for(explanation) { return false }
+  if explanation.cause.short() is some(short) and edit @balances.get(short) is some(balance) {
+    balance.correct(-explanation.missing())
+  }
+
+  if explanation.cause.over() is some(over) and edit @balances.get(over) is some(balance) {
+    balance.correct(explanation.extra())
+  }
+
+  @confirmed.push(explanation)
+  true
+}
+
+fn Balance.correct(edit self, units: Int) {
+  @corrected += units
+  @unexplained -= units
+}
