@@ -1,0 +1,93 @@
+// What the differences, and their explanations, come to in money.
+import ./explanation { Cause, Explanation }
+import ./ledger { Balance, Ledger }
+import ./stock { Money, Place }
+
+// A code that the books don't have counts for nothing in the totals.
+pub fn cost_at(ledger: Ledger, place: Place) -> Money {
+  ledger.balances.get(place)?.line.cost else 0
+}
+
+// Whether this turns one item into another in the books, which can change what the stock is worth.
+pub fn swaps_items(cause: Cause) -> Bool {
+  cause is :mix_up(_, _) | :unpacked(_, _, _) | :packed(_, _, _)
+}
+
+pub fn missing_worth(ledger: Ledger, explanation: Explanation) -> Money {
+  short = explanation.cause.short() else return 0
+  cost_at(ledger, short) * explanation.missing()
+}
+
+pub fn extra_worth(ledger: Ledger, explanation: Explanation) -> Money {
+  over = explanation.cause.over() else return 0
+  cost_at(ledger, over) * explanation.extra()
+}
+
+// How much this takes off the money that's unexplained.
+pub fn explained_by(ledger: Ledger, explanation: Explanation) -> Money {
+  missing_worth(ledger, explanation) + extra_worth(ledger, explanation)
+}
+
+// What the books gain by this explanation. A loss is negative.
+pub fn gain(ledger: Ledger, explanation: Explanation) -> Money {
+  claim if explanation.cause is :mix_up(short, over) and ledger.suits(explanation.cause) {
+    ledger.line(short)?.cost is some(lost)
+      and ledger.line(over)?.cost is some(found)
+      and result.units == (found.units - lost.units) * explanation.quantity
+      // A difference in cost, however small, never comes out even.
+      and (result < 0) == (found < lost)
+      and (result > 0) == (found > lost)
+  }
+
+  claim if explanation.cause is :wrong_shelf(_, _) { result == 0 }
+
+  if not swaps_items(explanation.cause) { return 0 }
+  extra_worth(ledger, explanation) - missing_worth(ledger, explanation)
+}
+
+// Shortages and surpluses both count, so that one can't hide the other.
+pub fn at_stake(balance: Balance) -> Money {
+  claim result >= 0
+  claim if balance.line.cost is some(cost) {
+    result.units == cost.units * max(balance.unexplained, -balance.unexplained)
+  }
+
+  cost: Money = balance.line.cost else 0
+  cost * balance.unexplained.abs()
+}
+
+// The lines that still disagree, with the most money first.
+pub fn recount_list(ledger: Ledger) -> List<Balance> {
+  claim is_permutation(result, ledger.balances.values().filter(it => it.unexplained != 0))
+  claim every i in 1..result.size { at_stake(result[i - 1]) >= at_stake(result[i]) }
+
+  ledger.balances.values().filter(it => it.unexplained != 0).sorted_by(it => -at_stake(it).units)
+}
+
+pub data Totals {
+  // What was at stake before anything was explained.
+  at_first: Money = 0,
+  missing: Money = 0,
+  extra: Money = 0,
+  // Gains and losses are kept apart, and are both positive.
+  gains: Money = 0,
+  losses: Money = 0,
+}
+
+pub fn Totals.unexplained(self) -> Money { @missing + @extra }
+
+pub fn totals(ledger: Ledger) -> Totals {
+  var sums = Totals {}
+  for place, balance in ledger.balances {
+    sums.at_first += cost_at(ledger, place) * balance.line.difference().abs()
+    if balance.unexplained < 0 { sums.missing += at_stake(balance) }
+    if balance.unexplained > 0 { sums.extra += at_stake(balance) }
+  }
+
+  for explanation in ledger.confirmed {
+    amount = gain(ledger, explanation)
+    if amount > 0 { sums.gains += amount } else { sums.losses -= amount }
+  }
+
+  sums
+}
