@@ -1,0 +1,43 @@
+// The evidence for and against an explanation. The weights are a matter of judgment: they only
+// decide what's offered first, and a person confirms each card.
+import ../rules/explanation { Cause }
+
+pub table Clue    | weight: Int | text: Str {
+  same_item       | 6           | "It's the same item"
+  item_adds_up    | 3           | "Its total over all shelves is right"
+  same_shapes     | 3           | "The codes look the same when written"
+  transposed      | 3           | "Two characters are swapped"
+  one_apart       | 2           | "The codes are one character apart"
+  names_alike     | 2           | "The names are nearly the same"
+  unknown_code    | 1           | "The books have no such code"
+  carton_code     | 4           | "One code is the other's carton"
+  cancels         | 3           | "The differences cancel exactly"
+  // Differences of one are so common that two of them often cancel by chance.
+  cancels_by_one  | 1           | "Each is off by just one"
+  cancels_in_part | -1          | "The differences only partly cancel"
+  same_shelf      | 2           | "They share a shelf"
+  next_shelf      | 2           | "The shelves are neighbors"
+  far_apart       | -1          | "The shelves aren't neighbors"
+  listed_pack     | 5           | "It fits the pack size in the books"
+  small_pack      | -2          | "Packs this small often fit by chance"
+  usual_pack      | 3           | "It fits a common pack size"
+  guessed_pack    | -1          | "The books give no pack size"
+  whole_line      | 3           | "One figure is exactly a pack times the other"
+}
+
+pub table Likelihood | label: Str {
+  likely             | "Likely"
+  possible           | "Possible"
+  long_shot          | "Long shot"
+}
+
+// A cause that may be worth offering. Several leads can want the same units.
+pub data Lead { cause: Cause, clues: List<Clue> }
+
+pub fn Lead.score(self) -> Int { @clues.sum(clue => clue.weight) }
+
+pub fn Lead.is_worth_offering(self) -> Bool { @score() >= 4 }
+
+pub fn Lead.likelihood(self) -> Likelihood {
+  if @score() >= 7 { :likely } else if @score() >= 5 { :possible } else { :long_shot }
+}
