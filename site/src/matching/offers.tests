@@ -1,0 +1,51 @@
+import ../rules/fixtures { at, mixed, moved, stocked, times }
+
+fn offered(lines: [Line], dismissed: [Cause] = []) -> List<Explanation> {
+  propose(Ledger(lines), ranked_leads(lines), dismissed).offers.map(it => it.explanation)
+}
+
+test "the stronger lead takes the units, and the weaker gets them if that's dismissed" {
+  lines = [stocked("BRG-6203@A1", 9, 4), stocked("BRG-6230@F9", 2, 7), stocked("BRG-6203@A2", 0, 5)]
+  move = moved(5, "BRG-6203@A1", "BRG-6203@A2")
+  expect offered(lines) == [move]
+  expect offered(lines, dismissed: [move.cause]) == [mixed(5, "BRG-6203@A1", "BRG-6230@F9")]
+}
+
+test "one shortage can be shared among several cards" {
+  lines = [stocked("BOLT@A1", 10, 0), stocked("BOLT@F9", 0, 7), stocked("BOLT@A2", 0, 6)]
+  expect offered(lines) == [moved(6, "BOLT@A1", "BOLT@A2"), moved(4, "BOLT@A1", "BOLT@F9")]
+}
+
+test "cartons show up once a move has been taken off" {
+  lines = [stocked("TAPE@A1", 125, 10, pack: 12), stocked("TAPE@A2", 0, 5, pack: 12)]
+  expect offered(lines)
+    == [moved(5, "TAPE@A1", "TAPE@A2"), times(10, :cartons_as_singles(at("TAPE@A1"), 12))]
+}
+
+test "cartons aren't offered once a move has left a gap that doesn't fit them" {
+  lines = [stocked("TAPE@A1", 41, 8, pack: 12), stocked("TAPE@A2", 0, 5, pack: 12)]
+  expect offered(lines) == [moved(5, "TAPE@A1", "TAPE@A2")]
+}
+
+type Few = Int where 0 <= it <= 13
+
+// Nine lines that all resemble each other, so that their leads compete.
+fn crowded(figures: [(Few, Few); 9]) -> List<Line> {
+  codes: List<Text> = ["NUT-12", "NUT-21", "NUT-12-BX"]
+  List.filled_by(9, i => stocked("{codes[i % 3]}@A{i / 3}", figures[i].0, figures[i].1, pack: 6))
+}
+
+test "the cards can be confirmed in any order, and none is offered twice" (
+  figures: [(Few, Few); 9],
+) {
+  lines = crowded(figures)
+  cards = offered(lines)
+  expect Set.of(cards.map(card => card.cause)).size == cards.size
+
+  var ledger = Ledger(lines)
+  for card in reverse cards { expect ledger.confirm(card) }
+  for line in lines {
+    expect cards.sum(card => card.missing_at(line.place)) <= line.shortage()
+    expect cards.sum(card => card.extra_at(line.place)) <= line.surplus()
+  }
+}
