@@ -1,0 +1,130 @@
+// Splits pasted text into cells, and works out what each column holds.
+import csv
+import unicode
+
+pub table Side | title: Str {
+  books        | "The books"
+  count        | "The count"
+}
+
+// A column is known by any of its headings, and an earlier one is preferred.
+pub table Role | label: Str    | headings: Str {
+  code         | "Item code"   | "itemcode sku code partnumber partno itemnumber itemno itemid stockcode productcode item part material article product"
+  shelf        | "Shelf"       | "shelf bin binlocation storagebin bincode location loc slot rack"
+  quantity     | "Quantity"    | "quantity qty units"
+  cost         | "Unit cost"   | "unitcost costeach avgcost averagecost standardcost stdcost cost unitprice price"
+  name         | "Description" | "description itemdescription name itemname productname desc item product"
+  pack         | "Pack size"   | "packsize pack packqty casepack caseqty percarton perbox unitspercarton unitsperbox cartonsize boxsize"
+  ignored      | "Not used"    | ""
+}
+
+pub fn Side.required(self) -> List<Role> {
+  if self == :books { [:code, :shelf, :quantity, :cost] } else { [:code, :shelf, :quantity] }
+}
+
+pub fn Side.roles(self) -> List<Role> {
+  optional: List<Role> = if self == :books { [:name, :pack] } else { [:name] }
+  @required() + optional
+}
+
+// One sheet often has both quantities, and can then be pasted on both sides.
+table own_quantity_headings(side: Side) -> Str {
+  :books => "book books bookqty bookquantity onhand qtyonhand quantityonhand qoh system systemqty expected stock"
+  :count => "counted count countedqty countqty qtycounted countedquantity physical physicalqty actual found"
+}
+
+// `line` counts from 1, as an editor does.
+pub data Row { line: Int, cells: List<Text> }
+
+pub data Grid {
+  headings: List<Text> = [],
+  roles: List<Role> = [],
+  rows: List<Row> = [],
+  // How many lines above the headings were taken to be a title.
+  title_lines: Int = 0,
+}
+
+pub fn Grid.cell(self, row: Row, role: Role) -> Text {
+  column = @roles.find(role) else return ""
+  row.cells.get(column) else ""
+}
+
+pub fn Grid.column(self, role: Role) -> List<Text> { @rows.map(row => @cell(row, role)) }
+
+pub fn Grid.lacking(self, side: Side) -> List<Role> {
+  side.required().filter(role => not @roles.has(role))
+}
+
+fn read_rows(text: Str, quotes: csv.QuoteMode) -> List<Row> {
+  separator = csv.guess_separator(text)
+  repaired = csv.repair(text, separator, csv.Leniency { quotes, trim_around_quotes: true })
+  var reader = csv.reader(repaired, separator), rows = List<Row>()
+  while reader.next() {
+    cells = reader.row.map(cell => csv.unescape_formula(unicode.trim(cell)))
+    if cells.any(cell => not cell.is_empty()) { rows.push(Row { line: reader.line, cells }) }
+  }
+
+  rows
+}
+
+fn split(text: Str) -> List<Row> {
+  plain = text.replace("\r\n", "\n").replace("\r", "\n")
+
+  // Quotes that don't pair up are most likely inch marks.
+  read_rows(plain, :allow_stray) catch _ {
+    read_rows(plain, :off) catch _ { panic("any text can be split when quotes mean nothing") }
+  }
+}
+
+fn roles_by_heading(cells: [Text], side: Side) -> List<Role> {
+  keys = cells.map(cell => cell.lower_ascii().bytes.filter(byte => byte is 'a'..='z').utf8_lossy())
+  var roles = List.filled(cells.size, Role.ignored)
+  for role in side.roles() {
+    own = if role == :quantity { own_quantity_headings(side) } else { "" }
+    for heading in "{own} {role.headings}".words() {
+      if keys.find_where(key => key == heading) is some(column) and roles[column] == :ignored {
+        roles[column] = role
+        break
+      }
+    }
+  }
+
+  roles
+}
+
+fn is_heading(row: Row, side: Side) -> Bool {
+  roles_by_heading(row.cells, side).count(role => role != :ignored) >= 2
+}
+
+const most_title_lines = 10
+
+// Without headings, the columns are taken to be in the order of `side.roles()`.
+pub fn read_grid(text: Str, side: Side) -> Grid {
+  rows = split(text)
+  var grid = Grid { roles: side.roles(), rows }
+  top = rows[..min(rows.size, most_title_lines + 1)]
+  if top.find_where(row => is_heading(row, side)) is some(at) {
+    headings = rows[at].cells
+    grid = Grid {
+      headings,
+      roles: roles_by_heading(headings, side),
+      rows: rows[at + 1..],
+      title_lines: at,
+    }
+  }
+
+  width = rows.map(row => row.cells.size).max() else 0
+  grid.roles = List.filled_by(width, column => grid.roles.get(column) else Role.ignored)
+  grid
+}
+
+// Gives a role to one column, and takes it from any other that had it.
+pub fn reassigned(roles: [Role], column: Int, role: Role) -> List<Role> {
+  List.filled_by(roles.size, i => if i == column {
+    role
+  } else if roles[i] == role {
+    Role.ignored
+  } else {
+    roles[i]
+  })
+}
