@@ -9,6 +9,9 @@ pub type Pack = Int where it >= 2
 
 pub data Place { code: Text, shelf: Text }
 
+// Where a line's count came from. One that's absent from the count sheet is counted as 0.
+pub type Source = sheet | absent | recount(first: Int)
+
 pub data Line {
   place: Place,
   name: Text = "",
@@ -17,6 +20,7 @@ pub data Line {
   pack: Pack? = none,
   book: Int = 0,
   counted: Int = 0,
+  source: Source = :sheet,
 }
 
 // A shortage is negative, and a surplus is positive.
@@ -24,3 +28,17 @@ pub fn Line.difference(self) -> Int { @counted - @book }
 
 pub fn Line.shortage(self) -> Int { max(@book - @counted, 0) }
 pub fn Line.surplus(self) -> Int { max(@counted - @book, 0) }
+
+// A larger number than this is most likely a barcode that was scanned into the wrong column.
+pub const most_units = 9_999_999
+
+// Whether every sum that could be made from these lines fits in Money, with room to spare.
+pub fn can_be_added_up(lines: [Line]) -> Bool {
+  var worth = 0.0
+  for line in lines {
+    cost: Money = line.cost else 0
+    worth += F64(cost.units) * F64(line.book.abs() + line.counted)
+  }
+
+  worth < F64(Int.max_value()) / 10.0
+}

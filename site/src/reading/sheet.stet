@@ -1,0 +1,115 @@
+// Reads one side's rows as stock, and says what's wrong with those that can't be read.
+import unicode
+import ../rules/stock { Cost, Pack, Place, most_units }
+import ./grid { Grid, Row, Side }
+import ./numbers { NumberStyle, read_cost, read_quantity }
+
+pub data Entry { place: Place, quantity: Int, name: Text, cost: Cost?, pack: Pack? }
+
+// `code` is empty if the line has none.
+pub data Problem { key line: Int, code: Text, reason: Text }
+
+pub data Sheet { grid: Grid, entries: List<Entry> = [], problems: List<Problem> = [] }
+
+type Unreadable { reason: Text }
+
+fn quantity_in(cell: Str, side: Side, style: NumberStyle) -> Int {
+  if cell.is_empty() {
+    fail Unreadable { reason: "There's no quantity. Write 0 for none." }
+  }
+
+  quantity = read_quantity(cell, style)
+    else fail Unreadable { reason: "“{cell}” isn't a whole number." }
+  if quantity.abs() > most_units {
+    fail Unreadable { reason: "“{cell}” is too large. Is it a barcode?" }
+  }
+
+  if quantity < 0 and side == :count { fail Unreadable { reason: "A count can't be negative." } }
+  quantity
+}
+
+fn cost_in(cell: Str, style: NumberStyle) -> Cost {
+  if cell.is_empty() {
+    fail Unreadable { reason: "There's no unit cost. Write 0 if it's free." }
+  }
+
+  read_cost(cell, style)
+    else fail Unreadable { reason: "“{cell}” isn't a cost with up to four decimals." }
+}
+
+fn read_entry(grid: Grid, row: Row, side: Side, style: NumberStyle) -> Entry {
+  // An unquoted 1,200 between commas would otherwise be read as 1.
+  if not grid.headings.is_empty()
+      and (row.cells.find_last_where(cell => cell != "") else 0) >= grid.headings.size {
+    fail Unreadable { reason: "There are more cells than headings." }
+  }
+
+  place = Place {
+    code: unicode.upper(grid.cell(row, :code)),
+    shelf: unicode.upper(grid.cell(row, :shelf)),
+  }
+
+  if place.code.is_empty() { fail Unreadable { reason: "There's no item code." } }
+  if place.shelf.is_empty() { fail Unreadable { reason: "There's no shelf." } }
+  Entry {
+    place,
+    quantity: quantity_in(grid.cell(row, :quantity), side, style),
+    name: grid.cell(row, :name),
+    cost: if side == :books { cost_in(grid.cell(row, :cost), style) } else { none },
+    pack: pack_in(grid.cell(row, :pack), style),
+  }
+}
+
+// A pack size is only a hint, so a cell such as "each" isn't an error.
+fn pack_in(cell: Str, style: NumberStyle) -> Pack? {
+  size = try read_quantity(cell, style)
+  if size <= most_units { Pack.of(size) } else { none }
+}
+
+pub fn read_sheet(grid: Grid, side: Side, style: NumberStyle) -> Sheet {
+  var sheet = Sheet { grid }
+  if not grid.lacking(side).is_empty() { return sheet }
+  for row in grid.rows {
+    entry = read_entry(grid, row, side, style) catch e {
+      sheet.problems.push(Problem {
+        line: row.line,
+        code: unicode.upper(grid.cell(row, :code)),
+        reason: e.reason,
+      })
+
+      continue
+    }
+
+    sheet.entries.push(entry)
+  }
+
+  sheet
+}
+
+// The choices that were made in reading this sheet, which its owner should know about.
+pub fn Sheet.notes(self) -> List<Text> {
+  var notes = List<Text>()
+  if @grid.title_lines > 0 {
+    notes.push("Skipped {@grid.title_lines.with_noun("line", "lines")} above the headings.")
+  }
+
+  repeats = @entries.size - Set.of(@entries.map(entry => entry.place)).size
+  if repeats > 0 {
+    notes.push(
+      "Added {repeats.with_noun("line", "lines")} to an earlier one for the same item and shelf."
+    )
+  }
+
+  var costs = Map<Text, Cost?>(), disputed = Set<Text>()
+  for entry in @entries {
+    if costs.get_or_insert(entry.place.code, entry.cost) != entry.cost {
+      _ = disputed.add(entry.place.code)
+    }
+  }
+
+  for code in disputed {
+    notes.push("{code} has more than one cost. The first is used.")
+  }
+
+  notes
+}
