@@ -1,5 +1,6 @@
 // Splits pasted text into cells, and works out what each column holds.
 import csv
+import json { Json }
 import unicode
 
 pub table Side | title: Str {
@@ -17,6 +18,8 @@ pub table Role | label: Str    | headings: Str {
   pack         | "Pack size"   | "packsize pack packqty casepack caseqty percarton perbox unitspercarton unitsperbox cartonsize boxsize"
   ignored      | "Not used"    | ""
 }
+
+pub Role is Json
 
 pub fn Side.required(self) -> List<Role> {
   if self == :books { [:code, :shelf, :quantity, :cost] } else { [:code, :shelf, :quantity] }

@@ -1,4 +1,5 @@
 // Reads numbers as spreadsheets show them. Anything doubtful is refused, and not guessed at.
+import json { Json }
 import unicode
 import ../rules/stock { Cost, Money }
 
@@ -6,6 +7,8 @@ pub table NumberStyle | decimal_mark: u8 | group_mark: Str | example: Str {
   point               | '.'              | ","             | "1,234.50"
   comma               | ','              | "."             | "1.234,50"
 }
+
+pub NumberStyle is Json
 
 fn is_digits(text: Str) -> Bool { text.bytes.all(byte => byte.is_digit()) }
 

@@ -1,4 +1,5 @@
 // Joins the two pasted sheets into one line for each item and shelf.
+import json { Json }
 import extra/text_order
 import ../rules/stock { Line, Place, can_be_added_up }
 import ./grid { Grid, Role, Side, read_grid }
@@ -6,9 +7,13 @@ import ./numbers { NumberStyle, guess_style }
 import ./sheet { Entry, Sheet, read_sheet }
 
 // `roles` is none until someone chooses the columns by hand.
-pub data Paste { text: Text = "", roles: List<Role>? = none }
+pub data Paste is Json { text: Text = "", roles: List<Role>? = none }
 
-pub data Pastes { books: Paste = Paste {}, count: Paste = Paste {}, style: NumberStyle? = none }
+pub data Pastes is Json {
+  books: Paste = Paste {},
+  count: Paste = Paste {},
+  style: NumberStyle? = none,
+}
 
 fn Paste.grid(self, side: Side) -> Grid {
   found = read_grid(@text, side)

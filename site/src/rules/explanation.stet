@@ -1,4 +1,5 @@
 // The ways in which a shortage or a surplus can come about without any goods being lost.
+import json { Json }
 import ./stock { Pack, Place }
 
 // `short` is the line that was counted under the books, and `over` the one counted over them.
@@ -12,6 +13,13 @@ pub type Cause =
   // These two are for goods that have one code for the carton and another for the single.
   | unpacked(short: Place, over: Place, pack: Pack)
   | packed(short: Place, over: Place, pack: Pack)
+
+pub Cause is Json
+
+// Whether it's the count sheet that was wrong, and not the books.
+pub fn Cause.is_miscount(self) -> Bool {
+  self is :mistyped(_, _) | :cartons_as_singles(_, _) | :singles_as_cartons(_, _)
+}
 
 pub fn Cause.short(self) -> Place? {
   match self {
@@ -28,6 +36,8 @@ pub fn Cause.over(self) -> Place? {
     :cartons_as_singles(_, _) => none
   }
 }
+
+pub fn Cause.places(self) -> List<Place> { [@short(), @over()].filter_map(place => place) }
 
 pub type Quantity = Int where it >= 1
 
@@ -51,7 +61,7 @@ pub fn Cause.extra_each(self) -> Quantity {
 }
 
 // `quantity` is in cartons if the cause has a pack size, and otherwise in units.
-pub data Explanation { cause: Cause, quantity: Quantity }
+pub data Explanation is Json { cause: Cause, quantity: Quantity }
 
 pub fn Explanation.missing(self) -> Quantity { @quantity * @cause.missing_each() }
 pub fn Explanation.extra(self) -> Quantity { @quantity * @cause.extra_each() }

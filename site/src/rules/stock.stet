@@ -1,4 +1,5 @@
 // What the books and the count say about one item on one shelf.
+import json { Json }
 
 // Small parts cost fractions of a cent, so money is kept exactly, to four places.
 pub type Money = Decimal(4)
@@ -7,7 +8,7 @@ pub type Cost = Money where it >= 0
 // How many singles a carton holds.
 pub type Pack = Int where it >= 2
 
-pub data Place { code: Text, shelf: Text }
+pub data Place is Json { code: Text, shelf: Text }
 
 // Where a line's count came from. One that's absent from the count sheet is counted as 0.
 pub type Source = sheet | absent | recount(first: Int)

@@ -1,0 +1,62 @@
+// All that the supervisor has pasted and decided. Only this is saved, and the ledger is rebuilt
+// from it, so even a damaged save can't break the ledger's rules.
+import json { Json }
+import ./reading/pastes { Pastes }
+import ./rules/explanation { Cause, Explanation }
+import ./rules/ledger { Ledger }
+import ./rules/stock { Line, Place, most_units }
+
+pub type Recount = Int where 0 <= it <= most_units, "Enter a whole number, from 0 to 9,999,999."
+
+pub data Work is Json {
+  pastes: Pastes = Pastes {},
+  currency: Text = "USD",
+  confirmed: List<Explanation> = [],
+  dismissed: List<Cause> = [],
+  recounts: Map<Place, Recount> = Map(),
+}
+
+// A recount takes the place of the first count.
+pub fn recounted(pasted: [Line], recounts: Map<Place, Recount>) -> List<Line> {
+  pasted.map(line => match recounts.get(line.place) {
+    some(counted) => Line { ..line, counted, source: :recount(line.counted) }
+    none => line
+  })
+}
+
+// Confirms each explanation in turn, and passes over any that doesn't fit.
+pub fn replay(lines: [Line], explanations: [Explanation]) -> Ledger {
+  var rebuilt = Ledger(lines)
+  for each in explanations { _ = rebuilt.confirm(each) }
+
+  rebuilt
+}
+
+// Records a recount, or takes one back if `counted` is none. `pasted` has the first counts.
+pub fn Work.recount(edit self, pasted: [Line], place: Place, counted: Recount?) {
+  first = (pasted.first_where(line => line.place == place) else return).counted
+  has_changed = (counted else first) != (@recounts.get(place) else first)
+  if counted is some(again) { @recounts[place] = again } else { _ = @recounts.swap_remove(place) }
+
+  // A miscount explained the figure that has just been replaced, even if it would fit the new one.
+  if has_changed {
+    @confirmed.retain(it => not (it.cause.is_miscount() and it.cause.places().has(place)))
+  }
+
+  @confirmed = replay(recounted(pasted, @recounts), @confirmed).confirmed
+}
+
+// Replaces the sheets. A decision stands only if the figures that it was made on are unchanged.
+pub fn Work.repaste(edit self, take pastes: Pastes) {
+  before = Map.of(@pastes.read().lines, line => (line.place, line))
+  var unchanged = Set<Place>()
+  for line in pastes.read().lines {
+    was = before.get(line.place) else continue
+    if line == Line { ..was, name: line.name } { _ = unchanged.add(line.place) }
+  }
+
+  @pastes = pastes
+  @confirmed.retain(it => it.cause.places().all(place => unchanged.has(place)))
+  @dismissed.retain(cause => cause.places().all(place => unchanged.has(place)))
+  @recounts.retain((place, _) => unchanged.has(place))
+}

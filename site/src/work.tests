@@ -1,0 +1,49 @@
+import ./reading/pastes { Paste }
+import ./rules/fixtures { at, moved, times }
+
+const books = "BOLT,A1,30,1\nTAPE,B1,120,2"
+const count = "BOLT,A1,20\nBOLT,A2,8\nTAPE,B1,10"
+
+fn pasted(book_text: Str, count_text: Str) -> Pastes {
+  Pastes { books: Paste { text: book_text }, count: Paste { text: count_text } }
+}
+
+fn move() -> Explanation { moved(8, "BOLT@A1", "BOLT@A2") }
+fn miscount() -> Explanation { times(10, :cartons_as_singles(at("TAPE@B1"), 12)) }
+
+fn decided() -> Work {
+  Work { pastes: pasted(books, count), confirmed: [move(), miscount()] }
+}
+
+fn after_recount(place: Str, counted: Recount) -> Work {
+  var work = decided()
+  work.recount(pasted(books, count).read().lines, at(place), counted)
+  work
+}
+
+test "a move outlasts a recount for as long as its units are still missing" {
+  expect after_recount("BOLT@A1", 22).confirmed == [move(), miscount()]
+  expect after_recount("BOLT@A1", 23).confirmed == [miscount()]
+}
+
+test "a miscount goes with the figure that it explained" {
+  expect after_recount("TAPE@B1", 10).confirmed == [move(), miscount()]
+  expect after_recount("TAPE@B1", 9).confirmed == [move()]
+}
+
+test "editing the sheets keeps the decisions about lines that didn't change" {
+  var work = after_recount("BOLT@A1", 22)
+  work.repaste(pasted("NUT,A0,1,1\nBOLT,A1,30,1,Hex bolt\nTAPE,B1,121,2", count))
+  expect work.confirmed == [move()] and work.recounts.size == 1
+  work.repaste(pasted(books.replace("30,1", "30,5"), count))
+  expect work.confirmed.is_empty() and work.recounts.size == 0
+}
+
+test "a save that lists an explanation twice counts it once" {
+  expect replay(pasted(books, count).read().lines, [move(), move()]).confirmed == [move()]
+}
+
+test "work reads back as it was saved" {
+  work = after_recount("BOLT@A1", 22)
+  expect json.try_decode<Work>(json.encode(work)) == work
+}
