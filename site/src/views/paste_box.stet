@@ -1,0 +1,111 @@
+// One side's text, and what the page makes of it.
+import icons { Icon }
+import uploads
+import ../reading/grid { Grid, Role, Side, reassigned }
+import ../reading/pastes { Paste }
+import ../reading/sheet { Sheet }
+
+const most_remarks_shown = 5
+
+table hint(side: Side) -> Str {
+  :books => "Item code, shelf, quantity and unit cost. Descriptions and pack sizes help."
+  :count => "Item code, shelf and the quantity that was found."
+}
+
+table example(side: Side) -> Str {
+  :books => "Item code\tShelf\tOn hand\tUnit cost\nBRG-6205\tB-02\t36\t11.50"
+  :count => "Item code\tShelf\tCounted\nBRG-6205\tB-02\t12\nBRG-6205\tB-03\t24"
+}
+
+pub view PasteBox(side: Side, edit paste: Paste, found: Sheet) {
+  var file_problem = ""
+
+  fn retype(text: Str) {
+    @paste = @paste.retyped(text, side)
+    @file_problem = ""
+  }
+
+  action open(files: List<File>) {
+    restart if running
+
+    file = files.first() else return
+    if await Files.read_text(file) is some(text) {
+      retype(text)
+    } else {
+      @file_problem =
+        "That file isn't UTF-8 text. Open it in your spreadsheet, and paste its cells here."
+    }
+  }
+
+  <uploads.DropZone class="box" data-side={side.name} on.files={open(value)}>
+    <header>
+      <hgroup><h2>{side.title}</h2><p>{hint(side)}</p></hgroup>
+      <uploads.FileButton
+        class="ghost small"
+        accept=".csv,.tsv,.txt"
+        multiple={false}
+        on.files={open(value)}
+      >
+        <Icon name={icons.folder_open}/>"Open a CSV"
+      </uploads.FileButton>
+    </header>
+    <textarea
+      aria-label={side.title}
+      placeholder={example(side)}
+      spellcheck="false"
+      wrap="off"
+      value={@paste.text}
+      on.input={retype(value)}
+    ></textarea>
+    if not @file_problem.is_empty() { <p class="alert danger" role="alert">{@file_problem}</p> }
+    if not found.grid.rows.is_empty() {
+      <ColumnChoices side={side} cells={found.grid} on.change={@paste.roles = value}/>
+      <Verdict side={side} found={found}/>
+    }
+  </uploads.DropZone>
+}
+
+view ColumnChoices(side: Side, cells: Grid, on.change: List<Role>) {
+  <div class="choices">
+    for column, role in cells.roles key column {
+      <label>
+        <span>
+          {cells.headings.get(column) else cells.rows.first()?.cells.get(column) else "…"}
+        </span>
+        <select
+          aria-label="{side.title}, column {column + 1}"
+          value={role}
+          on.change={on.change(reassigned(cells.roles, column, value))}
+        >
+          for choice in side.roles() + [Role.ignored] {
+            <option value={choice.name}>{choice.label}</option>
+          }
+        </select>
+      </label>
+    }
+  </div>
+}
+
+view Verdict(side: Side, found: Sheet) {
+  live lacking = found.grid.lacking(side).map(role => role.label.lower_ascii())
+
+  <div class="verdict" role="status">
+    if @lacking.is_empty() {
+      <p class="status success">"Read {found.entries.size.with_noun("line", "lines")}"</p>
+    } else {
+      <p class="status warning">"Choose a column for: {@lacking.join(", ")}"</p>
+    }
+    <Remarks class="problems" remarks={found.problems.map(it => "Line {it.line}: {it.reason}")}/>
+    <Remarks class="notes" remarks={found.notes()}/>
+  </div>
+}
+
+view Remarks(remarks: List<Text>, ...ul) {
+  if remarks.is_empty() { return }
+  <ul ...>
+    for remark in remarks[..min(remarks.size, most_remarks_shown)] { <li>{remark}</li> }
+    if remarks.size > most_remarks_shown {
+      <li>"And {remarks.size - most_remarks_shown} more."</li>
+    }
+  </ul>
+}

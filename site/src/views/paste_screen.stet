@@ -1,0 +1,98 @@
+// Where both sheets are pasted. Nothing is saved until they're compared.
+import icons { Icon }
+import ../reading/numbers { NumberStyle }
+import ../sample/sample
+import ../session
+import ./paste_box { PasteBox }
+
+const currencies: List<Text> = [
+  "USD", "EUR", "GBP", "CAD", "AUD", "CHF", "SEK", "PLN", "INR", "JPY", "CNY", "BRL", "MXN", "ZAR",
+]
+
+pub view PasteScreen(on.close) {
+  var draft = session.pasted
+  var currency = session.currency
+  live reading = @draft.read()
+  live is_blank = @draft.books.text.is_blank() and @draft.count.text.is_blank()
+
+  fn compare() {
+    if @reading.obstacle() is not none { return }
+    session.compare(@draft, @currency)
+    on.close()
+  }
+
+  fn try_sample() {
+    @draft = sample.storeroom()
+    compare()
+  }
+
+  <main>
+    if session.lines.is_empty() {
+      <Welcome offers_sample={@is_blank} on.sample={try_sample()}/>
+    } else {
+      <hgroup>
+        <h1>"Edit the sheets"</h1>
+        <p>"Your decisions are kept for every line whose figures stay the same."</p>
+      </hgroup>
+    }
+    <div class="sides">
+      <PasteBox side={:books} paste={edit @draft.books} found={@reading.books}/>
+      <PasteBox side={:count} paste={edit @draft.count} found={@reading.count}/>
+    </div>
+    if @reading.problem_count() > 0 {
+      <p class="alert warning">
+        "{@reading.problem_count().with_noun("line", "lines")} can't be read. If you go on, any item with such a line is left out of both sheets."
+      </p>
+    }
+    <footer>
+      <label>
+        "Numbers look like"
+        <select value={@reading.style} on.change={@draft.style = value}>
+          for style in NumberStyle.all { <option value={style.name}>{style.example}</option> }
+        </select>
+      </label>
+      <label>
+        "Currency"
+        <select value={edit @currency}>
+          for code in currencies { <option>{code}</option> }
+        </select>
+      </label>
+      <div class="row end">
+        if not @is_blank and @reading.obstacle() is some(why) { <small class="muted">{why}</small> }
+        if not session.lines.is_empty() { <button on.click={on.close()}>"Cancel"</button> }
+        <button class="primary" disabled={@reading.obstacle() is not none} on.click={compare()}>
+          "Find explanations"<Icon name={icons.arrow_right}/>
+        </button>
+      </div>
+    </footer>
+  </main>
+}
+
+view Welcome(offers_sample: Bool, on.sample) {
+  <section class="welcome">
+    <div class="pitch">
+      <h1>"Not everything that's missing is " <mark>"lost"</mark></h1>
+      <p>
+        "Paste the books and the count. Shortages are paired with the surpluses that explain them, "
+        "so you only recount what's left. Nothing leaves your browser."
+      </p>
+      <button disabled={not offers_sample} on.click={on.sample()}>
+        <Icon name={icons.warehouse}/>"Try a sample storeroom"
+      </button>
+    </div>
+    <ul class="examples">
+      <Example title="The wrong shelf" short="−24 on B-02" sign="→" over="+24 on B-03"/>
+      <Example title="A lookalike code" short="−6 of VB-A54" sign="→" over="+6 of VB-A45"/>
+      <Example title="Cartons as singles" short="12 counted" sign="× 100" over="1,200 booked"/>
+    </ul>
+  </section>
+}
+
+view Example(title: Str, short: Str, sign: Str, over: Str) {
+  <li>
+    <b>{title}</b>
+    <span class="short">{short}</span>
+    <span class="muted">{sign}</span>
+    <span class="over">{over}</span>
+  </li>
+}

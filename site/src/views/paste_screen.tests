@@ -1,0 +1,66 @@
+import test_tabs { css, open_tab }
+import ../pages { open_count, open_sample }
+
+with test_tabs
+
+test "the sample opens, and is still there after a reload" {
+  tab = open_sample()
+  tab.reload()
+  expect tab.texts(css("h1")) == ["30 of 46 lines still to explain"]
+}
+
+test "one sheet isn't enough, and the sample can't overwrite it" {
+  tab = open_tab("/")
+  tab.type("The books", "BOLT,A1,5,1")
+  expect tab.is_disabled("Find explanations") and tab.is_disabled("Try a sample storeroom")
+  expect tab.is_visible("Both sheets need at least one line that can be read.")
+}
+
+test "a column with an unknown heading can be chosen by hand" {
+  tab = open_tab("/")
+  tab.type("The books", "BOLT,A1,5,1")
+  tab.type("The count", "Bin,SKU,Tally\nA1,BOLT,5")
+  expect tab.texts(css(".verdict p")) == ["Read 1 line", "Choose a column for: quantity"]
+  tab.type("The count, column 3", "Quantity")
+  tab.click("Find explanations")
+  tab.reload()
+  expect tab.texts(css("h1")) == ["0 of 1 line still to explain"]
+}
+
+test "an unreadable line is pointed out, and its item is left out" {
+  tab = open_tab("/")
+  tab.type("The books", "BOLT,A1,5,1\nNUT,A1,5,1")
+  tab.type("The count", "BOLT,A1,4\n\nNUT,A1,lots")
+  expect tab.texts(css(".problems li")) == ["Line 3: “lots” isn't a whole number."]
+  tab.click("Find explanations")
+  expect tab.texts(css("h1")) == ["1 of 1 line still to explain"]
+}
+
+test "the style of numbers can be chosen where it can't be guessed" {
+  tab = open_tab("/")
+  tab.type("The books", "BOLT;A1;1000;2")
+  tab.type("The count", "BOLT;A1;1.000")
+  tab.type("Numbers look like", "1.234,50")
+  tab.click("Find explanations")
+  expect tab.texts(css("h1")) == ["0 of 1 line still to explain"]
+}
+
+test "a dropped file fills its own side, unless it isn't text" {
+  tab = open_tab("/")
+  tab.add_file("count.csv", "text/csv", "BOLT,A1,4".bytes)
+  tab.add_file("count.xlsx", "application/zip", [0x50, 0x4b, 0xff])
+  tab.drop_files(css("[data-side=count]"), ["count.csv"])
+  tab.drop_files(css("[data-side=count]"), ["count.xlsx"])
+  expect tab.value("The count") == "BOLT,A1,4" and tab.value("The books") == ""
+  expect tab.has_text(css(".box .alert"), "isn't UTF-8 text")
+}
+
+test "an edit that's canceled changes nothing" {
+  tab = open_count("BOLT,A1,5,1", "BOLT,A1,4")
+  tab.click("Edit sheets")
+  tab.type("The count", "BOLT,A1,5")
+  tab.click("Cancel")
+  expect tab.texts(css("h1")) == ["1 of 1 line still to explain"]
+  tab.click("Edit sheets")
+  expect tab.value("The count") == "BOLT,A1,4"
+}
