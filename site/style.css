@@ -44,3 +44,5 @@ body { background: var(--paper); }
 
 .short { --tone: var(--short); --tone-soft: var(--short-soft); color: var(--tone); }
 .over { --tone: var(--over); --tone-soft: var(--over-soft); color: var(--tone); }
+
+.code { font-family: var(--mono); font-weight: 700; }

@@ -1,5 +1,6 @@
 import icons { Icon }
 import ./session
+import ./views/cards { Cards }
 import ./views/paste_screen { PasteScreen }
 
 view Page() {
@@ -20,6 +21,7 @@ view Page() {
         <h1>
           "{session.lines.count(line => line.difference() != 0)} of {session.lines.size.with_noun("line", "lines")} still to explain"
         </h1>
+        <Cards/>
       </main>
     }
   </div>

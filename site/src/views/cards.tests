@@ -1,0 +1,37 @@
+import test_tabs { css }
+import ../pages { open_count, open_sample }
+
+with test_tabs
+
+const belt_books = "VB-A54,B5,18,12.75\nVB-A45,B4,14,9.25"
+const belt_count = "VB-A54,B5,10\nVB-A45,B4,20"
+
+test "a mix-up's card shows both lines, the evidence and the loss" {
+  tab = open_count(belt_books, belt_count)
+  expect tab.texts(css(".sentence"))
+    == ["6 booked as VB-A54 were really VB-A45. That explains $132.00."]
+  expect tab.texts(css(".bin .shelf, .bin .difference")) == ["B5", "−8", "B4", "+6"]
+  expect tab.texts(css(".bin small"))
+    == ["Books 18, count 10", "This leaves −2", "Books 14, count 20"]
+  expect tab.texts(css(".bin mark")) == ["5", "4", "4", "5"]
+  expect tab.texts(css(".clues .against")) == ["The differences only partly cancel"]
+  expect tab.texts(css(".outcome > *")) == ["Loss of $21.00", "6 × $12.75 out, 6 × $9.25 in"]
+}
+
+test "a mix-up shows a gain of far less than a cent" {
+  tab = open_count("PIN-12,A1,9,0.0101\nPIN-21,A1,9,0.0102", "PIN-12,A1,7\nPIN-21,A1,11")
+  expect tab.texts(css(".outcome b")) == ["Gain of $0.0002"]
+}
+
+test "a miscount's card draws its cartons" {
+  tab = open_count("TAPE,A1,77,5.40,Duct tape,24", "TAPE,A1,8")
+  expect tab.count(css(".pile span")) == 3
+  expect tab.texts(css(".cartons b, .outcome b")) == ["3 × 24 = 72", "No gain or loss"]
+}
+
+test "cards of one kind are listed surest first, and then by money" {
+  tab = open_sample()
+  tab.click("Cartons 5")
+  expect tab.texts(css(".offer .badge")) == ["Likely", "Likely", "Likely", "Possible", "Possible"]
+  expect tab.texts(css(".sentence b")) == ["$197.60", "$142.56", "$103.50", "$372.60", "$77.55"]
+}

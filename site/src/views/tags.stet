@@ -1,0 +1,45 @@
+// Small pieces that several screens draw.
+import ../matching/lookalikes { shared_ends }
+import ../rules/explanation { Explanation }
+import ../rules/worth
+import ../session
+import ./amounts { exact_money, gain_or_loss, signed, units }
+
+pub view Shelf(name: Str) { <span class="shelf">{name}</span> }
+
+pub view Difference(count: Int) {
+  <b class="difference" class.short={count < 0} class.over={count > 0}>{signed(count)}</b>
+}
+
+// Draws a code, and marks where it differs from `other`.
+pub view Code(code: Str, other: Str) {
+  (own, others) = (code.chars.list(), other.chars.list())
+  (start, end) = shared_ends(own, others)
+
+  <span class="code">
+    for i, char in own key i {
+      is_kept = own.size == others.size and others[i] == char
+      if start <= i < own.size - end and not is_kept { <mark>"{char}"</mark> } else { "{char}" }
+    }
+  </span>
+}
+
+// The gain or loss from an explanation, with the sum that gives it.
+pub view Outcome(explanation: Explanation) {
+  live gain = worth.gain(session.ledger, explanation)
+  live costs = explanation.cause.places()
+    .map(place => exact_money(worth.cost_at(session.ledger, place), session.currency))
+
+  <p class="outcome" class.short={@gain < 0} class.over={@gain > 0}>
+    <b>{gain_or_loss(@gain, session.currency)}</b>
+    <small>
+      if worth.swaps_items(explanation.cause) and @costs is [lost, found] {
+        "{units(explanation.missing())} × {lost} out, {units(explanation.extra())} × {found} in"
+      } else if explanation.cause.is_miscount() {
+        "Only the count sheet changes"
+      } else {
+        "Only the shelf changes"
+      }
+    </small>
+  </p>
+}
