@@ -20,7 +20,13 @@
   --over-soft: light-dark(#e0edfa, #172b40);
 }
 
-body { background: var(--paper); }
+html, body { background: var(--paper); }
+h1, h2, h3, p { margin-block: 0; }
+
+/* The look's plain gray button is too faint on this paper. */
+.outlined { border: 1px solid var(--input); background: var(--card); }
+.outlined:hover { background: var(--secondary); }
+
 .app > :is(header, main) { padding-inline: var(--gutter); }
 .app > main { padding-block: 1.5rem 5rem; }
 

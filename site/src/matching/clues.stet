@@ -22,7 +22,7 @@ pub table Clue    | weight: Int | text: Str {
   small_pack      | -2          | "Packs this small often fit by chance"
   usual_pack      | 3           | "It fits a common pack size"
   guessed_pack    | -1          | "The books give no pack size"
-  whole_line      | 3           | "One figure is exactly a pack times the other"
+  whole_line      | 3           | "It accounts for the whole line"
 }
 
 pub table Likelihood | label: Str {

@@ -1,4 +1,4 @@
-.diagram { position: relative; display: grid; grid-template-columns: repeat(2, minmax(0, 1fr)); gap: 0.9rem; }
+.diagram { position: relative; display: grid; grid-template-columns: repeat(2, minmax(0, 1fr)); gap: 1.1rem; }
 
 .bin {
   display: flex;

@@ -13,8 +13,8 @@ table hint(side: Side) -> Str {
 }
 
 table example(side: Side) -> Str {
-  :books => "Item code\tShelf\tOn hand\tUnit cost\nBRG-6205\tB-02\t36\t11.50"
-  :count => "Item code\tShelf\tCounted\nBRG-6205\tB-02\t12\nBRG-6205\tB-03\t24"
+  :books => "Paste from a spreadsheet, like this:\n\nItem code\tShelf\tOn hand\tUnit cost\nBRG-6205\tB-02\t36\t11.50"
+  :count => "Paste from a spreadsheet, like this:\n\nItem code\tShelf\tCounted\nBRG-6205\tB-02\t12"
 }
 
 pub view PasteBox(side: Side, edit paste: Paste, found: Sheet) {

@@ -59,7 +59,9 @@ pub view PasteScreen(on.close) {
       </label>
       <div class="row end">
         if not @is_blank and @reading.obstacle() is some(why) { <small class="muted">{why}</small> }
-        if not session.lines.is_empty() { <button on.click={on.close()}>"Cancel"</button> }
+        if not session.lines.is_empty() {
+          <button class="outlined" on.click={on.close()}>"Cancel"</button>
+        }
         <button class="primary" disabled={@reading.obstacle() is not none} on.click={compare()}>
           "Find explanations"<Icon name={icons.arrow_right}/>
         </button>
@@ -76,7 +78,7 @@ view Welcome(offers_sample: Bool, on.sample) {
         "Paste the books and the count. Shortages are paired with the surpluses that explain them, "
         "so you only recount what's left. Nothing leaves your browser."
       </p>
-      <button disabled={not offers_sample} on.click={on.sample()}>
+      <button class="outlined" disabled={not offers_sample} on.click={on.sample()}>
         <Icon name={icons.warehouse}/>"Try a sample storeroom"
       </button>
     </div>
