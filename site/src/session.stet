@@ -1,10 +1,13 @@
 // The page's state: the saved work, and all that follows from it.
 import storage
+import extra/undo { History }
 import ./matching/offers { propose, ranked_leads }
 import ./reading/pastes { Pastes }
+import ./rules/explanation { Cause, Explanation }
 import ./work { Work, recounted, replay }
 
-live saved = storage.slot("work", Work {}, area: :unsent)
+live saved = storage.slot("work", Work {}, area: :unsent, on.outside_change: @history.clear())
+var history = History<Work>.new(max_steps: 100)
 
 // Each of these is a value of its own, so that a decision doesn't make the sheets be read again.
 pub live pasted = @saved.value.pastes
@@ -18,9 +21,42 @@ live leads = ranked_leads(@lines)
 pub live ledger = replay(@lines, @saved.value.confirmed)
 pub live proposal = propose(@ledger, @leads, @dismissed)
 
+pub live can_undo = @history.can_undo()
+pub live can_redo = @history.can_redo()
+
+// Saves a change as one step that can be undone.
+fn change(make_change: fn(edit Work)) {
+  var changed = copy @saved.value
+  make_change(edit changed)
+  if changed == @saved.value { return }
+  @history.record(@saved.value)
+  @saved.set(changed)
+}
+
+pub fn undo() {
+  var earlier = copy @saved.value
+  if @history.undo(edit earlier) { @saved.set(earlier) }
+}
+
+pub fn redo() {
+  var later = copy @saved.value
+  if @history.redo(edit later) { @saved.set(later) }
+}
+
 pub fn compare(sheets: Pastes, currency_code: Str) {
-  @saved.change(it => {
+  change(it => {
     it.repaste(sheets)
     it.currency = currency_code
   })
 }
+
+pub fn start_over() { change(it => it = Work { currency: it.currency }) }
+
+pub fn confirm(explanations: [Explanation]) {
+  accepted = replay(@lines, @ledger.confirmed + explanations).confirmed
+  change(it => it.confirmed = accepted)
+}
+
+pub fn dismiss(cause: Cause) { change(it => it.dismissed.push(cause)) }
+
+pub fn restore_dismissed() { change(it => it.dismissed.clear()) }

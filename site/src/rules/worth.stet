@@ -45,6 +45,12 @@ pub fn gain(ledger: Ledger, explanation: Explanation) -> Money {
   extra_worth(ledger, explanation) - missing_worth(ledger, explanation)
 }
 
+// These are kept apart, so that a gain can't hide a loss. Neither is negative.
+pub fn gains_and_losses(ledger: Ledger, explanations: [Explanation]) -> (Money, Money) {
+  amounts = explanations.map(it => gain(ledger, it))
+  (amounts.filter(it => it > 0).sum(), amounts.filter(it => it < 0).sum().abs())
+}
+
 // Shortages and surpluses both count, so that one can't hide the other.
 pub fn at_stake(balance: Balance) -> Money {
   claim result >= 0
@@ -69,7 +75,6 @@ pub data Totals {
   at_first: Money = 0,
   missing: Money = 0,
   extra: Money = 0,
-  // Gains and losses are kept apart, and are both positive.
   gains: Money = 0,
   losses: Money = 0,
 }
@@ -77,16 +82,12 @@ pub data Totals {
 pub fn Totals.unexplained(self) -> Money { @missing + @extra }
 
 pub fn totals(ledger: Ledger) -> Totals {
-  var sums = Totals {}
+  (gains, losses) = gains_and_losses(ledger, ledger.confirmed)
+  var sums = Totals { gains, losses }
   for place, balance in ledger.balances {
     sums.at_first += cost_at(ledger, place) * balance.line.difference().abs()
     if balance.unexplained < 0 { sums.missing += at_stake(balance) }
     if balance.unexplained > 0 { sums.extra += at_stake(balance) }
-  }
-
-  for explanation in ledger.confirmed {
-    amount = gain(ledger, explanation)
-    if amount > 0 { sums.gains += amount } else { sums.losses -= amount }
   }
 
   sums

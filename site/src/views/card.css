@@ -20,3 +20,7 @@ h3 { font-size: 1rem; font-weight: 700; }
 .clues li { display: flex; align-items: center; gap: 0.4rem; margin: 0; }
 .clues :global(svg) { color: var(--success); }
 .clues .against :global(svg) { color: var(--warning); }
+
+footer { display: flex; align-items: center; gap: 0.5rem; padding-top: 0.75rem; border-top: 1px dashed var(--border); }
+footer input { width: 4rem; text-align: end; }
+footer .ghost { margin-inline-start: auto; }

@@ -1,15 +1,24 @@
 // One explanation, with its evidence and its gain or loss.
 import icons { Icon }
 import ../matching/offers { Offer }
+import ../rules/explanation { Explanation, Quantity }
 import ../rules/worth
 import ../session
-import ./amounts { money }
+import ./amounts { money, units }
 import ./diagram { Diagram }
 import ./tags { Outcome }
 import ./wording
 
 pub view Card(offer: Offer) {
-  live shown = offer.explanation
+  var quantity: Quantity? = offer.explanation.quantity
+  live most = offer.explanation.quantity
+  live chosen: Explanation? = if @quantity is some(quantity) and quantity <= @most {
+    Explanation { ..offer.explanation, quantity }
+  } else {
+    none
+  }
+
+  live shown = @chosen else offer.explanation
   live likelihood = offer.lead.likelihood()
 
   <article class="offer" aria-label={wording.sentence(offer.explanation)}>
@@ -37,5 +46,20 @@ pub view Card(offer: Offer) {
       }
     </ul>
     <Outcome explanation={@shown}/>
+    <footer>
+      <button class="primary" disabled={@chosen is none} on.click={session.confirm([@shown])}>
+        <Icon name={icons.check}/>"Confirm"
+      </button>
+      if @most > 1 {
+        <input
+          aria-label="How many"
+          inputmode="numeric"
+          aria-invalid={@chosen is none}
+          value={edit @quantity}
+        />
+        <small class.danger={@chosen is none}>"of {units(@most)}"</small>
+      }
+      <button class="ghost" on.click={session.dismiss(@shown.cause)}>"Dismiss"</button>
+    </footer>
   </article>
 }

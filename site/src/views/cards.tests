@@ -35,3 +35,45 @@ test "cards of one kind are listed surest first, and then by money" {
   expect tab.texts(css(".offer .badge")) == ["Likely", "Likely", "Likely", "Possible", "Possible"]
   expect tab.texts(css(".sentence b")) == ["$197.60", "$142.56", "$103.50", "$372.60", "$77.55"]
 }
+
+test "part of a card can be confirmed, and its loss follows the quantity" {
+  tab = open_count(belt_books, belt_count)
+  tab.type("How many", "2")
+  expect tab.texts(css(".outcome b")) == ["Loss of $7.00"]
+  tab.click("Confirm")
+  expect tab.value("How many") == "4"
+  expect tab.texts(css(".outcome b")) == ["Loss of $14.00"]
+  expect tab.is_visible("−2 already explained")
+}
+
+test "a card can't be confirmed for more than it has, or for nonsense" {
+  tab = open_count(belt_books, belt_count)
+  tab.type("How many", each("7", "0", "-1", "", "2.5", "9223372036854775807"))
+  expect tab.is_disabled("Confirm")
+}
+
+test "a double click confirms one card, and not the next one too" {
+  tab = open_sample()
+  tab.double_click(css(".offer:first-child .primary"))
+  expect tab.is_visible("All 13")
+}
+
+test "dismissing a card frees its units for the next best explanation" {
+  tab = open_count(belt_books, belt_count + "\nVB-A54,B6,8")
+  expect tab.texts(css("h3")) == ["On the wrong shelf"]
+  tab.click("Dismiss")
+  tab.reload()
+  expect tab.texts(css("h3")) == ["Items mixed up"]
+  tab.click("Bring back 1 dismissed card")
+  expect tab.texts(css("h3")) == ["On the wrong shelf"]
+}
+
+test "confirming the likely cards tells their gains and losses first, and leaves the rest" {
+  tab = open_sample()
+  tab.click("Confirm 10 likely")
+  expect tab.is_visible("Together they bring gains of $7.50 and losses of $105.00.")
+  tab.click("Cancel")
+  tab.click("Confirm 10 likely")
+  tab.click("Confirm them")
+  expect tab.texts(css(".offer .badge")) == ["Possible", "Possible", "Possible", "Long shot"]
+}
