@@ -5,6 +5,7 @@ import widgets/tooltips
 import ./session
 import ./views/cards { Cards }
 import ./views/paste_screen { PasteScreen }
+import ./views/summary { Summary }
 
 // A count is never cleared without asking.
 claim before session.start_over() { dialog.confirm returned true }
@@ -53,9 +54,7 @@ view Page() {
       <PasteScreen on.close={@is_editing = false}/>
     } else {
       <main>
-        <h1>
-          "{session.ledger.balances.count((_, it) => it.unexplained != 0)} of {session.lines.size.with_noun("line", "lines")} still to explain"
-        </h1>
+        <Summary/>
         <Cards/>
       </main>
     }

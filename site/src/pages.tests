@@ -14,3 +14,8 @@ pub fn open_count(books: Str, count: Str) -> BrowserTab {
   tab.click("Find explanations")
   tab
 }
+
+pub fn confirm_likely(tab: BrowserTab) {
+  tab.click("Confirm 10 likely")
+  tab.click("Confirm them")
+}

@@ -4,6 +4,7 @@ import extra/undo { History }
 import ./matching/offers { propose, ranked_leads }
 import ./reading/pastes { Pastes }
 import ./rules/explanation { Cause, Explanation }
+import ./rules/worth
 import ./work { Work, recounted, replay }
 
 live saved = storage.slot("work", Work {}, area: :unsent, on.outside_change: @history.clear())
@@ -14,12 +15,14 @@ pub live pasted = @saved.value.pastes
 pub live currency = @saved.value.currency
 pub live dismissed = @saved.value.dismissed
 live recounts = @saved.value.recounts
-live first_lines = @pasted.read().lines
-pub live lines = recounted(@first_lines, @recounts)
+live reading = @pasted.read()
+pub live unreadable = @reading.problem_count()
+pub live lines = recounted(@reading.lines, @recounts)
 live leads = ranked_leads(@lines)
 
 pub live ledger = replay(@lines, @saved.value.confirmed)
 pub live proposal = propose(@ledger, @leads, @dismissed)
+pub live to_recount = worth.recount_list(@ledger)
 
 pub live can_undo = @history.can_undo()
 pub live can_redo = @history.can_redo()

@@ -33,6 +33,7 @@ test "an unreadable line is pointed out, and its item is left out" {
   tab.type("The count", "BOLT,A1,4\n\nNUT,A1,lots")
   expect tab.texts(css(".problems li")) == ["Line 3: “lots” isn't a whole number."]
   tab.click("Find explanations")
+  expect tab.has_text(css(".alert"), "1 pasted line couldn't be read.")
   expect tab.texts(css("h1")) == ["1 of 1 line still to explain"]
 }
 
