@@ -52,3 +52,14 @@ h1, h2, h3, p { margin-block: 0; }
 .over { --tone: var(--over); --tone-soft: var(--over-soft); color: var(--tone); }
 
 .code { font-family: var(--mono); font-weight: 700; }
+.aside { display: block; color: var(--muted-foreground); font-weight: 400; }
+
+.report {
+  display: grid;
+  grid-template-columns: minmax(0, 1fr);
+  gap: 1rem;
+  padding: clamp(0.75rem, 2vw, 1.4rem);
+  border: 1px solid var(--border);
+  border-radius: var(--panel-radius);
+  background: var(--card);
+}

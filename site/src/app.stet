@@ -3,9 +3,8 @@ import widgets/dialog
 import widgets/shortcuts { Command }
 import widgets/tooltips
 import ./session
-import ./views/cards { Cards }
 import ./views/paste_screen { PasteScreen }
-import ./views/summary { Summary }
+import ./views/workspace { Workspace }
 
 // A count is never cleared without asking.
 claim before session.start_over() { dialog.confirm returned true }
@@ -53,10 +52,7 @@ view Page() {
     if @is_pasting {
       <PasteScreen on.close={@is_editing = false}/>
     } else {
-      <main>
-        <Summary/>
-        <Cards/>
-      </main>
+      <Workspace/>
     }
     <dialog.ConfirmDialog/>
     <tooltips.Tooltips/>

@@ -1,5 +1,6 @@
 // Steps that the page tests share.
-import test_tabs { BrowserTab, open_tab }
+import csv
+import test_tabs { BrowserTab, css, open_tab }
 
 pub fn open_sample() -> BrowserTab {
   tab = open_tab("/")
@@ -18,4 +19,19 @@ pub fn open_count(books: Str, count: Str) -> BrowserTab {
 pub fn confirm_likely(tab: BrowserTab) {
   tab.click("Confirm 10 likely")
   tab.click("Confirm them")
+}
+
+pub fn go_to(tab: BrowserTab, name: Str) { tab.click(css("[role=tab]", showing: name)) }
+
+// Each row of the table that's showing, with bars between its cells.
+pub fn table_rows(tab: BrowserTab) -> List<Text> {
+  cells = tab.texts(css("tbody :is(th, td)"))
+  cells.chunks(tab.count(css("thead th"))).list().map(row => row.join(" | "))
+}
+
+// The writer quotes some rows and not others, so this reads the cells back.
+pub fn downloaded_lines(tab: BrowserTab) -> List<Text> {
+  tab.click("Download CSV")
+  text = (tab.downloads().last() else panic("nothing was downloaded")).text()
+  csv.rows(text, ',').map(row => row.join(","))
 }

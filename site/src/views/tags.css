@@ -7,6 +7,7 @@
 }
 
 .difference { font-variant-numeric: tabular-nums; }
+.difference:not(.short, .over) { color: var(--muted-foreground); font-weight: 400; }
 
 mark { padding-inline: 1px; background: var(--tone); color: var(--card); }
 

@@ -1,4 +1,5 @@
 // Small pieces that several screens draw.
+import icons { Icon }
 import ../matching/lookalikes { shared_ends }
 import ../rules/explanation { Explanation }
 import ../rules/worth
@@ -6,6 +7,14 @@ import ../session
 import ./amounts { exact_money, gain_or_loss, signed, units }
 
 pub view Shelf(name: Str) { <span class="shelf">{name}</span> }
+
+pub view Item(code: Str, name: Str) {
+  <span><span class="code">{code}</span>" "<small class="aside">{name}</small></span>
+}
+
+pub view DownloadButton(...button) {
+  <button ...><Icon name={icons.download}/>"Download CSV"</button>
+}
 
 pub view Difference(count: Int) {
   <b class="difference" class.short={count < 0} class.over={count > 0}>{signed(count)}</b>
