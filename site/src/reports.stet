@@ -1,9 +1,11 @@
 // The rows of each report. A table and its download are made from the same rows.
 import csv
 import fields
-import ./rules/ledger { Balance }
+import ./rules/ledger { Balance, Ledger }
+import ./rules/postings { postings_for }
 import ./rules/stock { Line, Money, Place }
 import ./rules/worth
+import ./views/wording
 
 pub data LineRow {
   code: Text,
@@ -67,6 +69,46 @@ pub fn line_row(balance: Balance) -> LineRow {
     status: status_of(balance),
     note: note_on(line),
   }
+}
+
+pub data PostingRow {
+  number: Int,
+  record: Text,
+  code: Text,
+  shelf: Text,
+  change: Int,
+  worth_change: Money,
+  reason: Text,
+}
+
+pub PostingRow is csv.Csv {
+  number as "Correction"
+  record as "Fix in"
+  code as "Item code"
+  shelf as "Shelf"
+  change as "Change"
+  worth_change as "Change in book value"
+  reason as "Reason"
+}
+
+pub fn posting_rows(books: Ledger) -> List<PostingRow> {
+  var rows = List<PostingRow>()
+  for i, explanation in books.confirmed {
+    for posting in postings_for(explanation) {
+      cost: Money = if posting.record == :books { worth.cost_at(books, posting.place) } else { 0 }
+      rows.push(PostingRow {
+        number: i + 1,
+        record: posting.record.label,
+        code: posting.place.code,
+        shelf: posting.place.shelf,
+        change: posting.change,
+        worth_change: cost * posting.change,
+        reason: wording.title(explanation.cause),
+      })
+    }
+  }
+
+  rows
 }
 
 // Excel needs the byte-order mark to read the file as UTF-8.

@@ -60,6 +60,12 @@ pub fn confirm(explanations: [Explanation]) {
   change(it => it.confirmed = accepted)
 }
 
+pub fn withdraw(explanation: Explanation) {
+  change(it => {
+    _ = it.confirmed.remove(it.confirmed.find(explanation) else return)
+  })
+}
+
 pub fn dismiss(cause: Cause) { change(it => it.dismissed.push(cause)) }
 
 pub fn restore_dismissed() { change(it => it.dismissed.clear()) }

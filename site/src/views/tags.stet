@@ -40,7 +40,7 @@ pub view Outcome(explanation: Explanation) {
     .map(place => exact_money(worth.cost_at(session.ledger, place), session.currency))
 
   <p class="outcome" class.short={@gain < 0} class.over={@gain > 0}>
-    <b>{gain_or_loss(@gain, session.currency)}</b>
+    <b>{gain_or_loss(@gain, session.currency)}</b>" "
     <small>
       if worth.swaps_items(explanation.cause) and @costs is [lost, found] {
         "{units(explanation.missing())} × {lost} out, {units(explanation.extra())} × {found} in"

@@ -3,16 +3,19 @@ import widgets/tabs
 import ../session
 import ./all_lines { AllLines }
 import ./cards { Cards }
+import ./corrections { Corrections }
 import ./summary { Summary }
 
-table Tab | label: Str {
-  explain | "Explain"
-  lines   | "All lines"
+table Tab     | label: Str {
+  explain     | "Explain"
+  corrections | "Corrections"
+  lines       | "All lines"
 }
 
 fn count_on(tab: Tab) -> Int {
   match tab {
     :explain => session.proposal.offers.size
+    :corrections => session.ledger.confirmed.size
     :lines => session.lines.size
   }
 }
@@ -36,6 +39,7 @@ pub view Workspace() {
     <tabs.Panel id="work">
       match @selected {
         :explain => <Cards/>
+        :corrections => <Corrections/>
         :lines => <AllLines/>
       }
     </tabs.Panel>
