@@ -63,3 +63,9 @@ h1, h2, h3, p { margin-block: 0; }
   border-radius: var(--panel-radius);
   background: var(--card);
 }
+
+@media print {
+  :root { --paper: white; --gutter: 0; }
+  .top-bar, .screen-only, [role="tablist"] { display: none; }
+  .report { padding: 0; border: 0; }
+}

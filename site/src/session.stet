@@ -4,8 +4,9 @@ import extra/undo { History }
 import ./matching/offers { propose, ranked_leads }
 import ./reading/pastes { Pastes }
 import ./rules/explanation { Cause, Explanation }
+import ./rules/stock { Place, can_be_added_up }
 import ./rules/worth
-import ./work { Work, recounted, replay }
+import ./work { Recount, Work, recounted, replay }
 
 live saved = storage.slot("work", Work {}, area: :unsent, on.outside_change: @history.clear())
 var history = History<Work>.new(max_steps: 100)
@@ -14,7 +15,7 @@ var history = History<Work>.new(max_steps: 100)
 pub live pasted = @saved.value.pastes
 pub live currency = @saved.value.currency
 pub live dismissed = @saved.value.dismissed
-live recounts = @saved.value.recounts
+pub live recounts = @saved.value.recounts
 live reading = @pasted.read()
 pub live unreadable = @reading.problem_count()
 pub live lines = recounted(@reading.lines, @recounts)
@@ -69,3 +70,12 @@ pub fn withdraw(explanation: Explanation) {
 pub fn dismiss(cause: Cause) { change(it => it.dismissed.push(cause)) }
 
 pub fn restore_dismissed() { change(it => it.dismissed.clear()) }
+
+// Returns false, and changes nothing, if the stock would be worth too much to add up.
+pub fn recount(place: Place, counted: Recount?) -> Bool {
+  var changed = copy @saved.value
+  changed.recount(@reading.lines, place, counted)
+  if not can_be_added_up(recounted(@reading.lines, changed.recounts)) { return false }
+  change(it => it = copy changed)
+  true
+}

@@ -31,3 +31,7 @@ h1 { font-size: 1rem; letter-spacing: 0; }
 .legend { display: flex; flex-wrap: wrap; gap: 0.1rem 1.1rem; margin: 0; padding: 0; font-size: 0.82rem; }
 .legend li { display: flex; align-items: center; gap: 0.35rem; margin: 0; }
 .legend i { width: 0.7rem; height: 0.7rem; border-radius: 2px; }
+
+@media print {
+  .summary { display: none; }
+}

@@ -4,11 +4,13 @@ import ../session
 import ./all_lines { AllLines }
 import ./cards { Cards }
 import ./corrections { Corrections }
+import ./recount { RecountList }
 import ./summary { Summary }
 
 table Tab     | label: Str {
   explain     | "Explain"
   corrections | "Corrections"
+  recount     | "Recount"
   lines       | "All lines"
 }
 
@@ -16,6 +18,7 @@ fn count_on(tab: Tab) -> Int {
   match tab {
     :explain => session.proposal.offers.size
     :corrections => session.ledger.confirmed.size
+    :recount => session.to_recount.size
     :lines => session.lines.size
   }
 }
@@ -40,6 +43,7 @@ pub view Workspace() {
       match @selected {
         :explain => <Cards/>
         :corrections => <Corrections/>
+        :recount => <RecountList/>
         :lines => <AllLines/>
       }
     </tabs.Panel>

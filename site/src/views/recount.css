@@ -1,0 +1,5 @@
+input { width: 5.5rem; text-align: end; }
+
+@media screen {
+  .long { max-height: 78vh; }
+}

@@ -1,0 +1,125 @@
+// The lines to count again, and a field on each for what was found.
+import browser
+import icons { Icon }
+import json
+import extra/data_table { column }
+import widgets/toasts
+import ../reports { LineRow, line_row, spreadsheet }
+import ../rules/stock { Place }
+import ../session
+import ../work { Recount }
+import ./amounts { money, signed, units }
+import ./tags { Difference, DownloadButton, Item, Shelf }
+
+// The row may move or go, so a toast says what came of it.
+fn enter(place: Place, counted: Recount?) {
+  confirmed_before = session.ledger.confirmed.size
+  if not session.recount(place, counted) {
+    return toasts.show("That many would be worth too much to add up.", kind: :error)
+  }
+
+  left = session.ledger.unexplained(place)
+  verdict = if left == 0 { "is settled" } else { "has {signed(left)} unexplained" }
+  toasts.show("{place.code} on {place.shelf} {verdict}.")
+  dropped = confirmed_before - session.ledger.confirmed.size
+  if dropped > 0 {
+    toasts.show(
+      "That count rules out {dropped.with_noun("correction", "corrections")}, now taken back.",
+      kind: :warning,
+    )
+  }
+}
+
+pub view RecountList() {
+  live rows = session.to_recount.map(line_row)
+  live columns = [
+    column("code", "Item", also_shows: ["name"]),
+    column("shelf", "Shelf"),
+    column("at_stake", "Money"),
+    column("unexplained", "Unexplained"),
+    column("book", "Books"),
+    column("counted", "Count"),
+    column("note", "Note", sortable: false, cell_class: "wrap"),
+    column("again", "Recount", has_data: false),
+  ]
+  live table = data_table.table(@rows, row => json.encode(row.place()), @columns, is_paged: false)
+
+  <section class="report">
+    <hgroup>
+      <h2>"Recount list"</h2>
+      <p>
+        "The most money that's still unexplained comes first. A recount takes the place of the first count."
+      </p>
+    </hgroup>
+    <div class="row screen-only">
+      <data_table.Search table={@table}/>
+      <button class="end" disabled={@rows.is_empty()} on.click={Window.print()}>
+        <Icon name={icons.printer}/>"Print"
+      </button>
+      <DownloadButton
+        disabled={@rows.is_empty()}
+        on.click={Files.download(File([spreadsheet(@rows)], "recount.csv"))}
+      />
+    </div>
+    <data_table.Table
+      table={@table}
+      label="Recount list"
+      class="long"
+      empty="There's nothing to recount. Every line agrees, or is explained."
+    >
+      view cell(row, field) { <Cell row={row} field={field}/> }
+    </data_table.Table>
+    <Settled/>
+  </section>
+}
+
+view Cell(row: LineRow, field: Str) {
+  match field {
+    "code" => <Item code={row.code} name={row.name}/>
+    "shelf" => <Shelf name={row.shelf}/>
+    "at_stake" => <b>
+      {row.at_stake.map(amount => money(amount, session.currency)) else "No cost"}
+    </b>
+    "unexplained" => <Difference count={row.unexplained}/>
+    "book" => {
+      "{units(row.book)} "
+      if row.corrected != 0 {
+        <small class="aside">"{signed(row.corrected)} corrected"</small>
+      }
+    }
+    "counted" => "{units(row.counted)}"
+    "note" => {
+      if session.proposal.if_confirmed.unexplained(row.place()) != row.unexplained {
+        <span class="badge warning">"Card waiting"</span>" "
+      }
+      <small class="aside">{row.note}</small>
+    }
+    else => <input
+      aria-label="Recount {row.code} on {row.shelf}"
+      inputmode="numeric"
+      value={session.recounts.get(row.place())}
+      on.change={enter(row.place(), value)}
+    />
+  }
+}
+
+// These have left the list above, but a mistyped recount still has to be within reach.
+view Settled() {
+  live rows = session.ledger.balances.values()
+    .filter(it => it.unexplained == 0 and it.line.source is :recount(_))
+    .map(line_row)
+
+  if @rows.is_empty() { return }
+  <div class="screen-only">
+    <h3>"Settled by a recount"</h3>
+    <ul class="list settled">
+      for row in @rows key row.place() {
+        <li>
+          <Shelf name={row.shelf}/>" "
+          <div><Item code={row.code} name="{row.note} and now {units(row.counted)}"/></div>
+          <button class="ghost small" on.click={enter(row.place(), none)}>"Take back"</button>
+        </li>
+      }
+    </ul>
+  </div>
+}

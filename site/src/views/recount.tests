@@ -1,0 +1,76 @@
+import test_tabs { BrowserTab, css }
+import ../pages { downloaded_lines, go_to, open_count, table_rows }
+
+with test_tabs
+
+// Eight of the ten missing nuts are on the next shelf.
+fn open_list(confirms: Bool) -> BrowserTab {
+  tab = open_count(
+    "NUT,A1,30,10\nMOP,B1,4,50\nPIN,C1,90,1",
+    "NUT,A1,20\nNUT,A2,8\nMOP,B1,5\nPIN,C1,60\nODD,D1,7",
+  )
+  if confirms { tab.click("Confirm") }
+  go_to(tab, "Recount")
+  tab
+}
+
+fn type_recount(tab: BrowserTab, line: Str, text: Str) {
+  tab.type("Recount {line}", text)
+  tab.press("enter")
+}
+
+fn order(tab: BrowserTab) -> List<Text> { tab.texts(css("tbody .shelf")) }
+
+test "a card that's still waiting takes nothing off the list" {
+  tab = open_list(false)
+  expect order(tab) == ["A1", "A2", "B1", "C1", "D1"]
+  expect tab.count(css(".badge", text: "Card waiting")) == 2
+}
+
+test "the list and its download go by the money that's still unexplained" {
+  tab = open_list(true)
+  expect table_rows(tab) == [
+    "MOP | B1 | $50.00 | +1 | 4 | 5 |  | ",
+    "PIN | C1 | $30.00 | −30 | 90 | 60 |  | ",
+    "NUT | A1 | $20.00 | −2 | 30 −8 corrected | 20 |  | ",
+    "ODD | D1 | No cost | +7 | 0 | 7 | Not in the books | ",
+  ]
+  expect downloaded_lines(tab)[1..].map(line => Text(line.cut(',').0))
+    == ["MOP", "PIN", "NUT", "ODD"]
+}
+
+test "a recount that agrees settles its line, and can be taken back after a reload" {
+  tab = open_list(true)
+  type_recount(tab, "MOP on B1", "4")
+  expect tab.is_visible("MOP on B1 is settled.")
+  tab.reload()
+  go_to(tab, "Recount")
+  expect order(tab) == ["C1", "A1", "D1"]
+  expect tab.texts(css(".settled small")) == ["Recounted, first 5 and now 4"]
+  tab.click("Take back")
+  expect order(tab) == ["B1", "C1", "A1", "D1"]
+}
+
+test "a recount that finds the missing units takes back the move that explained them" {
+  tab = open_list(true)
+  type_recount(tab, "NUT on A1", "30")
+  expect tab.is_visible("That count rules out 1 correction, now taken back.")
+  expect order(tab) == ["A2", "B1", "C1", "D1"]
+  tab.click("Undo")
+  expect order(tab) == ["B1", "C1", "A1", "D1"]
+}
+
+test "a recount that still differs moves its line, until it's cleared" {
+  tab = open_list(true)
+  type_recount(tab, "PIN on C1", "0")
+  expect order(tab) == ["C1", "B1", "A1", "D1"]
+  type_recount(tab, "PIN on C1", "")
+  expect order(tab) == ["B1", "C1", "A1", "D1"]
+}
+
+test "a recount that isn't a count changes nothing" {
+  tab = open_list(true)
+  type_recount(tab, "PIN on C1", "89")
+  type_recount(tab, "PIN on C1", each("-1", "ninety", "4006381333931"))
+  expect tab.texts(css("#unexplained b")) == ["$71.00"]
+}
