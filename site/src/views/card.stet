@@ -9,7 +9,7 @@ import ./diagram { Diagram }
 import ./tags { Outcome }
 import ./wording
 
-pub view Card(offer: Offer) {
+pub view Card(offer: Offer, ...article) {
   var quantity: Quantity? = offer.explanation.quantity
   live most = offer.explanation.quantity
   live chosen: Explanation? = if @quantity is some(quantity) and quantity <= @most {
@@ -21,7 +21,7 @@ pub view Card(offer: Offer) {
   live shown = @chosen else offer.explanation
   live likelihood = offer.lead.likelihood()
 
-  <article class="offer" aria-label={wording.sentence(offer.explanation)}>
+  <article class="offer" aria-label={wording.sentence(offer.explanation)} ...>
     <header>
       <h3>{wording.title(@shown.cause)}</h3>
       <span

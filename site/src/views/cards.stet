@@ -1,12 +1,14 @@
 // The cards that are waiting for an answer.
+import icons { Icon }
 import widgets/dialog
 import ../matching/offers { Offer }
-import ../rules/explanation { Explanation }
+import ../rules/explanation { Cause, Explanation }
 import ../rules/ledger { Ledger }
 import ../rules/worth
 import ../session
 import ./amounts { money }
 import ./card { Card }
+import ./shelf_map { ShelfMap }
 import ./wording { Kind, kind_of }
 
 const cards_at_a_time = 30
@@ -16,6 +18,10 @@ fn in_order(waiting: [Offer], books: Ledger) -> List<Offer> {
   waiting.sorted_by(
     it => (Int(it.lead.likelihood()), -worth.explained_by(books, it.explanation).units)
   )
+}
+
+fn is_on(offer: Offer, shelf: Text?) -> Bool {
+  shelf is none or offer.explanation.cause.places().any(place => place.shelf == shelf)
 }
 
 action confirm_all(explanations: List<Explanation>) {
@@ -29,46 +35,83 @@ action confirm_all(explanations: List<Explanation>) {
   }
 }
 
-pub view Cards() {
+pub view Cards(on.finish) {
   var kind: Kind? = none
+  var shelf: Text? = none
+  var pointed_at: Cause? = none
   var limit = cards_at_a_time
-  live waiting = in_order(session.proposal.offers, session.ledger)
+  live waiting = in_order(session.proposal.offers, session.ledger).filter(it => is_on(it, @shelf))
   live listed = @waiting.filter(it => @kind is none or @kind == kind_of(it.explanation.cause))
+  live drawn: List<Offer> = @listed[..min(@limit, @listed.size)]
   live likely = @listed.filter(it => it.lead.likelihood() == :likely).map(it => it.explanation)
 
-  <section class="stack" tabindex="-1" aria-label="Cards">
-    <div class="row">
-      <div class="kinds" role="group" aria-label="Kinds of card">
-        <button class="small" aria-pressed={@kind is none} on.click={@kind = none}>
-          "All {@waiting.size}"
-        </button>
-        for each in Kind.all {
-          <button class="small" aria-pressed={@kind == each} on.click={@kind = each}>
-            "{each.label} {@waiting.count(it => kind_of(it.explanation.cause) == each)}"
+  <div class="beside-map">
+    <section class="stack" tabindex="-1" aria-label="Cards">
+      <div class="row">
+        <Filters waiting={@waiting} kind={edit @kind} shelf={edit @shelf}/>
+        if @likely.size > 1 {
+          <button class="outlined small end" on.click={confirm_all(@likely)}>
+            <Icon name={icons.check_check}/>"Confirm {@likely.size} likely"
           </button>
         }
       </div>
-      if @likely.size > 1 {
-        <button class="outlined small end" on.click={confirm_all(@likely)}>
-          "Confirm {@likely.size} likely"
+      if @listed.is_empty() { <NoCards on.finish={on.finish()}/> }
+      <div class="cards">
+        for offer in @drawn key offer.explanation {
+          <Card
+            offer={offer}
+            on.pointerenter={@pointed_at = offer.explanation.cause}
+            on.pointerleave={@pointed_at = none}
+          />
+        }
+      </div>
+      if @listed.size > @limit {
+        <button class="outlined" on.click={@limit += cards_at_a_time}>"Show more cards"</button>
+      }
+      if not session.dismissed.is_empty() {
+        <button class="ghost" on.click={session.restore_dismissed()}>
+          "Bring back {session.dismissed.size.with_noun("dismissed card", "dismissed cards")}"
         </button>
       }
-    </div>
-    if @listed.is_empty() {
-      <p class="empty">"No cards are waiting here."</p>
-    }
-    <div class="cards">
-      for offer in @listed[..min(@limit, @listed.size)] key offer.explanation {
-        <Card offer={offer}/>
-      }
-    </div>
-    if @listed.size > @limit {
-      <button class="outlined" on.click={@limit += cards_at_a_time}>"Show more cards"</button>
-    }
-    if not session.dismissed.is_empty() {
-      <button class="ghost" on.click={session.restore_dismissed()}>
-        "Bring back {session.dismissed.size.with_noun("dismissed card", "dismissed cards")}"
+    </section>
+    <ShelfMap
+      causes={@drawn.map(it => it.explanation.cause)}
+      pointed_at={@pointed_at}
+      chosen={edit @shelf}
+    />
+  </div>
+}
+
+view Filters(waiting: List<Offer>, edit kind: Kind?, edit shelf: Text?) {
+  <div class="kinds" role="group" aria-label="Which cards to show">
+    <button class="small" aria-pressed={@kind is none} on.click={@kind = none}>
+      "All {waiting.size}"
+    </button>
+    for each in Kind.all {
+      <button class="small" aria-pressed={@kind == each} on.click={@kind = each}>
+        "{each.label} {waiting.count(it => kind_of(it.explanation.cause) == each)}"
       </button>
     }
-  </section>
+    if @shelf is some(name) {
+      <button class="small picked" aria-label="Show every shelf" on.click={@shelf = none}>
+        "Only {name}"<Icon name={icons.x}/>
+      </button>
+    }
+  </div>
+}
+
+view NoCards(on.finish) {
+  <div class="empty">
+    if not session.proposal.offers.is_empty() {
+      <p>"No cards match that choice."</p>
+    } else if session.to_recount.is_empty() {
+      <Icon name={icons.party_popper}/>
+      <h2>"Nothing is left to explain"</h2>
+    } else {
+      <Icon name={icons.clipboard_list}/>
+      <h2>"No cards are waiting"</h2>
+      <p>"What's still unexplained needs another look at the shelves."</p>
+      <button class="primary" on.click={on.finish()}>"Go to the recount list"</button>
+    }
+  </div>
 }

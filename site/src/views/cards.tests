@@ -77,3 +77,14 @@ test "confirming the likely cards tells their gains and losses first, and leaves
   tab.click("Confirm them")
   expect tab.texts(css(".offer .badge")) == ["Possible", "Possible", "Possible", "Long shot"]
 }
+
+test "after the last card, the page leads on to the recount list" {
+  tab = open_count(belt_books, belt_count)
+  tab.click("Confirm")
+  tab.click("Go to the recount list")
+  expect tab.texts(css("tbody .code")) == ["VB-A54"]
+}
+
+test "a count that agrees has nothing to explain" {
+  expect open_count("NUT,A1,5,1", "NUT,A1,5").is_visible("Nothing is left to explain")
+}

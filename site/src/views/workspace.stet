@@ -41,7 +41,7 @@ pub view Workspace() {
     </tabs.Tabs>
     <tabs.Panel id="work">
       match @selected {
-        :explain => <Cards/>
+        :explain => <Cards on.finish={@selected = :recount}/>
         :corrections => <Corrections/>
         :recount => <RecountList/>
         :lines => <AllLines/>
