@@ -55,6 +55,7 @@ h1, h2, h3, p { margin-block: 0; }
 .aside { display: block; color: var(--muted-foreground); font-weight: 400; }
 
 .report {
+  --background: var(--card);
   display: grid;
   grid-template-columns: minmax(0, 1fr);
   gap: 1rem;
@@ -64,7 +65,11 @@ h1, h2, h3, p { margin-block: 0; }
   background: var(--card);
 }
 
+/* On the right, toasts would cover the fields for recounts. */
+.toasts { --toasts-inset: auto auto 1rem 1rem; }
+
 @media print {
+  * { outline: none; }
   :root { --paper: white; --gutter: 0; }
   .top-bar, .screen-only, [role="tablist"] { display: none; }
   .report { padding: 0; border: 0; }

@@ -1,5 +1,5 @@
 import test_tabs { css, open_tab }
-import ./pages { open_sample }
+import ./pages { confirm_likely, go_to, open_sample }
 
 with test_tabs
 
@@ -29,4 +29,16 @@ test "two tabs share their decisions, and neither can undo the other's" {
   second.click(css(".offer:first-child .primary"))
   first.press("ctrl+z")
   expect first.is_visible("All 12") and second.is_visible("All 12")
+}
+
+test "every screen fits a phone" {
+  tab = open_tab("/")
+  tab.resize(360, 740)
+  expect not tab.overflows_horizontally(css("html"))
+  tab.click("Try a sample storeroom")
+  confirm_likely(tab)
+  for name in ["Explain", "Corrections", "Recount", "All lines"] {
+    go_to(tab, name)
+    expect not tab.overflows_horizontally(css("html"))
+  }
 }

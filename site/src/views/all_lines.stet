@@ -10,8 +10,8 @@ import ./tags { Difference, DownloadButton, Item, Shelf }
 pub view AllLines() {
   live rows = session.ledger.balances.values().map(line_row)
   live columns = [
-    column("code", "Item", also_shows: ["name"]),
-    column("shelf", "Shelf"),
+    column("code", "Item", cell_class: "wrap", also_shows: ["name"]),
+    column("shelf", "Shelf", cell_class: "card-top"),
     column("book", "Books"),
     column("corrected", "+ Corrections"),
     column("unexplained", "+ Unexplained"),

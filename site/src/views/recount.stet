@@ -33,13 +33,13 @@ fn enter(place: Place, counted: Recount?) {
 pub view RecountList() {
   live rows = session.to_recount.map(line_row)
   live columns = [
-    column("code", "Item", also_shows: ["name"]),
-    column("shelf", "Shelf"),
+    column("code", "Item", width: 280, cell_class: "wrap", also_shows: ["name"]),
+    column("shelf", "Shelf", cell_class: "card-top"),
     column("at_stake", "Money"),
     column("unexplained", "Unexplained"),
     column("book", "Books"),
     column("counted", "Count"),
-    column("note", "Note", sortable: false, cell_class: "wrap"),
+    column("note", "Note", sortable: false, width: 170, cell_class: "wrap"),
     column("again", "Recount", has_data: false),
   ]
   live table = data_table.table(@rows, row => json.encode(row.place()), @columns, is_paged: false)

@@ -4,6 +4,7 @@
   background: var(--label);
   color: var(--label-ink);
   font: 700 0.78rem var(--mono);
+  white-space: nowrap;
 }
 
 .difference { font-variant-numeric: tabular-nums; }
