@@ -80,7 +80,10 @@ fn split(text: Str) -> List<Row> {
 }
 
 fn roles_by_heading(cells: [Text], side: Side) -> List<Role> {
-  keys = cells.map(cell => cell.lower_ascii().bytes.filter(byte => byte is 'a'..='z').utf8_lossy())
+  // Digits are kept, so that a row such as "ITEM-1, BIN-2" isn't taken for the headings.
+  keys = cells.map(
+    cell => cell.lower_ascii().bytes.filter(byte => byte is 'a'..='z' | '0'..='9').utf8_lossy()
+  )
   var roles = List.filled(cells.size, Role.ignored)
   for role in side.roles() {
     own = if role == :quantity { own_quantity_headings(side) } else { "" }
@@ -101,12 +104,20 @@ fn is_heading(row: Row, side: Side) -> Bool {
 
 const most_title_lines = 10
 
+fn find_headings(rows: [Row], side: Side) -> Int? {
+  top = rows[..min(rows.size, most_title_lines + 1)]
+  if top.find_where(row => is_heading(row, side)) is some(at) { return at }
+
+  // A first row without a digit can't be stock, so it's headings in words that we don't know.
+  has_digit = (try rows.first()).cells.any(cell => cell.bytes.any(byte => byte.is_digit()))
+  if has_digit or rows.size == 1 { none } else { 0 }
+}
+
 // Without headings, the columns are taken to be in the order of `side.roles()`.
 pub fn read_grid(text: Str, side: Side) -> Grid {
   rows = split(text)
   var grid = Grid { roles: side.roles(), rows }
-  top = rows[..min(rows.size, most_title_lines + 1)]
-  if top.find_where(row => is_heading(row, side)) is some(at) {
+  if find_headings(rows, side) is some(at) {
     headings = rows[at].cells
     grid = Grid {
       headings,

@@ -20,6 +20,15 @@ test "without headings, the first row is kept" {
   expect grid.lacking(:books) == [:cost]
 }
 
+test "stock that's named like a heading is still stock" {
+  expect read_grid("ITEM-1,BIN-1,5\nITEM-2,BIN-2,6", :count).column(:quantity) == ["5", "6"]
+}
+
+test "headings in another language are left for a person to match" {
+  grid = read_grid("Fach;Artikel;Menge\nA1;BOLT;5", :count)
+  expect grid.rows.size == 1 and grid.lacking(:count) == [:code, :shelf, :quantity]
+}
+
 test "quoted commas and inch marks both survive" {
   expect read_grid(`B,A1,5,"Bolt, M8"`, :count).column(:name) == ["Bolt, M8"]
   expect read_grid("P\tA1\t5\tPipe 1/2\"\nQ\tA1\t6\tPipe 3/4\"", :count).column(:name)
