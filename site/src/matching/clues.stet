@@ -3,6 +3,7 @@
 import ../rules/explanation { Cause }
 
 pub table Clue    | weight: Int | text: Str {
+  by_hand         | 7           | "You paired these yourself"
   same_item       | 6           | "It's the same item"
   item_adds_up    | 3           | "Its total over all shelves is right"
   same_shapes     | 3           | "The codes look the same when written"

@@ -4,7 +4,7 @@ import ../rules/ledger { Ledger }
 import ../rules/stock { Line, Place }
 import ./cartons { carton_leads }
 import ./clues { Lead }
-import ./pairs { pair_leads }
+import ./pairs { one_for_one, pair_leads }
 
 pub data Offer { explanation: Explanation, lead: Lead }
 
@@ -17,7 +17,7 @@ pub fn ranked_leads(lines: [Line]) -> List<Lead> {
 }
 
 // The most that this cause could explain of what's still unexplained.
-pub fn fullest(ledger: Ledger, cause: Cause) -> Explanation? {
+fn fullest(ledger: Ledger, cause: Cause) -> Explanation? {
   var most = Int.max_value()
   if cause.short() is some(short) { most = -ledger.unexplained(short) / cause.missing_each() }
   if cause.over() is some(over) {
@@ -61,4 +61,9 @@ pub fn propose(ledger: Ledger, leads: [Lead], dismissed: [Cause]) -> Proposal {
   // Some lines only come to whole cartons once their other differences are explained.
   proposal.consider(carton_leads(proposal.if_confirmed), turned_down)
   proposal
+}
+
+pub fn by_hand(ledger: Ledger, short: Place, over: Place) -> Offer? {
+  cause = try one_for_one(try ledger.line(short), try ledger.line(over))
+  Offer { explanation: try fullest(ledger, cause), lead: Lead { cause, clues: [:by_hand] } }
 }

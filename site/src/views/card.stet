@@ -9,7 +9,7 @@ import ./diagram { Diagram }
 import ./tags { Outcome }
 import ./wording
 
-pub view Card(offer: Offer, ...article) {
+pub view Card(offer: Offer, can_dismiss: Bool = true, on.confirm, ...article) {
   var quantity: Quantity? = offer.explanation.quantity
   live most = offer.explanation.quantity
   live chosen: Explanation? = if @quantity is some(quantity) and quantity <= @most {
@@ -20,6 +20,11 @@ pub view Card(offer: Offer, ...article) {
 
   live shown = @chosen else offer.explanation
   live likelihood = offer.lead.likelihood()
+
+  fn confirm() {
+    session.confirm([@shown])
+    on.confirm()
+  }
 
   <article class="offer" aria-label={wording.sentence(offer.explanation)} ...>
     <header>
@@ -47,7 +52,7 @@ pub view Card(offer: Offer, ...article) {
     </ul>
     <Outcome explanation={@shown}/>
     <footer>
-      <button class="primary" disabled={@chosen is none} on.click={session.confirm([@shown])}>
+      <button class="primary" disabled={@chosen is none} on.click={confirm()}>
         <Icon name={icons.check}/>"Confirm"
       </button>
       if @most > 1 {
@@ -59,7 +64,9 @@ pub view Card(offer: Offer, ...article) {
         />
         <small class.danger={@chosen is none}>"of {units(@most)}"</small>
       }
-      <button class="ghost" on.click={session.dismiss(@shown.cause)}>"Dismiss"</button>
+      if can_dismiss {
+        <button class="ghost" on.click={session.dismiss(@shown.cause)}>"Dismiss"</button>
+      }
     </footer>
   </article>
 }

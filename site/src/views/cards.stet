@@ -7,6 +7,7 @@ import ../rules/ledger { Ledger }
 import ../rules/worth
 import ../session
 import ./amounts { money }
+import ./by_hand { PairByHand }
 import ./card { Card }
 import ./shelf_map { ShelfMap }
 import ./wording { Kind, kind_of }
@@ -39,18 +40,23 @@ pub view Cards(on.finish) {
   var kind: Kind? = none
   var shelf: Text? = none
   var pointed_at: Cause? = none
+  var is_pairing = false
   var limit = cards_at_a_time
   live waiting = in_order(session.proposal.offers, session.ledger).filter(it => is_on(it, @shelf))
   live listed = @waiting.filter(it => @kind is none or @kind == kind_of(it.explanation.cause))
   live drawn: List<Offer> = @listed[..min(@limit, @listed.size)]
   live likely = @listed.filter(it => it.lead.likelihood() == :likely).map(it => it.explanation)
 
+  if @is_pairing { <PairByHand on.close={@is_pairing = false}/> }
   <div class="beside-map">
     <section class="stack" tabindex="-1" aria-label="Cards">
       <div class="row">
         <Filters waiting={@waiting} kind={edit @kind} shelf={edit @shelf}/>
+        <button class="ghost small end" on.click={@is_pairing = true}>
+          <Icon name={icons.link}/>"Pair by hand"
+        </button>
         if @likely.size > 1 {
-          <button class="outlined small end" on.click={confirm_all(@likely)}>
+          <button class="outlined small" on.click={confirm_all(@likely)}>
             <Icon name={icons.check_check}/>"Confirm {@likely.size} likely"
           </button>
         }
