@@ -65,6 +65,8 @@ h1, h2, h3, p { margin-block: 0; }
   background: var(--card);
 }
 
+[role="option"] { padding-block: 0.3rem; }
+
 /* On the right, toasts would cover the fields for recounts. */
 .toasts { --toasts-inset: auto auto 1rem 1rem; }
 

@@ -56,7 +56,7 @@ pub fn compare(sheets: Pastes, currency_code: Str) {
 
 pub fn start_over() { change(it => it = Work { currency: it.currency }) }
 
-pub fn confirm(explanations: [Explanation]) {
+pub fn confirm(explanations: List<Explanation>) {
   accepted = replay(@lines, @ledger.confirmed + explanations).confirmed
   change(it => it.confirmed = accepted)
 }

@@ -9,6 +9,10 @@ pub data Entry { place: Place, quantity: Int, name: Text, cost: Cost?, pack: Pac
 // `code` is empty if the line has none.
 pub data Problem { key line: Int, code: Text, reason: Text }
 
+pub fn Problem.describe(self) -> Text {
+  if @code.is_empty() { "Line {@line}: {@reason}" } else { "Line {@line}, {@code}: {@reason}" }
+}
+
 pub data Sheet { grid: Grid, entries: List<Entry> = [], problems: List<Problem> = [] }
 
 type Unreadable { reason: Text }

@@ -23,7 +23,7 @@ pub view PairByHand(on.close) {
       <Picker label="Surplus" is_short={false} picked={edit @over}/>
       if @short is some(short) and @over is some(over) {
         if offers.by_hand(session.ledger, short, over) is some(offer) {
-          <Card key={offer.explanation} offer={offer} can_dismiss={false} on.confirm={on.close()}/>
+          <Card key={offer.explanation} offer={offer} is_suggested={false} on.confirm={on.close()}/>
         } else if session.ledger.line(over)?.cost is none {
           <p class="alert warning">
             "{over.code} has no cost, so there's no telling the gain or loss. Add it to the books with a quantity of 0."

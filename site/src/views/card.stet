@@ -9,7 +9,7 @@ import ./diagram { Diagram }
 import ./tags { Outcome }
 import ./wording
 
-pub view Card(offer: Offer, can_dismiss: Bool = true, on.confirm, ...article) {
+pub view Card(offer: Offer, is_suggested: Bool = true, on.confirm, ...article) {
   var quantity: Quantity? = offer.explanation.quantity
   live most = offer.explanation.quantity
   live chosen: Explanation? = if @quantity is some(quantity) and quantity <= @most {
@@ -29,13 +29,15 @@ pub view Card(offer: Offer, can_dismiss: Bool = true, on.confirm, ...article) {
   <article class="offer" aria-label={wording.sentence(offer.explanation)} ...>
     <header>
       <h3>{wording.title(@shown.cause)}</h3>
-      <span
-        class="badge"
-        class.success={@likelihood == :likely}
-        class.warning={@likelihood == :possible}
-      >
-        {@likelihood.label}
-      </span>
+      if is_suggested {
+        <span
+          class="badge"
+          class.success={@likelihood == :likely}
+          class.warning={@likelihood == :possible}
+        >
+          {@likelihood.label}
+        </span>
+      }
     </header>
     <p class="sentence">
       "{wording.sentence(@shown)} That explains "
@@ -64,7 +66,7 @@ pub view Card(offer: Offer, can_dismiss: Bool = true, on.confirm, ...article) {
         />
         <small class.danger={@chosen is none}>"of {units(@most)}"</small>
       }
-      if can_dismiss {
+      if is_suggested {
         <button class="ghost" on.click={session.dismiss(@shown.cause)}>"Dismiss"</button>
       }
     </footer>

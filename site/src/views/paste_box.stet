@@ -49,6 +49,7 @@ pub view PasteBox(side: Side, edit paste: Paste, found: Sheet) {
         <Icon name={icons.folder_open}/>"Open a CSV"
       </uploads.FileButton>
     </header>
+    // Excel copies a picture along with its cells, so a paste is kept from the drop zone.
     <textarea
       aria-label={side.title}
       placeholder={example(side)}
@@ -56,6 +57,7 @@ pub view PasteBox(side: Side, edit paste: Paste, found: Sheet) {
       wrap="off"
       value={@paste.text}
       on.input={retype(value)}
+      on.paste={event.stop_propagation()}
     ></textarea>
     if not @file_problem.is_empty() { <p class="alert danger" role="alert">{@file_problem}</p> }
     if not found.grid.rows.is_empty() {
@@ -95,7 +97,7 @@ view Verdict(side: Side, found: Sheet) {
     } else {
       <p class="status warning">"Choose a column for: {@lacking.join(", ")}"</p>
     }
-    <Remarks class="problems" remarks={found.problems.map(it => "Line {it.line}: {it.reason}")}/>
+    <Remarks class="problems" remarks={found.problems.map(it => it.describe())}/>
     <Remarks class="notes" remarks={found.notes()}/>
   </div>
 }

@@ -1,5 +1,6 @@
 // Where both sheets are pasted. Nothing is saved until they're compared.
 import icons { Icon }
+import widgets/toasts
 import ../reading/numbers { NumberStyle }
 import ../sample/sample
 import ../session
@@ -9,6 +10,10 @@ const currencies: List<Text> = [
   "USD", "EUR", "GBP", "CAD", "AUD", "CHF", "SEK", "PLN", "INR", "JPY", "CNY", "BRL", "MXN", "ZAR",
 ]
 
+fn decision_count() -> Int {
+  session.ledger.confirmed.size + session.dismissed.size + session.recounts.size
+}
+
 pub view PasteScreen(on.close) {
   var draft = session.pasted
   var currency = session.currency
@@ -17,7 +22,16 @@ pub view PasteScreen(on.close) {
 
   fn compare() {
     if @reading.obstacle() is not none { return }
+    before = decision_count()
     session.compare(@draft, @currency)
+    dropped = before - decision_count()
+    if dropped > 0 {
+      toasts.show(
+        "Took back {dropped.with_noun("decision", "decisions")} about lines that changed.",
+        kind: :warning,
+      )
+    }
+
     on.close()
   }
 

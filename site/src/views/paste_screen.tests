@@ -31,7 +31,7 @@ test "an unreadable line is pointed out, and its item is left out" {
   tab = open_tab("/")
   tab.type("The books", "BOLT,A1,5,1\nNUT,A1,5,1")
   tab.type("The count", "BOLT,A1,4\n\nNUT,A1,lots")
-  expect tab.texts(css(".problems li")) == ["Line 3: “lots” isn't a whole number."]
+  expect tab.texts(css(".problems li")) == ["Line 3, NUT: “lots” isn't a whole number."]
   tab.click("Find explanations")
   expect tab.has_text(css(".alert"), "1 pasted line couldn't be read.")
   expect tab.texts(css("h1")) == ["1 of 1 line still to explain"]
@@ -64,4 +64,18 @@ test "an edit that's canceled changes nothing" {
   expect tab.texts(css("h1")) == ["1 of 1 line still to explain"]
   tab.click("Edit sheets")
   expect tab.value("The count") == "BOLT,A1,4"
+}
+
+test "an edit says when it takes a decision back, and leaves the others" {
+  tab = open_count("BOLT,A1,5,1\nNUT,C1,4,1", "BOLT,A2,5\nNUT,C2,4")
+  tab.click("Confirm 2 likely")
+  tab.click("Confirm them")
+  tab.click("Edit sheets")
+  tab.type("The count", "")
+  tab.paste("The count", "BOLT\tA2\t5\nNUT\tC2\t3")
+  tab.type("Currency", "EUR")
+  tab.click("Find explanations")
+  expect tab.is_visible("Took back 1 decision about lines that changed.")
+  expect tab.texts(css(".legend li"))
+    == ["€10.00 explained", "€6.00 on cards", "€1.00 with no card"]
 }
