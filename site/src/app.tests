@@ -1,5 +1,5 @@
 import test_tabs { css, open_tab }
-import ./pages { confirm_likely, go_to, open_sample }
+import ./pages { confirm_likely, downloaded_lines, go_to, open_count, open_sample }
 
 with test_tabs
 
@@ -41,4 +41,32 @@ test "every screen fits a phone" {
     go_to(tab, name)
     expect not tab.overflows_horizontally(css("html"))
   }
+}
+
+test "a storeroom with hundreds of differences is worked through" {
+  set_time_limit(120s)
+  var books = "", count = ""
+  for i in 0..2000 {
+    books.add("P{i},A-{i},20,2\n")
+    count.add(match i % 10 {
+      0 => "P{i},A-{i},15\nP{i},A-{i + 1},5\n"
+      5 => "P{i},A-{i},19\n"
+      else => "P{i},A-{i},20\n"
+    })
+  }
+
+  tab = open_count(books, count)
+  expect tab.texts(css("h1")) == ["600 of 2,200 lines still to explain"]
+  tab.click("Show more cards")
+  expect tab.count(css(".offer")) == 60
+  tab.click("Confirm 200 likely")
+  tab.click("Confirm them")
+  expect tab.texts(css("#unexplained b")) == ["$400.00"]
+  go_to(tab, "Recount")
+  expect downloaded_lines(tab).size == 201
+}
+
+test "clicking around at random breaks nothing" {
+  set_time_limit(120s)
+  open_sample().run_random_steps(80)
 }

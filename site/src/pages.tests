@@ -10,8 +10,8 @@ pub fn open_sample() -> BrowserTab {
 
 pub fn open_count(books: Str, count: Str) -> BrowserTab {
   tab = open_tab("/")
-  tab.type("The books", books)
-  tab.type("The count", count)
+  tab.paste("The books", books)
+  tab.paste("The count", count)
   tab.click("Find explanations")
   tab
 }

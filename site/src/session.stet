@@ -56,9 +56,11 @@ pub fn compare(sheets: Pastes, currency_code: Str) {
 
 pub fn start_over() { change(it => it = Work { currency: it.currency }) }
 
-pub fn confirm(explanations: List<Explanation>) {
-  accepted = replay(@lines, @ledger.confirmed + explanations).confirmed
-  change(it => it.confirmed = accepted)
+pub fn confirm(explanations: [Explanation]) {
+  var after = copy @ledger
+  for each in explanations { _ = after.confirm(each) }
+
+  change(it => it.confirmed = copy after.confirmed)
 }
 
 pub fn withdraw(explanation: Explanation) {

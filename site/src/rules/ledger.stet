@@ -55,6 +55,13 @@ fn Ledger.is_priced(self, place: Place) -> Bool { @balances.get(place)?.line.cos
 
 // Whether these are the right kinds of line for the cause, whatever their quantities.
 pub fn Ledger.suits(self, cause: Cause) -> Bool {
+  // Two different items that both have a cost can only be paired in a way that has a gain or loss.
+  claim if result and cause.short() is some(short) and cause.over() is some(over) {
+    short.code == over.code
+      or @line(over)?.cost is none
+      or cause is :mix_up(_, _) | :unpacked(_, _, _) | :packed(_, _, _)
+  }
+
   match cause {
     :wrong_shelf(short, over) => short.code == over.code
     :mistyped(short, over) => short.shelf == over.shelf and not @is_priced(over)
@@ -67,6 +74,12 @@ pub fn Ledger.suits(self, cause: Cause) -> Bool {
 
 // Whether all the units that this would explain are still unexplained.
 pub fn Ledger.has_room_for(self, explanation: Explanation) -> Bool {
+  // Nothing is refused unless some line would have too much explained.
+  claim result == every place: Place {
+    explanation.missing_at(place) <= max(-@unexplained(place), 0)
+      and explanation.extra_at(place) <= max(@unexplained(place), 0)
+  }
+
   if explanation.cause.short() is some(short) and @unexplained(short) > -explanation.missing() {
     return false
   }

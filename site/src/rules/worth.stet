@@ -39,6 +39,18 @@ pub fn gain(ledger: Ledger, explanation: Explanation) -> Money {
       and (result > 0) == (found > lost)
   }
 
+  claim if explanation.cause is :unpacked(carton, single, pack) {
+    result.units
+      == (pack * cost_at(ledger, single).units - cost_at(ledger, carton).units)
+        * explanation.quantity
+  }
+
+  claim if explanation.cause is :packed(single, carton, pack) {
+    result.units
+      == (cost_at(ledger, carton).units - pack * cost_at(ledger, single).units)
+        * explanation.quantity
+  }
+
   claim if explanation.cause is :wrong_shelf(_, _) { result == 0 }
 
   if not swaps_items(explanation.cause) { return 0 }

@@ -71,6 +71,8 @@ test "a recount that still differs moves its line, until it's cleared" {
 test "a recount that isn't a count changes nothing" {
   tab = open_list(true)
   type_recount(tab, "PIN on C1", "89")
-  type_recount(tab, "PIN on C1", each("-1", "ninety", "4006381333931"))
-  expect tab.texts(css("#unexplained b")) == ["$71.00"]
+  for text in ["-1", "ninety", "4006381333931"] {
+    type_recount(tab, "PIN on C1", text)
+    expect tab.texts(css("#unexplained b")) == ["$71.00"]
+  }
 }
