@@ -15,12 +15,12 @@ test "a mix-up's card shows both lines, the evidence and the loss" {
     == ["Books 18, count 10", "This leaves −2", "Books 14, count 20"]
   expect tab.texts(css(".bin mark")) == ["5", "4", "4", "5"]
   expect tab.texts(css(".clues .against")) == ["The differences only partly cancel"]
-  expect tab.texts(css(".outcome > *")) == ["Loss of $21.00", "6 × $12.75 out, 6 × $9.25 in"]
+  expect tab.texts(css(".outcome.short > *")) == ["Loss of $21.00", "6 × $12.75 out, 6 × $9.25 in"]
 }
 
 test "a mix-up shows a gain of far less than a cent" {
   tab = open_count("PIN-12,A1,9,0.0101\nPIN-21,A1,9,0.0102", "PIN-12,A1,7\nPIN-21,A1,11")
-  expect tab.texts(css(".outcome b")) == ["Gain of $0.0002"]
+  expect tab.texts(css(".outcome.over b")) == ["Gain of $0.0002"]
 }
 
 test "a miscount's card draws its cartons" {

@@ -76,3 +76,11 @@ test "a recount that isn't a count changes nothing" {
     expect tab.texts(css("#unexplained b")) == ["$71.00"]
   }
 }
+
+test "a recount that's worth too much to add up is refused" {
+  tab = open_count("JET,A1,2,900000000", "JET,A1,1")
+  go_to(tab, "Recount")
+  type_recount(tab, "JET on A1", "9999999")
+  expect tab.is_visible("That many would be worth too much to add up.")
+  expect tab.texts(css("#unexplained b")) == ["$900,000,000.00"]
+}

@@ -29,3 +29,9 @@ test "pointing at a card lights up its shelves" {
   tab.hover(css(".offer:first-child h3"))
   expect tab.texts(css(".tile.lit")) == ["02", "03"]
 }
+
+test "a shelf with more money at stake has a deeper color" {
+  tab = open_count("NUT,A1,26,1\nMOP,B7,1,1", "NUT,A1,1\nMOP,B7,2")
+  expect tab.attribute(css(".tile.is-short i"), "style") == "opacity: 0.55;"
+  expect tab.attribute(css(".tile.is-over i"), "style") == "opacity: 0.11;"
+}
