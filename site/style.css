@@ -55,14 +55,13 @@ h1, h2, h3, p { margin-block: 0; }
 .aside { display: block; color: var(--muted-foreground); font-weight: 400; }
 
 .report {
-  --background: var(--card);
   display: grid;
   grid-template-columns: minmax(0, 1fr);
   gap: 1rem;
   padding: clamp(0.75rem, 2vw, 1.4rem);
   border: 1px solid var(--border);
   border-radius: var(--panel-radius);
-  background: var(--card);
+  background: var(--background);
 }
 
 [role="option"] { padding-block: 0.3rem; }
@@ -72,6 +71,7 @@ h1, h2, h3, p { margin-block: 0; }
 
 @media print {
   * { outline: none; }
+  th { vertical-align: middle; white-space: nowrap; }
   :root { --paper: white; --gutter: 0; }
   .top-bar, .screen-only, [role="tablist"] { display: none; }
   .report { padding: 0; border: 0; }
