@@ -29,14 +29,14 @@ These are proved for all inputs, for calls that return:
 - A correction's changes bring the books and the count together by just what was explained. A miscount never changes the books.
 - "New count" clears the work only after you've said yes. This relies on Stet's experimental model of a page.
 
-The rest is only tested: reading and joining the sheets, finding and ranking the cards, how many units a carton stands for, the totals, recounts, saving, undo, the downloads, and everything that's drawn.
+The rest is only tested: reading and joining the sheets, finding and ranking the cards, which lines and how many units each kind of explanation takes, the totals, recounts, saving, undo, the downloads, and everything that's drawn.
 
 ## What else you'll notice
 
 - Codes and shelves are put in capitals, and repeated lines are added together. A line that's only on one sheet is 0 on the other.
 - If a line can't be read and you go on, its whole item is left out, with a warning. A quantity above 9,999,999 is taken for a stray barcode.
-- A code that isn't in the books has no cost, so it adds nothing to the totals. To give it one, add it to the books with a quantity of 0.
-- Money unexplained is shortages *plus* surpluses. It's kept to four decimals and shown in cents, so figures on screen may be a cent from their total.
+- A code that isn't in the books has no cost, so it adds nothing to the totals. It can only be explained as another code on its shelf that was written wrong. To give it a cost, add it to the books with a quantity of 0.
+- Money unexplained is shortages *plus* surpluses. It's kept to four decimals and shown in cents, so figures on screen may not add up to the last cent.
 - Shelves are neighbors if their names are one step apart in one number or single letter, as A-03 is from A-04 and B-03. A code that ends in -BX, -CTN or the like is the carton of the code without it.
 - A move changes the shelf in the books, so the goods should stay where they were counted.
 - A recount takes back any correction that no longer fits. Editing the sheets takes back the decisions about lines whose figures changed.
