@@ -2,6 +2,9 @@ input { width: 5.5rem; text-align: end; }
 
 @media screen {
   .long { max-height: 78vh; }
+
+  /* On a tablet the table scrolls sideways, and the fields have to stay in reach. */
+  .long :global(tr > :last-child) { position: sticky; right: 0; }
 }
 
 @media print {

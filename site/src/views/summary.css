@@ -19,6 +19,10 @@
 .progress { display: grid; flex: 1 1 22rem; gap: 0.55rem; }
 h1 { font-size: 1rem; letter-spacing: 0; }
 
+@media (max-width: 64rem) {
+  .progress { flex-basis: 100%; order: 1; }
+}
+
 .bar { display: flex; height: 1.1rem; overflow: hidden; border-radius: 4px; background: var(--secondary); }
 @media (prefers-reduced-motion: no-preference) {
   .bar span { transition: flex-grow 400ms; }
