@@ -37,7 +37,11 @@ pub fn Cause.over(self) -> Place? {
   }
 }
 
-pub fn Cause.places(self) -> List<Place> { [@short(), @over()].filter_map(place => place) }
+pub fn Cause.places(self) -> List<Place> {
+  claim every place: Place { result.has(place) == (@short() == place or @over() == place) }
+
+  [@short(), @over()].filter_map(place => place)
+}
 
 pub type Quantity = Int where it >= 1
 
@@ -72,4 +76,33 @@ pub fn Explanation.missing_at(self, place: Place) -> Int {
 
 pub fn Explanation.extra_at(self, place: Place) -> Int {
   if @cause.over() == place { @extra() } else { 0 }
+}
+
+// What the count sheet would show on a line, less what the books would, if nothing else had
+// happened. This is worked out from what each cause means, and not from the functions above.
+spec fn difference_made(explanation: Explanation, place: Place) -> Int {
+  many = explanation.quantity
+  match explanation.cause {
+    :wrong_shelf(booked, found) | :mix_up(booked, found) | :mistyped(booked, found) =>
+      units_if(place == found, many) - units_if(place == booked, many)
+    :cartons_as_singles(line, pack) => units_if(place == line, many - many * pack)
+    :singles_as_cartons(line, pack) => units_if(place == line, many * pack - many)
+    :unpacked(cartons, singles, pack) =>
+      units_if(place == singles, many * pack) - units_if(place == cartons, many)
+    :packed(singles, cartons, pack) =>
+      units_if(place == cartons, many) - units_if(place == singles, many * pack)
+  }
+}
+
+spec fn units_if(applies: Bool, units: Int) -> Int {
+  if applies { units } else { 0 }
+}
+
+// An explanation takes just the units that its mistake would have made go missing, or turn up. The
+// ledger's claims rest on this. No ledger has room for a cause that names one line twice.
+pub proof fn takes_what_it_would_cause(explanation: Explanation, place: Place) {
+  require explanation.cause.short() != explanation.cause.over()
+
+  claim explanation.missing_at(place) == max(-difference_made(explanation, place), 0)
+  claim explanation.extra_at(place) == max(difference_made(explanation, place), 0)
 }
