@@ -1,7 +1,7 @@
 // Joins the two pasted sheets into one line for each item and shelf.
 import json { Json }
 import extra/text_order
-import ../rules/stock { Line, Place, can_be_added_up }
+import ../rules/stock { Cost, Line, Place, are_joined, can_be_added_up }
 import ./grid { Grid, Role, Side, read_grid }
 import ./numbers { NumberStyle, guess_style }
 import ./sheet { Entry, Sheet, read_sheet }
@@ -32,9 +32,19 @@ pub fn Paste.retyped(self, text: Str, side: Side) -> Paste {
   Paste { text, roles: if is_same_shape { roles } else { none } }
 }
 
-pub data Reading { books: Sheet, count: Sheet, style: NumberStyle, lines: List<Line> }
+pub type Reading {
+  pub readonly books: Sheet,
+  pub readonly count: Sheet,
+  pub readonly style: NumberStyle,
+  pub readonly lines: List<Line>,
+}
+  claim are_joined(@lines)
 
 pub fn Pastes.read(self) -> Reading {
+  claim result.books == read_sheet(@books.grid(:books), :books, result.style)
+  claim result.count == read_sheet(@count.grid(:count), :count, result.style)
+  claim result.lines == join(result.books, result.count)
+
   (book_grid, count_grid) = (@books.grid(:books), @count.grid(:count))
   quantities = book_grid.column(:quantity) + count_grid.column(:quantity)
   style = @style else guess_style(quantities, book_grid.column(:cost))
@@ -58,8 +68,19 @@ pub fn Reading.obstacle(self) -> Text? {
   }
 }
 
+spec fn quantity_at(entries: [Entry], place: Place) -> Int {
+  entries.sum(it => if it.place == place { it.quantity } else { 0 })
+}
+
+spec fn first_cost(entries: [Entry], code: Str) -> Cost? {
+  entries.first_where(it => it.place.code == code)?.cost
+}
+
 // What each item is called, costs and comes in, from the first entry that says.
 fn catalog(entries: [Entry]) -> Map<Text, Entry> {
+  claim every entry in entries { result.has(entry.place.code) }
+  claim every code, item in result { item.cost == first_cost(entries, code) }
+
   var items = Map<Text, Entry>()
   for entry in entries {
     edit item = items.get_or_insert(entry.place.code, entry)
@@ -70,11 +91,38 @@ fn catalog(entries: [Entry]) -> Map<Text, Entry> {
   items
 }
 
-fn join(books: Sheet, count: Sheet) -> List<Line> {
-  entries = books.entries + count.entries
+fn add_up(books: [Entry], count: [Entry]) -> Map<Place, Line> {
+  claim every place: Place {
+    result.has(place) == (books + count).any(it => it.place == place)
+  }
+
+  claim every place, line in result {
+    line.place == place
+      and line.book == quantity_at(books, place)
+      and line.counted == quantity_at(count, place)
+      and line.cost == first_cost(books + count, place.code)
+  }
+
+  entries = books + count
   items = catalog(entries)
   var lines = Map<Place, Line>()
   for i, entry in entries {
+    invariant every place: Place {
+      lines.has(place) == entries[..i].any(it => it.place == place)
+    }
+
+    invariant every place, line in lines {
+      line.place == place and line.cost == first_cost(entries, place.code)
+    }
+
+    invariant every place: Place {
+      (lines.get(place)?.book else 0) == quantity_at(books[..min(i, books.size)], place)
+    }
+
+    invariant every place: Place {
+      (lines.get(place)?.counted else 0) == quantity_at(count[..max(i - books.size, 0)], place)
+    }
+
     item = items.get(entry.place.code) else panic("the catalog has every entry's item")
     blank = Line {
       place: entry.place,
@@ -85,7 +133,7 @@ fn join(books: Sheet, count: Sheet) -> List<Line> {
     }
 
     edit line = lines.get_or_insert(entry.place, blank)
-    if i < books.entries.size {
+    if i < books.size {
       line.book += entry.quantity
     } else {
       line.counted += entry.quantity
@@ -93,9 +141,46 @@ fn join(books: Sheet, count: Sheet) -> List<Line> {
     }
   }
 
+  lines
+}
+
+spec fn is_reported(books: Sheet, count: Sheet, code: Str) -> Bool {
+  (books.problems + count.problems).any(it => it.code == code)
+}
+
+fn join(books: Sheet, count: Sheet) -> List<Line> {
+  spec entries = books.entries + count.entries
+  claim every line in result { line.book == quantity_at(books.entries, line.place) }
+  claim every line in result { line.counted == quantity_at(count.entries, line.place) }
+  claim every line in result { line.cost == first_cost(entries, line.place.code) }
+  claim are_joined(result)
+
+  // Each entry is on a line, unless its item has a problem that was reported.
+  claim every entry in entries {
+    result.any(line => line.place == entry.place) or is_reported(books, count, entry.place.code)
+  }
+
+  // No line is made up, and none is for an item that was only partly read.
+  claim every line in result {
+    entries.any(it => it.place == line.place) and not is_reported(books, count, line.place.code)
+  }
+
+  lines = add_up(books.entries, count.entries)
+
   // Leaving out just the unreadable line would invent a difference, so its whole item goes.
   left_out = Set.of((books.problems + count.problems).map(problem => problem.code))
-  var kept = lines.values().filter(line => not left_out.has(line.place.code))
-  text_order.sort_by(edit kept, line => "{line.place.shelf} {line.place.code}")
-  kept
+  prove every code in left_out { is_reported(books, count, code) }
+  kept = lines.values().filter(line => not left_out.has(line.place.code))
+  prove lines.values().all_distinct(line => line.place)
+  prove kept.all_distinct(line => line.place)
+  prove every place, line in lines { left_out.has(place.code) or kept.has(line) }
+  spec unsorted = kept
+  in_order = kept.sorted_by(line => text_order.sort_key("{line.place.shelf} {line.place.code}"))
+  prove every line in unsorted { in_order.has(line) }
+  prove every place, _ in lines {
+    left_out.has(place.code) or in_order.any(line => line.place == place)
+  }
+
+  prove every entry in books.entries + count.entries { lines.has(entry.place) }
+  in_order
 }

@@ -42,6 +42,19 @@ fn cost_in(cell: Str, style: NumberStyle) -> Cost {
 }
 
 fn read_entry(grid: Grid, row: Row, side: Side, style: NumberStyle) -> Entry {
+  // Each figure comes from its own cell, and none is made up for a cell that can't be read.
+  claim if succeeds {
+    result.place.code == unicode.upper(grid.cell(row, :code))
+      and result.place.shelf == unicode.upper(grid.cell(row, :shelf))
+      and read_quantity(grid.cell(row, :quantity), style) == result.quantity
+  }
+
+  claim if succeeds and side == :books {
+    result.cost is not none and result.cost == read_cost(grid.cell(row, :cost), style)
+  }
+
+  claim if succeeds and side == :count { result.cost is none and result.quantity >= 0 }
+
   // An unquoted 1,200 between commas would otherwise be read as 1.
   if not grid.headings.is_empty()
       and (row.cells.find_last_where(cell => cell != "") else 0) >= grid.headings.size {
@@ -70,7 +83,21 @@ fn pack_in(cell: Str, style: NumberStyle) -> Pack? {
   if size <= most_units { Pack.of(size) } else { none }
 }
 
+spec fn entry_in(grid: Grid, row: Row, side: Side, style: NumberStyle) -> Entry? {
+  if read_entry(grid, row, side, style) returns entry { entry } else { none }
+}
+
 pub fn read_sheet(grid: Grid, side: Side, style: NumberStyle) -> Sheet {
+  claim result.grid == grid
+
+  // Once the columns are known, each row is either read or reported, and just once.
+  spec rows = if grid.lacking(side).is_empty() { grid.rows } else { [] }
+  claim result.entries == rows.filter_map(row => entry_in(grid, row, side, style))
+  claim result.problems.map(it => (it.line, it.code))
+    == rows
+      .filter(row => entry_in(grid, row, side, style) is none)
+      .map(row => (row.line, unicode.upper(grid.cell(row, :code))))
+
   var sheet = Sheet { grid }
   if not grid.lacking(side).is_empty() { return sheet }
   for row in grid.rows {

@@ -24,6 +24,13 @@ pub data Line {
   source: Source = :sheet,
 }
 
+// Each line has a place of its own, and an item has the same cost on every shelf.
+pub spec fn are_joined(lines: [Line]) -> Bool {
+  lines.all_distinct(line => line.place) and every a in lines {
+    every b in lines { a.place.code != b.place.code or a.cost == b.cost }
+  }
+}
+
 // A shortage is negative, and a surplus is positive.
 pub fn Line.difference(self) -> Int { @counted - @book }
 
