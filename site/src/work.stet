@@ -4,7 +4,7 @@ import json { Json }
 import ./reading/pastes { Pastes }
 import ./rules/explanation { Cause, Explanation }
 import ./rules/ledger { Ledger }
-import ./rules/stock { Line, Place, most_units }
+import ./rules/stock { Line, Place, are_joined, most_units }
 
 pub type Recount = Int where 0 <= it <= most_units, "Enter a whole number, from 0 to 9,999,999."
 
@@ -18,6 +18,17 @@ pub data Work is Json {
 
 // A recount takes the place of the first count.
 pub fn recounted(pasted: [Line], recounts: Map<Place, Recount>) -> List<Line> {
+  claim result.size == pasted.size
+  claim every i, line in pasted {
+    result[i] == Line {
+      ..line,
+      counted: recounts.get(line.place) else line.counted,
+      source: result[i].source,
+    }
+  }
+
+  claim if are_joined(pasted) { are_joined(result) }
+
   pasted.map(line => match recounts.get(line.place) {
     some(counted) => Line { ..line, counted, source: :recount(line.counted) }
     none => line
@@ -26,6 +37,8 @@ pub fn recounted(pasted: [Line], recounts: Map<Place, Recount>) -> List<Line> {
 
 // Confirms each explanation in turn, and passes over any that doesn't fit.
 pub fn replay(lines: [Line], explanations: [Explanation]) -> Ledger {
+  proved require are_joined(lines)
+
   var rebuilt = Ledger(lines)
   for each in explanations { _ = rebuilt.confirm(each) }
 
@@ -34,6 +47,8 @@ pub fn replay(lines: [Line], explanations: [Explanation]) -> Ledger {
 
 // Records a recount, or takes one back if `counted` is none. `pasted` has the first counts.
 pub fn Work.recount(edit self, pasted: [Line], place: Place, counted: Recount?) {
+  proved require are_joined(pasted)
+
   first = (pasted.first_where(line => line.place == place) else return).counted
   has_changed = (counted else first) != (@recounts.get(place) else first)
   if counted is some(again) { @recounts[place] = again } else { _ = @recounts.swap_remove(place) }

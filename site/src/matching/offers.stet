@@ -1,7 +1,7 @@
 // Turns leads into cards. The strongest lead takes its units first, so no two cards overlap.
 import ../rules/explanation { Cause, Explanation, Quantity }
 import ../rules/ledger { Ledger }
-import ../rules/stock { Line, Place }
+import ../rules/stock { Line, Place, are_joined }
 import ./cartons { carton_leads }
 import ./clues { Lead }
 import ./pairs { one_for_one, pair_leads }
@@ -13,6 +13,8 @@ pub data Proposal { offers: List<Offer>, if_confirmed: Ledger }
 
 // These depend only on the first differences, so confirming one card doesn't reshuffle the others.
 pub fn ranked_leads(lines: [Line]) -> List<Lead> {
+  proved require are_joined(lines)
+
   (pair_leads(lines) + carton_leads(Ledger(lines))).sorted_by(lead => -lead.score())
 }
 

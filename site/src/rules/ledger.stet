@@ -1,7 +1,7 @@
 // The lines of a count, and the explanations that have been confirmed for them. Every figure that
 // the page shows comes from a Ledger, and only this file can change one.
 import ./explanation { Cause, Explanation }
-import ./stock { Line, Place }
+import ./stock { Line, Place, are_joined }
 
 pub data Balance { line: Line, corrected: Int, unexplained: Int }
 
@@ -32,11 +32,16 @@ pub type Ledger {
     0 <= extra_explained(@confirmed, place) <= max(it.line.counted - it.line.book, 0)
   }
   claim every place, it in @balances { it.line.place == place }
+  // An item costs the same on every shelf, so moving it can't hide a gain or a loss.
+  claim every here, a in @balances {
+    every there, b in @balances { here.code != there.code or a.line.cost == b.line.cost }
+  }
 
-// Starts with nothing explained. Each line should have a place of its own.
+// Starts with nothing explained.
 pub fn Ledger.new(lines: [Line]) -> Ledger {
+  proved require are_joined(lines)
   claim result.confirmed.is_empty()
-  claim every line in lines { result.balances.has(line.place) }
+  claim every line in lines { result.line(line.place) == line }
   claim every _, balance in result.balances { lines.has(balance.line) }
 
   var balances = Map<Place, Balance>()
