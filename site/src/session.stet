@@ -58,8 +58,7 @@ pub fn start_over() { change(it => it = Work { currency: it.currency }) }
 
 pub fn confirm(explanations: [Explanation]) {
   var after = copy @ledger
-  for each in explanations { _ = after.confirm(each) }
-
+  after.confirm_each(explanations)
   change(it => it.confirmed = copy after.confirmed)
 }
 

@@ -35,14 +35,36 @@ pub fn recounted(pasted: [Line], recounts: Map<Place, Recount>) -> List<Line> {
   })
 }
 
-// Confirms each explanation in turn, and passes over any that doesn't fit.
+// Returns a ledger with just these lines, and those of the explanations that fit them.
 pub fn replay(lines: [Line], explanations: [Explanation]) -> Ledger {
   proved require are_joined(lines)
+  claim every line in lines { result.line(line.place) == line }
+  claim every _, it in result.balances { lines.has(it.line) }
+  claim every one: Explanation {
+    result.confirmed.count(it => it == one) <= explanations.count(it => it == one)
+  }
+
+  claim every it in explanations {
+    if result.is_uncontested(it.cause, explanations) { result.confirmed.has(it) }
+  }
+
+  claim if every it in explanations { result.is_uncontested(it.cause, explanations) } {
+    result.confirmed == explanations
+  }
 
   var rebuilt = Ledger(lines)
-  for each in explanations { _ = rebuilt.confirm(each) }
-
+  rebuilt.confirm_each(explanations)
   rebuilt
+}
+
+// A ledger that's rebuilt from its lines and its explanations, as on a reload, loses none of them.
+pub proof fn replays_in_full(earlier: Ledger, lines: [Line]) {
+  require are_joined(lines)
+  require every _, it in earlier.balances { lines.has(it.line) }
+
+  claim if replay(lines, earlier.confirmed) returns rebuilt {
+    rebuilt.confirmed == earlier.confirmed
+  }
 }
 
 // Records a recount, or takes one back if `counted` is none. `pasted` has the first counts.

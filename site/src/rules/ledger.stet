@@ -13,6 +13,23 @@ pub spec fn extra_explained(explanations: [Explanation], place: Place) -> Int {
   explanations.sum(each => each.extra_at(place))
 }
 
+spec fn has_cost(balances: Map<Place, Balance>, place: Place) -> Bool {
+  balances.get(place) is some(it) and it.line.cost is not none
+}
+
+// A move stays within one item, and a swap of two items needs both their costs. Only a code that
+// the books don't have can be a slip of the pen.
+spec fn is_allowed(balances: Map<Place, Balance>, cause: Cause) -> Bool {
+  short = cause.short() else return true
+  over = cause.over() else return true
+  if cause is :wrong_shelf(_, _) { return short.code == over.code }
+  if cause is :mistyped(_, _) {
+    return short.shelf == over.shelf and not has_cost(balances, over)
+  }
+
+  short.code != over.code and has_cost(balances, short) and has_cost(balances, over)
+}
+
 pub type Ledger {
   pub readonly balances: Map<Place, Balance>,
   pub readonly confirmed: List<Explanation>,
@@ -35,6 +52,11 @@ pub type Ledger {
   // An item costs the same on every shelf, so moving it can't hide a gain or a loss.
   claim every here, a in @balances {
     every there, b in @balances { here.code != there.code or a.line.cost == b.line.cost }
+  }
+  claim every it in @confirmed { is_allowed(@balances, it.cause) }
+  claim every it in @confirmed {
+    (if it.cause.short() is some(short) { @balances.has(short) })
+      and (if it.cause.over() is some(over) { @balances.has(over) })
   }
 
 // Starts with nothing explained.
@@ -60,6 +82,8 @@ fn Ledger.is_priced(self, place: Place) -> Bool { @balances.get(place)?.line.cos
 
 // Whether these are the right kinds of line for the cause, whatever their quantities.
 pub fn Ledger.suits(self, cause: Cause) -> Bool {
+  claim result == is_allowed(@balances, cause)
+
   // Two different items that both have a cost can only be paired in a way that has a gain or loss.
   claim if result and cause.short() is some(short) and cause.over() is some(over) {
     short.code == over.code
@@ -122,6 +146,79 @@ pub fn Ledger.confirm(edit self, explanation: Explanation) -> Bool {
 
   @confirmed.push(explanation)
   true
+}
+
+// Whether this line is short, or over, by enough for all these explanations at once.
+spec fn Ledger.could_hold(self, explanations: [Explanation], place: Place?) -> Bool {
+  here = place else return true
+  line = @line(here) else return false
+  missing_explained(explanations, here) <= max(line.book - line.counted, 0)
+    and extra_explained(explanations, here) <= max(line.counted - line.book, 0)
+}
+
+// Whether a cause suits its lines, and these explanations don't compete for those lines' units.
+pub spec fn Ledger.is_uncontested(self, cause: Cause, explanations: [Explanation]) -> Bool {
+  is_allowed(@balances, cause)
+    and @could_hold(explanations, cause.short())
+    and @could_hold(explanations, cause.over())
+}
+
+// Confirms each explanation in turn, and passes over any that doesn't fit.
+pub fn Ledger.confirm_each(edit self, explanations: [Explanation]) {
+  spec wanted = old @confirmed + explanations
+  claim every place: Place { @line(place) == (old self).line(place) }
+
+  // Nothing is confirmed that wasn't asked for, or more often than it was.
+  claim every one: Explanation {
+    @confirmed.count(it => it == one) <= wanted.count(it => it == one)
+  }
+
+  // Nothing is passed over without a reason.
+  claim every it in explanations {
+    if (old self).is_uncontested(it.cause, wanted) { @confirmed.has(it) }
+  }
+
+  claim if every it in explanations { (old self).is_uncontested(it.cause, wanted) } {
+    @confirmed == wanted
+  }
+
+  for at, each in explanations {
+    spec done = explanations[..at]
+
+    invariant every place: Place { @line(place) == (old self).line(place) }
+    invariant every one: Explanation {
+      @confirmed.count(it => it == one) <= (old @confirmed + done).count(it => it == one)
+    }
+
+    invariant every place: Place {
+      missing_explained(@confirmed, place) + missing_explained(explanations[at..], place)
+        <= missing_explained(wanted, place)
+    }
+
+    invariant every place: Place {
+      extra_explained(@confirmed, place) + extra_explained(explanations[at..], place)
+        <= extra_explained(wanted, place)
+    }
+
+    invariant every it in done {
+      if (old self).is_uncontested(it.cause, wanted) { @confirmed.has(it) }
+    }
+
+    invariant if every it in done { (old self).is_uncontested(it.cause, wanted) } {
+      @confirmed == old @confirmed + done
+    }
+
+    prove every place: Place {
+      each.missing_at(place) <= missing_explained(explanations[at..], place)
+    }
+
+    prove every place: Place {
+      each.extra_at(place) <= extra_explained(explanations[at..], place)
+    }
+
+    is_confirmed = @confirm(each)
+    prove if (old self).is_uncontested(each.cause, wanted) { is_confirmed }
+  }
 }
 
 fn Balance.correct(edit self, units: Int) {
