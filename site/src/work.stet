@@ -3,7 +3,7 @@
 import json { Json }
 import ./reading/pastes { Pastes }
 import ./rules/explanation { Cause, Explanation }
-import ./rules/ledger { Ledger }
+import ./rules/ledger { Ledger, extra_explained, missing_explained }
 import ./rules/stock { Line, Place, are_joined, most_units }
 
 pub type Recount = Int where 0 <= it <= most_units, "Enter a whole number, from 0 to 9,999,999."
@@ -67,33 +67,144 @@ pub proof fn replays_in_full(earlier: Ledger, lines: [Line]) {
   }
 }
 
+spec fn is_miscount_at(cause: Cause, place: Place) -> Bool {
+  match cause {
+    :mistyped(short, over) => short == place or over == place
+    :cartons_as_singles(line, _) | :singles_as_cartons(line, _) => line == place
+    else => false
+  }
+}
+
 // Records a recount, or takes one back if `counted` is none. `pasted` has the first counts.
 pub fn Work.recount(edit self, pasted: [Line], place: Place, counted: Recount?) {
   proved require are_joined(pasted)
+  claim identical(self, Work { ..old self, recounts: @recounts, confirmed: @confirmed })
+  claim if pasted.any(line => line.place == place) {
+    @recounts.get(place) == counted
+  } else {
+    identical(self, old self)
+  }
+
+  claim every other: Place {
+    other == place or @recounts.get(other) == (old @recounts).get(other)
+  }
+
+  // It confirms nothing new.
+  claim every one: Explanation {
+    @confirmed.count(it => it == one) <= (old @confirmed).count(it => it == one)
+  }
+
+  // A miscount never outlasts the figure that it explained.
+  claim every line in pasted {
+    if line.place == place
+        and (counted else line.counted) != ((old @recounts).get(place) else line.counted) {
+      every it in @confirmed { not is_miscount_at(it.cause, place) }
+    }
+  }
+
+  // Any other correction stays, if its lines still have room for all that was confirmed on them.
+  claim if Ledger(recounted(pasted, @recounts)) returns after {
+    every it in old @confirmed {
+      if after.is_uncontested(it.cause, old @confirmed) and not is_miscount_at(it.cause, place) {
+        @confirmed.has(it)
+      }
+    }
+  }
 
   first = (pasted.first_where(line => line.place == place) else return).counted
   has_changed = (counted else first) != (@recounts.get(place) else first)
   if counted is some(again) { @recounts[place] = again } else { _ = @recounts.swap_remove(place) }
 
   // A miscount explained the figure that has just been replaced, even if it would fit the new one.
-  if has_changed {
-    @confirmed.retain(it => not (it.cause.is_miscount() and it.cause.places().has(place)))
+  if has_changed { @confirmed = without_miscounts(@confirmed, place) }
+  lines = recounted(pasted, @recounts)
+  rebuilt = replay(lines, @confirmed)
+  prove every it in rebuilt.confirmed { @confirmed.has(it) }
+  prove if Ledger(lines) returns after {
+    every here: Place { after.line(here) == rebuilt.line(here) }
   }
 
-  @confirmed = replay(recounted(pasted, @recounts), @confirmed).confirmed
+  prove if Ledger(lines) returns after {
+    every it in @confirmed {
+      if after.is_uncontested(it.cause, old @confirmed) {
+        rebuilt.is_uncontested(it.cause, @confirmed)
+      }
+    }
+  }
+
+  @confirmed = rebuilt.confirmed
+}
+
+fn without_miscounts(explanations: [Explanation], place: Place) -> List<Explanation> {
+  claim every it: Explanation {
+    result.has(it) == (explanations.has(it) and not is_miscount_at(it.cause, place))
+  }
+
+  claim every one: Explanation {
+    result.count(it => it == one) <= explanations.count(it => it == one)
+  }
+
+  claim every here: Place {
+    missing_explained(result, here) <= missing_explained(explanations, here)
+      and extra_explained(result, here) <= extra_explained(explanations, here)
+  }
+
+  explanations.filter(
+    it => not (it.cause.is_miscount() and (it.cause.short() == place or it.cause.over() == place))
+  )
+}
+
+// Whether this place is on both sets of sheets, and at most its description differs.
+spec fn is_unchanged(before: [Line], after: [Line], place: Place) -> Bool {
+  any now in after {
+    now.place == place and any was in before { now == Line { ..was, name: now.name } }
+  }
+}
+
+fn unchanged_places(before: [Line], after: [Line]) -> Set<Place> {
+  proved require are_joined(before)
+  claim every place: Place { result.has(place) == is_unchanged(before, after, place) }
+
+  by_place = Map.of(before, line => (line.place, line))
+  var unchanged = Set<Place>()
+  for line in after {
+    was = by_place.get(line.place) else continue
+    if line == Line { ..was, name: line.name } { _ = unchanged.add(line.place) }
+  }
+
+  unchanged
+}
+
+spec fn stands(before: [Line], after: [Line], cause: Cause) -> Bool {
+  (if cause.short() is some(short) { is_unchanged(before, after, short) })
+    and (if cause.over() is some(over) { is_unchanged(before, after, over) })
+}
+
+fn is_within(cause: Cause, places: Set<Place>) -> Bool {
+  if cause.short() is some(short) and not places.has(short) { return false }
+  over = cause.over() else return true
+  places.has(over)
 }
 
 // Replaces the sheets. A decision stands only if the figures that it was made on are unchanged.
 pub fn Work.repaste(edit self, take pastes: Pastes) {
-  before = Map.of(@pastes.read().lines, line => (line.place, line))
-  var unchanged = Set<Place>()
-  for line in pastes.read().lines {
-    was = before.get(line.place) else continue
-    if line == Line { ..was, name: line.name } { _ = unchanged.add(line.place) }
+  claim @pastes == old pastes and @currency == old @currency
+  claim if (old @pastes).read() returns before and @pastes.read() returns after {
+    @confirmed == (old @confirmed).filter(it => stands(before.lines, after.lines, it.cause))
+      and @dismissed == (old @dismissed).filter(cause => stands(before.lines, after.lines, cause))
+      and every place: Place {
+        @recounts.get(place)
+          == if is_unchanged(before.lines, after.lines, place) {
+            (old @recounts).get(place)
+          } else {
+            none
+          }
+      }
   }
 
+  unchanged = unchanged_places(@pastes.read().lines, pastes.read().lines)
   @pastes = pastes
-  @confirmed.retain(it => it.cause.places().all(place => unchanged.has(place)))
-  @dismissed.retain(cause => cause.places().all(place => unchanged.has(place)))
+  @confirmed.retain(it => is_within(it.cause, unchanged))
+  @dismissed.retain(cause => is_within(cause, unchanged))
   @recounts.retain((place, _) => unchanged.has(place))
 }
