@@ -3,8 +3,28 @@ import ./explanation { Cause, Explanation }
 import ./ledger { Balance, Ledger }
 import ./stock { Money, Place }
 
+// The claims count money in its units, as Ints that can't overflow.
+pub spec fn unit_cost(ledger: Ledger, place: Place) -> Int {
+  if ledger.balances.get(place) is some(it) and it.line.cost is some(cost) { cost.units } else { 0 }
+}
+
+// What the goods that were found are worth, less those that they were booked as.
+pub spec fn true_gain(ledger: Ledger, explanation: Explanation) -> Int {
+  gain_each = match explanation.cause {
+    :mix_up(booked, found) => unit_cost(ledger, found) - unit_cost(ledger, booked)
+    :unpacked(carton, single, pack) => pack * unit_cost(ledger, single) - unit_cost(ledger, carton)
+    :packed(single, carton, pack) => unit_cost(ledger, carton) - pack * unit_cost(ledger, single)
+    :wrong_shelf(_, _) | :mistyped(_, _) | :cartons_as_singles(_, _) | :singles_as_cartons(_, _) =>
+      0
+  }
+
+  gain_each * explanation.quantity
+}
+
 // A code that the books don't have counts for nothing in the totals.
 pub fn cost_at(ledger: Ledger, place: Place) -> Money {
+  claim result.units == unit_cost(ledger, place)
+
   ledger.balances.get(place)?.line.cost else 0
 }
 
@@ -52,6 +72,7 @@ pub fn gain(ledger: Ledger, explanation: Explanation) -> Money {
   }
 
   claim if explanation.cause is :wrong_shelf(_, _) { result == 0 }
+  claim result.units == true_gain(ledger, explanation)
 
   if not swaps_items(explanation.cause) { return 0 }
   extra_worth(ledger, explanation) - missing_worth(ledger, explanation)
@@ -59,6 +80,9 @@ pub fn gain(ledger: Ledger, explanation: Explanation) -> Money {
 
 // These are kept apart, so that a gain can't hide a loss. Neither is negative.
 pub fn gains_and_losses(ledger: Ledger, explanations: [Explanation]) -> (Money, Money) {
+  claim result.0.units == explanations.sum(it => max(true_gain(ledger, it), 0))
+  claim result.1.units == explanations.sum(it => max(-true_gain(ledger, it), 0))
+
   amounts = explanations.map(it => gain(ledger, it))
   (amounts.filter(it => it > 0).sum(), amounts.filter(it => it < 0).sum().abs())
 }
@@ -92,8 +116,32 @@ pub data Totals {
 }
 
 pub fn Totals.unexplained(self) -> Money { @missing + @extra }
+pub fn Totals.explained(self) -> Money { @at_first - @unexplained() }
+pub fn Totals.net(self) -> Money { @gains - @losses }
+
+// What this many of a line's units are worth, whether they're short or over.
+spec fn worth_of(balance: Balance, units: Int) -> Int {
+  if balance.line.cost is some(cost) { cost.units * max(units, -units) } else { 0 }
+}
 
 pub fn totals(ledger: Ledger) -> Totals {
+  spec lines = ledger.balances.values()
+  claim result.at_first.units == lines.sum(it => worth_of(it, it.line.counted - it.line.book))
+  claim result.missing.units == lines.sum(it => worth_of(it, min(it.unexplained, 0)))
+  claim result.extra.units == lines.sum(it => worth_of(it, max(it.unexplained, 0)))
+  claim result.unexplained().units == lines.sum(it => worth_of(it, it.unexplained))
+  claim result.explained().units == lines.sum(it => worth_of(it, it.corrected))
+  claim result.gains.units == ledger.confirmed.sum(it => max(true_gain(ledger, it), 0))
+  claim result.losses.units == ledger.confirmed.sum(it => max(-true_gain(ledger, it), 0))
+  claim result.net().units == ledger.confirmed.sum(it => true_gain(ledger, it))
+
+  prove every it in lines {
+    worth_of(it, it.corrected) + worth_of(it, it.unexplained)
+      == worth_of(it, it.line.counted - it.line.book)
+  }
+
+  prove lines.sum(it => worth_of(it, it.corrected)) + lines.sum(it => worth_of(it, it.unexplained))
+    == lines.sum(it => worth_of(it, it.line.counted - it.line.book))
   (gains, losses) = gains_and_losses(ledger, ledger.confirmed)
   var sums = Totals { gains, losses }
   for place, balance in ledger.balances {

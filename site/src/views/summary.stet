@@ -8,10 +8,10 @@ fn shown(amount: Money) -> Text { amounts.money(amount, session.currency) }
 
 pub view Summary() {
   live sums = worth.totals(session.ledger)
-  live explained = @sums.at_first - @sums.unexplained()
+  live explained = @sums.explained()
   live without_card = worth.totals(session.proposal.if_confirmed).unexplained()
   live on_cards = @sums.unexplained() - @without_card
-  live net = @sums.gains - @sums.losses
+  live net = @sums.net()
 
   <section class="summary" aria-label="Summary">
     <div class="figure" id="unexplained">
