@@ -1,7 +1,8 @@
 // The rows of each report. A table and its download are made from the same rows.
 import csv
 import fields
-import ./rules/ledger { Balance, Ledger }
+import ./rules/explanation { Explanation }
+import ./rules/ledger { Balance, Ledger, extra_explained, missing_explained }
 import ./rules/postings { postings_for }
 import ./rules/stock { Line, Money, Place }
 import ./rules/worth
@@ -55,6 +56,9 @@ pub fn line_row(balance: Balance) -> LineRow {
   // A row adds up because the ledger's line does.
   claim result.book == balance.line.book and result.counted == balance.line.counted
   claim result.corrected == balance.corrected and result.unexplained == balance.unexplained
+  claim result.place() == balance.line.place
+  claim result.at_stake
+    == if balance.line.cost is none { none } else { some(worth.at_stake(balance)) }
 
   line = balance.line
   LineRow {
@@ -91,21 +95,84 @@ pub PostingRow is csv.Csv {
   reason as "Reason"
 }
 
+// How far these rows bring a line's books up toward its count, or its count down toward its books.
+spec fn gap_closed(rows: [PostingRow], place: Place) -> Int {
+  rows.sum(it => if it.code != place.code or it.shelf != place.shelf {
+    0
+  } else if it.record == "Books" {
+    it.change
+  } else {
+    -it.change
+  })
+}
+
+spec fn worth_of_correction(rows: [PostingRow], number: Int) -> Int {
+  rows.sum(it => if it.number == number { it.worth_change.units } else { 0 })
+}
+
+fn correction_rows(books: Ledger, explanation: Explanation, number: Int) -> List<PostingRow> {
+  proved require books.confirmed.has(explanation)
+  claim every row in result { row.number == number }
+  claim result.sum(row => row.worth_change.units) == worth.true_gain(books, explanation)
+  claim every place: Place {
+    gap_closed(result, place) == explanation.extra_at(place) - explanation.missing_at(place)
+  }
+
+  prove if explanation.cause is :wrong_shelf(from, to) {
+    worth.unit_cost(books, from) == worth.unit_cost(books, to)
+  }
+
+  entries = postings_for(explanation)
+  prove entries.size == 1 or entries.size == 2
+  prove entries.sum(it => if it.record == :books {
+    worth.unit_cost(books, it.place) * it.change
+  } else {
+    0
+  }) == worth.true_gain(books, explanation) by {
+    cases explanation.cause
+  }
+
+  entries.map(posting => {
+    cost: Money = if posting.record == :books { worth.cost_at(books, posting.place) } else { 0 }
+    PostingRow {
+      number,
+      record: posting.record.label,
+      code: posting.place.code,
+      shelf: posting.place.shelf,
+      change: posting.change,
+      worth_change: cost * posting.change,
+      reason: wording.title(explanation.cause),
+    }
+  })
+}
+
 pub fn posting_rows(books: Ledger) -> List<PostingRow> {
+  // A correction's changes in book value add up to its gain or loss.
+  claim every i, it in books.confirmed {
+    worth_of_correction(result, i + 1) == worth.true_gain(books, it)
+  }
+
+  claim every row in result { 1 <= row.number <= books.confirmed.size }
+
+  // Once every row has been posted, the books and the count differ by just what's unexplained.
+  claim every place, it in books.balances {
+    it.line.book + gap_closed(result, place) + it.unexplained == it.line.counted
+  }
+
   var rows = List<PostingRow>()
   for i, explanation in books.confirmed {
-    for posting in postings_for(explanation) {
-      cost: Money = if posting.record == :books { worth.cost_at(books, posting.place) } else { 0 }
-      rows.push(PostingRow {
-        number: i + 1,
-        record: posting.record.label,
-        code: posting.place.code,
-        shelf: posting.place.shelf,
-        change: posting.change,
-        worth_change: cost * posting.change,
-        reason: wording.title(explanation.cause),
-      })
+    spec done = books.confirmed[..i]
+
+    invariant every row in rows { 1 <= row.number <= i }
+    invariant every at in 0..i {
+      worth_of_correction(rows, at + 1) == worth.true_gain(books, books.confirmed[at])
     }
+
+    invariant every place: Place {
+      gap_closed(rows, place) == extra_explained(done, place) - missing_explained(done, place)
+    }
+
+    rows.append(correction_rows(books, explanation, i + 1))
   }
 
   rows
