@@ -1,6 +1,7 @@
 // The cards that are waiting for an answer.
 import icons { Icon }
 import widgets/dialog
+import widgets/toasts
 import ../matching/offers { Offer }
 import ../rules/explanation { Cause, Explanation }
 import ../rules/ledger { Ledger }
@@ -28,11 +29,17 @@ fn is_on(offer: Offer, shelf: Text?) -> Bool {
 action confirm_all(explanations: List<Explanation>) {
   skip if running
 
-  (gains, losses) = worth.gains_and_losses(session.ledger, explanations)
+  asked_about = copy session.ledger
+  (gains, losses) = worth.gains_and_losses(asked_about, explanations)
   question = "Confirm {explanations.size} likely cards in full?"
   detail = "Together they bring gains of {money(gains, session.currency)} and losses of {money(losses, session.currency)}."
-  if await dialog.confirm(question, detail: detail, accept: "Confirm them") {
+  if not await dialog.confirm(question, detail: detail, accept: "Confirm them") { return }
+
+  // The yes was to those figures, which may no longer be true.
+  if session.ledger == asked_about {
     session.confirm(explanations)
+  } else {
+    toasts.show("The count has changed in another tab, so nothing was confirmed.", kind: :warning)
   }
 }
 

@@ -1,4 +1,4 @@
-import test_tabs { css }
+import test_tabs { css, open_tab }
 import ../pages { open_count, open_sample }
 
 with test_tabs
@@ -76,6 +76,28 @@ test "confirming the likely cards tells their gains and losses first, and leaves
   tab.click("Confirm 10 likely")
   tab.click("Confirm them")
   expect tab.texts(css(".offer .badge")) == ["Possible", "Possible", "Possible", "Long shot"]
+}
+
+test "the likely cards aren't confirmed at a loss that the question didn't tell" {
+  tab = open_count(
+    "PIN-12,A1,9,2\nPIN-21,A1,9,2\nNUT,C1,4,1",
+    "PIN-12,A1,6\nPIN-21,A1,12\nNUT,C2,4",
+  )
+  tab.click("Confirm 2 likely")
+  expect tab.is_visible("Together they bring gains of $0.00 and losses of $0.00.")
+
+  other = open_tab("/")
+  other.click("Edit sheets")
+  other.type("The books", "PIN-12,A1,9,7\nPIN-21,A1,9,2\nNUT,C1,4,1")
+  other.click("Find explanations")
+
+  tab.click("Confirm them")
+  expect tab.texts(css("#mix-ups b")) == ["No gain or loss"]
+  expect tab.is_visible("The count has changed in another tab, so nothing was confirmed.")
+  tab.click("Confirm 2 likely")
+  expect tab.is_visible("Together they bring gains of $0.00 and losses of $15.00.")
+  tab.click("Confirm them")
+  expect tab.texts(css("#mix-ups b")) == ["Loss of $15.00"]
 }
 
 test "after the last card, the page leads on to the recount list" {
