@@ -38,15 +38,52 @@ fn is_still_plausible(ledger: Ledger, cause: Cause) -> Bool {
   }
 }
 
+// How much of a line's count this says was really cartons, or was multiplied up from singles.
+fn miscounted_at(explanation: Explanation, place: Place) -> Int {
+  match explanation.cause {
+    :cartons_as_singles(line, _) if line == place => explanation.quantity
+    :singles_as_cartons(line, pack) if line == place => explanation.quantity * pack
+    else => 0
+  }
+}
+
+spec fn miscounted(ledger: Ledger, place: Place) -> Int {
+  ledger.confirmed.sum(it => miscounted_at(it, place))
+}
+
+// Taking back a move can leave a gap of whole cartons on a line whose count is already used up.
+fn is_within_count(ledger: Ledger, explanation: Explanation) -> Bool {
+  claim if result {
+    every place: Place {
+      miscounted_at(explanation, place) == 0
+        or miscounted(ledger, place) + miscounted_at(explanation, place)
+          <= (ledger.line(place)?.counted else 0)
+    }
+  }
+
+  place = match explanation.cause {
+    :cartons_as_singles(line, _) | :singles_as_cartons(line, _) => line
+    else => return true
+  }
+
+  earlier = ledger.confirmed.sum(it => miscounted_at(it, place))
+  earlier + miscounted_at(explanation, place) <= (ledger.balances.get(place)?.line.counted else 0)
+}
+
 fn Proposal.consider(edit self, leads: [Lead], dismissed: Set<Cause>) {
   claim @offers.size >= old @offers.size and @offers[..old @offers.size] == old @offers
   claim @if_confirmed.confirmed
     == old @if_confirmed.confirmed + @offers[old @offers.size..].map(it => it.explanation)
   claim every place: Place { @if_confirmed.line(place) == (old @if_confirmed).line(place) }
+  claim every place: Place {
+    miscounted(@if_confirmed, place)
+      <= max(miscounted(old @if_confirmed, place), @if_confirmed.line(place)?.counted else 0)
+  }
 
   for lead in leads {
     if dismissed.has(lead.cause) or not is_still_plausible(@if_confirmed, lead.cause) { continue }
     explanation = fullest(@if_confirmed, lead.cause) else continue
+    if not is_within_count(@if_confirmed, explanation) { continue }
     if @if_confirmed.confirm(explanation) { @offers.push(Offer { explanation, lead }) }
   }
 }
@@ -55,6 +92,12 @@ pub fn propose(ledger: Ledger, leads: [Lead], dismissed: [Cause]) -> Proposal {
   // One ledger, with the same lines, holds all the cards at once. So its claims cover them too.
   claim result.if_confirmed.confirmed == ledger.confirmed + result.offers.map(it => it.explanation)
   claim every place: Place { result.if_confirmed.line(place) == ledger.line(place) }
+
+  // No card brings a line's carton miscounts to more than was counted there.
+  claim every place: Place {
+    miscounted(result.if_confirmed, place)
+      <= max(miscounted(ledger, place), ledger.line(place)?.counted else 0)
+  }
 
   turned_down = Set.of(dismissed)
   var proposal = Proposal { offers: [], if_confirmed: ledger }

@@ -27,6 +27,28 @@ test "cartons aren't offered once a move has left a gap that doesn't fit them" {
   expect offered(lines) == [moved(5, "TAPE@A1", "TAPE@A2")]
 }
 
+// In each of these, a move of 11 made the miscount fit, and has since been taken back.
+test "miscounts never come to more cartons than were counted" {
+  (line, miscount) = each(
+    (stocked("TAPE@A1", 35, 2, pack: 12), Cause.cartons_as_singles(at("TAPE@A1"), 12)),
+    (stocked("TAPE@A1", -9, 24, pack: 12), Cause.singles_as_cartons(at("TAPE@A1"), 12)),
+  )
+  var ledger = Ledger([line])
+  expect ledger.confirm(times(2, miscount))
+  expect propose(ledger, ranked_leads([line]), []).offers == []
+}
+
+test "the rest of a miscount that was confirmed in part is still offered" {
+  (line, miscount) = each(
+    (stocked("TAPE@A1", 36, 3, pack: 12), Cause.cartons_as_singles(at("TAPE@A1"), 12)),
+    (stocked("TAPE@A1", 3, 36, pack: 12), Cause.singles_as_cartons(at("TAPE@A1"), 12)),
+  )
+  var ledger = Ledger([line])
+  expect ledger.confirm(times(1, miscount))
+  expect propose(ledger, ranked_leads([line]), []).offers.map(it => it.explanation)
+    == [times(2, miscount)]
+}
+
 type Few = Int where 0 <= it <= 13
 
 // Nine lines that all resemble each other, so that their leads compete.
