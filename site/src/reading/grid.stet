@@ -36,8 +36,8 @@ table own_quantity_headings(side: Side) -> Str {
   :count => "counted count countedqty countqty qtycounted countedquantity physical physicalqty actual found"
 }
 
-// `line` counts from 1, as an editor does.
-pub data Row { line: Int, cells: List<Text> }
+// `line` counts from 1, as an editor does. A cell in quotes can have line breaks.
+pub data Row { line: Int, cells: List<Text>, line_breaks: Int = 0 }
 
 pub data Grid {
   headings: List<Text> = [],
@@ -58,13 +58,71 @@ pub fn Grid.lacking(self, side: Side) -> List<Role> {
   side.required().filter(role => not @roles.has(role))
 }
 
-fn read_rows(text: Str, quotes: csv.QuoteMode) -> List<Row> {
-  separator = csv.guess_separator(text)
+const lines_to_guess_from = 20
+const usual_separators: List<csv.Separator> = ['\t', ';', ',']
+
+fn count_of(text: Str, mark: u8) -> Int { text.bytes.count(byte => byte == mark) }
+
+// How many of these lines would have enough cells for a code, a shelf and a quantity.
+fn lines_split_by(lines: [Str], separator: csv.Separator) -> Int {
+  lines.count(line => count_of(line, separator) >= 2)
+}
+
+// csv's guess is misled by descriptions that are full of commas, and by a quote that's never
+// closed.
+fn separator_in(text: Str) -> csv.Separator {
+  lines = text.lines().filter(line => not line.is_blank())
+  top = lines[..min(lines.size, lines_to_guess_from)]
+  if lines_split_by(top, '\t') == top.size { return '\t' }
+
+  var best = csv.guess_separator(text)
+  if top.all(line => count_of(line, '"') % 2 == 0) { return best }
+  for other in usual_separators {
+    if lines_split_by(top, other) > lines_split_by(top, best) { best = other }
+  }
+
+  best
+}
+
+type SwallowedLine {}
+
+// Two inch or ditto marks can pair up, and make one cell of the whole row between them.
+fn has_swallowed_line(cells: [Text], separator: csv.Separator) -> Bool {
+  cells.any(cell => cell.has('\n') and count_of(cell, separator) >= cells.size - 1)
+}
+
+fn read_rows(text: Str, separator: csv.Separator, quotes: csv.QuoteMode) -> List<Row> {
   repaired = csv.repair(text, separator, csv.Leniency { quotes, trim_around_quotes: true })
   var reader = csv.reader(repaired, separator), rows = List<Row>()
   while reader.next() {
+    if has_swallowed_line(reader.row, separator) { fail SwallowedLine {} }
     cells = reader.row.map(cell => csv.unescape_formula(unicode.trim(cell)))
-    if cells.any(cell => not cell.is_empty()) { rows.push(Row { line: reader.line, cells }) }
+    if cells.all(cell => cell.is_empty()) { continue }
+    rows.push(Row {
+      line: reader.line,
+      cells,
+      line_breaks: reader.row.sum(cell => count_of(cell, '\n')),
+    })
+  }
+
+  rows
+}
+
+fn unquoted(cell: Str) -> Text { cell.strip_prefix("\"")?.strip_suffix("\"") else cell }
+
+// Here a quote that has no partner on its own line is ordinary text.
+fn read_each_line(text: Str, separator: csv.Separator) -> List<Row> {
+  var rows = List<Row>()
+  for i, line in text.lines() {
+    found = read_rows(line, separator, :allow_stray) catch _ {
+      bare = read_rows(line, separator, :off) catch _ {
+        panic("any line can be split when quotes mean nothing")
+      }
+
+      bare.map(row => Row { ..row, cells: row.cells.map(cell => unquoted(cell)) })
+    }
+
+    for row in take found { rows.push(Row { ..row, line: i + 1 }) }
   }
 
   rows
@@ -72,11 +130,8 @@ fn read_rows(text: Str, quotes: csv.QuoteMode) -> List<Row> {
 
 fn split(text: Str) -> List<Row> {
   plain = text.replace("\r\n", "\n").replace("\r", "\n")
-
-  // Quotes that don't pair up are most likely inch marks.
-  read_rows(plain, :allow_stray) catch _ {
-    read_rows(plain, :off) catch _ { panic("any text can be split when quotes mean nothing") }
-  }
+  separator = separator_in(plain)
+  read_rows(plain, separator, :allow_stray) catch _ { read_each_line(plain, separator) }
 }
 
 fn roles_by_heading(cells: [Text], side: Side) -> List<Role> {

@@ -36,6 +36,34 @@ test "quoted commas and inch marks both survive" {
   expect read_grid("P,A1,5,\"Pipe\nQ,A1,6,Tap", :count).column(:quantity) == ["5", "6"]
 }
 
+test "two stray quotes don't swallow the lines between them" {
+  for text in [
+    "P,A1,5,\"\nQ,A1,6,\"\nR,A1,7,Tap",
+    "P\tA1\t5\t\"Pipe\nQ\tA1\t6\nR\tA1\t7\tPipe 1/2\"",
+  ] {
+    expect read_grid(text, :count).column(:quantity) == ["5", "6", "7"]
+  }
+}
+
+test "a stray quote doesn't change how the other lines' quotes are read" {
+  grid = read_grid("\"P\",A1,\"1,200\"\n\nQ,A1,6,\"Pipe", :count)
+  expect grid.rows == [
+    Row { line: 1, cells: ["P", "A1", "1,200"] },
+    Row { line: 3, cells: ["Q", "A1", "6", `"Pipe`] },
+  ]
+}
+
+test "cells from a spreadsheet are split at their tabs, however many commas they hold" {
+  text = "P\tA1\t5\tBolt, hex, M8, zinc, long\nQ\tA1\t6\tBolt, hex, M8, zinc, short\n"
+  expect read_grid(text, :count).column(:quantity) == ["5", "6"]
+}
+
+test "a stray quote hides neither the separator, nor a quoted code beside it" {
+  text = "\"P\",A1,5,\"Pipe\nQ,A1,6,\"Bolt; zinc\"\nR,A1,7,\"Nut; zinc\""
+  expect read_grid(text, :count).column(:code) == ["P", "Q", "R"]
+  expect read_grid("P;A1;5;\"Pipe", :count).column(:code) == ["P"]
+}
+
 expect reassigned([:code, :shelf, :quantity], 0, :shelf) == [:shelf, :ignored, :quantity]
 
 type Piece = Int where 0 <= it <= 8

@@ -54,6 +54,18 @@ test "an unreadable count doesn't turn into a shortage" {
   expect found.obstacle() is none
 }
 
+test "a description can run over two lines, and the sheet says so" {
+  found = reading("PIPE,A1,5,2,\"Pipe,\ncopper\"\nTAP,A1,6,3,Tap", "PIPE,A1,5\nTAP,A1,6")
+  expect found.lines.map(line => line.name) == ["Pipe,\ncopper", "Tap"]
+  expect found.books.notes() == ["Quotes join lines 1 to 2, so they're read as one."]
+}
+
+test "lines above the headings are skipped, and the sheet says so" {
+  found = reading("TAP,A1,6,3", "Main store\nPIPE,A1,5\nCode,Shelf,Count\nTAP,A1,6")
+  expect found.lines == [stocked("TAP@A1", 6, 6, cost: 3)]
+  expect found.count.notes() == ["Skipped 2 lines above the headings."]
+}
+
 test "an empty side, or a fortune, can't be compared" {
   expect reading("BOLT,A1,5,1", "").obstacle() is not none
   expect reading("BOLT,A1,5000,4006381333931", "BOLT,A1,1").obstacle() is not none
@@ -63,4 +75,110 @@ test "chosen columns outlast an edit, but not another sheet" {
   paste = Paste { text: "A1,BOLT,5", roles: [:shelf, :code, :quantity] }
   expect paste.retyped("A1,BOLT,6", :count).roles == paste.roles
   expect paste.retyped("Code,Shelf,Count\nBOLT,A1,6", :count).roles is none
+}
+
+// The rest of this file writes drawn rows out as two sheets, and reads them back.
+table Item    | written: Str | code: Str | cost: Cost {
+  bolt        | "BOLT"       | "BOLT"    | 2
+  padded_bolt | " bolt "     | "BOLT"    | 3
+  nut         | "NUT"        | "NUT"     | 5
+  quoted_nut  | `"NUT"`      | "NUT"     | 5
+  zeros       | "00123"      | "00123"   | 7
+}
+
+table Name | written: Str {
+  blank    | ""
+  plain    | "Hex bolt"
+  quoted   | `"Bolt, M8; zinc"`
+  inches   | `Pipe 1/2"`
+  ditto    | `"`
+  unclosed | `"Pipe`
+}
+
+table Separator | written: Str {
+  tab           | "\t"
+  comma         | ","
+  semicolon     | ";"
+}
+
+table Ending | written: Str {
+  unix       | "\n"
+  windows    | "\r\n"
+  old_mac    | "\r"
+}
+
+type Shelf = Int where 1 <= it <= 2
+type Figure = small(u8) | large(u16) | below_zero | word
+
+data Written { item: Item, shelf: Shelf, figure: Figure, name: Name }
+data Layout { separator: Separator, ending: Ending, has_headings: Bool, is_double_spaced: Bool }
+type Rows = List<Written> where 1 <= it.size <= 6
+
+fn Written.place(self) -> Place { Place { code: @item.code, shelf: "A{@shelf}" } }
+
+// This is none for a row that has to be reported.
+fn Written.quantity(self, side: Side) -> Int? {
+  match @figure {
+    :small(units) => Int(units)
+    :large(units) => Int(units)
+    :below_zero => if side == :books { -3 } else { none }
+    :word => none
+  }
+}
+
+fn sheet_text(rows: [Written], side: Side, layout: Layout) -> Text {
+  var lines = List<List<Text>>()
+  if layout.has_headings { lines.push(["Code", "Shelf", "Quantity", "Cost", "Name"]) }
+  for row in rows {
+    figure = row.quantity(:books).map(units => "{units}") else "lots"
+    lines.push([row.item.written, "a{row.shelf}", figure, "{row.item.cost}", row.name.written])
+  }
+
+  if side == :count {
+    for edit cells in lines { _ = cells.remove(3) }
+  }
+
+  ending = layout.ending.written.repeat(if layout.is_double_spaced { 2 } else { 1 })
+  lines.map(cells => cells.join(layout.separator.written)).join(ending)
+}
+
+fn expect_read_or_reported(sheet: Sheet, rows: [Written], side: Side, layout: Layout) {
+  var entries = List<(Place, Int)>(), problems = List<(Int, Text)>()
+  for i, row in rows {
+    above = if layout.has_headings { i + 1 } else { i }
+    line = 1 + if layout.is_double_spaced { 2 * above } else { above }
+    match row.quantity(side) {
+      some(units) => entries.push((row.place(), units))
+      none => problems.push((line, row.item.code))
+    }
+  }
+
+  expect sheet.entries.map(it => (it.place, it.quantity)) == entries
+  expect sheet.problems.map(it => (it.line, it.code)) == problems
+}
+
+fn total_at(rows: [Written], side: Side, place: Place) -> Int {
+  rows.filter(row => row.place() == place).filter_map(row => row.quantity(side)).sum()
+}
+
+test "each pasted line is read or reported, and the lines are the sums of those that are read" (
+  books: Rows,
+  count: Rows,
+  layouts: (Layout, Layout),
+) {
+  found = reading(sheet_text(books, :books, layouts.0), sheet_text(count, :count, layouts.1))
+  expect_read_or_reported(found.books, books, :books, layouts.0)
+  expect_read_or_reported(found.count, count, :count, layouts.1)
+
+  unreadable = books.filter(row => row.quantity(:books) is none)
+    + count.filter(row => row.quantity(:count) is none)
+  kept = (books + count).filter(row => unreadable.all(it => it.item.code != row.item.code))
+  places = Set.of(kept.map(row => row.place()))
+  expect found.lines.size == places.size and Set.of(found.lines.map(it => it.place)) == places
+  for line in found.lines {
+    expect line.book == total_at(books, :books, line.place)
+    expect line.counted == total_at(count, :count, line.place)
+    expect line.cost == books.first_where(row => row.item.code == line.place.code)?.item.cost
+    expect (line.source == :absent) == count.all(row => row.place() != line.place)
+  }
 }

@@ -142,5 +142,12 @@ pub fn Sheet.notes(self) -> List<Text> {
     notes.push("{code} has more than one cost. The first is used.")
   }
 
+  for row in @grid.rows {
+    if row.line_breaks == 0 { continue }
+    notes.push(
+      "Quotes join lines {row.line} to {row.line + row.line_breaks}, so they're read as one."
+    )
+  }
+
   notes
 }
