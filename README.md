@@ -17,6 +17,7 @@ It's written in Stet, whose pages are experimental. It has only been tried in Ch
 
 - Quantities are whole units. Should goods such as 12.5 m of cable be allowed? For now such a line can't be read.
 - An item has one cost. If the books give several, the first is used, and the paste screen says so. Should they be averaged?
+- Downloads are written for a spreadsheet, so some codes and shelves get an apostrophe (see below). Is a plain file needed too, for loading into a stock system?
 
 ## Its rules
 
@@ -40,6 +41,7 @@ The rest is only tested: reading and joining the sheets, finding and ranking the
 - Shelves are neighbors if their names are one step apart in one number or single letter, as A-03 is from A-04 and B-03. A code that ends in -BX, -CTN or the like is the carton of the code without it.
 - A move changes the shelf in the books, so the goods should stay where they were counted.
 - A recount takes back any correction that no longer fits. Editing the sheets takes back the decisions about lines whose figures changed.
+- In a download, a code, shelf or description that a spreadsheet could take for a number or a formula gets an apostrophe, which Excel shows. So 00123 comes out as `'00123`, and the sample's E-01 as `'E-01`, while 123 and A-01 are left alone. Take the apostrophes off before loading the file into a stock system. Pasting it back here does that for you. A name that only looks like a date, such as DEC-01, gets none, and a spreadsheet may change it.
 - Pasted text is saved when you press "Find explanations". With 5,000 lines, that took about a second, a key in a sheet's box 0.4 s, and confirming a card 0.1 s.
 
 ## The code
