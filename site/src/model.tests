@@ -1,0 +1,97 @@
+// A plain model of a small count, written from README.md. It uses none of the page's code, and
+// works every figure out afresh. Money is in cents.
+
+// Every item comes in cartons of six.
+pub table Mistake    | title: Str                   | missing: Int | extra: Int | is_miscount: Bool {
+  wrong_shelf        | "On the wrong shelf"         | 1            | 1          | false
+  mix_up             | "Items mixed up"             | 1            | 1          | false
+  mistyped           | "Code written wrong"         | 1            | 1          | true
+  cartons_as_singles | "Cartons counted as singles" | 5            | 0          | true
+  singles_as_cartons | "Singles counted as cartons" | 0            | 5          | true
+  unpacked           | "Cartons found as singles"   | 1            | 6          | false
+  packed             | "Singles found as cartons"   | 6            | 1          | false
+}
+
+// `short` and `over` are positions in the lines. A mistake on one line has it as both.
+pub data Pairing { mistake: Mistake, short: Int, over: Int }
+pub data Correction { pairing: Pairing, times: Int }
+
+pub fn Correction.missing(self) -> Int { @times * @pairing.mistake.missing }
+pub fn Correction.extra(self) -> Int { @times * @pairing.mistake.extra }
+
+fn Pairing.touches(self, line: Int) -> Bool { @short == line or @over == line }
+
+// `cents` is none for a code that isn't in the books.
+pub data Stock { code: Text, shelf: Text, cents: Int?, book: Int, first: Int, again: Int? = none }
+
+pub fn Stock.counted(self) -> Int { @again else @first }
+
+pub data Storeroom {
+  lines: List<Stock>,
+  corrections: List<Correction> = [],
+  dismissed: List<Pairing> = [],
+}
+
+pub fn Storeroom.books_text(self) -> Text {
+  @lines.filter_map(it => "{it.code},{it.shelf},{it.book},{dollars(try it.cents)},,6").join("\n")
+}
+
+pub fn Storeroom.count_text(self) -> Text {
+  @lines.map(it => "{it.code},{it.shelf},{it.first}").join("\n")
+}
+
+pub fn Storeroom.positions(self) -> List<Int> { List.filled_by(@lines.size, i => i) }
+
+pub fn Storeroom.corrected(self, line: Int) -> Int {
+  @corrections.filter(it => it.pairing.over == line).sum(it => it.extra())
+    - @corrections.filter(it => it.pairing.short == line).sum(it => it.missing())
+}
+
+pub fn Storeroom.unexplained(self, line: Int) -> Int {
+  @lines[line].counted() - @lines[line].book - @corrected(line)
+}
+
+pub fn Storeroom.worth(self, line: Int, units: Int) -> Int { (@lines[line].cents else 0) * units }
+
+pub fn Storeroom.at_stake(self, line: Int) -> Int { @worth(line, @unexplained(line).abs()) }
+
+pub fn Storeroom.to_recount(self) -> List<Int> {
+  @positions().filter(line => @unexplained(line) != 0).sorted_by(line => -@at_stake(line))
+}
+
+pub fn Storeroom.gain(self, correction: Correction) -> Int {
+  pairing = correction.pairing
+  if pairing.mistake.is_miscount { return 0 }
+  @worth(pairing.over, correction.extra()) - @worth(pairing.short, correction.missing())
+}
+
+pub fn Storeroom.gains_and_losses(self, corrections: [Correction]) -> (Int, Int) {
+  (corrections.sum(it => max(@gain(it), 0)), corrections.sum(it => max(-@gain(it), 0)))
+}
+
+// Returns false if that would explain a unit twice.
+pub fn Storeroom.confirm(edit self, correction: Correction) -> Bool {
+  if correction.missing() > max(-@unexplained(correction.pairing.short), 0) { return false }
+  if correction.extra() > max(@unexplained(correction.pairing.over), 0) { return false }
+  @corrections.push(correction)
+  true
+}
+
+pub fn Storeroom.recount(edit self, line: Int, again: Int?) {
+  before = @lines[line].counted()
+  @lines[line].again = again
+  for it in replace(edit @corrections, []) {
+    is_about_the_count = it.pairing.mistake.is_miscount and it.pairing.touches(line)
+    if not is_about_the_count or @lines[line].counted() == before { _ = @confirm(it) }
+  }
+}
+
+// Editing a line's figures takes back every decision about it.
+pub fn Storeroom.rewrite(edit self, line: Int, take stock: Stock) {
+  if stock == @lines[line] { return }
+  @lines[line] = Stock { ..stock, again: none }
+  @corrections.retain(it => not it.pairing.touches(line))
+  @dismissed.retain(it => not it.touches(line))
+}
+
+pub fn dollars(cents: Int) -> Text { "${(cents / 100).with_commas()}.{(cents % 100).zero_pad(2)}" }
