@@ -62,10 +62,11 @@ pub fn confirm(explanations: [Explanation]) {
   change(it => it.confirmed = copy after.confirmed)
 }
 
-pub fn withdraw(explanation: Explanation) {
-  change(it => {
-    _ = it.confirmed.remove(it.confirmed.find(explanation) else return)
-  })
+// Two corrections can be equal, so one is known by its position in the ledger.
+pub fn withdraw(position: Int) {
+  var kept = copy @ledger.confirmed
+  _ = kept.remove(position)
+  change(it => it.confirmed = copy kept)
 }
 
 pub fn dismiss(cause: Cause) { change(it => it.dismissed.push(cause)) }

@@ -74,7 +74,7 @@ view Cell(row: Row, field: Str) {
       }
     </div>
     "gain" => <Outcome explanation={explanation}/>
-    else => <button class="ghost small" on.click={session.withdraw(explanation)}>
+    else => <button class="ghost small" on.click={session.withdraw(row.position)}>
       "Take back"
     </button>
   }

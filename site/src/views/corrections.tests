@@ -37,6 +37,18 @@ test "a correction that's taken back becomes a card again, and a double click ta
   expect tab.texts(css("#mix-ups b, #unexplained b")) == ["$132.00", "No gain or loss"]
 }
 
+test "of two equal corrections, the one that's taken back is the one that was chosen" {
+  tab = open_count("NUT,A1,9,1", "NUT,A2,9")
+  for part in ["1", "2", "1"] {
+    tab.type("How many", part)
+    tab.click("Confirm")
+  }
+
+  go_to(tab, "Corrections")
+  tab.click(css("tbody tr:nth-child(3) button"))
+  expect tab.texts(css("tbody .difference.over")) == ["+1", "+2"]
+}
+
 test "with nothing confirmed, there's nothing to download" {
   tab = open_sample()
   go_to(tab, "Corrections")
