@@ -31,7 +31,8 @@ pub fn table_rows(tab: BrowserTab) -> List<Text> {
 
 // The writer quotes some rows and not others, so this reads the cells back.
 pub fn downloaded_lines(tab: BrowserTab) -> List<Text> {
+  earlier = tab.downloads().size
   tab.click("Download CSV")
-  text = (tab.downloads().last() else panic("nothing was downloaded")).text()
+  text = (tab.downloads().get(earlier) else panic("nothing was downloaded")).text()
   csv.rows(text, ',').map(row => row.join(","))
 }

@@ -1,4 +1,5 @@
 // Takes drawn steps on the page and in the model, and compares their figures after each one.
+import random { Rng }
 import test_tabs { BrowserTab, css, open_tab, wait }
 import ./figures { cards_on, expect_figures }
 import ./model { Correction, Mistake, Stock, Storeroom, dollars }
@@ -21,6 +22,194 @@ fn crowded() -> Storeroom {
   }
 }
 
-test "a crowded storeroom opens with the model's figures" {
-  expect_figures(open_count(crowded().books_text(), crowded().count_text()), crowded())
+fn confirm_part(tab: BrowserTab, edit room: Storeroom, edit rng: Rng) {
+  cards = cards_on(tab, room)
+  if cards.is_empty() { return }
+  at = rng.below(cards.size)
+  full = cards[at].correction
+  times = 1 + rng.below(full.times)
+  if times < full.times { tab.type(css(".offer:nth-child({at + 1}) input"), "{times}") }
+  tab.click(css(".offer:nth-child({at + 1}) .primary"))
+  expect room.confirm(Correction { ..full, times })
+}
+
+fn confirm_likely(tab: BrowserTab, edit room: Storeroom) {
+  likely = cards_on(tab, room).filter(it => it.is_likely).map(it => it.correction)
+  if likely.size < 2 { return }
+  (gains, losses) = room.gains_and_losses(likely)
+  tab.click("Confirm {likely.size} likely")
+  expect tab.is_visible(
+    "Together they bring gains of {dollars(gains)} and losses of {dollars(losses)}."
+  )
+  tab.click("Confirm them")
+  for card in likely { expect room.confirm(card) }
+}
+
+fn dismiss_one(tab: BrowserTab, edit room: Storeroom, edit rng: Rng) {
+  cards = cards_on(tab, room)
+  if cards.is_empty() { return }
+  at = rng.below(cards.size)
+  tab.click(css(".offer:nth-child({at + 1}) .ghost"))
+  room.dismissed.push(cards[at].correction.pairing)
+}
+
+fn bring_back(tab: BrowserTab, edit room: Storeroom) {
+  if room.dismissed.is_empty() { return }
+  tab.click("Bring back {room.dismissed.size.with_noun("dismissed card", "dismissed cards")}")
+  room.dismissed.clear()
+}
+
+fn take_back(tab: BrowserTab, edit room: Storeroom, edit rng: Rng) {
+  if room.corrections.is_empty() { return }
+  at = rng.below(room.corrections.size)
+  go_to(tab, "Corrections")
+  tab.click(css("tbody tr:nth-child({at + 1}) button"))
+  _ = room.corrections.remove(at)
+}
+
+fn enter_recount(tab: BrowserTab, edit room: Storeroom, line: Int, again: Int?) {
+  stock = room.lines[line]
+  tab.type("Recount {stock.code} on {stock.shelf}", again.map(units => "{units}") else "")
+  tab.press("enter")
+  room.recount(line, again)
+}
+
+fn count_again(tab: BrowserTab, edit room: Storeroom, edit rng: Rng) {
+  line = rng.choice(room.to_recount()) else return
+  (book, counted) = (room.lines[line].book, room.lines[line].counted())
+  settling = max(counted - room.unexplained(line), 0)
+  go_to(tab, "Recount")
+  enter_recount(tab, edit room, line, rng.choice([
+    book,
+    counted,
+    counted + 1,
+    settling,
+    rng.below(31),
+  ]))
+}
+
+fn clear_recount(tab: BrowserTab, edit room: Storeroom, edit rng: Rng) {
+  done = room.positions().filter(line => room.lines[line].again is not none)
+  line = rng.choice(done) else return
+  go_to(tab, "Recount")
+  if done.filter(it => room.unexplained(it) == 0).find(line) is some(at) {
+    tab.click(css(".settled li:nth-child({at + 1}) button"))
+    room.recount(line, none)
+  } else {
+    enter_recount(tab, edit room, line, none)
+  }
+}
+
+fn edit_sheets(tab: BrowserTab, edit room: Storeroom, edit rng: Rng) {
+  line = rng.below(room.lines.size)
+  stock = copy room.lines[line]
+  match if stock.cents is none { 0 } else { rng.below(3) } {
+    0 => room.rewrite(line, Stock { ..stock, first: rng.below(31) })
+    1 => room.rewrite(line, Stock { ..stock, book: rng.below(31) })
+    else => {
+      cents = rng.choice([0, 125, 310, 999])
+      for at, it in copy room.lines {
+        if it.code == stock.code { room.rewrite(at, Stock { ..it, cents }) }
+      }
+    }
+  }
+
+  tab.click("Edit sheets")
+  for (box, text) in [("The books", room.books_text()), ("The count", room.count_text())] {
+    tab.type(box, "")
+    tab.paste(box, text)
+  }
+
+  tab.click("Find explanations")
+}
+
+table Step       | times: Int {
+  confirm_part   | 26
+  confirm_likely | 6
+  dismiss        | 7
+  bring_back     | 4
+  take_back      | 10
+  count_again    | 14
+  clear_recount  | 6
+  edit_sheets    | 8
+  undo           | 14
+  redo           | 12
+  reload         | 4
+  switch_tabs    | 4
+}
+
+// Two tabs on the same count. Only the one that made the last change can undo it.
+data Session {
+  tabs: List<BrowserTab>,
+  room: Storeroom,
+  in_use: Int = 0,
+  last_to_change: Int = 0,
+  earlier: List<Storeroom> = [],
+  later: List<Storeroom> = [],
+}
+
+fn Session.take_step(edit self, step: Step, edit rng: Rng) {
+  tab = @tabs[@in_use]
+  has_history = @in_use == @last_to_change
+  before = copy @room
+  match step {
+    :confirm_part => confirm_part(tab, edit @room, edit rng)
+    :confirm_likely => confirm_likely(tab, edit @room)
+    :dismiss => dismiss_one(tab, edit @room, edit rng)
+    :bring_back => bring_back(tab, edit @room)
+    :take_back => take_back(tab, edit @room, edit rng)
+    :count_again => count_again(tab, edit @room, edit rng)
+    :clear_recount => clear_recount(tab, edit @room, edit rng)
+    :edit_sheets => edit_sheets(tab, edit @room, edit rng)
+    :undo => {
+      tab.press("ctrl+z")
+      if has_history and @earlier.pop() is some(room) { @later.push(replace(edit @room, room)) }
+      return
+    }
+    :redo => {
+      tab.press("ctrl+shift+z")
+      if has_history and @later.pop() is some(room) { @earlier.push(replace(edit @room, room)) }
+      return
+    }
+    :reload => {
+      tab.reload()
+      if has_history { (@earlier, @later) = ([], []) }
+    }
+    :switch_tabs => @in_use = 1 - @in_use
+  }
+
+  if @room == before { return }
+  if not has_history { @earlier.clear() }
+  @earlier.push(before)
+  @later.clear()
+  @last_to_change = @in_use
+}
+
+test "the figures are the model's after each of a long mix of steps" {
+  set_time_limit(10m)
+  var rng = random.new(8)
+  var steps = Step.all.flat_map(step => List.filled(step.times, step))
+  rng.shuffle(edit steps)
+
+  // The reload keeps Undo from going back to before there were any sheets.
+  first = open_count(crowded().books_text(), crowded().count_text())
+  first.reload()
+  var run = Session { tabs: [first, open_tab("/")], room: crowded() }
+  expect_figures(first, run.room)
+
+  var effective = Set.of([Step.reload, :switch_tabs]), confirmed = Set<Mistake>()
+  for step in steps {
+    before = copy run.room
+    run.take_step(step, edit rng)
+    expect_figures(run.tabs[run.in_use], run.room)
+    if run.room != before { _ = effective.add(step) }
+    for it in run.room.corrections { _ = confirmed.add(it.pairing.mistake) }
+
+    // Toasts can cover the next button, and a page holds back downloads that come in a burst.
+    wait(30s)
+  }
+
+  // If a change to the cards makes these fail, choose another seed, so that the mix has everything.
+  expect Step.all.filter(it => not effective.has(it)) == []
+  expect Mistake.all.filter(it => not confirmed.has(it)) == []
 }
