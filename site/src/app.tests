@@ -1,5 +1,8 @@
-import test_tabs { css, open_tab }
-import ./pages { confirm_likely, downloaded_lines, go_to, open_count, open_sample }
+import csv
+import test_tabs { BrowserTab, css, open_tab }
+import ./pages { confirm_likely, download, downloaded_lines, go_to, open_count, open_sample }
+import ./reports { LineRow, PostingRow }
+import ./rules/stock { Money }
 
 with test_tabs
 
@@ -66,7 +69,48 @@ test "a storeroom with hundreds of differences is worked through" {
   expect downloaded_lines(tab).size == 201
 }
 
-test "clicking around at random breaks nothing" {
-  set_time_limit(120s)
-  open_sample().run_random_steps(80)
+fn downloaded<T: csv.Csv + Owned>(tab: BrowserTab, list: Str) -> List<T> {
+  go_to(tab, list)
+  if tab.is_disabled("Download CSV") { return [] }
+  csv.decode<T>(download(tab), ',')
+}
+
+// Checks the spec's three rules on what the page gives out, whatever the sheets now hold. Returns
+// how many corrections had a gain or a loss.
+fn expect_the_rules(tab: BrowserTab) -> Int {
+  lines = downloaded<LineRow>(tab, "All lines")
+  postings = downloaded<PostingRow>(tab, "Corrections")
+  for line in lines {
+    own = postings.filter(it => it.code == line.code and it.shelf == line.shelf)
+    corrected = own.sum(it => if it.record == "Books" { it.change } else { -it.change })
+    expect line.corrected == corrected and line.book + corrected + line.unexplained == line.counted
+    expect own.sum(it => it.change.abs()) + line.unexplained.abs()
+      == (line.counted - line.book).abs()
+  }
+
+  outcomes = tab.texts(css("tbody .outcome b"))
+  for i, shown in outcomes {
+    gain = postings.filter(it => it.number == i + 1).sum(it => it.worth_change)
+    amount = shown.bytes.filter(byte => byte.is_digit() or byte == '.').utf8_lossy()
+    expect shown.starts_with(if gain == 0 { "No gain" } else if gain > 0 { "Gain" } else { "Loss" })
+    expect Money.read("0{amount}") == gain.abs()
+  }
+
+  outcomes.count(shown => not shown.starts_with("No gain"))
+}
+
+test "clicking around at random breaks nothing, and keeps the three rules" {
+  set_time_limit(5m)
+  tab = open_sample()
+  var mix_ups_seen = 0
+  for _burst in 0..8 {
+    tab.run_random_steps(10)
+
+    // A new tab has no dialog, filter or search in the way.
+    onlooker = open_tab("/")
+    if onlooker.is_visible("Edit sheets") { mix_ups_seen += expect_the_rules(onlooker) }
+    onlooker.close()
+  }
+
+  expect mix_ups_seen > 0
 }

@@ -29,10 +29,13 @@ pub fn table_rows(tab: BrowserTab) -> List<Text> {
   cells.chunks(tab.count(css("thead th"))).list().map(row => row.join(" | "))
 }
 
-// The writer quotes some rows and not others, so this reads the cells back.
-pub fn downloaded_lines(tab: BrowserTab) -> List<Text> {
+pub fn download(tab: BrowserTab) -> Text {
   earlier = tab.downloads().size
   tab.click("Download CSV")
-  text = (tab.downloads().get(earlier) else panic("nothing was downloaded")).text()
-  csv.rows(text, ',').map(row => row.join(","))
+  (tab.downloads().get(earlier) else panic("nothing was downloaded")).text()
+}
+
+// The writer quotes some rows and not others, so this reads the cells back.
+pub fn downloaded_lines(tab: BrowserTab) -> List<Text> {
+  csv.rows(download(tab), ',').map(row => row.join(","))
 }
