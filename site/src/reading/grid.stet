@@ -86,22 +86,22 @@ fn separator_in(text: Str) -> csv.Separator {
 
 type SwallowedLine {}
 
-// Two inch or ditto marks can pair up, and make one cell of the whole row between them.
-fn has_swallowed_line(cells: [Text], separator: csv.Separator) -> Bool {
-  cells.any(cell => cell.has('\n') and count_of(cell, separator) >= cells.size - 1)
-}
-
 fn read_rows(text: Str, separator: csv.Separator, quotes: csv.QuoteMode) -> List<Row> {
   repaired = csv.repair(text, separator, csv.Leniency { quotes, trim_around_quotes: true })
   var reader = csv.reader(repaired, separator), rows = List<Row>()
   while reader.next() {
-    if has_swallowed_line(reader.row, separator) { fail SwallowedLine {} }
+    // Two inch or ditto marks can pair up, and make one cell of the whole row between them.
+    broken = reader.row.filter(cell => cell.contains("\n"))
+    if broken.any(cell => count_of(cell, separator) >= reader.row.size - 1) {
+      fail SwallowedLine {}
+    }
+
     cells = reader.row.map(cell => csv.unescape_formula(unicode.trim(cell)))
     if cells.all(cell => cell.is_empty()) { continue }
     rows.push(Row {
       line: reader.line,
       cells,
-      line_breaks: reader.row.sum(cell => count_of(cell, '\n')),
+      line_breaks: broken.sum(cell => count_of(cell, '\n')),
     })
   }
 
