@@ -53,6 +53,7 @@ pub type Ledger {
   claim every here, a in @balances {
     every there, b in @balances { here.code != there.code or a.line.cost == b.line.cost }
   }
+  // Each explanation is about lines that exist, and that are of the right kinds for it.
   claim every it in @confirmed { is_allowed(@balances, it.cause) }
   claim every it in @confirmed {
     (if it.cause.short() is some(short) { @balances.has(short) })
@@ -166,6 +167,8 @@ pub spec fn Ledger.is_uncontested(self, cause: Cause, explanations: [Explanation
 // Confirms each explanation in turn, and passes over any that doesn't fit.
 pub fn Ledger.confirm_each(edit self, explanations: [Explanation]) {
   spec wanted = old @confirmed + explanations
+  claim @confirmed.size >= old @confirmed.size
+    and @confirmed[..old @confirmed.size] == old @confirmed
   claim every place: Place { @line(place) == (old self).line(place) }
 
   // Nothing is confirmed that wasn't asked for, or more often than it was.
