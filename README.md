@@ -21,26 +21,54 @@ It's written in Stet, whose pages are experimental. It has only been tried in Ch
 
 ## Its rules
 
-These are proved for all inputs, for calls that return:
+### Proved
+
+These hold for all inputs, for calls that return. A sum that overflows panics, and is outside the proofs.
 
 - **The book quantity plus confirmed corrections plus the unexplained remainder equals the count,** on every line. Confirming never changes what was booked or counted.
 - **No missing unit is explained twice,** and nor is an extra one. That covers the cards on offer too, so they can all be confirmed together. Confirming never enlarges a difference, or turns a shortage into a surplus.
 - **A mix-up between items of different cost has a gain or loss,** which is the quantity times the difference in cost. It can't be confirmed without both costs, or passed off as a move, and rounding never makes it zero. That the page *shows* it is only tested.
-- The recount list has each line with something unexplained exactly once, and is in order of money.
-- A correction's changes bring the books and the count together by just what was explained. A miscount never changes the books.
-- "New count" clears the work only after you've said yes. This relies on Stet's experimental model of a page.
 
-The rest is only tested: reading and joining the sheets, finding and ranking the cards, which lines and how many units each kind of explanation takes, the totals, recounts, saving, undo, the downloads, and everything that's drawn.
+The proofs also reach back toward the sheets, and on toward the screen:
+
+| | What's proved | Where that stops, and tests take over |
+|-|-|-|
+| Reading | Once a sheet's columns are known, each of its rows is either read or reported, just once. Its code, shelf, quantity and cost come from their own cells. | Splitting the text into rows and cells, finding the headings, reading a cell as a number, and that a good row isn't refused. |
+| Lines | Each item and shelf that was read has exactly one line, unless the item has a reported row, and then it has none. A line's books and count are the sums of its rows. An item has its first cost on every shelf. | Descriptions, pack sizes and the order of the lines. |
+| Units | Each kind of explanation takes just the units that its mistake would cause, so a carton of 12 that was counted as one takes 11. No suggested card brings a line's carton miscounts to more than was counted there. | Finding and ranking the cards, and guessing a pack size. |
+| Recounts | A recount replaces that line's count and no other, and confirms nothing. If the figure changes, the line's miscounts are taken back. Any other correction stays if its lines have room for all that was confirmed on them. | Which stay when only some fit, and that two equal corrections both stay. |
+| Editing | Editing the sheets keeps exactly the corrections, dismissals and recounts whose lines are the same apart from their descriptions. | The notice of how many were taken back. |
+| Reloading | A ledger that's rebuilt from its lines and corrections has just those corrections. | Saving, and reading the save back. |
+| Totals | The money short, over, unexplained and explained are the sums over the lines. The gains and the losses are the sums over the corrections, or in the question before confirming the likely cards, over the cards that it's given. | Which cards those are, and the split into "on cards" and "with no card". |
+| Corrections | In the rows to download, a correction's changes in book value add up to its gain or loss, which is 0 for a move or a miscount. Posting every row leaves each line off by just what's unexplained. A miscount never changes the books. | Writing the rows as CSV. |
+| Recount list | It has each line with something unexplained exactly once, and is in order of money. | The table that draws it. |
+
+"New count" is proved to clear the work only after you've said yes. That, and that the page only makes a ledger from lines with places of their own, rely on Stet's experimental model of a page.
+
+### Only tested
+
+Besides the last column, that's dismissing, taking back, undo, pairing by hand, and everything that's drawn. Three tests reach widest:
+
+- reading/pastes.tests writes drawn rows out as sheets, with stray quotes and unreadable figures, and reads them back.
+- session.tests takes 115 drawn steps in two tabs: confirming in part or all at once, dismissing, taking back, recounting, editing, undoing and reloading. After each, it compares the summary, the cards, the three lists and the corrections' download with a plain model. Its seed is fixed.
+- app.tests clicks at random, and checks the three rules every ten steps.
+
+### Checked as the page runs
+
+- Sheets or a recount that would be worth too much to add up are refused.
+- If another tab changes a line or a correction while you're being asked about the likely cards, your yes confirms nothing, and the page says so.
 
 ## What else you'll notice
 
 - Codes and shelves are put in capitals, and repeated lines are added together. A line that's only on one sheet is 0 on the other.
 - If a line can't be read and you go on, its whole item is left out, with a warning. A quantity above 9,999,999 is taken for a stray barcode.
+- Up to ten lines above the headings are skipped as a title, even if they look like stock, and the paste screen says how many.
+- A cell in quotes can run over several lines, and the paste screen says which. But if it would swallow a whole row, its quotes are taken for inch or ditto marks, and each line of that sheet is read by itself.
 - A code that isn't in the books has no cost, so it adds nothing to the totals. It can only be explained as another code on its shelf that was written wrong. To give it a cost, add it to the books with a quantity of 0.
 - Money unexplained is shortages *plus* surpluses. It's kept to four decimals and shown in cents, so figures on screen may not add up to the last cent.
 - Shelves are neighbors if their names are one step apart in one number or single letter, as A-03 is from A-04 and B-03. A code that ends in -BX, -CTN or the like is the carton of the code without it.
 - A move changes the shelf in the books, so the goods should stay where they were counted.
-- A recount takes back any correction that no longer fits. Editing the sheets takes back the decisions about lines whose figures changed.
+- A recount takes back any correction that no longer fits, and any miscount of the figure that it changes. Editing the sheets takes back the decisions about lines whose figures changed.
 - In a download, a code, shelf or description that a spreadsheet could take for a number or a formula gets an apostrophe, which Excel shows. So 00123 comes out as `'00123`, and the sample's E-01 as `'E-01`, while 123 and A-01 are left alone. Take the apostrophes off before loading the file into a stock system. Pasting it back here does that for you. A name that only looks like a date, such as DEC-01, gets none, and a spreadsheet may change it.
 - Pasted text is saved when you press "Find explanations". With 5,000 lines, that took about a second, a key in a sheet's box 0.4 s, and confirming a card 0.1 s.
 
@@ -53,11 +81,12 @@ The rest is only tested: reading and joining the sheets, finding and ranking the
 
 | In site/src | What it has |
 |-|-|
-| rules/ | The ledger, money and postings, with most of the claims. Start at ledger.stet |
+| rules/ | The ledger, money and postings, with the three rules' claims. Start at ledger.stet |
 | matching/ | The search for explanations. It only proposes, and the ledger decides |
 | reading/ | From pasted text to lines |
 | work.stet, session.stet | What's saved, and the page's state |
 | reports.stet, floor.stet | The rows to download, and the shelf map's layout |
+| model.tests, figures.tests | The plain model, and the comparison of each screen with it |
 | views/ | The screens, each beside its styles and page tests |
 
 The tables, tabs, dialogs, toasts, tooltips, comboboxes, shortcuts, uploads, icons and undo are Stet's own parts. One that might have fitted was left: extra/diff_view compares documents and files by words and lines, where a card marks single characters in a code.
