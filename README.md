@@ -33,7 +33,7 @@ The proofs also reach back toward the sheets, and on toward the screen:
 
 | | What's proved | Where that stops, and tests take over |
 |-|-|-|
-| Reading | Once a sheet's columns are known, each of its rows is either read or reported, just once. Its code, shelf, quantity and cost come from their own cells. | Splitting the text into rows and cells, finding the headings, reading a cell as a number, and that a good row isn't refused. |
+| Reading | Once a sheet's columns are known, each of its rows is either read or reported, just once. Its code, shelf, quantity and cost come from their own cells. | Splitting the text into rows and cells, finding the headings and each column, reading a cell as a number, and that a good row isn't refused. |
 | Lines | Each item and shelf that was read has exactly one line, unless the item has a reported row, and then it has none. A line's books and count are the sums of its rows. An item has its first cost on every shelf. | Descriptions, pack sizes and the order of the lines. |
 | Units | Each kind of explanation takes just the units that its mistake would cause, so a carton of 12 that was counted as one takes 11. No suggested card brings a line's carton miscounts to more than was counted there. | Finding and ranking the cards, and guessing a pack size. |
 | Recounts | A recount replaces that line's count and no other, and confirms nothing. If the figure changes, the line's miscounts are taken back. Any other correction stays if its lines have room for all that was confirmed on them. | Which stay when only some fit, and that two equal corrections both stay. |
