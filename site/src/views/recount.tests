@@ -84,3 +84,17 @@ test "a recount that's worth too much to add up is refused" {
   expect tab.is_visible("That many would be worth too much to add up.")
   expect tab.texts(css("#unexplained b")) == ["$900,000,000.00"]
 }
+
+fn edit_books(tab: BrowserTab, books: Str) {
+  tab.click("Edit sheets")
+  tab.type("The books", books)
+  tab.click("Find explanations")
+}
+
+test "a recount outlasts a corrected cost" {
+  tab = open_count("MOP,B1,9,50", "MOP,B1,2")
+  go_to(tab, "Recount")
+  type_recount(tab, "MOP on B1", "8")
+  edit_books(tab, "MOP,B1,9,55")
+  expect tab.texts(css("#unexplained b")) == ["$55.00"]
+}
