@@ -175,6 +175,13 @@ fn unchanged_places(before: [Line], after: [Line]) -> Set<Place> {
   unchanged
 }
 
+// Whether this place is on both sets of sheets, with the same first count.
+spec fn has_same_count(before: [Line], after: [Line], place: Place) -> Bool {
+  any now in after {
+    now.place == place and any was in before { was.place == place and was.counted == now.counted }
+  }
+}
+
 spec fn stands(before: [Line], after: [Line], cause: Cause) -> Bool {
   (if cause.short() is some(short) { is_unchanged(before, after, short) })
     and (if cause.over() is some(over) { is_unchanged(before, after, over) })
@@ -200,6 +207,15 @@ pub fn Work.repaste(edit self, take pastes: Pastes) {
             none
           }
       }
+  }
+
+  // No edit brings back a first count that a recount had replaced.
+  claim if (old @pastes).read() returns before and @pastes.read() returns after {
+    every place: Place {
+      if has_same_count(before.lines, after.lines, place) {
+        @recounts.get(place) == (old @recounts).get(place)
+      }
+    }
   }
 
   unchanged = unchanged_places(@pastes.read().lines, pastes.read().lines)
