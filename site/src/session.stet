@@ -47,11 +47,17 @@ pub fn redo() {
   if @history.redo(edit later) { @saved.set(later) }
 }
 
-pub fn compare(sheets: Pastes, currency_code: Str) {
-  change(it => {
-    it.repaste(sheets)
-    it.currency = currency_code
-  })
+// Returns false, and changes nothing, if the recounts would be worth too much at the new costs.
+pub fn compare(sheets: Pastes, currency_code: Str) -> Bool {
+  var changed = Work { ..@saved.value, currency: currency_code }
+  changed.repaste(sheets)
+  if not changed.recounts.is_empty()
+      and not can_be_added_up(recounted(sheets.read().lines, changed.recounts)) {
+    return false
+  }
+
+  change(it => it = copy changed)
+  true
 }
 
 pub fn start_over() { change(it => it = Work { currency: it.currency }) }

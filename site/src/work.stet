@@ -182,6 +182,20 @@ spec fn has_same_count(before: [Line], after: [Line], place: Place) -> Bool {
   }
 }
 
+fn places_with_same_count(before: [Line], after: [Line]) -> Set<Place> {
+  proved require are_joined(before)
+  claim every place: Place { result.has(place) == has_same_count(before, after, place) }
+
+  by_place = Map.of(before, line => (line.place, line))
+  var same = Set<Place>()
+  for line in after {
+    was = by_place.get(line.place) else continue
+    if line.counted == was.counted { _ = same.add(line.place) }
+  }
+
+  same
+}
+
 spec fn stands(before: [Line], after: [Line], cause: Cause) -> Bool {
   (if cause.short() is some(short) { is_unchanged(before, after, short) })
     and (if cause.over() is some(over) { is_unchanged(before, after, over) })
@@ -193,34 +207,31 @@ fn is_within(cause: Cause, places: Set<Place>) -> Bool {
   places.has(over)
 }
 
-// Replaces the sheets. A decision stands only if the figures that it was made on are unchanged.
+// Replaces the sheets. A decision stands only if the figures that it was made on are unchanged. A
+// recount says what's on the shelf, so it stands whatever happens to the books.
 pub fn Work.repaste(edit self, take pastes: Pastes) {
   claim @pastes == old pastes and @currency == old @currency
   claim if (old @pastes).read() returns before and @pastes.read() returns after {
     @confirmed == (old @confirmed).filter(it => stands(before.lines, after.lines, it.cause))
       and @dismissed == (old @dismissed).filter(cause => stands(before.lines, after.lines, cause))
-      and every place: Place {
-        @recounts.get(place)
-          == if is_unchanged(before.lines, after.lines, place) {
-            (old @recounts).get(place)
-          } else {
-            none
-          }
-      }
   }
 
-  // No edit brings back a first count that a recount had replaced.
+  // No edit brings back a first count that a recount had replaced, and no recount hides a new one.
   claim if (old @pastes).read() returns before and @pastes.read() returns after {
     every place: Place {
       if has_same_count(before.lines, after.lines, place) {
         @recounts.get(place) == (old @recounts).get(place)
+      } else {
+        @recounts.get(place) is none
       }
     }
   }
 
-  unchanged = unchanged_places(@pastes.read().lines, pastes.read().lines)
+  (earlier, later) = (@pastes.read(), pastes.read())
+  unchanged = unchanged_places(earlier.lines, later.lines)
+  same_count = places_with_same_count(earlier.lines, later.lines)
   @pastes = pastes
   @confirmed.retain(it => is_within(it.cause, unchanged))
   @dismissed.retain(cause => is_within(cause, unchanged))
-  @recounts.retain((place, _) => unchanged.has(place))
+  @recounts.retain((place, _) => same_count.has(place))
 }

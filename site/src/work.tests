@@ -36,7 +36,9 @@ test "editing the sheets keeps the decisions about lines that didn't change" {
   work.repaste(pasted("NUT,A0,1,1\nBOLT,A1,30,1,Hex bolt\nTAPE,B1,121,2", count))
   expect work.confirmed == [move()] and work.recounts.size == 1
   work.repaste(pasted(books.replace("30,1", "30,5"), count))
-  expect work.confirmed.is_empty() and work.recounts.size == 0
+  expect work.confirmed.is_empty() and work.recounts.size == 1
+  work.repaste(pasted(books, count.replace("A1,20", "A1,21")))
+  expect work.recounts.size == 0
 }
 
 test "a save that lists an explanation twice counts it once" {

@@ -23,7 +23,10 @@ pub view PasteScreen(on.close) {
   fn compare() {
     if @reading.obstacle() is not none { return }
     before = decision_count()
-    session.compare(@draft, @currency)
+    if not session.compare(@draft, @currency) {
+      return toasts.show("At these costs, the recounts are worth too much to add up.", kind: :error)
+    }
+
     dropped = before - decision_count()
     if dropped > 0 {
       toasts.show(

@@ -98,3 +98,13 @@ test "a recount outlasts a corrected cost" {
   edit_books(tab, "MOP,B1,9,55")
   expect tab.texts(css("#unexplained b")) == ["$55.00"]
 }
+
+test "a cost at which a recount would be worth too much to add up is refused" {
+  tab = open_count("JET,A1,2,1", "JET,A1,1")
+  go_to(tab, "Recount")
+  type_recount(tab, "JET on A1", "9999999")
+  edit_books(tab, "JET,A1,2,900000000")
+  expect tab.is_visible("At these costs, the recounts are worth too much to add up.")
+  tab.click("Cancel")
+  expect tab.texts(css("#unexplained b")) == ["$9,999,997.00"]
+}
