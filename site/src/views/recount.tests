@@ -108,3 +108,14 @@ test "a cost at which a recount would be worth too much to add up is refused" {
   tab.click("Cancel")
   expect tab.texts(css("#unexplained b")) == ["$9,999,997.00"]
 }
+
+test "a recount that finds the shelf empty isn't overruled by a miscount of the first count" {
+  tab = open_count("OR-105,A1,150,2", "0R-105,A1,140")
+  tab.click("Confirm")
+  go_to(tab, "Recount")
+  type_recount(tab, "OR-105 on A1", "0")
+  expect tab.texts(css("#unexplained b")) == ["$300.00"]
+  expect tab.is_visible("That count rules out 1 correction, now taken back.")
+  go_to(tab, "Explain")
+  expect tab.texts(css(".offer h3")) == ["Code written wrong"]
+}
