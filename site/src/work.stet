@@ -94,12 +94,9 @@ pub fn Work.recount(edit self, pasted: [Line], place: Place, counted: Recount?) 
     @confirmed.count(it => it == one) <= (old @confirmed).count(it => it == one)
   }
 
-  // A miscount never outlasts the figure that it explained.
-  claim every line in pasted {
-    if line.place == place
-        and (counted else line.counted) != ((old @recounts).get(place) else line.counted) {
-      every it in @confirmed { not is_miscount_at(it.cause, place) }
-    }
+  // A count is never overruled by a miscount that was confirmed for another count.
+  claim if @recounts.get(place) != (old @recounts).get(place) {
+    every it in @confirmed { not is_miscount_at(it.cause, place) }
   }
 
   // Any other correction stays, if its lines still have room for all that was confirmed on them.
