@@ -36,7 +36,7 @@ The proofs also reach back toward the sheets, and on toward the screen:
 | Reading | Once a sheet's columns are known, each of its rows is either read or reported, just once. Its code, shelf, quantity and cost come from their own cells. | Splitting the text into rows and cells, finding the headings and each column, reading a cell as a number, and that a good row isn't refused. |
 | Lines | Each item and shelf that was read has exactly one line, unless the item has a reported row, and then it has none. A line's books and count are the sums of its rows. An item has its first cost on every shelf. | Descriptions, pack sizes and the order of the lines. |
 | Units | Each kind of explanation takes just the units that its mistake would cause, so a carton of 12 that was counted as one takes 11. No suggested card brings a line's carton miscounts to more than was counted there. | Finding and ranking the cards, and guessing a pack size. |
-| Recounts | A recount replaces that line's count and no other, and confirms nothing. If the figure changes, the line's miscounts are taken back. Any other correction stays if its lines have room for all that was confirmed on them. | Which stay when only some fit, and that two equal corrections both stay. |
+| Recounts | A recount replaces that line's count and no other, and confirms nothing. Entering, changing or clearing one takes back the line's miscounts. Any other correction stays if its lines have room for all that was confirmed on them. | Which stay when only some fit, and that two equal corrections both stay. |
 | Editing | Editing the sheets keeps exactly the corrections and dismissals whose lines are the same apart from their descriptions, and the recounts whose lines have the same first count. | The notice of how many were taken back. |
 | Reloading | A ledger that's rebuilt from its lines and corrections has just those corrections. | Saving, and reading the save back. |
 | Totals | The money short, over, unexplained and explained are the sums over the lines. The gains and the losses are the sums over the corrections, or in the question before confirming the likely cards, over the cards that it's given. | Which cards those are, and the split into "on cards" and "with no card". |
@@ -68,7 +68,7 @@ Besides the last column, that's dismissing, taking back, undo, pairing by hand, 
 - Money unexplained is shortages *plus* surpluses. It's kept to four decimals and shown in cents, so figures on screen may not add up to the last cent.
 - Shelves are neighbors if their names are one step apart in one number or single letter, as A-03 is from A-04 and B-03. A code that ends in -BX, -CTN or the like is the carton of the code without it.
 - A move changes the shelf in the books, so the goods should stay where they were counted.
-- A recount takes back any correction that no longer fits, and any miscount of the figure that it changes. Editing the sheets takes back the decisions about lines whose figures changed, but a recount stays unless its first count changed or its line has gone.
+- A recount takes back any correction that no longer fits, and any miscount on its line, even if it finds the same figure. If the mistake was made twice, confirm its card again. Editing the sheets takes back the decisions about lines whose figures changed, but a recount stays unless its first count changed or its line has gone.
 - In a download, a code, shelf or description that a spreadsheet could take for a number or a formula gets an apostrophe, which Excel shows. So 00123 comes out as `'00123`, and the sample's E-01 as `'E-01`, while 123 and A-01 are left alone. Take the apostrophes off before loading the file into a stock system. Pasting it back here does that for you. A name that only looks like a date, such as DEC-01, gets none, and a spreadsheet may change it.
 - Pasted text is saved when you press "Find explanations". With 5,000 lines, that took about a second, a key in a sheet's box 0.4 s, and confirming a card 0.1 s.
 

@@ -78,11 +78,11 @@ pub fn Storeroom.confirm(edit self, correction: Correction) -> Bool {
 }
 
 pub fn Storeroom.recount(edit self, line: Int, again: Int?) {
-  before = @lines[line].counted()
+  is_same_count = again == @lines[line].again
   @lines[line].again = again
   for it in replace(edit @corrections, []) {
     is_about_the_count = it.pairing.mistake.is_miscount and it.pairing.touches(line)
-    if not is_about_the_count or @lines[line].counted() == before { _ = @confirm(it) }
+    if not is_about_the_count or is_same_count { _ = @confirm(it) }
   }
 }
 

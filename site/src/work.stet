@@ -108,11 +108,11 @@ pub fn Work.recount(edit self, pasted: [Line], place: Place, counted: Recount?) 
     }
   }
 
-  first = (pasted.first_where(line => line.place == place) else return).counted
-  has_changed = (counted else first) != (@recounts.get(place) else first)
+  if not pasted.any(line => line.place == place) { return }
+  has_changed = counted != @recounts.get(place)
   if counted is some(again) { @recounts[place] = again } else { _ = @recounts.swap_remove(place) }
 
-  // A miscount explained the figure that has just been replaced, even if it would fit the new one.
+  // A miscount explained the count that has just been replaced, even if it would fit the new one.
   if has_changed { @confirmed = without_miscounts(@confirmed, place) }
   lines = recounted(pasted, @recounts)
   rebuilt = replay(lines, @confirmed)

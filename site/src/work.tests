@@ -26,8 +26,8 @@ test "a move outlasts a recount for as long as its units are still missing" {
   expect after_recount("BOLT@A1", 23).confirmed == [miscount()]
 }
 
-test "a miscount goes with the figure that it explained" {
-  expect after_recount("TAPE@B1", 10).confirmed == [move(), miscount()]
+test "a miscount goes with the count that it explained" {
+  expect after_recount("TAPE@B1", 10).confirmed == [move()]
   expect after_recount("TAPE@B1", 9).confirmed == [move()]
 }
 
