@@ -1,4 +1,4 @@
-import test_tabs { css, open_tab }
+import test_tabs { BrowserTab, css, open_tab }
 import ../pages { open_count, open_sample }
 
 with test_tabs
@@ -78,4 +78,27 @@ test "an edit says when it takes a decision back, and leaves the others" {
   expect tab.is_visible("Took back 1 decision about lines that changed.")
   expect tab.texts(css(".legend li"))
     == ["€10.00 explained", "€6.00 on cards", "€1.00 with no card"]
+}
+
+fn edit_and_compare(tab: BrowserTab, field: Str, text: Str) {
+  tab.click("Edit sheets")
+  tab.type(field, text)
+  tab.click("Find explanations")
+}
+
+test "an editor that was left open doesn't undo another tab's work" {
+  tab = open_count("BOLT,A1,5,1", "BOLT,A1,4")
+  tab.click("Edit sheets")
+  other = open_tab("/")
+  edit_and_compare(other, "The count", "BOLT,A2,5")
+  other.click("Confirm")
+  tab.click("Find explanations")
+  expect other.is_visible("Nothing is left to explain")
+}
+
+test "a sheet that's being typed outlasts another tab's count" {
+  tab = open_tab("/")
+  tab.type("The count", "BOLT,A1,4")
+  _ = open_sample()
+  expect tab.count(css("textarea")) == 2 and tab.value("The count") == "BOLT,A1,4"
 }
