@@ -102,3 +102,74 @@ test "a sheet that's being typed outlasts another tab's count" {
   _ = open_sample()
   expect tab.count(css("textarea")) == 2 and tab.value("The count") == "BOLT,A1,4"
 }
+
+type Meanwhile = edits_books | edits_count | changes_currency | undoes | begins_again | confirms
+
+test "an editor asks before it replaces what it hasn't seen, and only then" {
+  meanwhile = each(Meanwhile.all)
+  other = open_count("BOLT,A1,5,1", "BOLT,A1,4")
+  edit_and_compare(other, "The count", "BOLT,A2,4")
+  tab = open_tab("/")
+  tab.click("Edit sheets")
+  tab.type("The books", "BOLT,A1,5,1\nMOP,B1,1,70")
+
+  match meanwhile {
+    :edits_books => edit_and_compare(other, "The books", "BOLT,A1,6,1")
+    :edits_count => edit_and_compare(other, "The count", "BOLT,A1,3")
+    :changes_currency => edit_and_compare(other, "Currency", "EUR")
+    :undoes => other.click("Undo")
+    :begins_again => for label in ["New count", "Clear it all", "Try a sample storeroom"] {
+      other.click(label)
+    }
+    :confirms => other.click("Confirm")
+  }
+
+  theirs = other.screen()
+  tab.click("Find explanations")
+  if meanwhile != :confirms {
+    expect other.screen() == theirs
+    tab.click("Keep editing")
+    expect other.screen() == theirs
+    tab.click("Find explanations")
+    tab.click("Replace them")
+  }
+
+  expect other.texts(css("#unexplained b"))
+    == [if meanwhile == :confirms { "$71.00" } else { "$79.00" }]
+}
+
+type Mishap = another_count | undo_key | undo_button | reload
+
+test "typed text never goes without a question" {
+  tab = open_sample()
+  tab.click("New count")
+  tab.click("Clear it all")
+  tab.type("The count", "BOLT,A1,4")
+
+  match each(Mishap.all) {
+    :another_count => _ = open_sample()
+    :undo_key => tab.press_in("Currency", "ctrl+z")
+    :undo_button => if tab.is_visible("Undo") { tab.click("Undo") }
+    :reload => {
+      tab.reload()
+      expect tab.browser_messages() == ["Leave site?"]
+      return
+    }
+  }
+
+  expect tab.count(css("textarea")) == 2 and tab.value("The count") == "BOLT,A1,4"
+}
+
+test "with nothing to lose, Undo is there and a reload isn't questioned" {
+  tab = open_count("BOLT,A1,5,1", "BOLT,A1,4")
+  tab.click("New count")
+  tab.click("Clear it all")
+  tab.type("The count", "NUT")
+  tab.type("The count", "")
+  expect tab.is_visible("Undo")
+  tab.click("Undo")
+  edit_and_compare(tab, "The count", "BOLT,A1,3")
+  tab.click("Edit sheets")
+  tab.reload()
+  expect tab.browser_messages() == []
+}
