@@ -18,7 +18,11 @@ const commands = [
 ]
 
 var is_editing = false
-live is_pasting = @is_editing or session.lines.is_empty()
+var has_draft = false
+
+// Neither Undo nor another tab may take the paste screen away while it's in use.
+live is_at_sheets = @is_editing or @has_draft
+live is_pasting = @is_at_sheets or session.lines.is_empty()
 
 action ask_to_start_over() {
   skip if running
@@ -38,7 +42,7 @@ view Page() {
   var listener = shortcuts.Listener()
 
   fn press(key: KeyEvent) {
-    if @is_editing { return }
+    if @is_at_sheets { return }
     match @listener.press(key, commands) else return {
       :undo => session.undo()
       :redo => session.redo()
@@ -48,10 +52,13 @@ view Page() {
   <div class="app" on.keydown={press(event)}>
     <header class="top-bar">
       <span class="name"><Icon name={icons.boxes}/>"Leftovers Explained"</span>
-      if not @is_editing { <Tools/> }
+      if not @is_at_sheets { <Tools/> }
     </header>
     if @is_pasting {
-      <PasteScreen on.close={@is_editing = false}/>
+      <PasteScreen
+        on.draft={@has_draft = value}
+        on.close={(@is_editing, @has_draft) = (false, false)}
+      />
     } else {
       <Workspace/>
     }

@@ -1,5 +1,7 @@
 // Where both sheets are pasted. Nothing is saved until they're compared.
 import icons { Icon }
+import router
+import widgets/dialog
 import widgets/toasts
 import ../reading/numbers { NumberStyle }
 import ../sample/sample
@@ -14,14 +16,42 @@ fn decision_count() -> Int {
   session.ledger.confirmed.size + session.dismissed.size + session.recounts.size
 }
 
-pub view PasteScreen(on.close) {
+fn may_replace_sheets() -> Bool {
+  await dialog.confirm(
+    "Replace another tab's sheets?",
+    detail: "They've changed since you began here. Decisions about lines that differ will be taken back.",
+    accept: "Replace them",
+    decline: "Keep editing",
+    is_destructive: true,
+  )
+}
+
+// `on.draft` says whether there's anything here that hasn't been saved.
+pub view PasteScreen(on.draft: Bool, on.close) {
+  var began_with = (session.pasted, session.currency)
   var draft = session.pasted
   var currency = session.currency
   live reading = @draft.read()
   live is_blank = @draft.books.text.is_blank() and @draft.count.text.is_blank()
+  live has_draft = @draft != @began_with.0
 
-  fn compare() {
+  task guard_draft {
+    restart on @has_draft
+
+    on.draft(@has_draft)
+    if @has_draft {
+      await router.ask_before_leaving("Leave, and lose what you've pasted?")
+    }
+  }
+
+  action compare() {
+    skip if running
+
     if @reading.obstacle() is not none { return }
+    if (session.pasted, session.currency) != @began_with and not await may_replace_sheets() {
+      return
+    }
+
     before = decision_count()
     if not session.compare(@draft, @currency) {
       return toasts.show("At these costs, the recounts are worth too much to add up.", kind: :error)
@@ -35,7 +65,7 @@ pub view PasteScreen(on.close) {
       )
     }
 
-    on.close()
+    await on.close()
   }
 
   fn try_sample() {
