@@ -173,3 +173,13 @@ test "with nothing to lose, Undo is there and a reload isn't questioned" {
   tab.reload()
   expect tab.browser_messages() == []
 }
+
+test "a save that can't be read isn't passed off as no save at all" {
+  tab = open_tab("/")
+  tab.store(:unsent, "work", each("\{", `{"confirmed": 7}`))
+  tab.reload()
+  expect tab.texts(css(".alert")) == ["A count is saved in this browser, but it can't be read."]
+  tab.click("Try a sample storeroom")
+  tab.click("Edit sheets")
+  expect tab.count(css(".alert")) == 0
+}
