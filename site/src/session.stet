@@ -9,6 +9,7 @@ import ./rules/worth
 import ./work { Recount, Work, recounted, replay }
 
 live saved = storage.slot("work", Work {}, area: :unsent, on.outside_change: @history.clear())
+pub live is_save_unreadable = @saved.is_unreadable
 var history = History<Work>.new(max_steps: 100)
 
 // Each of these is a value of its own, so that a decision doesn't make the sheets be read again.

@@ -74,6 +74,9 @@ pub view PasteScreen(on.draft: Bool, on.close) {
   }
 
   <main>
+    if session.is_save_unreadable {
+      <p class="alert danger">"A count is saved in this browser, but it can't be read."</p>
+    }
     if session.lines.is_empty() {
       <Welcome offers_sample={@is_blank} on.sample={try_sample()}/>
     } else {
