@@ -183,3 +183,18 @@ test "a save that can't be read isn't passed off as no save at all" {
   tab.click("Edit sheets")
   expect tab.count(css(".alert")) == 0
 }
+
+test "every problem and every note can be seen, however many there are" {
+  many = each(1, 5, 6, 40)
+  tab = open_tab("/")
+  tab.paste("The books", List.filled_by(many, i => "P{i},A1,1,2\nP{i},A2,1,3").join("\n"))
+  tab.paste("The count", List.filled_by(many, i => "P{i},A1,lots").join("\n"))
+  for more in [css(".problems button"), css(".notes button")] {
+    if tab.count(more) > 0 { tab.click(more) }
+  }
+
+  expect tab.texts(css(".problems li"))
+    == List.filled_by(many, i => "Line {i + 1}, P{i}: “lots” isn't a whole number.")
+  expect tab.texts(css(".notes li"))
+    == List.filled_by(many, i => "P{i} has more than one cost. The first is used.")
+}
