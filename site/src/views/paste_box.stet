@@ -5,7 +5,7 @@ import ../reading/grid { Grid, Role, Side, reassigned }
 import ../reading/pastes { Paste }
 import ../reading/sheet { Sheet }
 
-const most_remarks_shown = 5
+const remarks_at_first = 5
 
 table hint(side: Side) -> Str {
   :books => "Item code, shelf, quantity and unit cost. Descriptions and pack sizes help."
@@ -103,11 +103,16 @@ view Verdict(side: Side, found: Sheet) {
 }
 
 view Remarks(remarks: List<Text>, ...ul) {
+  var shows_all = false
+  live shown = if @shows_all { remarks.size } else { min(remarks.size, remarks_at_first) }
+
   if remarks.is_empty() { return }
-  <ul ...>
-    for remark in remarks[..min(remarks.size, most_remarks_shown)] { <li>{remark}</li> }
-    if remarks.size > most_remarks_shown {
-      <li>"And {remarks.size - most_remarks_shown} more."</li>
+  <ul tabindex="-1" ...>
+    for remark in remarks[..@shown] { <li>{remark}</li> }
+    if remarks.size > @shown {
+      <li>
+        <button class="ghost small" on.click={@shows_all = true}>"Show {remarks.size - @shown} more"</button>
+      </li>
     }
   </ul>
 }
