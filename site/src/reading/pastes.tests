@@ -60,10 +60,23 @@ test "a description can run over two lines, and the sheet says so" {
   expect found.books.notes() == ["Quotes join lines 1 to 2, so they're read as one."]
 }
 
-test "lines above the headings are skipped, and the sheet says so" {
-  found = reading("TAP,A1,6,3", "Main store\nPIPE,A1,5\nCode,Shelf,Count\nTAP,A1,6")
-  expect found.lines == [stocked("TAP@A1", 6, 6, cost: 3)]
+test "a title above the headings is skipped, and the sheet says so, but stock there is read" {
+  count = "Main store\nCounted by,Jo,31 December\nPIPE,A1,5\nCode,Shelf,Count\nTAP,A1,6"
+  found = reading("PIPE,A1,5,9\nTAP,A1,6,3", count)
+  expect found.lines == [stocked("PIPE@A1", 5, 5, cost: 9), stocked("TAP@A1", 6, 6, cost: 3)]
   expect found.count.notes() == ["Skipped 2 lines above the headings."]
+}
+
+test "stray quotes in different columns don't swallow a row" {
+  found = reading("", "R,A1,7,Tap\nP,A1,5,\"\nQ-1/2\",A1,6,Pipe")
+  expect found.lines.map(line => line.counted) == [5, 6, 7]
+}
+
+test "a ditto mark isn't taken for the name of a shelf" {
+  found = reading("P,A1,5,1\nQ,A1,6,1", "P,A1,5\nQ,\",6")
+  expect found.lines == [stocked("P@A1", 5, 5)]
+  expect found.count.problems.map(it => it.describe())
+    == ["Line 2, Q: Write out what the ditto mark stands for."]
 }
 
 test "an empty side, or a fortune, can't be compared" {
