@@ -97,6 +97,7 @@ table Item    | written: Str | code: Str | cost: Cost {
   nut         | "NUT"        | "NUT"     | 5
   quoted_nut  | `"NUT"`      | "NUT"     | 5
   zeros       | "00123"      | "00123"   | 7
+  inches      | `TEE-1"`     | `TEE-1"`  | 9
 }
 
 table Name | written: Str {
@@ -120,31 +121,54 @@ table Ending | written: Str {
   old_mac    | "\r"
 }
 
-type Shelf = Int where 1 <= it <= 2
+table Shelf | written: Str | known_as: Str {
+  first     | "a1"         | "A1"
+  second    | "a2"         | "A2"
+  ditto     | `"`          | ""
+}
+
+type Headings = absent | at_top | below_first_row
 type Figure = small(u8) | large(u16) | below_zero | word
 
 data Written { item: Item, shelf: Shelf, figure: Figure, name: Name }
-data Layout { separator: Separator, ending: Ending, has_headings: Bool, is_double_spaced: Bool }
+data Layout { separator: Separator, ending: Ending, headings: Headings, is_double_spaced: Bool }
 type Rows = List<Written> where 1 <= it.size <= 6
 
-fn Written.place(self) -> Place { Place { code: @item.code, shelf: "A{@shelf}" } }
+fn Written.place(self) -> Place { Place { code: @item.code, shelf: @shelf.known_as } }
 
-// This is none for a row that has to be reported.
-fn Written.quantity(self, side: Side) -> Int? {
-  match @figure {
+fn Figure.units(self) -> Int? {
+  match self {
     :small(units) => Int(units)
     :large(units) => Int(units)
-    :below_zero => if side == :books { -3 } else { none }
+    :below_zero => -3
     :word => none
   }
 }
 
+// This is none for a row that has to be reported.
+fn Written.quantity(self, side: Side) -> Int? {
+  if @shelf == :ditto or (side == :count and @figure == :below_zero) {
+    none
+  } else {
+    @figure.units()
+  }
+}
+
+// Above the headings, a row with no number can't be told from a title.
+fn Layout.rows_above_headings(self, rows: [Written]) -> Int? {
+  if @headings == :absent { return none }
+  if @headings == :below_first_row and rows[0].figure != :word { 1 } else { 0 }
+}
+
 fn sheet_text(rows: [Written], side: Side, layout: Layout) -> Text {
   var lines = List<List<Text>>()
-  if layout.has_headings { lines.push(["Code", "Shelf", "Quantity", "Cost", "Name"]) }
   for row in rows {
-    figure = row.quantity(:books).map(units => "{units}") else "lots"
-    lines.push([row.item.written, "a{row.shelf}", figure, "{row.item.cost}", row.name.written])
+    figure = row.figure.units().map(units => "{units}") else "lots"
+    lines.push([row.item.written, row.shelf.written, figure, "{row.item.cost}", row.name.written])
+  }
+
+  if layout.rows_above_headings(rows) is some(at) {
+    lines.insert(at, ["Code", "Shelf", "Quantity", "Cost", "Name"])
   }
 
   if side == :count {
@@ -158,7 +182,7 @@ fn sheet_text(rows: [Written], side: Side, layout: Layout) -> Text {
 fn expect_read_or_reported(sheet: Sheet, rows: [Written], side: Side, layout: Layout) {
   var entries = List<(Place, Int)>(), problems = List<(Int, Text)>()
   for i, row in rows {
-    above = if layout.has_headings { i + 1 } else { i }
+    above = if layout.rows_above_headings(rows) is some(at) and i >= at { i + 1 } else { i }
     line = 1 + if layout.is_double_spaced { 2 * above } else { above }
     match row.quantity(side) {
       some(units) => entries.push((row.place(), units))
