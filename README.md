@@ -62,8 +62,8 @@ Besides the last column, that's dismissing, taking back, undo, pairing by hand, 
 
 - Codes and shelves are put in capitals, and repeated lines are added together. A line that's only on one sheet is 0 on the other.
 - If a line can't be read and you go on, its whole item is left out, with a warning. A quantity above 9,999,999 is taken for a stray barcode.
-- Up to ten lines above the headings are skipped as a title, even if they look like stock, and the paste screen says how many.
-- A cell in quotes can run over several lines, and the paste screen says which. But if it would swallow a whole row, its quotes are taken for inch or ditto marks, and each line of that sheet is read by itself.
+- Up to ten lines above the headings are skipped as a title, and the paste screen says how many. One that has three cells, of which one is a number, is read as stock.
+- A cell in quotes can run over several lines, and the paste screen says which. But if it would swallow a whole row, its quotes are taken for inch or ditto marks, and each line of that sheet is read by itself. A line with a ditto mark for its code or shelf can't be read.
 - A code that isn't in the books has no cost, so it adds nothing to the totals. It can only be explained as another code on its shelf that was written wrong. To give it a cost, add it to the books with a quantity of 0.
 - Money unexplained is shortages *plus* surpluses. It's kept to four decimals and shown in cents, so figures on screen may not add up to the last cent.
 - Shelves are neighbors if their names are one step apart in one number or single letter, as A-03 is from A-04 and B-03. A code that ends in -BX, -CTN or the like is the carton of the code without it.

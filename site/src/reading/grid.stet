@@ -2,6 +2,7 @@
 import csv
 import json { Json }
 import unicode
+import ./numbers { is_number }
 
 pub table Side | title: Str {
   books        | "The books"
@@ -68,15 +69,15 @@ fn lines_split_by(lines: [Str], separator: csv.Separator) -> Int {
   lines.count(line => count_of(line, separator) >= 2)
 }
 
-// csv's guess is misled by descriptions that are full of commas, and by a quote that's never
-// closed.
+// csv's guess is misled by descriptions that are full of commas, and by stray quotes.
 fn separator_in(text: Str) -> csv.Separator {
   lines = text.lines().filter(line => not line.is_blank())
   top = lines[..min(lines.size, lines_to_guess_from)]
   if lines_split_by(top, '\t') == top.size { return '\t' }
 
   var best = csv.guess_separator(text)
-  if top.all(line => count_of(line, '"') % 2 == 0) { return best }
+  are_quotes_paired = top.all(line => count_of(line, '"') % 2 == 0)
+  if are_quotes_paired and lines_split_by(top, best) > top.size / 2 { return best }
   for other in usual_separators {
     if lines_split_by(top, other) > lines_split_by(top, best) { best = other }
   }
@@ -84,16 +85,44 @@ fn separator_in(text: Str) -> csv.Separator {
   best
 }
 
+pub const ditto = `"`
+
+// A quote that stands alone before a separator is a ditto mark, and doesn't begin a longer cell.
+fn with_dittos_quoted(text: Str, separator: csv.Separator) -> Text {
+  var written = "", is_in_quotes = false
+  for line in text.lines() {
+    cells = line.split(separator).list()
+    for i, cell in cells {
+      is_last = i == cells.size - 1
+      is_ditto = not is_in_quotes and not is_last and cell.trim() == ditto
+      if not is_ditto and count_of(cell, '"') % 2 == 1 {
+        is_in_quotes = not is_in_quotes and cell.trim().starts_with("\"")
+      }
+
+      written.add(if is_ditto { `""""` } else { cell })
+      written.push(if is_last { '\n' } else { separator })
+    }
+  }
+
+  written
+}
+
 type SwallowedLine {}
 
 fn read_rows(text: Str, separator: csv.Separator, quotes: csv.QuoteMode) -> List<Row> {
-  repaired = csv.repair(text, separator, csv.Leniency { quotes, trim_around_quotes: true })
-  var reader = csv.reader(repaired, separator), rows = List<Row>()
+  has_quotes = quotes != :off and text.contains("\"")
+  marked: Text = if has_quotes { with_dittos_quoted(text, separator) } else { text }
+  repaired = csv.repair(marked, separator, csv.Leniency { quotes, trim_around_quotes: true })
+  var reader = csv.reader(repaired, separator), rows = List<Row>(), widest_joined = 0
   while reader.next() {
     // Two inch or ditto marks can pair up, and make one cell of the whole row between them.
     broken = reader.row.filter(cell => cell.contains("\n"))
     if broken.any(cell => count_of(cell, separator) >= reader.row.size - 1) {
       fail SwallowedLine {}
+    }
+
+    if reader.row.find_where(cell => cell.contains("\n")) is some(at) and at < reader.row.size - 1 {
+      widest_joined = max(widest_joined, reader.row.size)
     }
 
     cells = reader.row.map(cell => csv.unescape_formula(unicode.trim(cell)))
@@ -105,6 +134,9 @@ fn read_rows(text: Str, separator: csv.Separator, quotes: csv.QuoteMode) -> List
     })
   }
 
+  // If the second mark is in an earlier column, the two rows come out as one that's too wide.
+  width = rows.filter(row => row.line_breaks == 0).map(row => row.cells.size).max() else 0
+  if widest_joined > width { fail SwallowedLine {} }
   rows
 }
 
@@ -163,9 +195,15 @@ fn find_headings(rows: [Row], side: Side) -> Int? {
   top = rows[..min(rows.size, most_title_lines + 1)]
   if top.find_where(row => is_heading(row, side)) is some(at) { return at }
 
-  // A first row without a digit can't be stock, so it's headings in words that we don't know.
-  has_digit = (try rows.first()).cells.any(cell => cell.bytes.any(byte => byte.is_digit()))
-  if has_digit or rows.size == 1 { none } else { 0 }
+  // A first row with no digit or ditto mark is taken for headings in words that we don't know.
+  is_stock =
+    (try rows.first()).cells.any(cell => cell == ditto or cell.bytes.any(byte => byte.is_digit()))
+  if is_stock or rows.size == 1 { none } else { 0 }
+}
+
+// Sorting a sheet can leave stock above its headings. That has a code, a shelf and a quantity.
+fn could_be_stock(row: Row) -> Bool {
+  row.cells.count(cell => not cell.is_empty()) >= 3 and row.cells.any(cell => is_number(cell))
 }
 
 // Without headings, the columns are taken to be in the order of `side.roles()`.
@@ -174,11 +212,12 @@ pub fn read_grid(text: Str, side: Side) -> Grid {
   var grid = Grid { roles: side.roles(), rows }
   if find_headings(rows, side) is some(at) {
     headings = rows[at].cells
+    stock_above = rows[..at].filter(could_be_stock)
     grid = Grid {
       headings,
       roles: roles_by_heading(headings, side),
-      rows: rows[at + 1..],
-      title_lines: at,
+      rows: stock_above + rows[at + 1..],
+      title_lines: at - stock_above.size,
     }
   }
 

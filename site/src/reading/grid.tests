@@ -20,6 +20,8 @@ test "without headings, the first row is kept" {
   expect grid.lacking(:books) == [:cost]
 }
 
+expect read_grid("NUT;\";lots\nNUT;A1;5", :count).column(:quantity) == ["lots", "5"]
+
 test "stock that's named like a heading is still stock" {
   expect read_grid("ITEM-1,BIN-1,5\nITEM-2,BIN-2,6", :count).column(:quantity) == ["5", "6"]
 }
@@ -45,6 +47,11 @@ test "two stray quotes don't swallow the lines between them" {
   }
 }
 
+test "two ditto marks on one line don't shift its cells, even above the headings" {
+  grid = read_grid("P,\",\",5,2,10\nCode,Name,Shelf,Qty,Cost,Pack\nQ,\"Tap,\",A1,6,3,1", :books)
+  expect grid.column(:quantity) == ["5", "6"] and grid.column(:name) == ["\"", "Tap,"]
+}
+
 test "a stray quote doesn't change how the other lines' quotes are read" {
   grid = read_grid("\"P\",A1,\"1,200\"\n\nQ,A1,6,\"Pipe", :count)
   expect grid.rows == [
@@ -62,6 +69,7 @@ test "a stray quote hides neither the separator, nor a quoted code beside it" {
   text = "\"P\",A1,5,\"Pipe\nQ,A1,6,\"Bolt; zinc\"\nR,A1,7,\"Nut; zinc\""
   expect read_grid(text, :count).column(:code) == ["P", "Q", "R"]
   expect read_grid("P;A1;5;\"Pipe", :count).column(:code) == ["P"]
+  expect read_grid(`TEE-1";A1;5;"`, :count).column(:code) == [`TEE-1"`]
 }
 
 expect reassigned([:code, :shelf, :quantity], 0, :shelf) == [:shelf, :ignored, :quantity]

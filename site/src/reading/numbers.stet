@@ -43,6 +43,10 @@ fn without_minus(text: Str) -> Str? {
     else text.strip_prefix("(")?.strip_suffix(")")
 }
 
+pub fn is_number(text: Str) -> Bool {
+  NumberStyle.all.any(style => read_unsigned(without_minus(text) else text, style) is not none)
+}
+
 pub fn read_quantity(text: Str, style: NumberStyle) -> Int? {
   negated = without_minus(text)
   number = try read_unsigned(negated else text, style)

@@ -60,6 +60,12 @@ test "a description can run over two lines, and the sheet says so" {
   expect found.books.notes() == ["Quotes join lines 1 to 2, so they're read as one."]
 }
 
+test "so can one that isn't in the last column" {
+  found = reading("PIPE,A1,5,2,\"Pipe,\ncopper\",10\nTAP,A1,6,3,Tap,", "")
+  expect found.lines.map(line => (line.name, line.pack else 0))
+    == [("Pipe,\ncopper", 10), ("Tap", 0)]
+}
+
 test "a title above the headings is skipped, and the sheet says so, but stock there is read" {
   count = "Main store\nCounted by,Jo,31 December\nPIPE,A1,5\nCode,Shelf,Count\nTAP,A1,6"
   found = reading("PIPE,A1,5,9\nTAP,A1,6,3", count)

@@ -1,7 +1,7 @@
 // Reads one side's rows as stock, and says what's wrong with those that can't be read.
 import unicode
 import ../rules/stock { Cost, Pack, Place, most_units }
-import ./grid { Grid, Row, Side }
+import ./grid { Grid, Row, Side, ditto }
 import ./numbers { NumberStyle, read_cost, read_quantity }
 
 pub data Entry { place: Place, quantity: Int, name: Text, cost: Cost?, pack: Pack? }
@@ -68,6 +68,10 @@ fn read_entry(grid: Grid, row: Row, side: Side, style: NumberStyle) -> Entry {
 
   if place.code.is_empty() { fail Unreadable { reason: "There's no item code." } }
   if place.shelf.is_empty() { fail Unreadable { reason: "There's no shelf." } }
+  if place.code == ditto or place.shelf == ditto {
+    fail Unreadable { reason: "Write out what the ditto mark stands for." }
+  }
+
   Entry {
     place,
     quantity: quantity_in(grid.cell(row, :quantity), side, style),
