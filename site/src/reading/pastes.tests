@@ -48,6 +48,13 @@ test "each unreadable line gets a reason" {
   ]
 }
 
+test "a number that's cut at its comma isn't read as two" {
+  books =
+    each("BOLT,A1,1,200,0.50", "Code,Shelf,Qty,Cost,Name\nBOLT,A1,1,200,0.50,", "VFD,A1,4,1,310.00")
+  found = reading(books, "BOLT,A1,1,100")
+  expect found.lines == [] and found.problem_count() == 2
+}
+
 test "an unreadable count doesn't turn into a shortage" {
   found = reading("BOLT,A1,5,1\nBOLT,A2,5,1\nNUT,A1,2,1", "bolt,A1,five\nBOLT,A2,9\nNUT,A1,2")
   expect found.lines == [stocked("NUT@A1", 2, 2)]
