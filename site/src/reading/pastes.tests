@@ -141,7 +141,7 @@ table Shelf | written: Str | known_as: Str {
 }
 
 type Headings = absent | at_top | below_first_row
-type Figure = small(u8) | large(u16) | below_zero | word
+type Figure = small(u8) | large(u16) | below_zero | word | with_comma
 
 data Written { item: Item, shelf: Shelf, figure: Figure, name: Name }
 data Layout { separator: Separator, ending: Ending, headings: Headings, is_double_spaced: Bool }
@@ -149,21 +149,22 @@ type Rows = List<Written> where 1 <= it.size <= 6
 
 fn Written.place(self) -> Place { Place { code: @item.code, shelf: @shelf.known_as } }
 
-fn Figure.units(self) -> Int? {
+fn Figure.units(self, layout: Layout) -> Int? {
   match self {
     :small(units) => Int(units)
     :large(units) => Int(units)
     :below_zero => -3
     :word => none
+    :with_comma => if layout.separator == :comma { none } else { 1200 }
   }
 }
 
 // This is none for a row that has to be reported.
-fn Written.quantity(self, side: Side) -> Int? {
+fn Written.quantity(self, side: Side, layout: Layout) -> Int? {
   if @shelf == :ditto or (side == :count and @figure == :below_zero) {
     none
   } else {
-    @figure.units()
+    @figure.units(layout)
   }
 }
 
@@ -176,7 +177,12 @@ fn Layout.rows_above_headings(self, rows: [Written]) -> Int? {
 fn sheet_text(rows: [Written], side: Side, layout: Layout) -> Text {
   var lines = List<List<Text>>()
   for row in rows {
-    figure = row.figure.units().map(units => "{units}") else "lots"
+    figure = if row.figure == :with_comma {
+      "1,200"
+    } else {
+      row.figure.units(layout).map(units => "{units}") else "lots"
+    }
+
     lines.push([row.item.written, row.shelf.written, figure, "{row.item.cost}", row.name.written])
   }
 
@@ -197,7 +203,7 @@ fn expect_read_or_reported(sheet: Sheet, rows: [Written], side: Side, layout: La
   for i, row in rows {
     above = if layout.rows_above_headings(rows) is some(at) and i >= at { i + 1 } else { i }
     line = 1 + if layout.is_double_spaced { 2 * above } else { above }
-    match row.quantity(side) {
+    match row.quantity(side, layout) {
       some(units) => entries.push((row.place(), units))
       none => problems.push((line, row.item.code))
     }
@@ -207,8 +213,8 @@ fn expect_read_or_reported(sheet: Sheet, rows: [Written], side: Side, layout: La
   expect sheet.problems.map(it => (it.line, it.code)) == problems
 }
 
-fn total_at(rows: [Written], side: Side, place: Place) -> Int {
-  rows.filter(row => row.place() == place).filter_map(row => row.quantity(side)).sum()
+fn total_at(rows: [Written], side: Side, layout: Layout, place: Place) -> Int {
+  rows.filter(row => row.place() == place).filter_map(row => row.quantity(side, layout)).sum()
 }
 
 test "each pasted line is read or reported, and the lines are the sums of those that are read" (
@@ -220,14 +226,14 @@ test "each pasted line is read or reported, and the lines are the sums of those 
   expect_read_or_reported(found.books, books, :books, layouts.0)
   expect_read_or_reported(found.count, count, :count, layouts.1)
 
-  unreadable = books.filter(row => row.quantity(:books) is none)
-    + count.filter(row => row.quantity(:count) is none)
+  unreadable = books.filter(row => row.quantity(:books, layouts.0) is none)
+    + count.filter(row => row.quantity(:count, layouts.1) is none)
   kept = (books + count).filter(row => unreadable.all(it => it.item.code != row.item.code))
   places = Set.of(kept.map(row => row.place()))
   expect found.lines.size == places.size and Set.of(found.lines.map(it => it.place)) == places
   for line in found.lines {
-    expect line.book == total_at(books, :books, line.place)
-    expect line.counted == total_at(count, :count, line.place)
+    expect line.book == total_at(books, :books, layouts.0, line.place)
+    expect line.counted == total_at(count, :count, layouts.1, line.place)
     expect line.cost == books.first_where(row => row.item.code == line.place.code)?.item.cost
     expect (line.source == :absent) == count.all(row => row.place() != line.place)
   }
