@@ -46,6 +46,7 @@ pub data Grid {
   rows: List<Row> = [],
   // How many lines above the headings were taken to be a title.
   title_lines: Int = 0,
+  is_split_at_commas: Bool = false,
 }
 
 pub fn Grid.cell(self, row: Row, role: Role) -> Text {
@@ -69,6 +70,11 @@ fn lines_split_by(lines: [Str], separator: csv.Separator) -> Int {
   lines.count(line => count_of(line, separator) >= 2)
 }
 
+fn is_well_quoted(line: Str, separator: csv.Separator) -> Bool {
+  _ = csv.rows(line, separator) catch _ { return false }
+  true
+}
+
 // csv's guess is misled by descriptions that are full of commas, and by stray quotes.
 fn separator_in(text: Str) -> csv.Separator {
   lines = text.lines().filter(line => not line.is_blank())
@@ -76,10 +82,11 @@ fn separator_in(text: Str) -> csv.Separator {
   if lines_split_by(top, '\t') == top.size { return '\t' }
 
   var best = csv.guess_separator(text)
-  are_quotes_paired = top.all(line => count_of(line, '"') % 2 == 0)
-  if are_quotes_paired and lines_split_by(top, best) > top.size / 2 { return best }
-  for other in usual_separators {
-    if lines_split_by(top, other) > lines_split_by(top, best) { best = other }
+  if top.all(line => is_well_quoted(line, best)) { return best }
+
+  // Commas are the likeliest to be inside cells, so they lose a tie.
+  for other in reverse usual_separators {
+    if lines_split_by(top, other) >= max(lines_split_by(top, best), 1) { best = other }
   }
 
   best
@@ -109,17 +116,21 @@ fn with_dittos_quoted(text: Str, separator: csv.Separator) -> Text {
 
 type SwallowedLine {}
 
+// Two inch or ditto marks can pair up, and make one cell of the whole row between them. That row
+// may be narrower than this one, with just a code, a shelf, a quantity and a description.
+fn holds_a_row(cell: Str, separator: csv.Separator, width: Int) -> Bool {
+  count_of(cell, separator) >= width - 1
+    or cell.lines()[1..].any(line => count_of(line, separator) >= 3)
+}
+
 fn read_rows(text: Str, separator: csv.Separator, quotes: csv.QuoteMode) -> List<Row> {
   has_quotes = quotes != :off and text.contains("\"")
   marked: Text = if has_quotes { with_dittos_quoted(text, separator) } else { text }
   repaired = csv.repair(marked, separator, csv.Leniency { quotes, trim_around_quotes: true })
   var reader = csv.reader(repaired, separator), rows = List<Row>(), widest_joined = 0
   while reader.next() {
-    // Two inch or ditto marks can pair up, and make one cell of the whole row between them.
     broken = reader.row.filter(cell => cell.contains("\n"))
-    if broken.any(cell => count_of(cell, separator) >= reader.row.size - 1) {
-      fail SwallowedLine {}
-    }
+    if broken.any(cell => holds_a_row(cell, separator, reader.row.size)) { fail SwallowedLine {} }
 
     if reader.row.find_where(cell => cell.contains("\n")) is some(at) and at < reader.row.size - 1 {
       widest_joined = max(widest_joined, reader.row.size)
@@ -160,10 +171,11 @@ fn read_each_line(text: Str, separator: csv.Separator) -> List<Row> {
   rows
 }
 
-fn split(text: Str) -> List<Row> {
+fn split(text: Str) -> (List<Row>, csv.Separator) {
   plain = text.replace("\r\n", "\n").replace("\r", "\n")
   separator = separator_in(plain)
-  read_rows(plain, separator, :allow_stray) catch _ { read_each_line(plain, separator) }
+  rows = read_rows(plain, separator, :allow_stray) catch _ { read_each_line(plain, separator) }
+  (rows, separator)
 }
 
 fn roles_by_heading(cells: [Text], side: Side) -> List<Role> {
@@ -208,7 +220,7 @@ fn could_be_stock(row: Row) -> Bool {
 
 // Without headings, the columns are taken to be in the order of `side.roles()`.
 pub fn read_grid(text: Str, side: Side) -> Grid {
-  rows = split(text)
+  (rows, separator) = split(text)
   var grid = Grid { roles: side.roles(), rows }
   if find_headings(rows, side) is some(at) {
     headings = rows[at].cells
@@ -223,6 +235,7 @@ pub fn read_grid(text: Str, side: Side) -> Grid {
 
   width = rows.map(row => row.cells.size).max() else 0
   grid.roles = List.filled_by(width, column => grid.roles.get(column) else Role.ignored)
+  grid.is_split_at_commas = separator == ','
   grid
 }
 

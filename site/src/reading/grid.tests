@@ -40,6 +40,7 @@ test "quoted commas and inch marks both survive" {
 
 test "two stray quotes don't swallow the lines between them" {
   for text in [
+    "P,A1,5,each,\"\nQ,A1,6,\"\nR,A1,7,Tap",
     "P,A1,5,\"\nQ,A1,6,\"\nR,A1,7,Tap",
     "P\tA1\t5\t\"Pipe\nQ\tA1\t6\nR\tA1\t7\tPipe 1/2\"",
   ] {
@@ -69,6 +70,7 @@ test "a stray quote hides neither the separator, nor a quoted code beside it" {
   text = "\"P\",A1,5,\"Pipe\nQ,A1,6,\"Bolt; zinc\"\nR,A1,7,\"Nut; zinc\""
   expect read_grid(text, :count).column(:code) == ["P", "Q", "R"]
   expect read_grid("P;A1;5;\"Pipe", :count).column(:code) == ["P"]
+  expect read_grid(`P;";1,200;"Bolt, M8"`, :count).column(:code) == ["P"]
   expect read_grid(`TEE-1";A1;5;"`, :count).column(:code) == [`TEE-1"`]
 }
 

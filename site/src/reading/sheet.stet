@@ -1,7 +1,7 @@
 // Reads one side's rows as stock, and says what's wrong with those that can't be read.
 import unicode
 import ../rules/stock { Cost, Pack, Place, most_units }
-import ./grid { Grid, Row, Side, ditto }
+import ./grid { Grid, Role, Row, Side, ditto }
 import ./numbers { NumberStyle, read_cost, read_quantity }
 
 pub data Entry { place: Place, quantity: Int, name: Text, cost: Cost?, pack: Pack? }
@@ -41,6 +41,19 @@ fn cost_in(cell: Str, style: NumberStyle) -> Cost {
     else fail Unreadable { reason: "“{cell}” isn't a cost with up to four decimals." }
 }
 
+// An unquoted 1,200 between commas makes two cells, and pushes a number into the description.
+fn has_cut_number(grid: Grid, row: Row) -> Bool {
+  if not grid.is_split_at_commas or read_cost(grid.cell(row, :name), :point) is none {
+    return false
+  }
+
+  [Role.quantity, :cost].any(role => {
+    column = grid.roles.find(role) else return false
+    next = row.cells.get(column + 1) else return false
+    read_cost("{row.cells[column]},{next}", :point) is not none
+  })
+}
+
 fn read_entry(grid: Grid, row: Row, side: Side, style: NumberStyle) -> Entry {
   // Each figure comes from its own cell, and none is made up for a cell that can't be read.
   claim if succeeds {
@@ -59,6 +72,10 @@ fn read_entry(grid: Grid, row: Row, side: Side, style: NumberStyle) -> Entry {
   if not grid.headings.is_empty()
       and (row.cells.find_last_where(cell => cell != "") else 0) >= grid.headings.size {
     fail Unreadable { reason: "There are more cells than headings." }
+  }
+
+  if has_cut_number(grid, row) {
+    fail Unreadable { reason: "A comma seems to cut a number in two. Write 1200 for 1,200." }
   }
 
   place = Place {
