@@ -31,6 +31,13 @@ test "the books' decimal commas tell how to read the count" {
     == [stocked("BOLT@A1", 1000, 2000, cost: 0.25)]
 }
 
+test "a count of 1,000 isn't read as 1 without a word" {
+  expect reading("BOLT\tA1\t1000\t0,25", "BOLT\tA1\t1,000").count.notes()
+    == ["“1,000” is read as having decimals. If that's wrong, change “Numbers look like”."]
+  expect reading("BOLT;A1;10;1,250", "").books.notes()
+    == ["“1,250” is read as thousands. If that's wrong, change “Numbers look like”."]
+}
+
 test "each unreadable line gets a reason" {
   count =
     "Code,Shelf,Count\nA,S,\nB,S,2.5\nC,S,-1\nD,,1\n,S,1\nE,S,4006381333931\nF,S,1,200\nG,S,1,"
