@@ -38,6 +38,30 @@ test "a count of 1,000 isn't read as 1 without a word" {
     == ["“1,250” is read as thousands. If that's wrong, change “Numbers look like”."]
 }
 
+table Mark | written: Str {
+  point    | "."
+  comma    | ","
+  space    | " "
+}
+
+type Digits = Int where 1 <= it <= 4
+data Numeral { whole: u8, mark: Mark, rest: u8, digits: Digits }
+
+fn Numeral.text(self) -> Text { "{@whole}{@mark.written}{Int(@rest).zero_pad(@digits)}" }
+
+test "a sheet says so whenever the style of numbers changes what a line is read as" (
+  quantity: Numeral?,
+  cost: Numeral?,
+) {
+  books = Paste { text: "BOLT\tA1\t{quantity?.text() else "1"}\t{cost?.text() else "1"}" }
+  sheets = NumberStyle.all.map(style => Pastes { books, style }.read().books)
+  if sheets.all(sheet => sheet.problems.is_empty()) {
+    for sheet in sheets {
+      expect sheet.notes().is_empty() == (sheets[0].entries == sheets[1].entries)
+    }
+  }
+}
+
 test "each unreadable line gets a reason" {
   count =
     "Code,Shelf,Count\nA,S,\nB,S,2.5\nC,S,-1\nD,,1\n,S,1\nE,S,4006381333931\nF,S,1,200\nG,S,1,"
