@@ -1,4 +1,4 @@
-// Reads numbers as spreadsheets show them. Anything doubtful is refused, and not guessed at.
+// Reads numbers as spreadsheets show them. Only their style is guessed at.
 import json { Json }
 import unicode
 import ../rules/stock { Cost, Money }
@@ -58,6 +58,13 @@ pub fn read_quantity(text: Str, style: NumberStyle) -> Int? {
 pub fn read_cost(text: Str, style: NumberStyle) -> Cost? {
   bare = unicode.trim_where(text, char => char is '$' | '€' | '£' | '¥' | '₹' | ' ' | '\u{a0}')
   Cost.of(try read_unsigned(bare, style))
+}
+
+// Whether this is a number in both styles, but not the same one, as 1.250 is.
+pub fn is_ambiguous(text: Str) -> Bool {
+  if not text.contains(",") and not text.contains(".") { return false }
+  bare = without_minus(text) else text
+  read_cost(bare, :comma) is some(one) and read_cost(bare, :point) is some(other) and one != other
 }
 
 // Returns the style in which more of these cells can be read.

@@ -2,7 +2,7 @@
 import unicode
 import ../rules/stock { Cost, Pack, Place, most_units }
 import ./grid { Grid, Role, Row, Side, ditto }
-import ./numbers { NumberStyle, read_cost, read_quantity }
+import ./numbers { NumberStyle, is_ambiguous, read_cost, read_quantity }
 
 pub data Entry { place: Place, quantity: Int, name: Text, cost: Cost?, pack: Pack? }
 
@@ -13,7 +13,7 @@ pub fn Problem.describe(self) -> Text {
   if @code.is_empty() { "Line {@line}: {@reason}" } else { "Line {@line}, {@code}: {@reason}" }
 }
 
-pub data Sheet { grid: Grid, entries: List<Entry> = [], problems: List<Problem> = [] }
+pub data Sheet { grid: Grid, style: NumberStyle, entries: List<Entry> = [], problems: List<Problem> = [] }
 
 type Unreadable { reason: Text }
 
@@ -119,7 +119,7 @@ pub fn read_sheet(grid: Grid, side: Side, style: NumberStyle) -> Sheet {
       .filter(row => entry_in(grid, row, side, style) is none)
       .map(row => (row.line, unicode.upper(grid.cell(row, :code))))
 
-  var sheet = Sheet { grid }
+  var sheet = Sheet { grid, style }
   if not grid.lacking(side).is_empty() { return sheet }
   for row in grid.rows {
     entry = read_entry(grid, row, side, style) catch e {
@@ -141,6 +141,12 @@ pub fn read_sheet(grid: Grid, side: Side, style: NumberStyle) -> Sheet {
 // The choices that were made in reading this sheet, which its owner should know about.
 pub fn Sheet.notes(self) -> List<Text> {
   var notes = List<Text>()
+  figures = @grid.column(:quantity) + @grid.column(:cost)
+  if figures.first_where(cell => is_ambiguous(cell)) is some(cell) {
+    how = if cell.contains(@style.group_mark) { "thousands" } else { "having decimals" }
+    notes.push("“{cell}” is read as {how}. If that's wrong, change “Numbers look like”.")
+  }
+
   if @grid.title_lines > 0 {
     notes.push("Skipped {@grid.title_lines.with_noun("line", "lines")} above the headings.")
   }
