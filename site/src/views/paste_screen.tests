@@ -37,6 +37,22 @@ test "an unreadable line is pointed out, and its item is left out" {
   expect tab.texts(css("h1")) == ["1 of 1 line still to explain"]
 }
 
+test "a line whose item can't be told isn't said to leave the figures alone" {
+  tab = open_tab("/")
+  tab.paste("The books", "BOLT,A1,5,1\nNUT,A2,6,1")
+  (row, is_told) = each(
+    ("Bolt,,A1,5", false),
+    (`Bolt,",A1,5`, false),
+    ("Bolt, hex,BOLT,A1,5", false),
+    ("Bolt,BOLT,A1,five", true),
+  )
+  tab.paste("The count", "Name,Code,Shelf,Count\n{row}\nNut,NUT,A2,6")
+  expect tab.has_text(css(".alert"), "may show as short or over") != is_told
+  tab.click("Find explanations")
+  expect tab.texts(css("#unexplained b")) == [if is_told { "$0.00" } else { "$5.00" }]
+  expect tab.has_text(css(".alert"), "may show as short or over") != is_told
+}
+
 test "the style of numbers can be chosen where it can't be guessed" {
   tab = open_tab("/")
   tab.type("The books", "BOLT;A1;1000;2")
