@@ -61,7 +61,7 @@ Besides the last column, that's dismissing, taking back, undo, pairing by hand, 
 ## What else you'll notice
 
 - Codes and shelves are put in capitals, and repeated lines are added together. A line that's only on one sheet is 0 on the other.
-- If a line can't be read and you go on, its whole item is left out, with a warning. A quantity above 9,999,999 is taken for a stray barcode.
+- If a line can't be read and you go on, its whole item is left out, with a warning. If its code is missing or wrong, no item can be left out, and the warning says that its goods may show as short or over. A quantity above 9,999,999 is taken for a stray barcode.
 - Both sheets have one style of numbers, which is guessed. If a figure such as 1.250 could be read two ways, the paste screen says how it was read.
 - Between commas, an unquoted 1,200 makes two cells. The line is reported if that pushes a cell past the headings, or a number into the description, and is otherwise misread.
 - Up to ten lines above the headings are skipped as a title, and the paste screen says how many. One that has three cells, of which one is a number, is read as stock.

@@ -19,6 +19,7 @@ pub live dismissed = @saved.value.dismissed
 pub live recounts = @saved.value.recounts
 live reading = @pasted.read()
 pub live unreadable = @reading.problem_count()
+pub live has_stray_problem = @reading.has_stray_problem()
 pub live lines = recounted(@reading.lines, @recounts)
 live leads = ranked_leads(@lines)
 

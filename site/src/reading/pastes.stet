@@ -55,6 +55,14 @@ pub fn Pastes.read(self) -> Reading {
 
 pub fn Reading.problem_count(self) -> Int { @books.problems.size + @count.problems.size }
 
+// Whether some unreadable line names no item that was read, so that none is left out for it.
+pub fn Reading.has_stray_problem(self) -> Bool {
+  problems = @books.problems + @count.problems
+  if problems.is_empty() { return false }
+  known = Set.of((@books.entries + @count.entries).map(entry => entry.place.code))
+  problems.any(problem => not known.has(problem.code))
+}
+
 // Why these sheets can't be compared yet.
 pub fn Reading.obstacle(self) -> Text? {
   if @books.entries.is_empty() or @count.entries.is_empty() or @lines.is_empty() {

@@ -7,6 +7,7 @@ import ../reading/numbers { NumberStyle }
 import ../sample/sample
 import ../session
 import ./paste_box { PasteBox }
+import ./tags { StrayWarning }
 
 const currencies: List<Text> = [
   "USD", "EUR", "GBP", "CAD", "AUD", "CHF", "SEK", "PLN", "INR", "JPY", "CNY", "BRL", "MXN", "ZAR",
@@ -92,6 +93,7 @@ pub view PasteScreen(on.draft: Bool, on.close) {
     if @reading.problem_count() > 0 {
       <p class="alert warning">
         "{@reading.problem_count().with_noun("line", "lines")} can't be read. If you go on, any item with such a line is left out of both sheets."
+        if @reading.has_stray_problem() { <StrayWarning/> }
       </p>
     }
     <footer>

@@ -3,6 +3,7 @@ import ../rules/stock { Money }
 import ../rules/worth
 import ../session
 import ./amounts { gain_or_loss }
+import ./tags { StrayWarning }
 
 fn shown(amount: Money) -> Text { amounts.money(amount, session.currency) }
 
@@ -46,6 +47,7 @@ pub view Summary() {
   if session.unreadable > 0 {
     <p class="alert warning">
       "{session.unreadable.with_noun("pasted line", "pasted lines")} couldn't be read. Items with such a line aren't in these figures."
+      if session.has_stray_problem { <StrayWarning/> }
     </p>
   }
 }

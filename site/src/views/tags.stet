@@ -16,6 +16,10 @@ pub view DownloadButton(...button) {
   <button ...><Icon name={icons.download}/>"Download CSV"</button>
 }
 
+pub view StrayWarning() {
+  " But where a line has no known code, its goods may show as short or over."
+}
+
 pub view Difference(count: Int) {
   <b class="difference" class.short={count < 0} class.over={count > 0}>{signed(count)}</b>
 }
