@@ -50,3 +50,13 @@ test "a carton's code is paired with its singles, in either direction" {
   expect causes([stocked("FUSE-BX@A1", 3, 5), stocked("FUSE@F9", 20, 6, pack: 7)])
     == [:packed(single, carton, 7)]
 }
+
+test "a case of 100 isn't taken for a box of 10 because its singles come in tens" {
+  expect causes([stocked("FUSE-CS@A1", 5, 4, pack: 100), stocked("FUSE@A1", 0, 100, pack: 10)])
+    == [:unpacked(at("FUSE-CS@A1"), at("FUSE@A1"), 100)]
+}
+
+test "a card says so if its pack size was guessed from the differences" {
+  expect pair_leads([stocked("FUSE-BX@A1", 5, 3), stocked("FUSE@A1", 0, 12)]).map(it => it.clues)
+    == [[:carton_code, :guessed_pack, :cancels, :same_shelf]]
+}
