@@ -1,4 +1,5 @@
 import ../rules/fixtures { at, mixed, moved, stocked, times }
+import ../rules/stock { Pack }
 
 fn offered(lines: [Line], dismissed: [Cause] = []) -> List<Explanation> {
   propose(Ledger(lines), ranked_leads(lines), dismissed).offers.map(it => it.explanation)
@@ -70,4 +71,47 @@ test "the cards can be confirmed in any order, and none is offered twice" (
     expect cards.sum(card => card.missing_at(line.place)) <= line.shortage()
     expect cards.sum(card => card.extra_at(line.place)) <= line.surplus()
   }
+}
+
+type Cartons = Int where 1 <= it <= 9
+type SmallPack = Int where 2 <= it <= 50
+type Listing = on_carton | on_single | nowhere
+
+// The line that doesn't list the true size may list another, such as that of an outer case.
+test "cartons under the wrong code are explained in full, on a card or by hand" (
+  cartons: Cartons,
+  listing: Listing,
+  other: SmallPack?,
+  were_opened: Bool,
+) {
+  carton_pack: Pack? = match listing {
+    :on_carton => 12
+    :on_single => other
+    :nowhere => none
+  }
+
+  single_pack: Pack? = match listing {
+    :on_carton => other
+    :on_single => 12
+    :nowhere => none
+  }
+
+  gone = if were_opened { cartons } else { -cartons }
+  carton = stocked("FUSE-BX@A1", 500, 500 - gone, pack: carton_pack)
+  single = stocked("FUSE@A1", 500, 500 + gone * 12, pack: single_pack)
+  (short, over) = if were_opened {
+    (carton.place, single.place)
+  } else {
+    (single.place, carton.place)
+  }
+
+  planted =
+    times(cartons, if were_opened { :unpacked(short, over, 12) } else { :packed(short, over, 12) })
+
+  lines = [carton, single]
+  expect offered(lines) == [planted]
+  expect ranked_leads(lines)[0].clues.has(:guessed_pack) == (listing == :nowhere)
+  paired = by_hand(Ledger(lines), short, over) else panic("these can be paired")
+  expect paired.explanation == planted
+  expect paired.lead.clues.has(:guessed_pack) == (listing == :nowhere)
 }
