@@ -68,7 +68,7 @@ Besides the last column, that's dismissing, taking back, undo, pairing by hand, 
 - A cell in quotes can run over several lines, and the paste screen says which. But if it would swallow a whole row, its quotes are taken for inch or ditto marks, and each line of that sheet is read by itself. A line with a ditto mark for its code or shelf can't be read.
 - A code that isn't in the books has no cost, so it adds nothing to the totals. It can only be explained as another code on its shelf that was written wrong. To give it a cost, add it to the books with a quantity of 0.
 - Money unexplained is shortages *plus* surpluses. It's kept to four decimals and shown in cents, so figures on screen may not add up to the last cent.
-- Shelves are neighbors if their names are one step apart in one number or single letter, as A-03 is from A-04 and B-03. A code that ends in -BX, -CTN or the like is the carton of the code without it.
+- Shelves are neighbors if their names are one step apart in one number or single letter, as A-03 is from A-04 and B-03. A code that ends in -BX, -CTN or the like is the carton of the code without it. It holds its own pack size, unless it has none or its singles' size fits exactly.
 - A move changes the shelf in the books, so the goods should stay where they were counted.
 - A recount takes back any correction that no longer fits, and any miscount on its line, even if it finds the same figure. If the mistake was made twice, confirm its card again. Editing the sheets takes back the decisions about lines whose figures changed, but a recount stays unless its first count changed or its line has gone.
 - In a download, a code, shelf or description that a spreadsheet could take for a number or a formula gets an apostrophe, which Excel shows. So 00123 comes out as `'00123`, and the sample's E-01 as `'E-01`, while 123 and A-01 are left alone. Take the apostrophes off before loading the file into a stock system. Pasting it back here does that for you. A name that only looks like a date, such as DEC-01, gets none, and a spreadsheet may change it.

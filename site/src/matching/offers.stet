@@ -3,8 +3,8 @@ import ../rules/explanation { Cause, Explanation, Quantity }
 import ../rules/ledger { Ledger }
 import ../rules/stock { Line, Place, are_joined }
 import ./cartons { carton_leads }
-import ./clues { Lead }
-import ./pairs { one_for_one, pair_leads }
+import ./clues { Clue, Lead }
+import ./pairs { as_cartons, one_for_one, pair_leads }
 
 pub data Offer { explanation: Explanation, lead: Lead }
 
@@ -109,6 +109,14 @@ pub fn propose(ledger: Ledger, leads: [Lead], dismissed: [Cause]) -> Proposal {
 }
 
 pub fn by_hand(ledger: Ledger, short: Place, over: Place) -> Offer? {
-  cause = try one_for_one(try ledger.line(short), try ledger.line(over))
+  (from, to) = (try ledger.line(short), try ledger.line(over))
+  cancels_one_for_one = ledger.unexplained(short) + ledger.unexplained(over) == 0
+  if not cancels_one_for_one
+      and as_cartons(from, to) is some(lead)
+      and fullest(ledger, lead.cause) is some(explanation) {
+    return Offer { explanation, lead: Lead { ..lead, clues: [Clue.by_hand] + lead.clues } }
+  }
+
+  cause = try one_for_one(from, to)
   Offer { explanation: try fullest(ledger, cause), lead: Lead { cause, clues: [:by_hand] } }
 }

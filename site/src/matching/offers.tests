@@ -115,3 +115,10 @@ test "cartons under the wrong code are explained in full, on a card or by hand" 
   expect paired.explanation == planted
   expect paired.lead.clues.has(:guessed_pack) == (listing == :nowhere)
 }
+
+test "by hand, a carton and its singles are swapped one for one if they cancel, or fill no carton" {
+  (gone, extra) = each((12, 12), (5, 3))
+  ledger = Ledger([stocked("FUSE-BX@A1", gone, 0), stocked("FUSE@A1", 0, extra, pack: 10)])
+  expect by_hand(ledger, at("FUSE-BX@A1"), at("FUSE@A1"))?.explanation
+    == mixed(extra, "FUSE-BX@A1", "FUSE@A1")
+}

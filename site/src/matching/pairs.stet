@@ -58,22 +58,30 @@ pub fn one_for_one(short: Line, over: Line) -> Cause? {
   if short.place.shelf == over.place.shelf { :mistyped(short.place, over.place) } else { none }
 }
 
+// Either line may list the size of some other pack, so one that fits the differences comes first.
 fn pack_between(carton: Line, single: Line) -> Pack? {
-  single.pack else carton.pack else usual_pack(carton.difference().abs(), single.difference().abs())
+  (cartons, singles) = (carton.difference().abs(), single.difference().abs())
+  if single.pack is some(pack) and cartons * pack == singles { return pack }
+  carton.pack else single.pack else usual_pack(cartons, singles)
 }
 
-fn repacking(short: Suspect, over: Suspect) -> Cause? {
+fn repacking(short: Suspect, over: Suspect) -> Lead? {
   (from, to) = (short.line, over.line)
-  if short.single_code == to.place.code {
-    return :unpacked(from.place, to.place, try pack_between(from, to))
+  cause: Cause = if short.single_code == to.place.code {
+    :unpacked(from.place, to.place, try pack_between(from, to))
+  } else if over.single_code == from.place.code {
+    :packed(from.place, to.place, try pack_between(to, from))
+  } else {
+    return none
   }
 
-  if over.single_code == from.place.code {
-    return :packed(from.place, to.place, try pack_between(to, from))
-  }
-
-  none
+  var reasons: List<Clue> = [:carton_code]
+  if from.pack is none and to.pack is none { reasons.push(:guessed_pack) }
+  Lead { cause, clues: reasons }
 }
+
+// Returns what it would mean if one of these lines were the other's cartons, and why they may be.
+pub fn as_cartons(short: Line, over: Line) -> Lead? { repacking(suspect(short), suspect(over)) }
 
 table likeness_clue(likeness: lookalikes.Likeness) -> Clue {
   :same_shapes => :same_shapes
@@ -82,7 +90,7 @@ table likeness_clue(likeness: lookalikes.Likeness) -> Clue {
 }
 
 fn other_item_lead(short: Suspect, over: Suspect) -> Lead? {
-  if repacking(short, over) is some(cause) { return lead(cause, [:carton_code], short, over) }
+  if repacking(short, over) is some(found) { return lead(found.cause, found.clues, short, over) }
 
   var reasons = List<Clue>()
   if lookalikes.likeness(short.characters, over.characters) is some(likeness) {
