@@ -86,10 +86,16 @@ pub fn Storeroom.recount(edit self, line: Int, again: Int?) {
   }
 }
 
-// Editing a line's figures takes back every decision about it. Its recount goes with its first count.
+// Editing a line's figures takes back every decision about it. Its recount goes with its first
+// count.
 pub fn Storeroom.rewrite(edit self, line: Int, take stock: Stock) {
   if stock == @lines[line] { return }
-  @lines[line] = if stock.first == @lines[line].first { stock } else { Stock { ..stock, again: none } }
+  @lines[line] = if stock.first == @lines[line].first {
+    stock
+  } else {
+    Stock { ..stock, again: none }
+  }
+
   @corrections.retain(it => not it.pairing.touches(line))
   @dismissed.retain(it => not it.touches(line))
 }

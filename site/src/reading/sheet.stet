@@ -13,7 +13,12 @@ pub fn Problem.describe(self) -> Text {
   if @code.is_empty() { "Line {@line}: {@reason}" } else { "Line {@line}, {@code}: {@reason}" }
 }
 
-pub data Sheet { grid: Grid, style: NumberStyle, entries: List<Entry> = [], problems: List<Problem> = [] }
+pub data Sheet {
+  grid: Grid,
+  style: NumberStyle,
+  entries: List<Entry> = [],
+  problems: List<Problem> = [],
+}
 
 type Unreadable { reason: Text }
 

@@ -111,7 +111,9 @@ view Remarks(remarks: List<Text>, ...ul) {
     for remark in remarks[..@shown] { <li>{remark}</li> }
     if remarks.size > @shown {
       <li>
-        <button class="ghost small" on.click={@shows_all = true}>"Show {remarks.size - @shown} more"</button>
+        <button class="ghost small" on.click={@shows_all = true}>
+          "Show {remarks.size - @shown} more"
+        </button>
       </li>
     }
   </ul>
