@@ -40,7 +40,7 @@ The proofs also reach back toward the sheets, and on toward the screen:
 | Editing | Editing the sheets keeps exactly the corrections and dismissals whose lines are the same apart from their descriptions, and the recounts whose lines have the same first count. | The notice of how many were taken back. |
 | Reloading | A ledger that's rebuilt from its lines and corrections has just those corrections. | Saving, and reading the save back. |
 | Totals | The money short, over, unexplained and explained are the sums over the lines. The gains and the losses are the sums over the corrections, or in the question before confirming the likely cards, over the cards that it's given. | Which cards those are, and the split into "on cards" and "with no card". |
-| Corrections | In the rows to download, a correction's changes in book value add up to its gain or loss, which is 0 for a move or a miscount. Posting every row leaves each line off by just what's unexplained. A miscount never changes the books. | Writing the rows as CSV. |
+| Corrections | In the rows to download, a correction's changes in book value add up to its gain or loss, which is 0 for a move or a miscount. Posting every row leaves each line off by just what's unexplained. A miscount never changes the books, and nothing else changes the count sheet. | Writing the rows as CSV. |
 | Recount list | It has each line with something unexplained exactly once, and is in order of money. | The table that draws it. |
 
 "New count" is proved to clear the work only after you've said yes. That, and that the page only makes a ledger from lines with places of their own, rely on Stet's experimental model of a page.

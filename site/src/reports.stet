@@ -110,9 +110,19 @@ spec fn worth_of_correction(rows: [PostingRow], number: Int) -> Int {
   rows.sum(it => if it.number == number { it.worth_change.units } else { 0 })
 }
 
+// A miscount is fixed on the count sheet, and anything else in the books.
+spec fn is_in_right_record(row: PostingRow, explanation: Explanation) -> Bool {
+  match explanation.cause {
+    :mistyped(_, _) | :cartons_as_singles(_, _) | :singles_as_cartons(_, _) =>
+      row.record == "Count sheet"
+    else => row.record == "Books"
+  }
+}
+
 fn correction_rows(books: Ledger, explanation: Explanation, number: Int) -> List<PostingRow> {
   proved require books.confirmed.has(explanation)
   claim every row in result { row.number == number }
+  claim every row in result { is_in_right_record(row, explanation) }
   claim result.sum(row => row.worth_change.units) == worth.true_gain(books, explanation)
   claim every place: Place {
     gap_closed(result, place) == explanation.extra_at(place) - explanation.missing_at(place)
@@ -152,7 +162,10 @@ pub fn posting_rows(books: Ledger) -> List<PostingRow> {
     worth_of_correction(result, i + 1) == worth.true_gain(books, it)
   }
 
-  claim every row in result { 1 <= row.number <= books.confirmed.size }
+  claim every row in result {
+    1 <= row.number <= books.confirmed.size
+      and is_in_right_record(row, books.confirmed[row.number - 1])
+  }
 
   // Once every row has been posted, the books and the count differ by just what's unexplained.
   claim every place, it in books.balances {
@@ -163,7 +176,10 @@ pub fn posting_rows(books: Ledger) -> List<PostingRow> {
   for i, explanation in books.confirmed {
     spec done = books.confirmed[..i]
 
-    invariant every row in rows { 1 <= row.number <= i }
+    invariant every row in rows {
+      1 <= row.number <= i and is_in_right_record(row, books.confirmed[row.number - 1])
+    }
+
     invariant every at in 0..i {
       worth_of_correction(rows, at + 1) == worth.true_gain(books, books.confirmed[at])
     }

@@ -24,11 +24,14 @@ pub fn postings_for(explanation: Explanation) -> List<Posting> {
       == explanation.extra_at(place) - explanation.missing_at(place)
   }
 
-  // Goods that were only miscounted are never written off, or written in.
+  // Goods that were only miscounted are never written off, or written in. Nothing else is made to
+  // go away by changing the count.
   claim if explanation.cause is :mistyped(_, _)
       | :cartons_as_singles(_, _)
       | :singles_as_cartons(_, _) {
     every it in result { it.record != :books }
+  } else {
+    every it in result { it.record == :books }
   }
 
   // A move or a mix-up neither makes nor destroys a unit.
