@@ -15,9 +15,14 @@ It's written in Stet, whose pages are experimental. It has only been tried in Ch
 
 ## Open questions
 
-- Quantities are whole units. Should goods such as 12.5 m of cable be allowed? For now such a line can't be read.
-- An item has one cost. If the books give several, the first is used, and the paste screen says so. Should they be averaged?
-- Downloads are written for a spreadsheet, so some codes and shelves get an apostrophe (see below). Is a plain file needed too, for loading into a stock system?
+The first three can hide or invent money, so settle them before a release.
+
+1. **Which cost should an item have if the books give several?** The first is used, and the paste screen says so. If that's the $0 of an empty shelf, three missing $300 pumps show as $0.00, at the bottom of the recount list. The costs could be averaged by quantity instead.
+2. **Should a code that isn't in the books be a "Likely" slip of the pen?** If PRX-12P is really another item, four of them in place of PRX-12N show no gain or loss, and "Confirm N likely" takes that card. Such cards could be kept out of it.
+3. **Can a mix-up be the counter's mistake?** It always goes in the books, with its gain or loss. So three boxes that were counted under the code of their singles get no card, and pairing them by hand books a loss. For now, recount both lines. A card could ask which record was wrong.
+4. Should 12.5 m of cable, or a cost such as 0.333333 or "4,20 zł", be allowed? Each is reported as unreadable, and its item is left out.
+5. Who reads the downloads? They're written for a spreadsheet, so some codes and shelves get an apostrophe, though DEC-01 doesn't and may become a date (see below). Marking every code that has a digit would stop that. A stock system would need a plain file with no marks.
+6. Should cards be judged on what's left? They're ranked on the first differences, so that confirming one doesn't reshuffle the rest. So a card can say "It accounts for the whole line" after another has taken part of it. And a shortage is only tried against its ten best lookalikes, so among dozens of equal ones, most get no card.
 
 ## Its rules
 
@@ -49,7 +54,7 @@ The proofs also reach back toward the sheets, and on toward the screen:
 
 Besides the last column, that's dismissing, taking back, undo, pairing by hand, and everything that's drawn. Three tests reach widest:
 
-- reading/pastes.tests writes drawn rows out as sheets, with stray quotes and unreadable figures, and reads them back.
+- reading/pastes.tests writes drawn rows out as sheets, with stray quotes, cut numbers and unreadable figures, and reads them back.
 - session.tests takes 115 drawn steps in two tabs: confirming in part or all at once, dismissing, taking back, recounting, editing, undoing and reloading. After each, it compares the summary, the cards, the three lists and the corrections' download with a plain model. Its seed is fixed.
 - app.tests clicks at random, and checks the three rules every ten steps.
 
@@ -64,7 +69,7 @@ Besides the last column, that's dismissing, taking back, undo, pairing by hand, 
 - If a line can't be read and you go on, its whole item is left out, with a warning. If its code is missing or wrong, no item can be left out, and the warning says that its goods may show as short or over. A quantity above 9,999,999 is taken for a stray barcode.
 - Both sheets have one style of numbers, which is guessed. If a figure such as 1.250 could be read two ways, the paste screen says how it was read.
 - Between commas, an unquoted 1,200 makes two cells. The line is reported if that pushes a cell past the headings, or a number into the description, and is otherwise misread.
-- Up to ten lines above the headings are skipped as a title, and the paste screen says how many. One that has three cells, of which one is a number, is read as stock.
+- Up to ten lines above the headings are skipped as a title, and the paste screen says how many. One that has three cells, of which one is a number, is read as stock. In a sheet with no headings, a first row without a digit, or an early one with two words such as "Rack" and "Pack", is taken for them, and you're asked to choose the columns. Add a row of headings instead.
 - A cell in quotes can run over several lines, and the paste screen says which. But if it would swallow a whole row, its quotes are taken for inch or ditto marks, and each line of that sheet is read by itself. A line with a ditto mark for its code or shelf can't be read.
 - A code that isn't in the books has no cost, so it adds nothing to the totals. It can only be explained as another code on its shelf that was written wrong. To give it a cost, add it to the books with a quantity of 0.
 - Money unexplained is shortages *plus* surpluses. It's kept to four decimals and shown in cents, so figures on screen may not add up to the last cent.
