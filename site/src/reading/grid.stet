@@ -117,10 +117,10 @@ fn with_dittos_quoted(text: Str, separator: csv.Separator) -> Text {
 type SwallowedLine {}
 
 // Two inch or ditto marks can pair up, and make one cell of the whole row between them. That row
-// may be narrower than this one, with just a code, a shelf, a quantity and a description.
+// may be a cell narrower than this one.
 fn holds_a_row(cell: Str, separator: csv.Separator, width: Int) -> Bool {
   count_of(cell, separator) >= width - 1
-    or cell.lines()[1..].any(line => count_of(line, separator) >= 3)
+    or cell.lines()[1..].any(line => count_of(line, separator) >= max(width - 2, 3))
 }
 
 fn read_rows(text: Str, separator: csv.Separator, quotes: csv.QuoteMode) -> List<Row> {

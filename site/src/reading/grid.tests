@@ -53,6 +53,11 @@ test "two ditto marks on one line don't shift its cells, even above the headings
   expect grid.column(:quantity) == ["5", "6"] and grid.column(:name) == ["\"", "Tap,"]
 }
 
+test "in a wide sheet, a description's second line can have a few commas" {
+  text = "Code,Name,Shelf,Qty,Cost,Pack,Maker\nP,\"Bolt\nhex, M8, zinc, long\",A1,5,2,10,Acme"
+  expect read_grid(text, :books).column(:quantity) == ["5"]
+}
+
 test "a stray quote doesn't change how the other lines' quotes are read" {
   grid = read_grid("\"P\",A1,\"1,200\"\n\nQ,A1,6,\"Pipe", :count)
   expect grid.rows == [
