@@ -94,6 +94,13 @@ fn separator_in(text: Str) -> csv.Separator {
 
 pub const ditto = `"`
 
+// In a file that a program wrote, every quote is in order and every row is as wide as the headings.
+fn is_regular(text: Str, separator: csv.Separator) -> Bool {
+  width = count_of(text.cut('\n').0, separator) + 1
+  rows = csv.rows(text, separator) catch _ { return false }
+  rows.all(cells => cells.size == width)
+}
+
 // A quote that stands alone before a separator is a ditto mark, and doesn't begin a longer cell.
 fn with_dittos_quoted(text: Str, separator: csv.Separator) -> Text {
   var written = "", is_in_quotes = false
@@ -124,8 +131,8 @@ fn holds_a_row(cell: Str, separator: csv.Separator, width: Int) -> Bool {
 }
 
 fn read_rows(text: Str, separator: csv.Separator, quotes: csv.QuoteMode) -> List<Row> {
-  has_quotes = quotes != :off and text.contains("\"")
-  marked: Text = if has_quotes { with_dittos_quoted(text, separator) } else { text }
+  may_have_dittos = quotes != :off and text.contains(ditto) and not is_regular(text, separator)
+  marked: Text = if may_have_dittos { with_dittos_quoted(text, separator) } else { text }
   repaired = csv.repair(marked, separator, csv.Leniency { quotes, trim_around_quotes: true })
   var reader = csv.reader(repaired, separator), rows = List<Row>(), widest_joined = 0
   while reader.next() {

@@ -53,6 +53,10 @@ test "two ditto marks on one line don't shift its cells, even above the headings
   expect grid.column(:quantity) == ["5", "6"] and grid.column(:name) == ["\"", "Tap,"]
 }
 
+test "in a regular file, a quoted cell can begin with a comma" {
+  expect read_grid("Code,Name,Shelf,Qty\nP,\", zinc\",A1,5", :count).column(:name) == [", zinc"]
+}
+
 test "in a wide sheet, a description's second line can have a few commas" {
   text = "Code,Name,Shelf,Qty,Cost,Pack,Maker\nP,\"Bolt\nhex, M8, zinc, long\",A1,5,2,10,Acme"
   expect read_grid(text, :books).column(:quantity) == ["5"]
