@@ -13,16 +13,11 @@ It's written in Stet, whose pages are experimental. It has only been tried in Ch
 
 **All lines** shows the sum for each line. Every list can be downloaded. Undo goes back up to 100 steps, until the page is reloaded or another tab changes the count.
 
-## Open questions
+## Limits
 
-The first three can hide or invent money, so settle them before a release.
-
-1. **Which cost should an item have if the books give several?** The first is used, and the paste screen says so. If that's the $0 of an empty shelf, three missing $300 pumps show as $0.00, at the bottom of the recount list. The costs could be averaged by quantity instead.
-2. **Should a code that isn't in the books be a "Likely" slip of the pen?** If PRX-12P is really another item, four of them in place of PRX-12N show no gain or loss, and "Confirm N likely" takes that card. Such cards could be kept out of it.
-3. **Can a mix-up be the counter's mistake?** It always goes in the books, with its gain or loss. So three boxes that were counted under the code of their singles get no card, and pairing them by hand books a loss. For now, recount both lines. A card could ask which record was wrong.
-4. Should 12.5 m of cable, or a cost such as 0.333333 or "4,20 zł", be allowed? Each is reported as unreadable, and its item is left out.
-5. Who reads the downloads? They're written for a spreadsheet, so some codes and shelves get an apostrophe, though DEC-01 doesn't and may become a date (see below). Marking every code that has a digit would stop that. A stock system would need a plain file with no marks.
-6. Should cards be judged on what's left? They're ranked on the first differences, so that confirming one doesn't reshuffle the rest. So a card can say "It accounts for the whole line" after another has taken part of it. And a shortage is only tried against its ten best lookalikes, so among dozens of equal ones, most get no card.
+- Quantities are whole. 12.5 m of cable is reported as unreadable, and its item is left out. So is a cost with more than four decimals, such as 0.333333, or in a form that isn't known, such as "4,20 zł".
+- Cards are ranked on the first differences, so that confirming one doesn't reshuffle the rest. So a card can say "It accounts for the whole line" after another has taken part of it. And a shortage is only tried against its ten best lookalikes, so among dozens of equal ones, most get no card.
+- The downloads are for spreadsheets, so some codes and shelves get an apostrophe (see below).
 
 ## Its rules
 
@@ -72,6 +67,9 @@ Besides the last column, that's dismissing, taking back, undo, pairing by hand, 
 - Up to ten lines above the headings are skipped as a title, and the paste screen says how many. One that has three cells, of which one is a number, is read as stock. In a sheet with no headings, a first row without a digit, or an early one with two words such as "Rack" and "Pack", is taken for them, and you're asked to choose the columns. Add a row of headings instead.
 - A cell in quotes can run over several lines, and the paste screen says which. But if it would swallow a whole row, its quotes are taken for inch or ditto marks, and each line of that sheet is read by itself. A line with a ditto mark for its code or shelf can't be read.
 - A code that isn't in the books has no cost, so it adds nothing to the totals. It can only be explained as another code on its shelf that was written wrong. To give it a cost, add it to the books with a quantity of 0.
+- "Code written wrong" can be Likely only if the codes differ just by lookalike characters (O, Q and 0; I, L and 1; Z and 2; S and 5; B and 8), punctuation, or zeros at the start. Dropped zeros get this card however short the code is. Any other such card is at most Possible, and says how to see the gain or loss if the code is really another item.
+- A mix-up between two booked codes always goes in the books. If the counter may have written the wrong code, recount both lines instead, as its card says.
+- A carton and its singles that are off by the same number, in opposite directions, are offered as a one-for-one mix-up, on any shelves. It's always Possible, and comes ahead of a repacking of those lines that only partly cancels.
 - Money unexplained is shortages *plus* surpluses. It's kept to four decimals and shown in cents, so figures on screen may not add up to the last cent.
 - Shelves are neighbors if their names are one step apart in one number or single letter, as A-03 is from A-04 and B-03. A code that ends in -BX, -CTN or the like is the carton of the code without it. It holds its own pack size, unless it has none or its singles' size fits exactly.
 - A move changes the shelf in the books, so the goods should stay where they were counted.
