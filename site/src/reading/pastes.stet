@@ -2,6 +2,7 @@
 import json { Json }
 import extra/text_order
 import ../rules/stock { Cost, Line, Place, are_joined, can_be_added_up }
+import ./costs { is_cost_of }
 import ./grid { Grid, Role, Side, read_grid }
 import ./numbers { NumberStyle, guess_style }
 import ./sheet { Entry, Sheet, read_sheet }
@@ -160,7 +161,7 @@ fn join(books: Sheet, count: Sheet) -> List<Line> {
   spec entries = books.entries + count.entries
   claim every line in result { line.book == quantity_at(books.entries, line.place) }
   claim every line in result { line.counted == quantity_at(count.entries, line.place) }
-  claim every line in result { line.cost == first_cost(entries, line.place.code) }
+  claim every line in result { is_cost_of(entries, line.place.code, line.cost) }
   claim are_joined(result)
 
   // Each entry is on a line, unless its item has a problem that was reported.

@@ -1,4 +1,5 @@
 import ../rules/fixtures { stocked }
+import ../rules/stock { Cost, Money }
 
 fn reading(books: Str, count: Str) -> Reading {
   Pastes { books: Paste { text: books }, count: Paste { text: count } }.read()
@@ -248,6 +249,19 @@ fn total_at(rows: [Written], side: Side, layout: Layout, place: Place) -> Int {
   rows.filter(row => row.place() == place).filter_map(row => row.quantity(side, layout)).sum()
 }
 
+fn cost_of(books: [Written], layout: Layout, code: Str) -> Cost? {
+  rows = books.filter(row => row.item.code == code)
+  var worth: Money = 0, held = 0
+  for row in rows {
+    if row.quantity(:books, layout) is some(units) and units > 0 {
+      worth += row.item.cost * units
+      held += units
+    }
+  }
+
+  if held > 0 { Cost.of(worth.div(held, :half_up)) } else { rows.map(row => row.item.cost).max() }
+}
+
 test "each pasted line is read or reported, and the lines are the sums of those that are read" (
   books: Rows,
   count: Rows,
@@ -265,7 +279,7 @@ test "each pasted line is read or reported, and the lines are the sums of those 
   for line in found.lines {
     expect line.book == total_at(books, :books, layouts.0, line.place)
     expect line.counted == total_at(count, :count, layouts.1, line.place)
-    expect line.cost == books.first_where(row => row.item.code == line.place.code)?.item.cost
+    expect line.cost == cost_of(books, layouts.0, line.place.code)
     expect (line.source == :absent) == count.all(row => row.place() != line.place)
   }
 }
