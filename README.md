@@ -34,7 +34,8 @@ The proofs also reach back toward the sheets, and on toward the screen:
 | | What's proved | Where that stops, and tests take over |
 |-|-|-|
 | Reading | Once a sheet's columns are known, each of its rows is either read or reported, just once. Its code, shelf, quantity and cost come from their own cells. | Splitting the text into rows and cells, finding the headings and each column, reading a cell as a number, and that a good row isn't refused. |
-| Lines | Each item and shelf that was read has exactly one line, unless the item has a reported row, and then it has none. A line's books and count are the sums of its rows. An item has its first cost on every shelf. | Descriptions, pack sizes and the order of the lines. |
+| Lines | Each item and shelf that was read has exactly one line, unless the item has a reported row, and then it has none. A line's books and count are the sums of its rows. | Descriptions, pack sizes and the order of the lines. |
+| Costs | An item has one cost on every shelf, worked out from the rows that were read by the rule below. The order of those rows never changes it, and it lies between their lowest and highest. Only a code that isn't in the books has none. | The note on the paste screen. |
 | Units | Each kind of explanation takes just the units that its mistake would cause, so a carton of 12 that was counted as one takes 11. No suggested card brings a line's carton miscounts to more than was counted there. | Finding and ranking the cards, and guessing a pack size. |
 | Recounts | A recount replaces that line's count and no other, and confirms nothing. Entering, changing or clearing one takes back the line's miscounts. Any other correction stays if its lines have room for all that was confirmed on them. | Which stay when only some fit, and that two equal corrections both stay. |
 | Editing | Editing the sheets keeps exactly the corrections and dismissals whose lines are the same apart from their descriptions, and the recounts whose lines have the same first count. | The notice of how many were taken back. |
@@ -61,6 +62,7 @@ Besides the last column, that's dismissing, taking back, undo, pairing by hand, 
 ## What else you'll notice
 
 - Codes and shelves are put in capitals, and repeated lines are added together. A line that's only on one sheet is 0 on the other.
+- If the books give an item several costs, its cost is their average, weighted by book quantity, over the rows whose quantity is above 0. It's rounded to four decimals, with halves going up. If no row is above 0, it's the highest. The paste screen names the item and the cost. A saved count is costed this way too, and keeps its corrections and recounts.
 - If a line can't be read and you go on, its whole item is left out, with a warning. If its code is missing or wrong, no item can be left out, and the warning says that its goods may show as short or over. A quantity above 9,999,999 is taken for a stray barcode.
 - Both sheets have one style of numbers, which is guessed. If a figure such as 1.250 could be read two ways, the paste screen says how it was read.
 - Between commas, an unquoted 1,200 makes two cells. The line is reported if that pushes a cell past the headings, or a number into the description, and is otherwise misread.

@@ -1,4 +1,4 @@
-import test_tabs { css }
+import test_tabs { BrowserTab, css, open_tab }
 import ../pages { downloaded_lines, go_to, open_count }
 
 with test_tabs
@@ -27,4 +27,59 @@ test "rows with no stock have no weight, and an item with only those has its hig
   go_to(tab, "Recount")
   expect downloaded_lines(tab)[1..]
     == ["MOTOR,,D-1,0,0,1,1,80.0000,Over,", "CLIP,,A-3,-5,0,5,0,8.3335,Over,Not on the count sheet"]
+}
+
+test "the paste screen names each item that has several costs, and the one that's used" {
+  tab = open_tab("/")
+  tab.paste(
+    "The books",
+    """
+      PUMP,A-1,0,0
+      CLIP,A-1,1,1
+      PUMP,A-2,10,250
+      CLIP,A-2,2,2
+      CLIP,A-2,-5,90
+      MOTOR,D-1,0,0
+      MOTOR,D-2,0,80
+      NUT,A-1,1,3
+      NUT,A-2,1,3
+      PIN,A-1,1,0.0002
+      PIN,A-2,1,0.0003
+      """,
+  )
+  expect tab.texts(css(".notes li")) == [
+    "Added 1 line to an earlier one for the same item and shelf.",
+    "PUMP has more than one cost, so $250.00 is used.",
+    "CLIP has more than one cost, so $1.6667 is used.",
+    "MOTOR has more than one cost, so $80.00 is used.",
+    "PIN has more than one cost, so $0.0003 is used.",
+  ]
+  tab.type("Currency", "EUR")
+  expect tab.is_visible("PUMP has more than one cost, so €250.00 is used.")
+}
+
+test "a barcode among an item's costs is refused, and overflows nothing" {
+  tab = open_tab("/")
+  tab.paste("The books", "BOLT,A1,5,2\nBOLT,A2,9999999,900000000000000")
+  tab.paste("The count", "BOLT,A1,5")
+  expect tab.is_visible("This stock is worth too much to add up. Check the cost column.")
+}
+
+// This is what the page saved when an item still had its first cost.
+fn open_old_save(second_cost: Str) -> BrowserTab {
+  saved = [
+    `{"pastes":{"books":{"text":"P100,A-1,10,2\nP100,A-2,30,COST\nP101,A-1,5,2"},`,
+    `"count":{"text":"P100,A-1,6\nP100,A-2,20\nP101,A-1,9"}},"currency":"USD",`,
+    `"confirmed":[{"cause":{"mix_up":[{"code":"P100","shelf":"A-1"},`,
+    `{"code":"P101","shelf":"A-1"}]},"quantity":4}],`,
+    `"dismissed":[],"recounts":[[{"code":"P100","shelf":"A-2"},28]]}`,
+  ]
+  tab = open_tab("/")
+  tab.store(:unsent, "work", saved.join("").replace("COST", second_cost))
+  tab.reload()
+  tab
+}
+
+test "a saved count takes the new costs, and keeps its corrections and recounts" {
+  expect open_old_save("4").texts(css("#unexplained b, #mix-ups b")) == ["$7.00", "Loss of $6.00"]
 }

@@ -2,7 +2,7 @@
 import json { Json }
 import extra/text_order
 import ../rules/stock { Cost, Line, Place, are_joined, can_be_added_up }
-import ./costs { is_cost_of }
+import ./costs { is_cost_of, item_costs }
 import ./grid { Grid, Role, Side, read_grid }
 import ./numbers { NumberStyle, guess_style }
 import ./sheet { Entry, Sheet, read_sheet }
@@ -81,14 +81,9 @@ spec fn quantity_at(entries: [Entry], place: Place) -> Int {
   entries.sum(it => if it.place == place { it.quantity } else { 0 })
 }
 
-spec fn first_cost(entries: [Entry], code: Str) -> Cost? {
-  entries.first_where(it => it.place.code == code)?.cost
-}
-
-// What each item is called, costs and comes in, from the first entry that says.
+// What each item is called and comes in, from the first entry that says.
 fn catalog(entries: [Entry]) -> Map<Text, Entry> {
   claim every entry in entries { result.has(entry.place.code) }
-  claim every code, item in result { item.cost == first_cost(entries, code) }
 
   var items = Map<Text, Entry>()
   for entry in entries {
@@ -100,7 +95,7 @@ fn catalog(entries: [Entry]) -> Map<Text, Entry> {
   items
 }
 
-fn add_up(books: [Entry], count: [Entry]) -> Map<Place, Line> {
+fn add_up(books: [Entry], count: [Entry], costs: Map<Text, Cost>) -> Map<Place, Line> {
   claim every place: Place {
     result.has(place) == (books + count).any(it => it.place == place)
   }
@@ -109,7 +104,7 @@ fn add_up(books: [Entry], count: [Entry]) -> Map<Place, Line> {
     line.place == place
       and line.book == quantity_at(books, place)
       and line.counted == quantity_at(count, place)
-      and line.cost == first_cost(books + count, place.code)
+      and line.cost == costs.get(place.code)
   }
 
   entries = books + count
@@ -121,7 +116,7 @@ fn add_up(books: [Entry], count: [Entry]) -> Map<Place, Line> {
     }
 
     invariant every place, line in lines {
-      line.place == place and line.cost == first_cost(entries, place.code)
+      line.place == place and line.cost == costs.get(place.code)
     }
 
     invariant every place: Place {
@@ -136,7 +131,7 @@ fn add_up(books: [Entry], count: [Entry]) -> Map<Place, Line> {
     blank = Line {
       place: entry.place,
       name: item.name,
-      cost: item.cost,
+      cost: costs.get(entry.place.code),
       pack: item.pack,
       source: :absent,
     }
@@ -161,7 +156,7 @@ fn join(books: Sheet, count: Sheet) -> List<Line> {
   spec entries = books.entries + count.entries
   claim every line in result { line.book == quantity_at(books.entries, line.place) }
   claim every line in result { line.counted == quantity_at(count.entries, line.place) }
-  claim every line in result { is_cost_of(entries, line.place.code, line.cost) }
+  claim every line in result { is_cost_of(books.entries, line.place.code, line.cost) }
   claim are_joined(result)
 
   // Each entry is on a line, unless its item has a problem that was reported.
@@ -174,7 +169,7 @@ fn join(books: Sheet, count: Sheet) -> List<Line> {
     entries.any(it => it.place == line.place) and not is_reported(books, count, line.place.code)
   }
 
-  lines = add_up(books.entries, count.entries)
+  lines = add_up(books.entries, count.entries, item_costs(books.entries))
 
   // Leaving out just the unreadable line would invent a difference, so its whole item goes.
   left_out = Set.of((books.problems + count.problems).map(problem => problem.code))

@@ -5,6 +5,8 @@ fn reading(books: Str, count: Str) -> Reading {
   Pastes { books: Paste { text: books }, count: Paste { text: count } }.read()
 }
 
+fn notes_on(sheet: Sheet) -> List<Text> { sheet.notes(cost => "{cost}") }
+
 test "lines are joined whatever their case, and put in shelf order" {
   expect reading(
     "BOLT,A10,5,0.20,Hex bolt,50\nNUT,A2,-3,0.05",
@@ -20,10 +22,10 @@ test "lines are joined whatever their case, and put in shelf order" {
 
 test "repeated lines are added, and the sheet says so" {
   found = reading("BOLT,A1,5,2\nBOLT,A1,6,3", "BOLT,A1,4\nBOLT,A1,3")
-  expect found.lines == [stocked("BOLT@A1", 11, 7, cost: 2)]
-  expect found.books.notes() == [
+  expect found.lines == [stocked("BOLT@A1", 11, 7, cost: 2.5455)]
+  expect notes_on(found.books) == [
     "Added 1 line to an earlier one for the same item and shelf.",
-    "BOLT has more than one cost. The first is used.",
+    "BOLT has more than one cost, so 2.5455 is used.",
   ]
 }
 
@@ -33,9 +35,9 @@ test "the books' decimal commas tell how to read the count" {
 }
 
 test "a count of 1,000 isn't read as 1 without a word" {
-  expect reading("BOLT\tA1\t1000\t0,25", "BOLT\tA1\t1,000").count.notes()
+  expect notes_on(reading("BOLT\tA1\t1000\t0,25", "BOLT\tA1\t1,000").count)
     == ["“1,000” is read as having decimals. If that's wrong, change “Numbers look like”."]
-  expect reading("BOLT;A1;10;1,250", "").books.notes()
+  expect notes_on(reading("BOLT;A1;10;1,250", "").books)
     == ["“1,250” is read as thousands. If that's wrong, change “Numbers look like”."]
 }
 
@@ -58,7 +60,7 @@ test "a sheet says so whenever the style of numbers changes what a line is read 
   sheets = NumberStyle.all.map(style => Pastes { books, style }.read().books)
   if sheets.all(sheet => sheet.problems.is_empty()) {
     for sheet in sheets {
-      expect sheet.notes().is_empty() == (sheets[0].entries == sheets[1].entries)
+      expect notes_on(sheet).is_empty() == (sheets[0].entries == sheets[1].entries)
     }
   }
 }
@@ -96,7 +98,7 @@ test "an unreadable count doesn't turn into a shortage" {
 test "a description can run over two lines, and the sheet says so" {
   found = reading("PIPE,A1,5,2,\"Pipe,\ncopper\"\nTAP,A1,6,3,Tap", "PIPE,A1,5\nTAP,A1,6")
   expect found.lines.map(line => line.name) == ["Pipe,\ncopper", "Tap"]
-  expect found.books.notes() == ["Quotes join lines 1 to 2, so they're read as one."]
+  expect notes_on(found.books) == ["Quotes join lines 1 to 2, so they're read as one."]
 }
 
 test "so can one that isn't in the last column" {
@@ -109,7 +111,7 @@ test "a title above the headings is skipped, and the sheet says so, but stock th
   count = "Main store\nCounted by,Jo,31 December\nPIPE,A1,5\nCode,Shelf,Count\nTAP,A1,6"
   found = reading("PIPE,A1,5,9\nTAP,A1,6,3", count)
   expect found.lines == [stocked("PIPE@A1", 5, 5, cost: 9), stocked("TAP@A1", 6, 6, cost: 3)]
-  expect found.count.notes() == ["Skipped 2 lines above the headings."]
+  expect notes_on(found.count) == ["Skipped 2 lines above the headings."]
 }
 
 test "stray quotes in different columns don't swallow a row" {

@@ -1,6 +1,7 @@
 // Reads one side's rows as stock, and says what's wrong with those that can't be read.
 import unicode
 import ../rules/stock { Cost, Pack, Place, most_units }
+import ./costs { item_costs }
 import ./grid { Grid, Role, Row, Side, ditto }
 import ./numbers { NumberStyle, is_ambiguous, read_cost, read_quantity }
 
@@ -144,7 +145,7 @@ pub fn read_sheet(grid: Grid, side: Side, style: NumberStyle) -> Sheet {
 }
 
 // The choices that were made in reading this sheet, which its owner should know about.
-pub fn Sheet.notes(self) -> List<Text> {
+pub fn Sheet.notes(self, write_cost: fn(Cost) -> Text) -> List<Text> {
   var notes = List<Text>()
   figures = @grid.column(:quantity) + @grid.column(:cost)
   if figures.first_where(cell => is_ambiguous(cell)) is some(cell) {
@@ -163,15 +164,15 @@ pub fn Sheet.notes(self) -> List<Text> {
     )
   }
 
-  var costs = Map<Text, Cost?>(), disputed = Set<Text>()
+  var first_costs = Map<Text, Cost?>(), disputed = Set<Text>()
   for entry in @entries {
-    if costs.get_or_insert(entry.place.code, entry.cost) != entry.cost {
+    if first_costs.get_or_insert(entry.place.code, entry.cost) != entry.cost {
       _ = disputed.add(entry.place.code)
     }
   }
 
-  for code in disputed {
-    notes.push("{code} has more than one cost. The first is used.")
+  for code, cost in item_costs(@entries.filter(entry => disputed.has(entry.place.code))) {
+    notes.push("{code} has more than one cost, so {write_cost(cost)} is used.")
   }
 
   for row in @grid.rows {

@@ -4,6 +4,7 @@ import uploads
 import ../reading/grid { Grid, Role, Side, reassigned }
 import ../reading/pastes { Paste }
 import ../reading/sheet { Sheet }
+import ./amounts { exact_money }
 
 const remarks_at_first = 5
 
@@ -17,7 +18,7 @@ table example(side: Side) -> Str {
   :count => "Paste from a spreadsheet, like this:\n\nItem code\tShelf\tCounted\nBRG-6205\tB-02\t12"
 }
 
-pub view PasteBox(side: Side, edit paste: Paste, found: Sheet) {
+pub view PasteBox(side: Side, edit paste: Paste, found: Sheet, currency: Str) {
   var file_problem = ""
 
   fn retype(text: Str) {
@@ -62,7 +63,7 @@ pub view PasteBox(side: Side, edit paste: Paste, found: Sheet) {
     if not @file_problem.is_empty() { <p class="alert danger" role="alert">{@file_problem}</p> }
     if not found.grid.rows.is_empty() {
       <ColumnChoices side={side} cells={found.grid} on.change={@paste.roles = value}/>
-      <Verdict side={side} found={found}/>
+      <Verdict side={side} found={found} currency={currency}/>
     }
   </uploads.DropZone>
 }
@@ -88,7 +89,7 @@ view ColumnChoices(side: Side, cells: Grid, on.change: List<Role>) {
   </div>
 }
 
-view Verdict(side: Side, found: Sheet) {
+view Verdict(side: Side, found: Sheet, currency: Str) {
   live lacking = found.grid.lacking(side).map(role => role.label.lower_ascii())
 
   <div class="verdict" role="status">
@@ -98,7 +99,7 @@ view Verdict(side: Side, found: Sheet) {
       <p class="status warning">"Choose a column for: {@lacking.join(", ")}"</p>
     }
     <Remarks class="problems" remarks={found.problems.map(it => it.describe())}/>
-    <Remarks class="notes" remarks={found.notes()}/>
+    <Remarks class="notes" remarks={found.notes(cost => exact_money(cost, currency))}/>
   </div>
 }
 

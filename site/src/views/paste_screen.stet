@@ -87,8 +87,18 @@ pub view PasteScreen(on.draft: Bool, on.close) {
       </hgroup>
     }
     <div class="sides">
-      <PasteBox side={:books} paste={edit @draft.books} found={@reading.books}/>
-      <PasteBox side={:count} paste={edit @draft.count} found={@reading.count}/>
+      <PasteBox
+        side={:books}
+        paste={edit @draft.books}
+        found={@reading.books}
+        currency={@currency}
+      />
+      <PasteBox
+        side={:count}
+        paste={edit @draft.count}
+        found={@reading.count}
+        currency={@currency}
+      />
     </div>
     if @reading.problem_count() > 0 {
       <p class="alert warning">

@@ -212,5 +212,5 @@ test "every problem and every note can be seen, however many there are" {
   expect tab.texts(css(".problems li"))
     == List.filled_by(many, i => "Line {i + 1}, P{i}: “lots” isn't a whole number.")
   expect tab.texts(css(".notes li"))
-    == List.filled_by(many, i => "P{i} has more than one cost. The first is used.")
+    == List.filled_by(many, i => "P{i} has more than one cost, so $2.50 is used.")
 }
