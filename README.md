@@ -56,7 +56,7 @@ Besides the last column, that's dismissing, taking back, undo, pairing by hand, 
 
 ### Checked as the page runs
 
-- Sheets or a recount that would be worth too much to add up are refused.
+- Sheets or a recount that would be worth too much to add up are refused. A saved count that's worth that much opens at its sheets, so that the cost can be corrected.
 - If another tab changes a line or a correction while you're being asked about the likely cards, your yes confirms nothing, and the page says so.
 
 ## What else you'll notice

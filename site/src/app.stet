@@ -22,7 +22,7 @@ var has_draft = false
 
 // Neither Undo nor another tab may take the paste screen away while it's in use.
 live is_at_sheets = @is_editing or @has_draft
-live is_pasting = @is_at_sheets or session.lines.is_empty()
+live is_pasting = @is_at_sheets or not session.has_figures
 
 action ask_to_start_over() {
   skip if running

@@ -23,6 +23,10 @@ pub live has_stray_problem = @reading.has_stray_problem()
 pub live lines = recounted(@reading.lines, @recounts)
 live leads = ranked_leads(@lines)
 
+// No change can bring this about, but a count may have been saved when it was costed another way.
+pub live is_worth_too_much = not can_be_added_up(@lines)
+pub live has_figures = not @lines.is_empty() and not @is_worth_too_much
+
 pub live ledger = replay(@lines, @saved.value.confirmed)
 pub live proposal = propose(@ledger, @leads, @dismissed)
 pub live to_recount = worth.recount_list(@ledger)

@@ -83,3 +83,15 @@ fn open_old_save(second_cost: Str) -> BrowserTab {
 test "a saved count takes the new costs, and keeps its corrections and recounts" {
   expect open_old_save("4").texts(css("#unexplained b, #mix-ups b")) == ["$7.00", "Loss of $6.00"]
 }
+
+test "a saved count that's worth too much at its new costs opens at its sheets" {
+  tab = open_old_save("400638133393100")
+  expect tab.texts(css(".alert"))
+    == ["The saved count is worth too much to add up. Check the cost column."]
+  expect not tab.is_visible("Cancel")
+  tab.type("The books", "P100,A-1,10,2\nP100,A-2,30,4\nP101,A-1,5,2")
+  tab.click("Find explanations")
+  expect tab.texts(css("#unexplained small")) == ["$21.00 short, $8.00 over"]
+  tab.click("Undo")
+  expect tab.value("The books").contains("400638133393100")
+}

@@ -78,6 +78,9 @@ pub view PasteScreen(on.draft: Bool, on.close) {
     if session.is_save_unreadable {
       <p class="alert danger">"A count is saved in this browser, but it can't be read."</p>
     }
+    if session.is_worth_too_much {
+      <p class="alert danger">"The saved count is worth too much to add up. Check the cost column."</p>
+    }
     if session.lines.is_empty() {
       <Welcome offers_sample={@is_blank} on.sample={try_sample()}/>
     } else {
@@ -121,7 +124,7 @@ pub view PasteScreen(on.draft: Bool, on.close) {
       </label>
       <div class="row end">
         if not @is_blank and @reading.obstacle() is some(why) { <small class="muted">{why}</small> }
-        if not session.lines.is_empty() {
+        if session.has_figures {
           <button class="outlined" on.click={on.close()}>"Cancel"</button>
         }
         <button class="primary" disabled={@reading.obstacle() is not none} on.click={compare()}>
