@@ -79,7 +79,9 @@ pub view PasteScreen(on.draft: Bool, on.close) {
       <p class="alert danger">"A count is saved in this browser, but it can't be read."</p>
     }
     if session.is_worth_too_much {
-      <p class="alert danger">"The saved count is worth too much to add up. Check the cost column."</p>
+      <p class="alert danger">
+        "The saved count is worth too much to add up. Check the cost column."
+      </p>
     }
     if session.lines.is_empty() {
       <Welcome offers_sample={@is_blank} on.sample={try_sample()}/>

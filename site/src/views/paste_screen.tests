@@ -53,6 +53,41 @@ test "a line whose item can't be told isn't said to leave the figures alone" {
   expect tab.has_text(css(".alert"), "may show as short or over") != is_told
 }
 
+test "a quoted description can have commas and a line break" {
+  tab = open_tab("/")
+  tab.paste(
+    "The books",
+    """
+      Item code,Description,Shelf,On hand,Unit cost
+      P100,"Bolt, hex, M8, zinc,
+      grade 8.8",A-1,5,10
+      Q200,Tap,A-2,6,1
+      """,
+  )
+  tab.paste("The count", "P100,A-1,3\nQ200,A-2,6")
+  expect tab.texts(css(".problems li")) == []
+  expect tab.texts(css(".verdict p")) == ["Read 2 lines", "Read 2 lines"]
+  tab.click("Find explanations")
+  expect tab.texts(css("#unexplained small")) == ["$20.00 short, $0.00 over"]
+}
+
+test "two ditto marks hide no row, though they'd pass for a quoted description" {
+  tab = open_tab("/")
+  tab.paste("The books", "P100,A-1,5,10\nP200,A-2,6,10\nP300,A-3,7,10")
+  tab.paste(
+    "The count",
+    """
+      Item code,Description,Shelf,Counted
+      P100,Pipe,A-1,5
+      P200,",A-2,6
+      P300,",A-3,7
+      """,
+  )
+  expect tab.texts(css(".verdict p")) == ["Read 3 lines", "Read 3 lines"]
+  tab.click("Find explanations")
+  expect tab.texts(css("#unexplained b")) == ["$0.00"]
+}
+
 test "the style of numbers can be chosen where it can't be guessed" {
   tab = open_tab("/")
   tab.type("The books", "BOLT;A1;1000;2")
