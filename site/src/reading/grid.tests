@@ -92,3 +92,77 @@ test "any jumble of separators and quotes can be split" (pieces: List<Piece>, si
   grid = read_grid(pieces.map(i => choices[i]).join(""), side)
   expect grid.rows.all(row => row.cells.size <= grid.roles.size)
 }
+
+// The rest of this file writes drawn rows out, as a program or a person would, and reads them back.
+table Word | written: Str {
+  plain    | "Bolt"
+  number   | "8.8"
+  inches   | `1/2"`
+}
+
+table Gap         | written: Str {
+  comma           | ", "
+  semicolon       | "; "
+  line_break      | "\n"
+  comma_and_break | ",\n"
+  blank_line      | "\n\n"
+}
+
+type Column = Int where 0 <= it <= 4
+type SeparatorChoice = Int where 0 <= it <= 2
+data Description { first: Word, rest: List<(Gap, Word)> }
+type Descriptions = List<Description> where 1 <= it.size <= 5
+
+fn Description.text(self) -> Text {
+  @first.written + @rest.map(((gap, word)) => "{gap.written}{word.written}").join("")
+}
+
+fn described(descriptions: [Text], column: Column) -> List<List<Text>> {
+  var rows: List<List<Text>> = [["Code", "Shelf", "Quantity", "Cost"]]
+  rows[0].insert(column, "Description")
+  for i, description in descriptions {
+    rows.push(["{100 + i}", "A-{i}", "5", "10"])
+    rows[i + 1].insert(column, description)
+  }
+
+  rows
+}
+
+fn cells_in(text: Str) -> List<List<Text>> {
+  grid = read_grid(text, :books)
+  [grid.headings] + grid.rows.map(row => row.cells)
+}
+
+test "an export is read back cell for cell, whatever lists and line breaks its descriptions have" (
+  descriptions: Descriptions,
+  column: Column,
+  separator: SeparatorChoice,
+  line_ending: csv.LineEnding,
+  has_title: Bool,
+) {
+  rows = described(descriptions.map(it => it.text()), column)
+  var writer = csv.Writer.for_programs(usual_separators[separator], line_ending: line_ending)
+  if has_title { writer.write_row(["Main store"]) }
+  for row in rows { writer.write_row(row) }
+  expect cells_in(writer.take_text()) == rows
+}
+
+table Typed | written: Str {
+  plain     | "Tap"
+  ditto     | `"`
+  inches    | `Pipe 1/2"`
+  unclosed  | `"Pipe`
+}
+
+type TypedNames = List<Typed> where 1 <= it.size <= 5
+
+test "stray quotes in any column hide no row, with or without a space after each separator" (
+  names: TypedNames,
+  column: Column,
+  separator: SeparatorChoice,
+  is_spaced: Bool,
+) {
+  between = "{Char(usual_separators[separator])}{if is_spaced { " " } else { "" }}"
+  rows = described(names.map(name => Text(name.written)), column)
+  expect cells_in(rows.map(row => row.join(between)).join("\n")) == rows
+}
