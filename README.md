@@ -48,8 +48,9 @@ The proofs also reach back toward the sheets, and on toward the screen:
 
 ### Only tested
 
-Besides the last column, that's dismissing, taking back, undo, pairing by hand, and everything that's drawn. Three tests reach widest:
+Besides the last column, that's dismissing, taking back, undo, pairing by hand, and everything that's drawn. Four files of tests reach widest:
 
+- reading/grid.tests reads back drawn exports, whose descriptions have commas and line breaks, and drawn sheets with stray quotes in any column.
 - reading/pastes.tests writes drawn rows out as sheets, with stray quotes, cut numbers and unreadable figures, and reads them back.
 - session.tests takes 115 drawn steps in two tabs: confirming in part or all at once, dismissing, taking back, recounting, editing, undoing and reloading. After each, it compares the summary, the cards, the three lists and the corrections' download with a plain model. Its seed is fixed.
 - app.tests clicks at random, and checks the three rules every ten steps.
@@ -67,7 +68,7 @@ Besides the last column, that's dismissing, taking back, undo, pairing by hand, 
 - Both sheets have one style of numbers, which is guessed. If a figure such as 1.250 could be read two ways, the paste screen says how it was read.
 - Between commas, an unquoted 1,200 makes two cells. The line is reported if that pushes a cell past the headings, or a number into the description, and is otherwise misread.
 - Up to ten lines above the headings are skipped as a title, and the paste screen says how many. One that has three cells, of which one is a number, is read as stock. In a sheet with no headings, a first row without a digit, or an early one with two words such as "Rack" and "Pack", is taken for them, and you're asked to choose the columns. Add a row of headings instead.
-- A cell in quotes can run over several lines, and the paste screen says which. But if it would swallow a whole row, its quotes are taken for inch or ditto marks, and each line of that sheet is read by itself. A line with a ditto mark for its code or shelf can't be read.
+- A cell in quotes can run over several lines, and the paste screen says which. Where the quotes could just as well be inch or ditto marks around a whole row, spaces decide: it's one description if most of its commas (or other separators) have a space or a line break after them, and most of those between the row's cells don't. So `BOLT,HEX,M8,ZINC` with `GRADE,8.8` below it is taken for rows, as may be a description that begins or ends with a comma or a line break, or one in a sheet with no headings whose row is wider than every one-line row. Each line of that sheet may then be read by itself, and the pieces reported. The other way round, rows that are only spaced between two stray quotes are joined, unless one of those is a ditto mark. A line with a ditto mark for its code or shelf can't be read.
 - A code that isn't in the books has no cost, so it adds nothing to the totals. It can only be explained as another code on its shelf that was written wrong. To give it a cost, add it to the books with a quantity of 0.
 - "Code written wrong" can be Likely only if the codes differ just by lookalike characters (O, Q and 0; I, L and 1; Z and 2; S and 5; B and 8), punctuation, or zeros at the start. Dropped zeros get this card however short the code is. Any other such card is at most Possible, and says how to see the gain or loss if the code is really another item.
 - A mix-up between two booked codes always goes in the books. If the counter may have written the wrong code, recount both lines instead, as its card says.

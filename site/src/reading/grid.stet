@@ -75,6 +75,12 @@ fn is_well_quoted(line: Str, separator: csv.Separator) -> Bool {
   true
 }
 
+// Whether every quote is in order, and most rows have enough cells for stock.
+fn is_export(text: Str, separator: csv.Separator) -> Bool {
+  rows = csv.rows(text, separator) catch _ { return false }
+  2 * rows.count(cells => cells.size >= 3) > rows.size
+}
+
 // csv's guess is misled by descriptions that are full of commas, and by stray quotes.
 fn separator_in(text: Str) -> csv.Separator {
   lines = text.lines().filter(line => not line.is_blank())
@@ -83,6 +89,9 @@ fn separator_in(text: Str) -> csv.Separator {
 
   var best = csv.guess_separator(text)
   if top.all(line => is_well_quoted(line, best)) { return best }
+
+  // The lines of a long description could outvote the rows.
+  if usual_separators.first_where(it => is_export(text, it)) is some(exact) { return exact }
 
   // Commas are the likeliest to be inside cells, so they lose a tie.
   for other in reverse usual_separators {
@@ -98,7 +107,7 @@ pub const ditto = `"`
 fn is_regular(text: Str, separator: csv.Separator) -> Bool {
   width = count_of(text.cut('\n').0, separator) + 1
   rows = csv.rows(text, separator) catch _ { return false }
-  rows.all(cells => cells.size == width)
+  rows.all(cells => cells.size == width and not holds_a_row(cells, separator))
 }
 
 // A quote that stands alone before a separator is a ditto mark, and doesn't begin a longer cell.
@@ -123,11 +132,31 @@ fn with_dittos_quoted(text: Str, separator: csv.Separator) -> Text {
 
 type SwallowedLine {}
 
-// Two inch or ditto marks can pair up, and make one cell of the whole row between them. That row
-// may be a cell narrower than this one.
-fn holds_a_row(cell: Str, separator: csv.Separator, width: Int) -> Bool {
-  count_of(cell, separator) >= width - 1
-    or cell.lines()[1..].any(line => count_of(line, separator) >= max(width - 2, 3))
+// Most of a description's commas have a space or a line break after them, and most of those between
+// its row's cells don't. Nor does either of its quotes stand alone, as a ditto mark does.
+fn is_prose(cell: Str, row: [Text], separator: csv.Separator) -> Bool {
+  marks = cell.bytes.filter(byte => byte != ' ')
+  if [marks.first(), marks.last()].any(end => end == separator or end == '\n') { return false }
+
+  within = cell.split(separator).list()[1..]
+  2 * within.count(it => it.starts_with(" ") or it.starts_with("\n")) > within.size
+    and 2 * row[1..].count(it => it.starts_with(" ")) < row.size - 1
+}
+
+// Two inch or ditto marks can pair up, and make one cell of the end of this row and the start of
+// another, or of a whole row between them. That one may be a cell narrower than this.
+fn holds_a_row(row: [Text], separator: csv.Separator) -> Bool {
+  for column, cell in row {
+    if not cell.contains("\n") or is_prose(cell, row, separator) { continue }
+
+    // A ditto mark has the next cell right after it.
+    if cell[0] == separator and cell[1] != ' ' { return true }
+    below = cell.lines()[1..].map(line => count_of(line, separator))
+    if count_of(cell, separator) >= row.size - 1 and below.sum() >= column { return true }
+    if below.any(separators => separators >= max(row.size - 2, 3)) { return true }
+  }
+
+  false
 }
 
 fn read_rows(text: Str, separator: csv.Separator, quotes: csv.QuoteMode) -> List<Row> {
@@ -137,7 +166,7 @@ fn read_rows(text: Str, separator: csv.Separator, quotes: csv.QuoteMode) -> List
   var reader = csv.reader(repaired, separator), rows = List<Row>(), widest_joined = 0
   while reader.next() {
     broken = reader.row.filter(cell => cell.contains("\n"))
-    if broken.any(cell => holds_a_row(cell, separator, reader.row.size)) { fail SwallowedLine {} }
+    if not broken.is_empty() and holds_a_row(reader.row, separator) { fail SwallowedLine {} }
 
     if reader.row.find_where(cell => cell.contains("\n")) is some(at) and at < reader.row.size - 1 {
       widest_joined = max(widest_joined, reader.row.size)

@@ -62,6 +62,30 @@ test "in a wide sheet, a description's second line can have a few commas" {
   expect read_grid(text, :books).column(:quantity) == ["5"]
 }
 
+fn names_in(rows: Str) -> List<Text> {
+  read_grid("Code,Name,Shelf,Qty\n{rows}", :count).column(:name)
+}
+
+test "commas with no spaces are a description's if its next line couldn't begin a row" {
+  expect names_in("P,\"BOLT,HEX,M8,ZINC,\nGRADE 8.8\",A1,5") == ["BOLT,HEX,M8,ZINC,\nGRADE 8.8"]
+  expect names_in("P,\"BOLT,HEX,M8\nZINC,LONG\",A1,5") == [`"BOLT`, `LONG"`]
+}
+
+test "a ditto mark hides no row, however the rows are spaced" {
+  expect names_in("P,\", A1, 5\nQ,Pipe 1/2\",A2,6") == [`"`, `Pipe 1/2"`]
+  expect names_in("P,\"Pipe, A1, 5\nQ, \",A2,6") == [`"Pipe`, `"`]
+}
+
+test "nor if it pairs with an inch mark, and the two rows come out as wide as the first" {
+  expect read_grid("P,A1,1,200,Tap\nQ,\",5,Tap\nTEE-1\",A2,6,Tee", :count).column(:code)
+    == ["P", "Q", `TEE-1"`]
+}
+
+test "one sheet can have both a two-line description and ditto marks" {
+  expect names_in("P,\"Bolt, hex, M8,\nzinc, long\",A1,5\nQ,\",A2,6\nR,\",A3,7")
+    == ["Bolt, hex, M8,\nzinc, long", `"`, `"`]
+}
+
 test "a stray quote doesn't change how the other lines' quotes are read" {
   grid = read_grid("\"P\",A1,\"1,200\"\n\nQ,A1,6,\"Pipe", :count)
   expect grid.rows == [
@@ -73,6 +97,11 @@ test "a stray quote doesn't change how the other lines' quotes are read" {
 test "cells from a spreadsheet are split at their tabs, however many commas they hold" {
   text = "P\tA1\t5\tBolt, hex, M8, zinc, long\nQ\tA1\t6\tBolt, hex, M8, zinc, short\n"
   expect read_grid(text, :count).column(:quantity) == ["5", "6"]
+}
+
+test "so are those with a description that has more lines than the sheet has rows" {
+  text = "P\tA1\t5\t\"Bolt, hex, M8\n\nzinc, long,\n1/2\"\", grade 8.8, loose\""
+  expect read_grid(text, :count).column(:quantity) == ["5"]
 }
 
 test "a stray quote hides neither the separator, nor a quoted code beside it" {
