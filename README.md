@@ -16,7 +16,7 @@ It's written in Stet, whose pages are experimental. It has only been tried in Ch
 ## Limits
 
 - Quantities are whole. 12.5 m of cable is reported as unreadable, and its item is left out. So is a cost with more than four decimals, such as 0.333333, or in a form that isn't known, such as "4,20 zł".
-- Cards are ranked on the first differences, so that confirming one doesn't reshuffle the rest. So a card can say "It accounts for the whole line" after another has taken part of it. And a shortage is only tried against its ten best lookalikes, so among dozens of equal ones, most get no card.
+- Cards are ranked on the first differences, so that confirming one doesn't reshuffle the rest, and a Likely card takes its units before a Possible one. So a card can say "It accounts for the whole line" after another has taken part of it. And a shortage is only tried against its ten best lookalikes, so among dozens of equal ones, most get no card.
 - The downloads are for spreadsheets, so some codes and shelves get an apostrophe (see below).
 
 ## Its rules
@@ -37,6 +37,7 @@ The proofs also reach back toward the sheets, and on toward the screen:
 | Lines | Each item and shelf that was read has exactly one line, unless the item has a reported row, and then it has none. A line's books and count are the sums of its rows. | Descriptions, pack sizes and the order of the lines. |
 | Costs | An item has one cost on every shelf, worked out from the rows that were read by the rule below. The order of those rows never changes it, and it lies between their lowest and highest. Only a code that isn't in the books has none. | The note on the paste screen. |
 | Units | Each kind of explanation takes just the units that its mistake would cause, so a carton of 12 that was counted as one takes 11. No suggested card brings a line's carton miscounts to more than was counted there. | Finding and ranking the cards, and guessing a pack size. |
+| Likely cards | Confirming all the likely cards never takes an unknown code for a booked one, unless the two were found to differ only by lookalike characters, punctuation or zeros at the start. | Comparing the two codes, which cards are Likely otherwise, and the button that passes them on. |
 | Recounts | A recount replaces that line's count and no other, and confirms nothing. Entering, changing or clearing one takes back the line's miscounts. Any other correction stays if its lines have room for all that was confirmed on them. | Which stay when only some fit, and that two equal corrections both stay. |
 | Editing | Editing the sheets keeps exactly the corrections and dismissals whose lines are the same apart from their descriptions, and the recounts whose lines have the same first count. | The notice of how many were taken back. |
 | Reloading | A ledger that's rebuilt from its lines and corrections has just those corrections. | Saving, and reading the save back. |
@@ -70,7 +71,7 @@ Besides the last column, that's dismissing, taking back, undo, pairing by hand, 
 - Up to ten lines above the headings are skipped as a title, and the paste screen says how many. One that has three cells, of which one is a number, is read as stock. In a sheet with no headings, a first row without a digit, or an early one with two words such as "Rack" and "Pack", is taken for them, and you're asked to choose the columns. Add a row of headings instead.
 - A cell in quotes can run over several lines, and the paste screen says which. Where the quotes could just as well be inch or ditto marks around a whole row, spaces decide: it's one description if most of its commas (or other separators) have a space or a line break after them, and most of those between the row's cells don't. So `BOLT,HEX,M8,ZINC` with `GRADE,8.8` below it is taken for rows, as may be a description that begins or ends with a comma or a line break, or one in a sheet with no headings whose row is wider than every one-line row. Each line of that sheet may then be read by itself, and the pieces reported. The other way round, rows that are only spaced between two stray quotes are joined, unless one of those is a ditto mark. A line with a ditto mark for its code or shelf can't be read.
 - A code that isn't in the books has no cost, so it adds nothing to the totals. It can only be explained as another code on its shelf that was written wrong. To give it a cost, add it to the books with a quantity of 0.
-- "Code written wrong" can be Likely only if the codes differ just by lookalike characters (O, Q and 0; I, L and 1; Z and 2; S and 5; B and 8), punctuation, or zeros at the start. Dropped zeros get this card however short the code is. Any other such card is at most Possible, and says how to see the gain or loss if the code is really another item.
+- "Code written wrong" can be Likely only if the codes differ just by lookalike characters (O, Q and 0; I, L and 1; Z and 2; S and 5; B and 8), punctuation (with spaces and symbols), or zeros at the start. Dropped zeros get this card however short the code is. Any other such card is at most Possible, and says how to see the gain or loss if the code is really another item.
 - A mix-up between two booked codes always goes in the books. If the counter may have written the wrong code, recount both lines instead, as its card says.
 - A carton and its singles that are off by the same number, in opposite directions, are offered as a one-for-one mix-up, on any shelves. It's always Possible, and comes ahead of a repacking of those lines that only partly cancels.
 - Money unexplained is shortages *plus* surpluses. It's kept to four decimals and shown in cents, so figures on screen may not add up to the last cent.

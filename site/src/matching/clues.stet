@@ -1,6 +1,7 @@
 // The evidence for and against an explanation. The weights are a matter of judgment: they only
 // decide what's offered first, and a person confirms each card.
 import ../rules/explanation { Cause }
+import ./lookalikes { read_the_same }
 
 pub table Clue    | weight: Int | text: Str {
   by_hand         | 7           | "You paired these yourself"
@@ -39,6 +40,12 @@ pub fn Lead.score(self) -> Int { @clues.sum(clue => clue.weight) }
 
 pub fn Lead.is_worth_offering(self) -> Bool { @score() >= 4 }
 
+// Whether this takes a code for a slip of the pen, though it could be an item that the books lack.
+pub fn may_hide_an_item(cause: Cause) -> Bool {
+  cause is :mistyped(booked, unknown) and not read_the_same(booked.code, unknown.code)
+}
+
 pub fn Lead.likelihood(self) -> Likelihood {
-  if @score() >= 7 { :likely } else if @score() >= 5 { :possible } else { :long_shot }
+  if @score() >= 7 and not may_hide_an_item(@cause) { return :likely }
+  if @score() >= 5 { :possible } else { :long_shot }
 }

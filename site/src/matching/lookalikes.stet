@@ -6,9 +6,13 @@ pub type Likeness = same_shapes | transposed | one_apart
 // Shorter codes than this all look like each other.
 const shortest_code = 3
 
-// A code's letters and digits, without its punctuation.
+fn is_punctuation(char: Char) -> Bool {
+  unicode.is_punctuation_or_symbol(char) or char.is_space() or unicode.is_default_ignorable(char)
+}
+
+// A code without its punctuation. That leaves more than letters and digits, such as ½.
 pub fn characters(code: Str) -> List<Char> {
-  code.chars.list().filter(char => char.is_digit() or unicode.is_letter(char))
+  code.chars.list().filter(char => not is_punctuation(char))
 }
 
 table shape(char: Char) -> Char {
@@ -36,6 +40,20 @@ pub fn likeness(a: [Char], b: [Char]) -> Likeness? {
   (only_a, only_b) = (a[start..a.size - end], b[start..b.size - end])
   if only_a.size <= 1 and only_b.size <= 1 { return :one_apart }
   if only_a.size == 2 and only_a.reversed() == only_b { :transposed } else { none }
+}
+
+// Whether `long` is some zeros, or none, and then what looks like `short`.
+fn is_padded(long: [Char], short: [Char]) -> Bool {
+  zeros = long.size - short.size
+  zeros >= 0
+    and long[..zeros].all(char => char == '0')
+    and long[zeros..].map(shape) == short.map(shape)
+}
+
+// Whether two codes differ only by lookalike characters, punctuation, or zeros at the start.
+pub fn read_the_same(a: Str, b: Str) -> Bool {
+  (first, second) = (characters(a), characters(b))
+  is_padded(first, second) or is_padded(second, first)
 }
 
 // Codes that are alike share at least one of these keys, which saves comparing every pair.

@@ -4,9 +4,11 @@ import ../rules/ledger { Ledger }
 import ../rules/stock { Line, Place, are_joined }
 import ./cartons { carton_leads }
 import ./clues { Clue, Lead }
+import ./lookalikes { read_the_same }
 import ./pairs { as_cartons, one_for_one, pair_leads }
 
-pub data Offer { explanation: Explanation, lead: Lead }
+pub type Offer { pub readonly explanation: Explanation, pub readonly lead: Lead }
+  claim @explanation.cause == @lead.cause
 
 // `if_confirmed` is the ledger as it would be if every offer were confirmed.
 pub data Proposal { offers: List<Offer>, if_confirmed: Ledger }
@@ -15,7 +17,9 @@ pub data Proposal { offers: List<Offer>, if_confirmed: Ledger }
 pub fn ranked_leads(lines: [Line]) -> List<Lead> {
   proved require are_joined(lines)
 
-  (pair_leads(lines) + carton_leads(Ledger(lines))).sorted_by(lead => -lead.score())
+  (pair_leads(lines) + carton_leads(Ledger(lines))).sorted_by(
+    lead => (Int(lead.likelihood()), -lead.score())
+  )
 }
 
 // The most that this cause could explain of what's still unexplained.
@@ -106,6 +110,28 @@ pub fn propose(ledger: Ledger, leads: [Lead], dismissed: [Cause]) -> Proposal {
   // Some lines only come to whole cartons once their other differences are explained.
   proposal.consider(carton_leads(proposal.if_confirmed), turned_down)
   proposal
+}
+
+// What confirming all the likely cards takes.
+pub fn likely_among(offers: [Offer]) -> List<Explanation> {
+  claim every it in offers {
+    if it.lead.likelihood() == :likely { result.has(it.explanation) }
+  }
+
+  // No ledger can then take an unknown code for a booked one, unless the two read the same.
+  claim every ledger: Ledger {
+    every it in result {
+      if ledger.suits(it.cause)
+          and it.cause.short() is some(short)
+          and it.cause.over() is some(over) {
+        short.code == over.code
+          or (ledger.line(short)?.cost is not none and ledger.line(over)?.cost is not none)
+          or read_the_same(short.code, over.code)
+      }
+    }
+  }
+
+  offers.filter(it => it.lead.likelihood() == :likely).map(it => it.explanation)
 }
 
 pub fn by_hand(ledger: Ledger, short: Place, over: Place) -> Offer? {

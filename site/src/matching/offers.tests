@@ -12,6 +12,15 @@ test "the stronger lead takes the units, and the weaker gets them if that's dism
   expect offered(lines, dismissed: [move.cause]) == [mixed(5, "BRG-6203@A1", "BRG-6230@F9")]
 }
 
+test "a card that can only be Possible doesn't take a Likely one's units" {
+  lines = [
+    stocked("BRG-6204@A1", 9, 4),
+    stocked("BRG-6240@A1", 0, 5, cost: none),
+    stocked("BRG-62O4@A1", 0, 5, cost: none),
+  ]
+  expect offered(lines) == [times(5, :mistyped(at("BRG-6204@A1"), at("BRG-62O4@A1")))]
+}
+
 test "one shortage can be shared among several cards" {
   lines = [stocked("BOLT@A1", 10, 0), stocked("BOLT@F9", 0, 7), stocked("BOLT@A2", 0, 6)]
   expect offered(lines) == [moved(6, "BOLT@A1", "BOLT@A2"), moved(4, "BOLT@A1", "BOLT@F9")]

@@ -21,6 +21,8 @@ h3 { font-size: 1rem; font-weight: 700; }
 .clues :global(svg) { color: var(--success); }
 .clues .against :global(svg) { color: var(--warning); }
 
+.advice { color: var(--muted-foreground); font-size: 0.8rem; overflow-wrap: anywhere; }
+
 footer { display: flex; align-items: center; gap: 0.5rem; padding-top: 0.75rem; border-top: 1px dashed var(--border); }
 footer input { width: 4rem; text-align: end; }
 footer .ghost { margin-inline-start: auto; }

@@ -53,6 +53,7 @@ pub view Card(offer: Offer, is_suggested: Bool = true, on.confirm, ...article) {
       }
     </ul>
     <Outcome explanation={@shown}/>
+    if wording.advice(@shown.cause) is some(advice) { <p class="advice">{advice}</p> }
     <footer>
       <button class="primary" disabled={@chosen is none} on.click={confirm()}>
         <Icon name={icons.check}/>"Confirm"

@@ -2,7 +2,7 @@
 import icons { Icon }
 import widgets/dialog
 import widgets/toasts
-import ../matching/offers { Offer }
+import ../matching/offers { Offer, likely_among }
 import ../rules/explanation { Cause, Explanation }
 import ../rules/ledger { Ledger }
 import ../rules/worth
@@ -52,7 +52,7 @@ pub view Cards(on.finish) {
   live waiting = in_order(session.proposal.offers, session.ledger).filter(it => is_on(it, @shelf))
   live listed = @waiting.filter(it => @kind is none or @kind == kind_of(it.explanation.cause))
   live drawn: List<Offer> = @listed[..min(@limit, @listed.size)]
-  live likely = @listed.filter(it => it.lead.likelihood() == :likely).map(it => it.explanation)
+  live likely = likely_among(@listed)
 
   if @is_pairing { <PairByHand on.close={@is_pairing = false}/> }
   <div class="beside-map">

@@ -110,3 +110,19 @@ test "after the last card, the page leads on to the recount list" {
 test "a count that agrees has nothing to explain" {
   expect open_count("NUT,A1,5,1", "NUT,A1,5").is_visible("Nothing is left to explain")
 }
+
+test "an unknown code that may be a real item is never Likely, and its card says what to do" {
+  (code, is_the_same) =
+    each(("PRX-12P", false), ("PRX-21N", false), ("PRX-I2N", true), ("PRX12N", true))
+  tab = open_count("PRX-12N,A-1,10,45,Sensor", "PRX-12N,A-1,6,Sensor\n{code},A-1,4,Sensor")
+  shown = tab.texts(css(".offer :is(h3, .badge, .advice)"))
+  if is_the_same {
+    expect shown == ["Code written wrong", "Likely"]
+  } else {
+    expect shown == [
+      "Code written wrong",
+      "Possible",
+      "If {code} is really another item, add it to the books with a quantity of 0 and its cost, to see the gain or loss.",
+    ]
+  }
+}

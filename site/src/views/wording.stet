@@ -1,4 +1,5 @@
 // Each explanation in a supervisor's words.
+import ../matching/clues { may_hide_an_item }
 import ../rules/explanation { Cause, Explanation }
 import ./amounts { units }
 
@@ -43,5 +44,13 @@ pub fn sentence(explanation: Explanation) -> Text {
       "{many} {cartons} of {short.code} turned up as {units(explanation.extra())} of {over.code}."
     :packed(short, over, _) =>
       "{units(explanation.missing())} of {short.code} turned up as {many} {cartons} of {over.code}."
+  }
+}
+
+// What to do if a card's guess may be wrong.
+pub fn advice(cause: Cause) -> Text? {
+  match cause {
+    :mistyped(_, over) if may_hide_an_item(cause) => "If {over.code} is really another item, add it to the books with a quantity of 0 and its cost, to see the gain or loss."
+    else => none
   }
 }
