@@ -8,6 +8,7 @@ pub table Clue    | weight: Int | text: Str {
   same_item       | 6           | "It's the same item"
   item_adds_up    | 3           | "Its total over all shelves is right"
   same_shapes     | 3           | "The codes look the same when written"
+  lost_zeros      | 3           | "One code lacks the zeros at the start"
   transposed      | 3           | "Two characters are swapped"
   one_apart       | 2           | "The codes are one character apart"
   names_alike     | 2           | "The names are nearly the same"

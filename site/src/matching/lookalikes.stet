@@ -56,6 +56,11 @@ pub fn read_the_same(a: Str, b: Str) -> Bool {
   is_padded(first, second) or is_padded(second, first)
 }
 
+// Spreadsheets drop the zeros at the start of a code, however short that leaves it.
+pub fn has_lost_zeros(a: [Char], b: [Char]) -> Bool {
+  (0 < b.size < a.size and is_padded(a, b)) or (0 < a.size < b.size and is_padded(b, a))
+}
+
 // Codes that are alike share at least one of these keys, which saves comparing every pair.
 pub fn search_keys(code: [Char]) -> List<Text> {
   var keys = List<Text>()

@@ -93,7 +93,9 @@ fn other_item_lead(short: Suspect, over: Suspect) -> Lead? {
   if repacking(short, over) is some(found) { return lead(found.cause, found.clues, short, over) }
 
   var reasons = List<Clue>()
-  if lookalikes.likeness(short.characters, over.characters) is some(likeness) {
+  if over.line.cost is none and lookalikes.has_lost_zeros(short.characters, over.characters) {
+    reasons.push(:lost_zeros)
+  } else if lookalikes.likeness(short.characters, over.characters) is some(likeness) {
     reasons.push(likeness_clue(likeness))
   }
 

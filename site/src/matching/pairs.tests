@@ -43,6 +43,19 @@ test "a code that isn't in the books is a slip of the pen, but only on the same 
   expect causes(lines) == [:mistyped(at("OR-105@A1"), at("0R-105@A1"))]
 }
 
+test "a code that has lost its zeros is a likely slip on either sheet, however short it is" {
+  (booked, written) =
+    each(("000123", "123"), ("0123", "123"), ("007", "7"), ("7", "07"), ("000", "0"))
+  leads = pair_leads([stocked("{booked}@A1", 5, 0), stocked("{written}@A1", 0, 5, cost: none)])
+  expect leads.map(it => (it.cause, it.likelihood()))
+    == [(:mistyped(at("{booked}@A1"), at("{written}@A1")), :likely)]
+}
+
+test "zeros don't pair two booked codes, or a code on another shelf" {
+  over = each(stocked("123@A1", 0, 5), stocked("123@A2", 0, 5, cost: none))
+  expect causes([stocked("000123@A1", 5, 0), over]) == []
+}
+
 test "a carton's code is paired with its singles, in either direction" {
   (carton, single) = (at("FUSE-BX@A1"), at("FUSE@F9"))
   expect causes([stocked("FUSE-BX@A1", 5, 3), stocked("FUSE@F9", 0, 20)])

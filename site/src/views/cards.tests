@@ -1,5 +1,5 @@
 import test_tabs { css, open_tab }
-import ../pages { open_count, open_sample }
+import ../pages { downloaded_lines, go_to, open_count, open_sample }
 
 with test_tabs
 
@@ -125,4 +125,24 @@ test "an unknown code that may be a real item is never Likely, and its card says
       "If {code} is really another item, add it to the books with a quantity of 0 and its cost, to see the gain or loss.",
     ]
   }
+}
+
+const sensor_books = "PRX-12N,A-1,10,45\nBRG-6204,C-3,10,8\n000123,F-6,5,100"
+const sensor_count = "PRX-12N,A-1,6\nPRX-12P,A-1,4\nBRG-62O4,C-3,10\n123,F-6,5"
+
+test "confirming the likely cards mends a lookalike and lost zeros, and leaves the doubtful code" {
+  tab = open_count(sensor_books, sensor_count)
+  expect tab.texts(css(".offer h3")) == List.filled(3, "Code written wrong")
+  expect tab.texts(css(".offer :is(.badge, .bin.over .code)"))
+    == ["Likely", "123", "Likely", "BRG-62O4", "Possible", "PRX-12P"]
+  tab.click("Confirm 2 likely")
+  tab.click("Confirm them")
+  expect tab.texts(css("#unexplained small")) == ["$180.00 short, $0.00 over"]
+  go_to(tab, "Corrections")
+  expect downloaded_lines(tab)[1..] == [
+    "1,Count sheet,'000123,F-6,5,0.0000,Code written wrong",
+    "1,Count sheet,123,F-6,-5,0.0000,Code written wrong",
+    "2,Count sheet,BRG-6204,C-3,10,0.0000,Code written wrong",
+    "2,Count sheet,BRG-62O4,C-3,-10,0.0000,Code written wrong",
+  ]
 }
