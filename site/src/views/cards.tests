@@ -146,3 +146,12 @@ test "confirming the likely cards mends a lookalike and lost zeros, and leaves t
     "2,Count sheet,BRG-62O4,C-3,-10,0.0000,Code written wrong",
   ]
 }
+
+const advice_to_recount =
+  "If the counter may have written the wrong code, recount both lines instead."
+
+test "once the doubtful code is in the books, it's a mix-up, with its gain and advice to recount" {
+  tab = open_count("{sensor_books}\nPRX-12P,A-1,0,60", sensor_count)
+  expect tab.texts(css(".offer[aria-label*=PRX-12P] :is(h3, .outcome b, .advice)"))
+    == ["Items mixed up", "Gain of $60.00", advice_to_recount]
+}

@@ -50,6 +50,7 @@ pub fn sentence(explanation: Explanation) -> Text {
 // What to do if a card's guess may be wrong.
 pub fn advice(cause: Cause) -> Text? {
   match cause {
+    :mix_up(_, _) => "If the counter may have written the wrong code, recount both lines instead."
     :mistyped(_, over) if may_hide_an_item(cause) => "If {over.code} is really another item, add it to the books with a quantity of 0 and its cost, to see the gain or loss."
     else => none
   }
