@@ -16,7 +16,7 @@ It's written in Stet, whose pages are experimental. It has only been tried in Ch
 ## Limits
 
 - Quantities are whole. 12.5 m of cable is reported as unreadable, and its item is left out. So is a cost with more than four decimals, such as 0.333333, or in a form that isn't known, such as "4,20 zł".
-- Cards are ranked on the first differences, so that confirming one doesn't reshuffle the rest, and a Likely card takes its units before a Possible one. So a card can say "It accounts for the whole line" after another has taken part of it. And a shortage is only tried against its ten best lookalikes, so among dozens of equal ones, most get no card.
+- Cards are ranked on the first differences, so that confirming one doesn't reshuffle the rest, and the surest takes its units first. So a card can say "It accounts for the whole line" after another has taken part of it. And a shortage is only tried against its ten best lookalikes, so among dozens of equal ones, most get no card.
 - The downloads are for spreadsheets, so some codes and shelves get an apostrophe (see below).
 
 ## Its rules
@@ -73,7 +73,7 @@ Besides the last column, that's dismissing, taking back, undo, pairing by hand, 
 - A code that isn't in the books has no cost, so it adds nothing to the totals. It can only be explained as another code on its shelf that was written wrong. To give it a cost, add it to the books with a quantity of 0.
 - "Code written wrong" can be Likely only if the codes differ just by lookalike characters (O, Q and 0; I, L and 1; Z and 2; S and 5; B and 8), punctuation (with spaces and symbols), or zeros at the start. Dropped zeros get this card however short the code is. Any other such card is at most Possible, and says how to see the gain or loss if the code is really another item.
 - A mix-up between two booked codes always goes in the books. If the counter may have written the wrong code, recount both lines instead, as its card says.
-- A carton and its singles that are off by the same number, in opposite directions, are offered as a one-for-one mix-up, on any shelves. It's always Possible, and comes ahead of a repacking of those lines that only partly cancels.
+- A carton and its singles that are off by the same number, in opposite directions, are offered as a one-for-one mix-up, on any shelves. It's always Possible, and comes ahead of a repacking of those lines that only partly cancels, and of a miscount of either. Like any mix-up, it's listed under Lookalikes.
 - Money unexplained is shortages *plus* surpluses. It's kept to four decimals and shown in cents, so figures on screen may not add up to the last cent.
 - Shelves are neighbors if their names are one step apart in one number or single letter, as A-03 is from A-04 and B-03. A code that ends in -BX, -CTN or the like is the carton of the code without it. It holds its own pack size, unless it has none or its singles' size fits exactly.
 - A move changes the shelf in the books, so the goods should stay where they were counted.

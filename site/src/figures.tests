@@ -39,7 +39,9 @@ pub fn cards_on(tab: BrowserTab, room: Storeroom) -> List<Card> {
 }
 
 fn expect_cards(tab: BrowserTab, room: Storeroom) {
-  cards = cards_on(tab, room).map(it => it.correction)
+  shown = cards_on(tab, room)
+  expect shown.all(it => room.may_be_likely(it.correction.pairing) or not it.is_likely)
+  cards = shown.map(it => it.correction)
   expect tab.texts(css(".offer .outcome b")) == cards.map(it => outcome(room.gain(it)))
   expect not cards.any(it => room.dismissed.has(it.pairing))
 

@@ -69,6 +69,17 @@ pub fn Storeroom.gains_and_losses(self, corrections: [Correction]) -> (Int, Int)
   (corrections.sum(it => max(@gain(it), 0)), corrections.sum(it => max(-@gain(it), 0)))
 }
 
+// A carton is never a likely mix-up for its singles. Of the lookalikes, these codes only have 1 for
+// I.
+pub fn Storeroom.may_be_likely(self, pairing: Pairing) -> Bool {
+  (short, over) = (@lines[pairing.short].code, @lines[pairing.over].code)
+  match pairing.mistake {
+    :mix_up => short != "{over}-BX" and over != "{short}-BX"
+    :mistyped => short.replace("I", "1") == over.replace("I", "1")
+    else => true
+  }
+}
+
 // Returns false if that would explain a unit twice.
 pub fn Storeroom.confirm(edit self, correction: Correction) -> Bool {
   if correction.missing() > max(-@unexplained(correction.pairing.short), 0) { return false }

@@ -46,7 +46,12 @@ pub fn may_hide_an_item(cause: Cause) -> Bool {
   cause is :mistyped(booked, unknown) and not read_the_same(booked.code, unknown.code)
 }
 
+// Whether this takes each carton for one of its singles, or each single for a carton.
+pub fn Lead.is_carton_mix_up(self) -> Bool { @cause is :mix_up(_, _) and @clues.has(:carton_code) }
+
 pub fn Lead.likelihood(self) -> Likelihood {
+  // It's as likely that the counter took one for the other, which only a recount can show.
+  if @is_carton_mix_up() { return :possible }
   if @score() >= 7 and not may_hide_an_item(@cause) { return :likely }
   if @score() >= 5 { :possible } else { :long_shot }
 }

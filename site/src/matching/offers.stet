@@ -17,9 +17,13 @@ pub data Proposal { offers: List<Offer>, if_confirmed: Ledger }
 pub fn ranked_leads(lines: [Line]) -> List<Lead> {
   proved require are_joined(lines)
 
-  (pair_leads(lines) + carton_leads(Ledger(lines))).sorted_by(
-    lead => (Int(lead.likelihood()), -lead.score())
-  )
+  pairs = pair_leads(lines)
+
+  // A miscount of one line would hide a carton mix-up of two, so it waits for what's left over.
+  mixed_up = Set.of(pairs.filter(it => it.is_carton_mix_up()).flat_map(it => it.cause.places()))
+  miscounts = carton_leads(Ledger(lines))
+    .filter(it => not it.cause.places().any(place => mixed_up.has(place)))
+  (pairs + miscounts).sorted_by(lead => (Int(lead.likelihood()), -lead.score()))
 }
 
 // The most that this cause could explain of what's still unexplained.

@@ -125,6 +125,39 @@ test "cartons under the wrong code are explained in full, on a card or by hand" 
   expect paired.lead.clues.has(:guessed_pack) == (listing == :nowhere)
 }
 
+test "a carton and its singles that are off by the same number are a Possible mix-up" {
+  (code, shelf) = each(("FUSE", "A1"), ("FUSE", "A2"), ("FUSE", "F9"), ("ICE-PACK", "F9"))
+  packs: List<Pack?> = [none, 10]
+  name = each("", "Fuse")
+
+  // With packs of 10, a count of 1 for 10 would also pass for a miscount.
+  for gone in [1, -1, 3, -3, 9, -9, 10, -10] {
+    for pack in packs {
+      (carton, single) = ("{code}-BX@A1", "{code}@{shelf}")
+      lines = [
+        stocked(carton, 10, 10 - gone, pack: pack, name: name),
+        stocked(single, 10, 10 + gone, pack: pack, name: name),
+      ]
+      planted = if gone > 0 { mixed(gone, carton, single) } else { mixed(-gone, single, carton) }
+      cards = propose(Ledger(lines), ranked_leads(lines), []).offers
+      expect cards.map(it => (it.explanation, it.lead.likelihood(), it.lead.clues[0]))
+        == [(planted, :possible, :carton_code)]
+    }
+  }
+}
+
+test "dismissing that mix-up frees its lines for a repacking, or for a miscount" {
+  (carton, single) = (at("FUSE-BX@A1"), at("FUSE@A1"))
+  (gone, next) =
+    each((10, Cause.unpacked(carton, single, 10)), (9, Cause.cartons_as_singles(carton, 10)))
+  lines = [stocked("FUSE-BX@A1", 10, 10 - gone, pack: 10), stocked("FUSE@A1", 40, 40 + gone)]
+  expect offered(lines, dismissed: [:mix_up(carton, single)]) == [times(1, next)]
+}
+
+test "singles that aren't in the books have no cost, so they're in no mix-up" {
+  expect offered([stocked("FUSE-BX@A1", 15, 12), stocked("FUSE@A1", 0, 3, cost: none)]) == []
+}
+
 test "by hand, a carton and its singles are swapped one for one if they cancel, or fill no carton" {
   (gone, extra) = each((12, 12), (5, 3))
   ledger = Ledger([stocked("FUSE-BX@A1", gone, 0), stocked("FUSE@A1", 0, extra, pack: 10)])

@@ -83,6 +83,13 @@ fn repacking(short: Suspect, over: Suspect) -> Lead? {
 // Returns what it would mean if one of these lines were the other's cartons, and why they may be.
 pub fn as_cartons(short: Line, over: Line) -> Lead? { repacking(suspect(short), suspect(over)) }
 
+fn carton_mix_up(short: Suspect, over: Suspect) -> Lead? {
+  (from, to) = (short.line, over.line)
+  if short.single_code != to.place.code and over.single_code != from.place.code { return none }
+  if from.shortage() != to.surplus() or to.cost is none { return none }
+  lead(:mix_up(from.place, to.place), [:carton_code], short, over)
+}
+
 table likeness_clue(likeness: lookalikes.Likeness) -> Clue {
   :same_shapes => :same_shapes
   :transposed  => :transposed
@@ -113,7 +120,7 @@ data Index {
 }
 
 fn Suspect.code_keys(self) -> List<Text> {
-  lookalikes.search_keys(@characters) + [@single_code else @line.place.code]
+  lookalikes.search_keys(@characters) + [@line.place.code, @single_code].filter_map(code => code)
 }
 
 fn Index.new(take surpluses: List<Suspect>) -> Index {
@@ -141,19 +148,25 @@ fn Index.near(self, short: Suspect) -> Set<Int> {
 
 fn leads_for(short: Suspect, index: Index, item_adds_up: Bool) -> List<Lead> {
   reasons: List<Clue> = if item_adds_up { [:same_item, :item_adds_up] } else { [:same_item] }
-  var moves = List<Lead>(), others = List<Lead>()
+  var moves = List<Lead>(), cartons = List<Lead>(), others = List<Lead>()
   for i in index.near(short) {
     over = index.surpluses[i]
     if over.line.place.code == short.line.place.code {
       moves.push(lead(:wrong_shelf(short.line.place, over.line.place), reasons, short, over))
-    } else if other_item_lead(short, over) is some(found) and found.is_worth_offering() {
-      others.push(found)
+      continue
     }
+
+    mixed_up = carton_mix_up(short, over)
+    if mixed_up is some(found) { cartons.push(found) }
+
+    // A carton may be named like its singles too, but that's the same mix-up.
+    other = other_item_lead(short, over) else continue
+    if other.is_worth_offering() and other.cause != mixed_up?.cause { others.push(other) }
   }
 
   others.sort_by(it => -it.score())
   others.truncate(most_lookalikes)
-  moves + others
+  moves + cartons + others
 }
 
 pub fn pair_leads(lines: [Line]) -> List<Lead> {

@@ -1,4 +1,4 @@
-import test_tabs { css, open_tab }
+import test_tabs { BrowserTab, css, open_tab }
 import ../pages { downloaded_lines, go_to, open_count, open_sample }
 
 with test_tabs
@@ -154,4 +154,38 @@ test "once the doubtful code is in the books, it's a mix-up, with its gain and a
   tab = open_count("{sensor_books}\nPRX-12P,A-1,0,60", sensor_count)
   expect tab.texts(css(".offer[aria-label*=PRX-12P] :is(h3, .outcome b, .advice)"))
     == ["Items mixed up", "Gain of $60.00", advice_to_recount]
+}
+
+fn open_fuses(boxes: Int, singles: Int) -> BrowserTab {
+  open_count("FUSE-BX,A-1,15,15,,10\nFUSE,A-1,40,2", "FUSE-BX,A-1,{boxes}\nFUSE,A-1,{singles}")
+}
+
+test "boxes that were taken for pieces get one Possible card, with its gain or loss" {
+  (boxes, singles, many, outcome) = each(
+    (12, 43, "3", "Loss of $39.00"),
+    (3, 52, "12", "Loss of $156.00"),
+    (18, 37, "3", "Gain of $39.00"),
+  )
+  tab = open_fuses(boxes, singles)
+  expect tab.texts(css(".offer :is(h3, .badge, .clues li:first-child, .outcome b, .advice)"))
+    == ["Items mixed up", "Possible", "One code is the other's carton", outcome, advice_to_recount]
+  expect tab.value("How many") == many
+}
+
+test "recounting both lines instead leaves no card, no correction and nothing unexplained" {
+  tab = open_fuses(12, 43)
+  go_to(tab, "Recount")
+  for (code, found) in [("FUSE-BX", "15"), ("FUSE", "40")] {
+    tab.type("Recount {code} on A-1", found)
+    tab.press("enter")
+  }
+
+  expect tab.texts(css("[role=tab]")) == ["Explain 0", "Corrections 0", "Recount 0", "All lines 2"]
+  expect tab.texts(css("#unexplained b")) == ["$0.00"]
+}
+
+test "boxes that were opened are still a Likely repacking" {
+  tab = open_fuses(12, 70)
+  expect tab.texts(css(".offer :is(h3, .badge, .outcome > *, .advice)"))
+    == ["Cartons found as singles", "Likely", "Gain of $15.00", "3 × $15.00 out, 30 × $2.00 in"]
 }
