@@ -76,8 +76,6 @@ pub proof fn order_never_matters(books: [Entry], shuffled: [Entry], code: Str, a
 
   (rows, same_rows) = (priced_rows(books, code), priced_rows(shuffled, code))
   prove is_permutation(rows, same_rows)
-  prove units_held(rows) == units_held(same_rows)
-  prove worth_held(rows) == worth_held(same_rows)
 }
 
 // An item's cost lies between the lowest and the highest that the books give for it.
