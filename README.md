@@ -16,8 +16,11 @@ It's written in Stet, whose pages are experimental. It has only been tried in Ch
 ## Limits
 
 - Quantities are whole. 12.5 m of cable is reported as unreadable, and its item is left out. So is a cost with more than four decimals, such as 0.333333, or in a form that isn't known, such as "4,20 zł".
-- Cards are ranked on the first differences, so that confirming one doesn't reshuffle the rest, and the surest takes its units first. So a card can say "It accounts for the whole line" after another has taken part of it. And a shortage is only tried against its ten best lookalikes, so among dozens of equal ones, most get no card.
+- Cards are ranked on the first differences, so that confirming one doesn't reshuffle the rest. So a card can say "It accounts for the whole line" after another has taken part of it. And a shortage is only tried against its ten best lookalikes, so among dozens of equal ones, most get no card.
 - The downloads are for spreadsheets, so some codes and shelves get an apostrophe (see below).
+- Text can't always settle whether two quotes enclose a description of several lines, or are inch or ditto marks around a row. Where a row would fit between them, spaces decide. It's a description if most of its commas (or other separators) have a space or a line break after them, and most of those between the row's cells don't.
+  - So `BOLT,HEX,M8,ZINC` with `GRADE,8.8` below it is taken for two rows, which are reported or misread. So may be a description that begins or ends with a comma or a line break, or one whose row is wider than every one-line row, headings included.
+  - Two rows that have spaces only between their stray quotes are joined, with a note, unless one of the quotes is a ditto mark.
 
 ## Its rules
 
@@ -69,11 +72,12 @@ Besides the last column, that's dismissing, taking back, undo, pairing by hand, 
 - Both sheets have one style of numbers, which is guessed. If a figure such as 1.250 could be read two ways, the paste screen says how it was read.
 - Between commas, an unquoted 1,200 makes two cells. The line is reported if that pushes a cell past the headings, or a number into the description, and is otherwise misread.
 - Up to ten lines above the headings are skipped as a title, and the paste screen says how many. One that has three cells, of which one is a number, is read as stock. In a sheet with no headings, a first row without a digit, or an early one with two words such as "Rack" and "Pack", is taken for them, and you're asked to choose the columns. Add a row of headings instead.
-- A cell in quotes can run over several lines, and the paste screen says which. Where the quotes could just as well be inch or ditto marks around a whole row, spaces decide: it's one description if most of its commas (or other separators) have a space or a line break after them, and most of those between the row's cells don't. So `BOLT,HEX,M8,ZINC` with `GRADE,8.8` below it is taken for rows, as may be a description that begins or ends with a comma or a line break, or one in a sheet with no headings whose row is wider than every one-line row. Each line of that sheet may then be read by itself, and the pieces reported. The other way round, rows that are only spaced between two stray quotes are joined, unless one of those is a ditto mark. A line with a ditto mark for its code or shelf can't be read.
+- A cell in quotes can run over several lines, and the paste screen says which. If its quotes are taken for inch or ditto marks instead (see Limits), each line of that sheet may be read by itself. A line with a ditto mark for its code or shelf can't be read.
 - A code that isn't in the books has no cost, so it adds nothing to the totals. It can only be explained as another code on its shelf that was written wrong. To give it a cost, add it to the books with a quantity of 0.
-- "Code written wrong" can be Likely only if the codes differ just by lookalike characters (O, Q and 0; I, L and 1; Z and 2; S and 5; B and 8), punctuation (with spaces and symbols), or zeros at the start. Dropped zeros get this card however short the code is. Any other such card is at most Possible, and says how to see the gain or loss if the code is really another item.
+- "Code written wrong" can be Likely only if the codes differ just by lookalike characters (O, Q and 0; I, L and 1; Z and 2; S and 5; B and 8), punctuation (with spaces and symbols), or zeros at the start. Any other such card is at most Possible, and says how to see the gain or loss if the code is really another item. A code that has lost its zeros gets a card however short it is.
+- Where cards want the same units, a Likely one takes them before a Possible one.
 - A mix-up between two booked codes always goes in the books. If the counter may have written the wrong code, recount both lines instead, as its card says.
-- A carton and its singles that are off by the same number, in opposite directions, are offered as a one-for-one mix-up, on any shelves. It's always Possible, and comes ahead of a repacking of those lines that only partly cancels, and of a miscount of either. Like any mix-up, it's listed under Lookalikes.
+- A carton and its singles that are off by the same number, in opposite directions, are offered as a one-for-one mix-up, on any shelves. It's always Possible, and comes ahead of a repacking of those lines that only partly cancels, and of any miscount of either, even a Likely one. Like any mix-up, it's listed under Lookalikes.
 - Money unexplained is shortages *plus* surpluses. It's kept to four decimals and shown in cents, so figures on screen may not add up to the last cent.
 - Shelves are neighbors if their names are one step apart in one number or single letter, as A-03 is from A-04 and B-03. A code that ends in -BX, -CTN or the like is the carton of the code without it. It holds its own pack size, unless it has none or its singles' size fits exactly.
 - A move changes the shelf in the books, so the goods should stay where they were counted.
