@@ -8,16 +8,26 @@ It's written in Stet, whose pages are experimental. It has only been tried in Ch
 
 1. **Paste** the books and the count from a spreadsheet, open them as CSV files, or try the sample. Both need an item code, a shelf and a quantity, and the books need a unit cost. Descriptions and pack sizes give better cards.
 2. **Explain.** Each card shows its evidence and its gain or loss. Confirm all or part of it, or dismiss it to free its units for the next best explanation. You can pair two lines by hand too. The cards are guesses, so check before you confirm.
-3. **Corrections** lists what to change. Moves and mix-ups go in the books. A miscount is fixed on the count sheet, so that goods which are there don't get written off.
-4. **Recount** lists what's left, with the most money first. Print it, and type in what's found.
+3. **Corrections** lists what to change. Moves and mix-ups go in the books. A miscount is fixed on the count sheet, so that goods which are there don't get written off. Its second download, the adjustments, is for the stock system.
+4. **Recount** lists what's left, with the most money first. Print it, and type in what's found. Accept a difference that's real, or too small to be worth the walk, until the count is closed.
 
 **All lines** shows the sum for each line. Every list can be downloaded. Undo goes back up to 100 steps, until the page is reloaded or another tab changes the count.
+
+## Closing the count
+
+- **Accepting** a line puts all that's unexplained on it in the books, as "Written off" or "Written in", at the item's cost. It's a correction like any other, but it doesn't count as explained, or as a mix-up. The shelf map has a color for it.
+- **A line may be accepted** if it has been recounted, or if its money unexplained, before rounding, is at most the tolerance. The tolerance doesn't cover an item that costs 0, or a line that's not on the count sheet and has no other correction. A code that isn't in the books has to be added to them first.
+- **The tolerance** is 0 or more, with up to four decimals. It's saved with the count, and is 0 for a new count or an older save.
+- **Accept all** asks first, and takes every line that may be accepted and has no card waiting, even one that a search is hiding. A dismissed card isn't waiting.
+- **An acceptance is taken back,** with a notice, when its line's recount changes or is cleared, when another correction on its line is taken back for any reason, when an edit changes its line's figures, or when a lower tolerance no longer allows it. One Undo restores the whole step. Raising the tolerance again doesn't.
+- **The count is closed** when no line has a unit unexplained and no pasted line was unreadable. That locks nothing. The net change in book value is the mix-ups' gains and what's written in, less their losses and what's written off.
+- **The adjustments** have one row for each line whose book quantity changes, netting all its corrections but the miscounts. They go by shelf and then by code, with E-2 before E-10. The file is plain CSV, with no byte-order mark or added apostrophes, so it isn't for a spreadsheet. It can be downloaded as soon as it has a row. Each has all the changes so far, so load only one.
 
 ## Limits
 
 - Quantities are whole. 12.5 m of cable is reported as unreadable, and its item is left out. So is a cost with more than four decimals, such as 0.333333, or in a form that isn't known, such as "4,20 zł".
 - Cards are ranked on the first differences, so that confirming one doesn't reshuffle the rest. So a card can say "It accounts for the whole line" after another has taken part of it. And a shortage is only tried against its ten best lookalikes, so among dozens of equal ones, most get no card.
-- The downloads are for spreadsheets, so some codes and shelves get an apostrophe (see below).
+- All the downloads but the adjustments are for spreadsheets, so some codes and shelves get an apostrophe (see below).
 - Text can't always settle whether two quotes enclose a description of several lines, or are inch or ditto marks around a row. Where a row would fit between them, spaces decide. It's a description if most of its commas (or other separators) have a space or a line break after them, and most of those between the row's cells don't.
   - So `BOLT,HEX,M8,ZINC` with `GRADE,8.8` below it is taken for two rows, which are reported or misread. So may be a description that begins or ends with a comma or a line break, or one whose row is wider than every one-line row, headings included.
   - Two rows that have spaces only between their stray quotes are joined, with a note, unless one of the quotes is a ditto mark.
@@ -82,7 +92,7 @@ Besides the last column, that's dismissing, taking back, undo, pairing by hand, 
 - Shelves are neighbors if their names are one step apart in one number or single letter, as A-03 is from A-04 and B-03. A code that ends in -BX, -CTN or the like is the carton of the code without it. It holds its own pack size, unless it has none or its singles' size fits exactly.
 - A move changes the shelf in the books, so the goods should stay where they were counted.
 - A recount takes back any correction that no longer fits, and any miscount on its line, even if it finds the same figure. If the mistake was made twice, confirm its card again. Editing the sheets takes back the decisions about lines whose figures changed, but a recount stays unless its first count changed or its line has gone.
-- In a download, a code, shelf or description that a spreadsheet could take for a number or a formula gets an apostrophe, which Excel shows. So 00123 comes out as `'00123`, and the sample's E-01 as `'E-01`, while 123 and A-01 are left alone. Take the apostrophes off before loading the file into a stock system. Pasting it back here does that for you. A name that only looks like a date, such as DEC-01, gets none, and a spreadsheet may change it.
+- In any download but the adjustments, a code, shelf or description that a spreadsheet could take for a number or a formula gets an apostrophe, which Excel shows. So 00123 comes out as `'00123`, and the sample's E-01 as `'E-01`, while 123 and A-01 are left alone. Pasting the file back here takes the apostrophes off. A name that only looks like a date, such as DEC-01, gets none, and a spreadsheet may change it.
 - Pasted text is saved when you press "Find explanations". Until then, Undo is hidden and the browser asks before you leave. If another tab has changed the sheets meanwhile, you're asked before yours replace them.
 - With 5,000 lines, finding explanations took about a second, a key in a sheet's box 0.4 s, and confirming a card 0.1 s.
 
