@@ -1,4 +1,5 @@
-// The ways in which a shortage or a surplus can come about without any goods being lost.
+// The ways in which a shortage or a surplus can come about without any goods being lost, and the
+// two in which it's accepted as real.
 import json { Json }
 import ./stock { Pack, Place }
 
@@ -13,6 +14,8 @@ pub type Cause =
   // These two are for goods that have one code for the carton and another for the single.
   | unpacked(short: Place, over: Place, pack: Pack)
   | packed(short: Place, over: Place, pack: Pack)
+  | written_off(short: Place)
+  | written_in(over: Place)
 
 pub Cause is Json
 
@@ -21,11 +24,14 @@ pub fn Cause.is_miscount(self) -> Bool {
   self is :mistyped(_, _) | :cartons_as_singles(_, _) | :singles_as_cartons(_, _)
 }
 
+pub fn Cause.is_acceptance(self) -> Bool { self is :written_off(_) | :written_in(_) }
+
 pub fn Cause.short(self) -> Place? {
   match self {
     :wrong_shelf(short, _) | :mix_up(short, _) | :mistyped(short, _) => short
     :cartons_as_singles(short, _) | :unpacked(short, _, _) | :packed(short, _, _) => short
-    :singles_as_cartons(_, _) => none
+    :written_off(short) => short
+    :singles_as_cartons(_, _) | :written_in(_) => none
   }
 }
 
@@ -33,7 +39,8 @@ pub fn Cause.over(self) -> Place? {
   match self {
     :wrong_shelf(_, over) | :mix_up(_, over) | :mistyped(_, over) => over
     :singles_as_cartons(over, _) | :unpacked(_, over, _) | :packed(_, over, _) => over
-    :cartons_as_singles(_, _) => none
+    :written_in(over) => over
+    :cartons_as_singles(_, _) | :written_off(_) => none
   }
 }
 
@@ -91,6 +98,8 @@ spec fn difference_made(explanation: Explanation, place: Place) -> Int {
       units_if(place == singles, many * pack) - units_if(place == cartons, many)
     :packed(singles, cartons, pack) =>
       units_if(place == cartons, many) - units_if(place == singles, many * pack)
+    :written_off(line) => units_if(place == line, -many)
+    :written_in(line) => units_if(place == line, many)
   }
 }
 

@@ -1,9 +1,11 @@
 // The lines of a count, and the explanations that have been confirmed for them. Every figure that
 // the page shows comes from a Ledger, and only this file can change one.
-import ./explanation { Cause, Explanation }
+import ./acceptance { Tolerance, is_acceptable, need_of }
+import ./explanation { Cause, Explanation, Quantity }
 import ./stock { Line, Place, are_joined }
 
-pub data Balance { line: Line, corrected: Int, unexplained: Int }
+// `accepted` is the part of `corrected` that was written off or written in.
+pub data Balance { line: Line, corrected: Int, unexplained: Int, accepted: Int = 0 }
 
 pub spec fn missing_explained(explanations: [Explanation], place: Place) -> Int {
   explanations.sum(each => each.missing_at(place))
@@ -11,6 +13,14 @@ pub spec fn missing_explained(explanations: [Explanation], place: Place) -> Int 
 
 pub spec fn extra_explained(explanations: [Explanation], place: Place) -> Int {
   explanations.sum(each => each.extra_at(place))
+}
+
+pub spec fn accepted_at(explanations: [Explanation], place: Place) -> Int {
+  explanations.sum(it => if it.cause.is_acceptance() {
+    it.extra_at(place) - it.missing_at(place)
+  } else {
+    0
+  })
 }
 
 spec fn has_cost(balances: Map<Place, Balance>, place: Place) -> Bool {
@@ -33,6 +43,7 @@ spec fn is_allowed(balances: Map<Place, Balance>, cause: Cause) -> Bool {
 pub type Ledger {
   pub readonly balances: Map<Place, Balance>,
   pub readonly confirmed: List<Explanation>,
+  pub readonly tolerance: Tolerance,
 }
   // The book quantity plus confirmed corrections plus the unexplained remainder equals the count.
   claim every _, it in @balances {
@@ -59,11 +70,27 @@ pub type Ledger {
     (if it.cause.short() is some(short) { @balances.has(short) })
       and (if it.cause.over() is some(over) { @balances.has(over) })
   }
+  // Every acceptance is on a line that was recounted or that the tolerance covers, and leaves
+  // nothing unexplained there.
+  claim every place, it in @balances { it.accepted == accepted_at(@confirmed, place) }
+  claim every it in @confirmed {
+    (if it.cause is :written_off(short) { @balances.get(short)?.accepted == -it.quantity })
+      and (if it.cause is :written_in(over) { @balances.get(over)?.accepted == it.quantity })
+  }
+  claim every _, it in @balances {
+    if it.accepted != 0 {
+      it.unexplained == 0 and is_acceptable(it.line, it.accepted, @tolerance)
+    }
+  }
+  claim every _, it in @balances {
+    0 <= it.accepted <= it.corrected or it.corrected <= it.accepted <= 0
+  }
 
 // Starts with nothing explained.
-pub fn Ledger.new(lines: [Line]) -> Ledger {
+pub fn Ledger.new(lines: [Line], tolerance: Tolerance = 0) -> Ledger {
   proved require are_joined(lines)
   claim result.confirmed.is_empty()
+  claim result.tolerance == tolerance
   claim every line in lines { result.line(line.place) == line }
   claim every _, balance in result.balances { lines.has(balance.line) }
 
@@ -72,7 +99,7 @@ pub fn Ledger.new(lines: [Line]) -> Ledger {
     balances[line.place] = Balance { line, corrected: 0, unexplained: line.difference() }
   }
 
-  Ledger { balances, confirmed: [] }
+  Ledger { balances, confirmed: [], tolerance }
 }
 
 pub fn Ledger.line(self, place: Place) -> Line? { (try @balances.get(place)).line }
@@ -95,7 +122,7 @@ pub fn Ledger.suits(self, cause: Cause) -> Bool {
   match cause {
     :wrong_shelf(short, over) => short.code == over.code
     :mistyped(short, over) => short.shelf == over.shelf and not @is_priced(over)
-    :cartons_as_singles(_, _) | :singles_as_cartons(_, _) => true
+    :cartons_as_singles(_, _) | :singles_as_cartons(_, _) | :written_off(_) | :written_in(_) => true
     // Without both costs, there would be no way to show the gain or loss.
     :mix_up(short, over) | :unpacked(short, over, _) | :packed(short, over, _) =>
       short.code != over.code and @is_priced(short) and @is_priced(over)
@@ -118,9 +145,38 @@ pub fn Ledger.has_room_for(self, explanation: Explanation) -> Bool {
   @unexplained(over) >= explanation.extra()
 }
 
+// The correction that accepts all that's unexplained on a line, if that's allowed.
+pub fn Ledger.acceptance(self, place: Place) -> Explanation? {
+  spec units = @unexplained(place)
+  claim (result is not none)
+    == (units != 0 and @line(place) is some(line) and is_acceptable(line, units, @tolerance))
+  claim if result is some(it) {
+    (it.cause == :written_off(place) and it.quantity == -units)
+      or (it.cause == :written_in(place) and it.quantity == units)
+  }
+
+  balance = try @balances.get(place)
+  quantity = try Quantity.of(balance.unexplained.abs())
+  if need_of(balance.line, balance.unexplained, @tolerance) is not none { return none }
+  cause: Cause = if balance.unexplained < 0 { :written_off(place) } else { :written_in(place) }
+  Explanation { cause, quantity }
+}
+
+// An acceptance has to be just the one that its line allows now.
+pub fn Ledger.permits(self, explanation: Explanation) -> Bool {
+  match explanation.cause {
+    :written_off(place) | :written_in(place) => @acceptance(place) == explanation
+    else => true
+  }
+}
+
 // Returns false, and changes nothing, if the explanation doesn't fit.
 pub fn Ledger.confirm(edit self, explanation: Explanation) -> Bool {
-  claim result == (old @suits(explanation.cause) and old @has_room_for(explanation))
+  claim result
+    == (old @suits(explanation.cause)
+      and old @has_room_for(explanation)
+      and old @permits(explanation))
+  claim @tolerance == old @tolerance
   claim if result {
     @confirmed == old @confirmed + [explanation]
   } else {
@@ -137,12 +193,13 @@ pub fn Ledger.confirm(edit self, explanation: Explanation) -> Bool {
   }
 
   if not @suits(explanation.cause) or not @has_room_for(explanation) { return false }
+  if not @permits(explanation) { return false }
   if explanation.cause.short() is some(short) and edit @balances.get(short) is some(balance) {
-    balance.correct(-explanation.missing())
+    balance.correct(-explanation.missing(), explanation.cause)
   }
 
   if explanation.cause.over() is some(over) and edit @balances.get(over) is some(balance) {
-    balance.correct(explanation.extra())
+    balance.correct(explanation.extra(), explanation.cause)
   }
 
   @confirmed.push(explanation)
@@ -224,7 +281,8 @@ pub fn Ledger.confirm_each(edit self, explanations: [Explanation]) {
   }
 }
 
-fn Balance.correct(edit self, units: Int) {
+fn Balance.correct(edit self, units: Int, cause: Cause) {
   @corrected += units
   @unexplained -= units
+  if cause.is_acceptance() { @accepted += units }
 }

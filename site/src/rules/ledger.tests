@@ -47,3 +47,13 @@ test "an explanation is refused if it's backward, or names a line that isn't the
   expect not ledger.confirm(moved(5, "BOLT@A1", "BOLT@A1"))
   expect not ledger.confirm(moved(5, "BOLT@A1", "BOLT@Z9"))
 }
+
+test "an acceptance takes all that's left on its line or nothing, and only within the tolerance" {
+  var ledger = Ledger([stocked("BOLT@A1", 20, 11), stocked("BOLT@A2", 0, 7)], tolerance: 5)
+  loss = Cause.written_off(at("BOLT@A1"))
+  expect not ledger.confirm(times(9, loss)) and not ledger.confirm(times(2, loss))
+  expect ledger.confirm(moved(7, "BOLT@A1", "BOLT@A2"))
+  expect not ledger.confirm(times(2, :written_in(at("BOLT@A1"))))
+  expect ledger.confirm(times(2, loss)) and not ledger.confirm(times(2, loss))
+  expect figures(ledger) == [(-9, 0), (7, 0)]
+}

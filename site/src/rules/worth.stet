@@ -14,6 +14,8 @@ pub spec fn true_gain(ledger: Ledger, explanation: Explanation) -> Int {
     :mix_up(booked, found) => unit_cost(ledger, found) - unit_cost(ledger, booked)
     :unpacked(carton, single, pack) => pack * unit_cost(ledger, single) - unit_cost(ledger, carton)
     :packed(single, carton, pack) => unit_cost(ledger, carton) - pack * unit_cost(ledger, single)
+    :written_off(line) => -unit_cost(ledger, line)
+    :written_in(line) => unit_cost(ledger, line)
     :wrong_shelf(_, _) | :mistyped(_, _) | :cartons_as_singles(_, _) | :singles_as_cartons(_, _) =>
       0
   }
@@ -74,7 +76,7 @@ pub fn gain(ledger: Ledger, explanation: Explanation) -> Money {
   claim if explanation.cause is :wrong_shelf(_, _) { result == 0 }
   claim result.units == true_gain(ledger, explanation)
 
-  if not swaps_items(explanation.cause) { return 0 }
+  if not swaps_items(explanation.cause) and not explanation.cause.is_acceptance() { return 0 }
   extra_worth(ledger, explanation) - missing_worth(ledger, explanation)
 }
 
@@ -111,13 +113,18 @@ pub data Totals {
   at_first: Money = 0,
   missing: Money = 0,
   extra: Money = 0,
+  // These two are from mix-ups and repackings.
   gains: Money = 0,
   losses: Money = 0,
+  written_off: Money = 0,
+  written_in: Money = 0,
 }
 
 pub fn Totals.unexplained(self) -> Money { @missing + @extra }
-pub fn Totals.explained(self) -> Money { @at_first - @unexplained() }
+pub fn Totals.accepted(self) -> Money { @written_off + @written_in }
+pub fn Totals.explained(self) -> Money { @at_first - @unexplained() - @accepted() }
 pub fn Totals.net(self) -> Money { @gains - @losses }
+pub fn Totals.book_change(self) -> Money { @net() + @written_in - @written_off }
 
 // What this many of a line's units are worth, whether they're short or over.
 spec fn worth_of(balance: Balance, units: Int) -> Int {
@@ -126,14 +133,18 @@ spec fn worth_of(balance: Balance, units: Int) -> Int {
 
 pub fn totals(ledger: Ledger) -> Totals {
   spec lines = ledger.balances.values()
+  spec explanations = ledger.confirmed.filter(it => not it.cause.is_acceptance())
   claim result.at_first.units == lines.sum(it => worth_of(it, it.line.counted - it.line.book))
   claim result.missing.units == lines.sum(it => worth_of(it, min(it.unexplained, 0)))
   claim result.extra.units == lines.sum(it => worth_of(it, max(it.unexplained, 0)))
   claim result.unexplained().units == lines.sum(it => worth_of(it, it.unexplained))
-  claim result.explained().units == lines.sum(it => worth_of(it, it.corrected))
-  claim result.gains.units == ledger.confirmed.sum(it => max(true_gain(ledger, it), 0))
-  claim result.losses.units == ledger.confirmed.sum(it => max(-true_gain(ledger, it), 0))
-  claim result.net().units == ledger.confirmed.sum(it => true_gain(ledger, it))
+  claim result.explained().units == lines.sum(it => worth_of(it, it.corrected - it.accepted))
+  claim result.written_off.units == lines.sum(it => worth_of(it, min(it.accepted, 0)))
+  claim result.written_in.units == lines.sum(it => worth_of(it, max(it.accepted, 0)))
+  claim result.gains.units == explanations.sum(it => max(true_gain(ledger, it), 0))
+  claim result.losses.units == explanations.sum(it => max(-true_gain(ledger, it), 0))
+  claim result.net().units == explanations.sum(it => true_gain(ledger, it))
+  claim result.book_change().units == ledger.confirmed.sum(it => true_gain(ledger, it))
 
   prove every it in lines {
     worth_of(it, it.corrected) + worth_of(it, it.unexplained)
@@ -142,12 +153,18 @@ pub fn totals(ledger: Ledger) -> Totals {
 
   prove lines.sum(it => worth_of(it, it.corrected)) + lines.sum(it => worth_of(it, it.unexplained))
     == lines.sum(it => worth_of(it, it.line.counted - it.line.book))
-  (gains, losses) = gains_and_losses(ledger, ledger.confirmed)
+  (gains, losses) =
+    gains_and_losses(ledger, ledger.confirmed.filter(it => not it.cause.is_acceptance()))
   var sums = Totals { gains, losses }
   for place, balance in ledger.balances {
     sums.at_first += cost_at(ledger, place) * balance.line.difference().abs()
     if balance.unexplained < 0 { sums.missing += at_stake(balance) }
     if balance.unexplained > 0 { sums.extra += at_stake(balance) }
+    if balance.accepted < 0 {
+      sums.written_off += cost_at(ledger, place) * -balance.accepted
+    }
+
+    if balance.accepted > 0 { sums.written_in += cost_at(ledger, place) * balance.accepted }
   }
 
   sums

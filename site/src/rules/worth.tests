@@ -37,3 +37,17 @@ test "the recount list goes by the money that's left, and not by units or the fi
   expect totals(ledger)
     == Totals { at_first: 60.50, missing: 10, extra: 4.75, gains: 37.50, losses: 1.75 }
 }
+
+test "what's accepted changes the book value, but isn't explained and isn't a mix-up" {
+  lines = [stocked("STEEL@A1", 10, 4, cost: 5), stocked("ZINC@A1", 5, 10, cost: 3)]
+  var ledger = Ledger(lines, tolerance: 10)
+  ledger.confirm_each([
+    mixed(4, "STEEL@A1", "ZINC@A1"),
+    times(2, :written_off(at("STEEL@A1"))),
+    times(1, :written_in(at("ZINC@A1"))),
+  ])
+  expect ledger.confirmed.map(it => gain(ledger, it)) == [-8, -10, 3]
+  sums = totals(ledger)
+  expect sums == Totals { at_first: 45, losses: 8, written_off: 10, written_in: 3 }
+  expect sums.explained() == 32 and sums.book_change() == -15
+}

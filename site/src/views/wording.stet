@@ -9,12 +9,14 @@ pub table Kind | label: Str {
   cartons      | "Cartons"
 }
 
-pub fn kind_of(cause: Cause) -> Kind {
+// An acceptance is never on a card, so it has no kind.
+pub fn kind_of(cause: Cause) -> Kind? {
   match cause {
     :wrong_shelf(_, _) => :shelves
     :mix_up(_, _) | :mistyped(_, _) => :lookalikes
     :cartons_as_singles(_, _) | :singles_as_cartons(_, _) => :cartons
     :unpacked(_, _, _) | :packed(_, _, _) => :cartons
+    :written_off(_) | :written_in(_) => none
   }
 }
 
@@ -27,6 +29,8 @@ pub fn title(cause: Cause) -> Text {
     :singles_as_cartons(_, _) => "Singles counted as cartons"
     :unpacked(_, _, _) => "Cartons found as singles"
     :packed(_, _, _) => "Singles found as cartons"
+    :written_off(_) => "Written off"
+    :written_in(_) => "Written in"
   }
 }
 
@@ -44,6 +48,8 @@ pub fn sentence(explanation: Explanation) -> Text {
       "{many} {cartons} of {short.code} turned up as {units(explanation.extra())} of {over.code}."
     :packed(short, over, _) =>
       "{units(explanation.missing())} of {short.code} turned up as {many} {cartons} of {over.code}."
+    :written_off(short) => "{many} of {short.code} {were} missing from {short.shelf}."
+    :written_in(over) => "{many} extra of {over.code} {were} found on {over.shelf}."
   }
 }
 

@@ -1,0 +1,36 @@
+// Which differences may be written off, or written in.
+import ./stock { Line, Money }
+
+pub type Tolerance = Money where it >= 0, "Enter an amount of 0 or more."
+
+pub table Need | label: Str {
+  recount      | "Needs a recount"
+  booking      | "Needs adding to the books"
+}
+
+// `units` is what the line's other corrections leave of its difference, so it's the whole
+// difference only if there are none.
+pub spec fn is_acceptable(line: Line, units: Int, tolerance: Tolerance) -> Bool {
+  cost = line.cost else return false
+  is_covered = cost.units > 0
+    and cost.units * max(units, -units) <= tolerance.units
+    and (line.source != :absent or units != line.counted - line.book)
+  line.source is :recount(_) or is_covered
+}
+
+// What a line needs before its unexplained units can be accepted, if anything.
+pub fn need_of(line: Line, unexplained: Int, tolerance: Tolerance) -> Need? {
+  claim (result is none) == is_acceptable(line, unexplained, tolerance)
+
+  // Nobody is sent to recount a line for which that wouldn't be enough.
+  claim (result == :booking) == (line.cost is none)
+
+  // Until a tolerance is set, no unit is accepted on one count alone.
+  claim if result is none and tolerance == 0 and unexplained != 0 { line.source is :recount(_) }
+
+  cost: Money = line.cost else return :booking
+  if line.source is :recount(_) { return none }
+  may_have_been_missed = line.source == :absent and unexplained == line.difference()
+  if cost == 0 or may_have_been_missed or cost * unexplained.abs() > tolerance { return :recount }
+  none
+}
