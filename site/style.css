@@ -18,6 +18,7 @@
   --short-soft: light-dark(#fce8df, #3b2118);
   --over: light-dark(#175fa6, #85bdf5);
   --over-soft: light-dark(#e0edfa, #172b40);
+  --accepted: light-dark(#7a5ea8, #b7a0e0);
 }
 
 html, body { background: var(--paper); }

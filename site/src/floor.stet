@@ -16,6 +16,7 @@ const most_shelves = 400
 pub table State | label: Str {
   short         | "Short"
   over          | "Over"
+  accepted      | "Accepted"
   explained     | "Explained"
   agrees        | "Agrees"
 }
@@ -31,6 +32,7 @@ fn state_of(balances: [Balance]) -> State {
     return if worst.unexplained < 0 { :short } else { :over }
   }
 
+  if balances.any(it => it.accepted != 0) { return :accepted }
   if balances.any(it => it.corrected != 0) { :explained } else { :agrees }
 }
 

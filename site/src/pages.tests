@@ -21,6 +21,17 @@ pub fn confirm_likely(tab: BrowserTab) {
   tab.click("Confirm them")
 }
 
+pub fn type_recount(tab: BrowserTab, line: Str, text: Str) {
+  tab.type("Recount {line}", text)
+  tab.press("enter")
+}
+
+pub fn edit_books(tab: BrowserTab, books: Str) {
+  tab.click("Edit sheets")
+  tab.type("The books", books)
+  tab.click("Find explanations")
+}
+
 pub fn go_to(tab: BrowserTab, name: Str) { tab.click(css("[role=tab]", showing: name)) }
 
 // Each row of the table that's showing, with bars between its cells.

@@ -41,6 +41,8 @@ pub fn LineRow.place(self) -> Place { Place { code: @code, shelf: @shelf } }
 fn status_of(balance: Balance) -> Text {
   if balance.unexplained < 0 { return "Short" }
   if balance.unexplained > 0 { return "Over" }
+  if balance.accepted < 0 { return "Written off" }
+  if balance.accepted > 0 { return "Written in" }
   if balance.corrected == 0 { "Agrees" } else { "Explained" }
 }
 

@@ -1,6 +1,6 @@
 // The lines of a count, and the explanations that have been confirmed for them. Every figure that
 // the page shows comes from a Ledger, and only this file can change one.
-import ./acceptance { Tolerance, is_acceptable, need_of }
+import ./acceptance { Need, Tolerance, is_acceptable, need_of }
 import ./explanation { Cause, Explanation, Quantity }
 import ./stock { Line, Place, are_joined }
 
@@ -145,6 +145,12 @@ pub fn Ledger.has_room_for(self, explanation: Explanation) -> Bool {
   @unexplained(over) >= explanation.extra()
 }
 
+// What a line needs before it can be accepted, if anything.
+pub fn Ledger.need(self, place: Place) -> Need? {
+  balance = try @balances.get(place)
+  need_of(balance.line, balance.unexplained, @tolerance)
+}
+
 // The correction that accepts all that's unexplained on a line, if that's allowed.
 pub fn Ledger.acceptance(self, place: Place) -> Explanation? {
   spec units = @unexplained(place)
@@ -155,10 +161,9 @@ pub fn Ledger.acceptance(self, place: Place) -> Explanation? {
       or (it.cause == :written_in(place) and it.quantity == units)
   }
 
-  balance = try @balances.get(place)
-  quantity = try Quantity.of(balance.unexplained.abs())
-  if need_of(balance.line, balance.unexplained, @tolerance) is not none { return none }
-  cause: Cause = if balance.unexplained < 0 { :written_off(place) } else { :written_in(place) }
+  quantity = try Quantity.of(@unexplained(place).abs())
+  if @need(place) is not none { return none }
+  cause: Cause = if @unexplained(place) < 0 { :written_off(place) } else { :written_in(place) }
   Explanation { cause, quantity }
 }
 

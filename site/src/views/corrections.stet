@@ -44,7 +44,7 @@ pub view Corrections() {
     <hgroup>
       <h2>"Corrections"</h2>
       <p>
-        "Moves and mix-ups go in the books. A miscount is fixed on the count sheet, since the books were right."
+        "Moves, mix-ups and accepted differences go in the books. A miscount is fixed on the count sheet, since the books were right."
       </p>
     </hgroup>
     <DataTable

@@ -8,6 +8,7 @@ import ../reports { LineRow, line_row, spreadsheet }
 import ../rules/stock { Place }
 import ../session
 import ../work { Recount }
+import ./accept { AcceptLine }
 import ./amounts { money, signed, units }
 import ./tags { Difference, DownloadButton, Item, Shelf }
 
@@ -48,7 +49,7 @@ pub view RecountList() {
     <hgroup>
       <h2>"Recount list"</h2>
       <p>
-        "The most money that's still unexplained comes first. A recount takes the place of the first count."
+        "The most money that's still unexplained comes first. A recount takes the place of the first count. Accepting a line writes its difference off, or in."
       </p>
     </hgroup>
     <div class="row screen-only">
@@ -65,7 +66,7 @@ pub view RecountList() {
       table={@table}
       label="Recount list"
       class="long"
-      empty="There's nothing to recount. Every line agrees, or is explained."
+      empty="There's nothing to recount. Every line agrees, is explained or was accepted."
     >
       view cell(row, field) { <Cell row={row} field={field}/> }
     </data_table.Table>
@@ -94,29 +95,33 @@ view Cell(row: LineRow, field: Str) {
       }
       <small class="aside">{row.note}</small>
     }
-    else => <input
-      aria-label="Recount {row.code} on {row.shelf}"
-      inputmode="numeric"
-      value={session.recounts.get(row.place())}
-      on.change={enter(row.place(), value)}
-    />
+    else => <div class="answers">
+      <input
+        aria-label="Recount {row.code} on {row.shelf}"
+        inputmode="numeric"
+        value={session.recounts.get(row.place())}
+        on.change={enter(row.place(), value)}
+      />
+      <AcceptLine place={row.place()}/>
+    </div>
   }
 }
 
 // These have left the list above, but a mistyped recount still has to be within reach.
 view Settled() {
-  live rows = session.ledger.balances.values()
+  live settled = session.ledger.balances.values()
     .filter(it => it.unexplained == 0 and it.line.source is :recount(_))
-    .map(line_row)
 
-  if @rows.is_empty() { return }
+  if @settled.is_empty() { return }
   <div class="screen-only">
     <h3>"Settled by a recount"</h3>
     <ul class="list settled">
-      for row in @rows key row.place() {
+      for balance in @settled key balance.line.place {
+        row = line_row(balance)
         <li>
           <Shelf name={row.shelf}/>" "
           <div><Item code={row.code} name="{row.note} and now {units(row.counted)}"/></div>
+          if balance.accepted != 0 { <span class="badge">{row.status}</span> }
           <button class="ghost small" on.click={enter(row.place(), none)}>"Take back"</button>
         </li>
       }

@@ -1,5 +1,5 @@
 import test_tabs { BrowserTab, css }
-import ../pages { downloaded_lines, go_to, open_count, table_rows }
+import ../pages { downloaded_lines, edit_books, go_to, open_count, table_rows, type_recount }
 
 with test_tabs
 
@@ -14,11 +14,6 @@ fn open_list(confirms: Bool) -> BrowserTab {
   tab
 }
 
-fn type_recount(tab: BrowserTab, line: Str, text: Str) {
-  tab.type("Recount {line}", text)
-  tab.press("enter")
-}
-
 fn order(tab: BrowserTab) -> List<Text> { tab.texts(css("tbody .shelf")) }
 
 test "a card that's still waiting takes nothing off the list" {
@@ -30,10 +25,10 @@ test "a card that's still waiting takes nothing off the list" {
 test "the list and its download go by the money that's still unexplained" {
   tab = open_list(true)
   expect table_rows(tab) == [
-    "MOP | B1 | $50.00 | +1 | 4 | 5 |  | ",
-    "PIN | C1 | $30.00 | −30 | 90 | 60 |  | ",
-    "NUT | A1 | $20.00 | −2 | 30 −8 corrected | 20 |  | ",
-    "ODD | D1 | No cost | +7 | 0 | 7 | Not in the books | ",
+    "MOP | B1 | $50.00 | +1 | 4 | 5 |  | Needs a recount",
+    "PIN | C1 | $30.00 | −30 | 90 | 60 |  | Needs a recount",
+    "NUT | A1 | $20.00 | −2 | 30 −8 corrected | 20 |  | Needs a recount",
+    "ODD | D1 | No cost | +7 | 0 | 7 | Not in the books | Needs adding to the books",
   ]
   expect downloaded_lines(tab)[1..].map(line => Text(line.cut(',').0))
     == ["MOP", "PIN", "NUT", "ODD"]
@@ -83,12 +78,6 @@ test "a recount that's worth too much to add up is refused" {
   type_recount(tab, "JET on A1", "9999999")
   expect tab.is_visible("That many would be worth too much to add up.")
   expect tab.texts(css("#unexplained b")) == ["$900,000,000.00"]
-}
-
-fn edit_books(tab: BrowserTab, books: Str) {
-  tab.click("Edit sheets")
-  tab.type("The books", books)
-  tab.click("Find explanations")
 }
 
 test "a recount outlasts a corrected cost" {

@@ -48,6 +48,8 @@ pub view Outcome(explanation: Explanation) {
     <small>
       if worth.swaps_items(explanation.cause) and @costs is [lost, found] {
         "{units(explanation.missing())} × {lost} out, {units(explanation.extra())} × {found} in"
+      } else if explanation.cause.is_acceptance() and @costs is [cost] {
+        "{units(explanation.quantity)} × {cost}"
       } else if explanation.cause.is_miscount() {
         "Only the count sheet changes"
       } else {

@@ -1,0 +1,1 @@
+.need { line-height: 1.2; white-space: normal; }

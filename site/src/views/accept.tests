@@ -1,0 +1,70 @@
+import test_tabs { BrowserTab, css, in_row }
+import ../pages { downloaded_lines, go_to, open_count, table_rows, type_recount }
+
+with test_tabs
+
+fn with_pump_written_off() -> BrowserTab {
+  tab = open_count("PUMP,A-1,10,50", "PUMP,A-1,7")
+  go_to(tab, "Recount")
+  expect tab.is_visible("Needs a recount") and not tab.is_visible("Accept PUMP on A-1")
+  type_recount(tab, "PUMP on A-1", "7")
+  tab.click("Accept PUMP on A-1")
+  tab
+}
+
+test "a loss that a recount confirms can be written off, and stays so after a reload" {
+  tab = with_pump_written_off()
+  tab.reload()
+  expect tab.count(css(".tile.is-accepted")) == 1
+  go_to(tab, "Recount")
+  expect tab.is_visible(
+    "There's nothing to recount. Every line agrees, is explained or was accepted."
+  )
+  expect tab.texts(css(".settled .badge")) == ["Written off"]
+  go_to(tab, "Corrections")
+  expect table_rows(tab) == [
+    "Written off 3 of PUMP were missing from A-1. | Books | A-1 −3 PUMP"
+      + " | Loss of $150.00 3 × $50.00 | Take back",
+  ]
+  expect downloaded_lines(tab)[1..] == ["1,Books,PUMP,A-1,-3,-150.0000,Written off"]
+  go_to(tab, "All lines")
+  expect table_rows(tab) == ["PUMP | A-1 | 10 | −3 | 0 | 7 | Written off Recounted, first 7"]
+}
+
+test "a surplus is written in, and that can be undone" {
+  tab = open_count("HOSE,E-5,8,3", "HOSE,E-5,11")
+  go_to(tab, "Recount")
+  type_recount(tab, "HOSE on E-5", "10")
+  tab.click("Accept HOSE on E-5")
+  go_to(tab, "Corrections")
+  expect table_rows(tab) == [
+    "Written in 2 extra of HOSE were found on E-5. | Books | E-5 +2 HOSE"
+      + " | Gain of $6.00 2 × $3.00 | Take back",
+  ]
+  go_to(tab, "All lines")
+  expect tab.texts(css("tbody .status")) == ["Written in"]
+  tab.click("Undo")
+  expect tab.texts(css("tbody .status")) == ["Over"]
+}
+
+test "taking back a write-off keeps the recount" {
+  tab = with_pump_written_off()
+  go_to(tab, "Corrections")
+  tab.click(in_row("Written off", "Take back"))
+  expect tab.is_visible("$150.00 short")
+  go_to(tab, "Recount")
+  expect tab.value("Recount PUMP on A-1") == "7" and tab.is_visible("Accept PUMP on A-1")
+}
+
+test "neither the buttons nor what a line needs are on the printed list" {
+  tab = open_count("PUMP,A-1,10,50\nHOSE,E-5,8,3", "PUMP,A-1,7\nHOSE,E-5,10\nROPE,L-11,4")
+  go_to(tab, "Recount")
+  type_recount(tab, "PUMP on A-1", "7")
+  for is_printing in [false, true] {
+    tab.set_printing(is_printing)
+    expect tab.is_visible("Recount HOSE on E-5")
+    for text in ["Accept PUMP on A-1", "Needs a recount", "Needs adding to the books"] {
+      expect tab.is_visible(text) != is_printing
+    }
+  }
+}
