@@ -6,7 +6,7 @@ import ./reading/pastes { Pastes }
 import ./rules/explanation { Cause, Explanation }
 import ./rules/stock { Place, can_be_added_up }
 import ./rules/worth
-import ./work { Recount, Work, recounted, replay }
+import ./work { Recount, Work, recounted, replay, withdrawn }
 
 live saved = storage.slot("work", Work {}, area: :unsent, on.outside_change: @history.clear())
 pub live is_save_unreadable = @saved.is_unreadable
@@ -76,8 +76,7 @@ pub fn confirm(explanations: [Explanation]) {
 
 // Two corrections can be equal, so one is known by its position in the ledger.
 pub fn withdraw(position: Int) {
-  var kept = copy @ledger.confirmed
-  _ = kept.remove(position)
+  kept = withdrawn(@ledger.confirmed, position)
   change(it => it.confirmed = copy kept)
 }
 

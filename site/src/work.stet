@@ -67,10 +67,12 @@ pub proof fn replays_in_full(earlier: Ledger, lines: [Line]) {
   }
 }
 
-spec fn is_miscount_at(cause: Cause, place: Place) -> Bool {
+// A miscount or an acceptance is a verdict on one particular count of its line.
+spec fn rests_on_count(cause: Cause, place: Place) -> Bool {
   match cause {
     :mistyped(short, over) => short == place or over == place
     :cartons_as_singles(line, _) | :singles_as_cartons(line, _) => line == place
+    :written_off(line) | :written_in(line) => line == place
     else => false
   }
 }
@@ -94,15 +96,15 @@ pub fn Work.recount(edit self, pasted: [Line], place: Place, counted: Recount?) 
     @confirmed.count(it => it == one) <= (old @confirmed).count(it => it == one)
   }
 
-  // A count is never overruled by a miscount that was confirmed for another count.
+  // A count is never overruled by a miscount or an acceptance that was confirmed for another count.
   claim if @recounts.get(place) != (old @recounts).get(place) {
-    every it in @confirmed { not is_miscount_at(it.cause, place) }
+    every it in @confirmed { not rests_on_count(it.cause, place) }
   }
 
   // Any other correction stays, if its lines still have room for all that was confirmed on them.
   claim if Ledger(recounted(pasted, @recounts)) returns after {
     every it in old @confirmed {
-      if after.is_uncontested(it.cause, old @confirmed) and not is_miscount_at(it.cause, place) {
+      if after.is_uncontested(it.cause, old @confirmed) and not rests_on_count(it.cause, place) {
         @confirmed.has(it)
       }
     }
@@ -112,8 +114,8 @@ pub fn Work.recount(edit self, pasted: [Line], place: Place, counted: Recount?) 
   has_changed = counted != @recounts.get(place)
   if counted is some(again) { @recounts[place] = again } else { _ = @recounts.swap_remove(place) }
 
-  // A miscount explained the count that has just been replaced, even if it would fit the new one.
-  if has_changed { @confirmed = without_miscounts(@confirmed, place) }
+  // These were about the count that has just been replaced, even if they would fit the new one.
+  if has_changed { @confirmed = without_those_on_count(@confirmed, place) }
   lines = recounted(pasted, @recounts)
   rebuilt = replay(lines, @confirmed)
   prove every it in rebuilt.confirmed { @confirmed.has(it) }
@@ -132,9 +134,9 @@ pub fn Work.recount(edit self, pasted: [Line], place: Place, counted: Recount?) 
   @confirmed = rebuilt.confirmed
 }
 
-fn without_miscounts(explanations: [Explanation], place: Place) -> List<Explanation> {
+fn without_those_on_count(explanations: [Explanation], place: Place) -> List<Explanation> {
   claim every it: Explanation {
-    result.has(it) == (explanations.has(it) and not is_miscount_at(it.cause, place))
+    result.has(it) == (explanations.has(it) and not rests_on_count(it.cause, place))
   }
 
   claim every one: Explanation {
@@ -147,8 +149,39 @@ fn without_miscounts(explanations: [Explanation], place: Place) -> List<Explanat
   }
 
   explanations.filter(
-    it => not (it.cause.is_miscount() and (it.cause.short() == place or it.cause.over() == place))
+    it => not ((it.cause.is_miscount() or it.cause.is_acceptance()) and it.cause.is_at(place))
   )
+}
+
+// Whether this is an acceptance on a line that one of the others is about.
+spec fn falls_with(explanation: Explanation, others: [Explanation]) -> Bool {
+  match explanation.cause {
+    :written_off(line) | :written_in(line) =>
+      others.any(it => it.cause.short() == line or it.cause.over() == line)
+    else => false
+  }
+}
+
+// An acceptance took what its line's other corrections had left, so it goes when one of them does.
+fn without_stale(kept: [Explanation], taken_back: [Explanation]) -> List<Explanation> {
+  claim result == kept.filter(it => not falls_with(it, taken_back))
+
+  reopened = Set.of(taken_back.flat_map(it => it.cause.places()))
+  kept.filter(it => match it.cause {
+    :written_off(place) | :written_in(place) => not reopened.has(place)
+    else => true
+  })
+}
+
+// The corrections that are left once the one at this position is taken back.
+pub fn withdrawn(explanations: [Explanation], position: Int) -> List<Explanation> {
+  require 0 <= position < explanations.size
+  claim result
+    == (explanations[..position] + explanations[position + 1..]).filter(it => not falls_with(it, [
+      explanations[position],
+    ]))
+
+  without_stale(explanations[..position] + explanations[position + 1..], [explanations[position]])
 }
 
 // Whether this place is on both sets of sheets, and at most its description differs.
@@ -209,7 +242,9 @@ fn is_within(cause: Cause, places: Set<Place>) -> Bool {
 pub fn Work.repaste(edit self, take pastes: Pastes) {
   claim @pastes == old pastes and @currency == old @currency
   claim if (old @pastes).read() returns before and @pastes.read() returns after {
-    @confirmed == (old @confirmed).filter(it => stands(before.lines, after.lines, it.cause))
+    kept = (old @confirmed).filter(it => stands(before.lines, after.lines, it.cause))
+    taken_back = (old @confirmed).filter(it => not stands(before.lines, after.lines, it.cause))
+    @confirmed == kept.filter(it => not falls_with(it, taken_back))
       and @dismissed == (old @dismissed).filter(cause => stands(before.lines, after.lines, cause))
   }
 
@@ -228,7 +263,10 @@ pub fn Work.repaste(edit self, take pastes: Pastes) {
   unchanged = unchanged_places(earlier.lines, later.lines)
   same_count = places_with_same_count(earlier.lines, later.lines)
   @pastes = pastes
-  @confirmed.retain(it => is_within(it.cause, unchanged))
+  @confirmed = without_stale(
+    @confirmed.filter(it => is_within(it.cause, unchanged)),
+    @confirmed.filter(it => not is_within(it.cause, unchanged)),
+  )
   @dismissed.retain(cause => is_within(cause, unchanged))
   @recounts.retain((place, _) => same_count.has(place))
 }

@@ -49,3 +49,12 @@ test "work reads back as it was saved" {
   work = after_recount("BOLT@A1", 22)
   expect json.try_decode<Work>(json.encode(work)) == work
 }
+
+fn write_off() -> Explanation { times(2, :written_off(at("BOLT@A1"))) }
+
+test "taking back a correction takes the acceptances on its lines, and nothing else" {
+  all: List<Explanation> = [move(), miscount(), write_off()]
+  expect withdrawn(all, 0) == [miscount()]
+  expect withdrawn(all, 1) == [move(), write_off()]
+  expect withdrawn(all, 2) == [move(), miscount()]
+}

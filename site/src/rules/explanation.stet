@@ -44,6 +44,8 @@ pub fn Cause.over(self) -> Place? {
   }
 }
 
+pub fn Cause.is_at(self, place: Place) -> Bool { @short() == place or @over() == place }
+
 pub fn Cause.places(self) -> List<Place> {
   claim every place: Place { result.has(place) == (@short() == place or @over() == place) }
 

@@ -1,5 +1,5 @@
 import test_tabs { BrowserTab, css, in_row }
-import ../pages { downloaded_lines, go_to, open_count, table_rows, type_recount }
+import ../pages { downloaded_lines, edit_books, go_to, open_count, table_rows, type_recount }
 
 with test_tabs
 
@@ -67,4 +67,66 @@ test "neither the buttons nor what a line needs are on the printed list" {
       expect tab.is_visible(text) != is_printing
     }
   }
+}
+
+fn corrections(tab: BrowserTab) -> List<Text> {
+  go_to(tab, "Corrections")
+  tab.texts(css("tbody tr > :first-child b"))
+}
+
+test "taking back the recount takes back the write-off too, and one Undo restores both" {
+  tab = with_pump_written_off()
+  tab.click("Take back")
+  expect tab.is_visible("That count rules out 1 correction, now taken back.")
+  expect tab.is_visible("Needs a recount") and corrections(tab) == []
+  tab.click("Undo")
+  expect corrections(tab) == ["Written off"]
+}
+
+test "a write-off outlasts a new description, but not a new book quantity" {
+  tab = with_pump_written_off()
+  edit_books(tab, "PUMP,A-1,10,50,Bilge pump")
+  expect corrections(tab) == ["Written off"]
+  edit_books(tab, "PUMP,A-1,9,50")
+  expect tab.is_visible("Took back 1 decision about lines that changed.")
+  expect corrections(tab) == [] and tab.is_visible("$100.00 short")
+  go_to(tab, "Recount")
+  expect tab.value("Recount PUMP on A-1") == "7" and tab.is_visible("Accept PUMP on A-1")
+}
+
+// Seven of nine missing bolts were moved, and the other two written off.
+fn with_the_rest_written_off() -> BrowserTab {
+  tab = open_count("BOLT,A-1,20,1", "BOLT,A-1,11\nBOLT,A-2,6")
+  go_to(tab, "Recount")
+  type_recount(tab, "BOLT on A-1", "11")
+  type_recount(tab, "BOLT on A-2", "7")
+  go_to(tab, "Explain")
+  tab.click("Confirm")
+  go_to(tab, "Recount")
+  tab.click("Accept BOLT on A-1")
+  tab
+}
+
+test "a write-off goes with a move on its line, however the move is taken back" {
+  set_time_limit(120s)
+  tab = with_the_rest_written_off()
+  match each(0..3) {
+    0 => {
+      go_to(tab, "Corrections")
+      tab.click(in_row("On the wrong shelf", "Take back"))
+      expect tab.is_visible("Also took back 1 acceptance that rested on that correction.")
+    }
+    1 => {
+      tab.click(css(".settled li:last-child button"))
+      expect tab.is_visible("That count rules out 2 corrections, now taken back.")
+    }
+    else => {
+      edit_books(tab, "BOLT,A-1,20,1\nBOLT,A-2,1,1")
+      expect tab.is_visible("Took back 2 decisions about lines that changed.")
+    }
+  }
+
+  expect corrections(tab) == [] and tab.is_visible("$9.00 short")
+  tab.click("Undo")
+  expect corrections(tab) == ["On the wrong shelf", "Written off"]
 }

@@ -2,6 +2,7 @@
 import browser
 import fields
 import extra/data_table { DataTable, column }
+import widgets/toasts
 import ../reports { posting_rows, spreadsheet }
 import ../rules/postings { postings_for, record_to_fix }
 import ../rules/stock { Money }
@@ -22,6 +23,18 @@ fn row_at(position: Int) -> Row {
     sentence: wording.sentence(explanation),
     record: record_to_fix(explanation).label,
     gain: worth.gain(session.ledger, explanation),
+  }
+}
+
+fn take_back(position: Int) {
+  others = session.ledger.confirmed.size - 1
+  session.withdraw(position)
+  dropped = others - session.ledger.confirmed.size
+  if dropped > 0 {
+    toasts.show(
+      "Also took back {dropped.with_noun("acceptance", "acceptances")} that rested on that correction.",
+      kind: :warning,
+    )
   }
 }
 
@@ -74,8 +87,6 @@ view Cell(row: Row, field: Str) {
       }
     </div>
     "gain" => <Outcome explanation={explanation}/>
-    else => <button class="ghost small" on.click={session.withdraw(row.position)}>
-      "Take back"
-    </button>
+    else => <button class="ghost small" on.click={take_back(row.position)}>"Take back"</button>
   }
 }
