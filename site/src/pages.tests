@@ -26,6 +26,12 @@ pub fn type_recount(tab: BrowserTab, line: Str, text: Str) {
   tab.press("enter")
 }
 
+pub fn type_tolerance(tab: BrowserTab, text: Str) {
+  go_to(tab, "Recount")
+  tab.type("Tolerance", text)
+  tab.press("enter")
+}
+
 pub fn edit_books(tab: BrowserTab, books: Str) {
   tab.click("Edit sheets")
   tab.type("The books", books)

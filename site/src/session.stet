@@ -3,6 +3,7 @@ import storage
 import extra/undo { History }
 import ./matching/offers { propose, ranked_leads }
 import ./reading/pastes { Pastes }
+import ./rules/acceptance { Tolerance }
 import ./rules/explanation { Cause, Explanation }
 import ./rules/stock { Place, can_be_added_up }
 import ./rules/worth
@@ -18,6 +19,7 @@ pub live currency = @saved.value.currency
 pub live dismissed = @saved.value.dismissed
 pub live recounts = @saved.value.recounts
 live reading = @pasted.read()
+pub live number_style = @reading.style
 pub live unreadable = @reading.problem_count()
 pub live has_stray_problem = @reading.has_stray_problem()
 pub live lines = recounted(@reading.lines, @recounts)
@@ -27,7 +29,7 @@ live leads = ranked_leads(@lines)
 pub live is_worth_too_much = not can_be_added_up(@lines)
 pub live has_figures = not @lines.is_empty() and not @is_worth_too_much
 
-pub live ledger = replay(@lines, @saved.value.confirmed)
+pub live ledger = replay(@lines, @saved.value.confirmed, @saved.value.tolerance)
 pub live proposal = propose(@ledger, @leads, @dismissed)
 pub live to_recount = worth.recount_list(@ledger)
 
@@ -66,7 +68,9 @@ pub fn compare(sheets: Pastes, currency_code: Str) -> Bool {
   true
 }
 
-pub fn start_over() { change(it => it = Work { currency: it.currency }) }
+pub fn start_over() {
+  change(it => it = Work { currency: it.currency, tolerance: 0 })
+}
 
 pub fn confirm(explanations: [Explanation]) {
   var after = copy @ledger
@@ -79,6 +83,8 @@ pub fn withdraw(position: Int) {
   kept = withdrawn(@ledger.confirmed, position)
   change(it => it.confirmed = copy kept)
 }
+
+pub fn set_tolerance(tolerance: Tolerance) { change(it => it.set_tolerance(@lines, tolerance)) }
 
 pub fn dismiss(cause: Cause) { change(it => it.dismissed.push(cause)) }
 

@@ -2,6 +2,7 @@
 // from it, so even a damaged save can't break the ledger's rules.
 import json { Json }
 import ./reading/pastes { Pastes }
+import ./rules/acceptance { Tolerance }
 import ./rules/explanation { Cause, Explanation }
 import ./rules/ledger { Ledger, extra_explained, missing_explained }
 import ./rules/stock { Line, Place, are_joined, most_units }
@@ -14,6 +15,7 @@ pub data Work is Json {
   confirmed: List<Explanation> = [],
   dismissed: List<Cause> = [],
   recounts: Map<Place, Recount> = Map(),
+  tolerance: Tolerance = 0,
 }
 
 // A recount takes the place of the first count.
@@ -36,8 +38,9 @@ pub fn recounted(pasted: [Line], recounts: Map<Place, Recount>) -> List<Line> {
 }
 
 // Returns a ledger with just these lines, and those of the explanations that fit them.
-pub fn replay(lines: [Line], explanations: [Explanation]) -> Ledger {
+pub fn replay(lines: [Line], explanations: [Explanation], tolerance: Tolerance) -> Ledger {
   proved require are_joined(lines)
+  claim result.tolerance == tolerance
   claim every line in lines { result.line(line.place) == line }
   claim every _, it in result.balances { lines.has(it.line) }
   claim every one: Explanation {
@@ -52,7 +55,7 @@ pub fn replay(lines: [Line], explanations: [Explanation]) -> Ledger {
     result.confirmed == explanations
   }
 
-  var rebuilt = Ledger(lines)
+  var rebuilt = Ledger(lines, tolerance: tolerance)
   rebuilt.confirm_each(explanations)
   rebuilt
 }
@@ -62,7 +65,7 @@ pub proof fn replays_in_full(earlier: Ledger, lines: [Line]) {
   require are_joined(lines)
   require every _, it in earlier.balances { lines.has(it.line) }
 
-  claim if replay(lines, earlier.confirmed) returns rebuilt {
+  claim if replay(lines, earlier.confirmed, earlier.tolerance) returns rebuilt {
     rebuilt.confirmed == earlier.confirmed
   }
 }
@@ -117,7 +120,7 @@ pub fn Work.recount(edit self, pasted: [Line], place: Place, counted: Recount?) 
   // These were about the count that has just been replaced, even if they would fit the new one.
   if has_changed { @confirmed = without_those_on_count(@confirmed, place) }
   lines = recounted(pasted, @recounts)
-  rebuilt = replay(lines, @confirmed)
+  rebuilt = replay(lines, @confirmed, @tolerance)
   prove every it in rebuilt.confirmed { @confirmed.has(it) }
   prove if Ledger(lines) returns after {
     every here: Place { after.line(here) == rebuilt.line(here) }
@@ -151,6 +154,15 @@ fn without_those_on_count(explanations: [Explanation], place: Place) -> List<Exp
   explanations.filter(
     it => not ((it.cause.is_miscount() or it.cause.is_acceptance()) and it.cause.is_at(place))
   )
+}
+
+// Takes back the acceptances that the new tolerance doesn't allow. `lines` has the recounts.
+pub fn Work.set_tolerance(edit self, lines: [Line], tolerance: Tolerance) {
+  proved require are_joined(lines)
+  claim identical(self, Work { ..old self, tolerance, confirmed: @confirmed })
+
+  @tolerance = tolerance
+  @confirmed = replay(lines, @confirmed, tolerance).confirmed
 }
 
 // Whether this is an acceptance on a line that one of the others is about.

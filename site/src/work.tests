@@ -42,11 +42,16 @@ test "editing the sheets keeps the decisions about lines that didn't change" {
 }
 
 test "a save that lists an explanation twice counts it once" {
-  expect replay(pasted(books, count).read().lines, [move(), move()]).confirmed == [move()]
+  expect replay(pasted(books, count).read().lines, [move(), move()], 0).confirmed == [move()]
 }
 
 test "work reads back as it was saved" {
-  work = after_recount("BOLT@A1", 22)
+  work = Work {
+    ..after_recount("BOLT@A1", 22),
+    confirmed: [move(), miscount(), write_off()],
+    tolerance: 2.0001,
+  }
+
   expect json.try_decode<Work>(json.encode(work)) == work
 }
 
@@ -57,4 +62,21 @@ test "taking back a correction takes the acceptances on its lines, and nothing e
   expect withdrawn(all, 0) == [miscount()]
   expect withdrawn(all, 1) == [move(), write_off()]
   expect withdrawn(all, 2) == [move(), miscount()]
+}
+
+test "a write-off goes when its line's recount is cleared, even if the tolerance would cover it" {
+  var work = Work { ..after_recount("BOLT@A1", 20), tolerance: 10 }
+  work.confirmed.push(write_off())
+  lines = work.pastes.read().lines
+  work.recount(lines, at("BOLT@A1"), 20)
+  work.recount(lines, at("BOLT@A2"), 9)
+  expect work.confirmed == [move(), miscount(), write_off()]
+  work.recount(lines, at("BOLT@A1"), none)
+  expect work.confirmed == [move(), miscount()]
+}
+
+test "a save can't bring in an acceptance that its tolerance doesn't cover" {
+  lines = pasted(books, count).read().lines
+  expect replay(lines, [move(), write_off()], 2).confirmed == [move(), write_off()]
+  expect replay(lines, [move(), write_off()], 1.9999).confirmed == [move()]
 }

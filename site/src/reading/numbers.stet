@@ -60,6 +60,12 @@ pub fn read_cost(text: Str, style: NumberStyle) -> Cost? {
   Cost.of(try read_unsigned(bare, style))
 }
 
+// Writes a cost so that `read_cost` reads it back, in cents unless it has more decimals.
+pub fn write_cost(cost: Cost, style: NumberStyle) -> Text {
+  written = "{cost}".replace(".", "{Char(style.decimal_mark)}")
+  written.strip_suffix("00") else written
+}
+
 // Whether this is a number in both styles, but not the same one, as 1.250 is.
 pub fn is_ambiguous(text: Str) -> Bool {
   if not text.contains(",") and not text.contains(".") { return false }

@@ -27,3 +27,7 @@ test "a quantity reads back in either style" (number: i32) {
   expect read_quantity(written, :point) == Int(number)
   expect read_quantity(written.replace(",", ".") + ",00", :comma) == Int(number)
 }
+
+test "a cost reads back as it was written" (cost: Cost, style: NumberStyle) {
+  expect read_cost(write_cost(cost, style), style) == cost
+}

@@ -232,6 +232,7 @@ pub fn Ledger.confirm_each(edit self, explanations: [Explanation]) {
   claim @confirmed.size >= old @confirmed.size
     and @confirmed[..old @confirmed.size] == old @confirmed
   claim every place: Place { @line(place) == (old self).line(place) }
+  claim @tolerance == old @tolerance
 
   // Nothing is confirmed that wasn't asked for, or more often than it was.
   claim every one: Explanation {

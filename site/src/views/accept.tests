@@ -1,5 +1,7 @@
-import test_tabs { BrowserTab, css, in_row }
-import ../pages { downloaded_lines, edit_books, go_to, open_count, table_rows, type_recount }
+import test_tabs { BrowserTab, css, in_row, open_tab }
+import ../pages {
+  downloaded_lines, edit_books, go_to, open_count, table_rows, type_recount, type_tolerance,
+}
 
 with test_tabs
 
@@ -129,4 +131,84 @@ test "a write-off goes with a move on its line, however the move is taken back" 
   expect corrections(tab) == [] and tab.is_visible("$9.00 short")
   tab.click("Undo")
   expect corrections(tab) == ["On the wrong shelf", "Written off"]
+}
+
+fn with_small_differences() -> BrowserTab {
+  tab = open_count(
+    "CLIP,A-1,100,0.50\nTAPE,C-3,20,10.0001\nHOSE,E-5,8,3\nGLUE,G-7,2,1\nSIGN,J-9,5,0",
+    "CLIP,A-1,80\nTAPE,C-3,19\nHOSE,E-5,10\nSIGN,J-9,2\nROPE,L-11,4",
+  )
+  type_tolerance(tab, "10")
+  tab
+}
+
+fn open_codes(tab: BrowserTab) -> List<Text> { tab.texts(css("tbody .code")) }
+
+test "a line that the tolerance doesn't cover says what it needs" {
+  tab = with_small_differences()
+  expect open_codes(tab) == ["TAPE", "CLIP", "HOSE", "GLUE", "SIGN", "ROPE"]
+  expect tab.texts(css(".answers")) == [
+    "Needs a recount",
+    "Accept",
+    "Accept",
+    "Needs a recount",
+    "Needs a recount",
+    "Needs adding to the books",
+  ]
+}
+
+test "lowering the tolerance takes back what it no longer covers, and one Undo restores both" {
+  tab = with_small_differences()
+  tab.click("Accept CLIP on A-1")
+  tab.click("Accept HOSE on E-5")
+  type_tolerance(tab, "6")
+  expect tab.is_visible("Took back 1 acceptance that the tolerance no longer covers.")
+  expect corrections(tab) == ["Written in"]
+  tab.click("Undo")
+  expect corrections(tab) == ["Written off", "Written in"]
+
+  for text in ["-1", "ten", ""] {
+    type_tolerance(tab, text)
+    expect tab.is_visible("Enter a tolerance of 0 or more, such as 12.50.")
+    expect tab.value("Tolerance") == "10.00"
+  }
+
+  tab.reload()
+  expect corrections(tab) == ["Written off", "Written in"]
+  go_to(tab, "Recount")
+  expect tab.value("Tolerance") == "10.00"
+
+  // What was taken back isn't waiting to return.
+  for text in ["0", "10"] { type_tolerance(tab, text) }
+  expect corrections(tab) == []
+}
+
+test "the tolerance outlasts an edit, and is 0 for a new count" {
+  tab = with_small_differences()
+  edit_books(tab, "CLIP,A-1,100,0.50")
+  go_to(tab, "Recount")
+  expect tab.value("Tolerance") == "10.00"
+  tab.click("New count")
+  tab.click("Clear it all")
+  tab.click("Try a sample storeroom")
+  go_to(tab, "Recount")
+  expect tab.value("Tolerance") == "0.00"
+}
+
+test "a save from before there was a tolerance has one of 0" {
+  tab = open_tab("/")
+  sheets = `{"books":{"text":"PIN,A-1,10,2"},"count":{"text":"PIN,A-1,9"}}`
+  rest = `"currency":"USD","confirmed":[],"dismissed":[],"recounts":[]`
+  tab.store(:unsent, "work", `{"pastes":` + "{sheets},{rest}" + `}`)
+  tab.reload()
+  go_to(tab, "Recount")
+  expect tab.value("Tolerance") == "0.00" and tab.is_visible("Needs a recount")
+}
+
+test "the tolerance is written as the sheets' costs are" {
+  tab = open_count("PIN;A-1;10;2,50", "PIN;A-1;9")
+  type_tolerance(tab, "€2,4999")
+  expect tab.value("Tolerance") == "2,4999" and tab.is_visible("Needs a recount")
+  type_tolerance(tab, "2,5")
+  expect tab.value("Tolerance") == "2,50" and tab.is_visible("Accept PIN on A-1")
 }

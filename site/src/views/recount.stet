@@ -8,7 +8,7 @@ import ../reports { LineRow, line_row, spreadsheet }
 import ../rules/stock { Place }
 import ../session
 import ../work { Recount }
-import ./accept { AcceptLine }
+import ./accept { AcceptLine, ToleranceField }
 import ./amounts { money, signed, units }
 import ./tags { Difference, DownloadButton, Item, Shelf }
 
@@ -41,7 +41,7 @@ pub view RecountList() {
     column("book", "Books"),
     column("counted", "Count"),
     column("note", "Note", sortable: false, width: 170, cell_class: "wrap"),
-    column("again", "Recount", has_data: false),
+    column("again", "Recount", width: 220, has_data: false),
   ]
   live table = data_table.table(@rows, row => json.encode(row.place()), @columns, is_paged: false)
 
@@ -54,6 +54,7 @@ pub view RecountList() {
     </hgroup>
     <div class="row screen-only">
       <data_table.Search table={@table}/>
+      <ToleranceField/>
       <button class="end" disabled={@rows.is_empty()} on.click={Window.print()}>
         <Icon name={icons.printer}/>"Print"
       </button>
