@@ -29,12 +29,27 @@ h1 { font-size: 1rem; letter-spacing: 0; }
 }
 
 .done { background: var(--success-mark); }
+.accepted { background: var(--accepted); }
 .waiting { background: repeating-linear-gradient(-45deg, var(--label) 0 6px, #efbe1f 6px 12px); }
 .left { background: var(--input); }
 
 .legend { display: flex; flex-wrap: wrap; gap: 0.1rem 1.1rem; margin: 0; padding: 0; font-size: 0.82rem; }
 .legend li { display: flex; align-items: center; gap: 0.35rem; margin: 0; }
 .legend i { width: 0.7rem; height: 0.7rem; border-radius: 2px; }
+
+.result {
+  display: flex;
+  flex: 1 1 100%;
+  flex-wrap: wrap;
+  align-items: center;
+  gap: 0.3rem 2rem;
+  order: 2;
+  padding-top: 0.8rem;
+  border-top: 1px solid var(--border);
+  font-size: 0.82rem;
+}
+.result b { margin-inline-start: 0.25rem; font-size: 1rem; white-space: nowrap; }
+.result .badge { margin-inline-start: auto; font-size: 0.9rem; }
 
 @media print {
   .summary { display: none; }

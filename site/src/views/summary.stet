@@ -1,6 +1,7 @@
-// How far the count has been explained, in money.
+// How far the count has been explained, and what has come of it, in money.
+import icons { Icon }
 import ../rules/stock { Money }
-import ../rules/worth
+import ../rules/worth { Totals }
 import ../session
 import ./amounts { gain_or_loss }
 import ./tags { StrayWarning }
@@ -29,11 +30,15 @@ pub view Summary() {
       </h1>
       <div class="bar" aria-hidden="true">
         <span class="done" style.flex-grow="{@explained.units}"></span>
+        <span class="accepted" style.flex-grow="{@sums.accepted().units}"></span>
         <span class="waiting" style.flex-grow="{@on_cards.units}"></span>
         <span class="left" style.flex-grow="{@without_card.units}"></span>
       </div>
       <ul class="legend">
         <li><i class="done"></i>"{shown(@explained)} explained"</li>
+        if @sums.accepted() > 0 {
+          <li><i class="accepted"></i>"{shown(@sums.accepted())} accepted"</li>
+        }
         <li><i class="waiting"></i>"{shown(@on_cards)} on cards"</li>
         <li><i class="left"></i>"{shown(@without_card)} with no card"</li>
       </ul>
@@ -43,6 +48,7 @@ pub view Summary() {
       <b class.short={@net < 0} class.over={@net > 0}>{gain_or_loss(@net, session.currency)}</b>
       <small>"{shown(@sums.gains)} gained, {shown(@sums.losses)} lost"</small>
     </div>
+    <CountResult sums={@sums}/>
   </section>
   if session.unreadable > 0 {
     <p class="alert warning">
@@ -50,4 +56,22 @@ pub view Summary() {
       if session.has_stray_problem { <StrayWarning/> }
     </p>
   }
+}
+
+view CountResult(sums: Totals) {
+  change = sums.book_change()
+
+  <div class="result">
+    <p>"Written off " <b>{shown(sums.written_off)}</b></p>
+    <p>"Written in " <b>{shown(sums.written_in)}</b></p>
+    <p>
+      "Net change in book value "
+      <b class.short={change < 0} class.over={change > 0}>
+        {gain_or_loss(change, session.currency)}
+      </b>
+    </p>
+    if worth.is_closed(session.ledger, session.unreadable) {
+      <strong class="badge success"><Icon name={icons.check}/>"The count is closed"</strong>
+    }
+  </div>
 }

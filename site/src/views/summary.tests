@@ -1,5 +1,5 @@
 import test_tabs { css }
-import ../pages { confirm_likely, open_count, open_sample }
+import ../pages { confirm_likely, edit_books, go_to, open_count, open_sample, type_recount }
 
 with test_tabs
 
@@ -25,4 +25,21 @@ test "the bar's parts are as long as their shares of the money" {
   for (part, share) in [("done", 200), ("waiting", 600), ("left", 900)] {
     expect tab.attribute(css(".bar .{part}"), "style") == "flex-grow: {share};"
   }
+}
+
+test "a write-off closes the count without explaining anything, unless a line was unreadable" {
+  tab = open_count("PUMP,A-1,10,50", "PUMP,A-1,7")
+  go_to(tab, "Recount")
+  type_recount(tab, "PUMP on A-1", "7")
+  expect not tab.is_visible("The count is closed")
+  tab.click("Accept PUMP on A-1")
+  tab.reload()
+  expect tab.is_visible("The count is closed")
+  expect tab.texts(css(".legend li"))[..2] == ["$0.00 explained", "$150.00 accepted"]
+  expect tab.texts(css("#mix-ups small")) == ["$0.00 gained, $0.00 lost"]
+
+  edit_books(tab, "PUMP,A-1,10,50\nCABLE,B-1,12.5,2")
+  expect not tab.is_visible("The count is closed")
+  expect tab.texts(css(".result p"))
+    == ["Written off $150.00", "Written in $0.00", "Net change in book value Loss of $150.00"]
 }
