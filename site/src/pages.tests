@@ -32,6 +32,14 @@ pub fn type_tolerance(tab: BrowserTab, text: Str) {
   tab.press("enter")
 }
 
+pub fn accept_lines(tab: BrowserTab, lines: Str, written_off: Str, written_in: Str) {
+  go_to(tab, "Recount")
+  tab.click("Accept all")
+  expect tab.is_visible("Accept {lines}?")
+  expect tab.is_visible("{written_off} will be written off, and {written_in} written in.")
+  tab.click("Yes, accept")
+}
+
 pub fn edit_books(tab: BrowserTab, books: Str) {
   tab.click("Edit sheets")
   tab.type("The books", books)

@@ -1,7 +1,7 @@
 // The page's state: the saved work, and all that follows from it.
 import storage
 import extra/undo { History }
-import ./matching/offers { propose, ranked_leads }
+import ./matching/offers { acceptable_without_card, propose, ranked_leads }
 import ./reading/pastes { Pastes }
 import ./rules/acceptance { Tolerance }
 import ./rules/explanation { Cause, Explanation }
@@ -32,6 +32,7 @@ pub live has_figures = not @lines.is_empty() and not @is_worth_too_much
 pub live ledger = replay(@lines, @saved.value.confirmed, @saved.value.tolerance)
 pub live proposal = propose(@ledger, @leads, @dismissed)
 pub live to_recount = worth.recount_list(@ledger)
+pub live to_accept = acceptable_without_card(@ledger, @proposal.offers)
 
 pub live can_undo = @history.can_undo()
 pub live can_redo = @history.can_redo()

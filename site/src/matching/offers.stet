@@ -138,6 +138,32 @@ pub fn likely_among(offers: [Offer]) -> List<Explanation> {
   offers.filter(it => it.lead.likelihood() == :likely).map(it => it.explanation)
 }
 
+// What accepting all takes: every line that may be accepted and is on none of these cards.
+pub fn acceptable_without_card(ledger: Ledger, offers: [Offer]) -> List<Explanation> {
+  claim every place, _ in ledger.balances {
+    if ledger.acceptance(place) is some(it) and not offers.any(card => card.explanation.cause.is_at(place)) {
+      result.has(it)
+    }
+  }
+
+  claim every it in result { it.cause.is_acceptance() and ledger.permits(it) }
+
+  // Goods that a card could explain are never swept up.
+  claim every it in result {
+    every card in offers {
+      every place: Place { not (it.cause.is_at(place) and card.explanation.cause.is_at(place)) }
+    }
+  }
+
+  on_cards = Set.of(offers.flat_map(it => it.explanation.cause.places()))
+  var acceptances = List<Explanation>()
+  for place, _ in ledger.balances {
+    if not on_cards.has(place) and ledger.acceptance(place) is some(it) { acceptances.push(it) }
+  }
+
+  acceptances
+}
+
 pub fn by_hand(ledger: Ledger, short: Place, over: Place) -> Offer? {
   (from, to) = (try ledger.line(short), try ledger.line(over))
   cancels_one_for_one = ledger.unexplained(short) + ledger.unexplained(over) == 0

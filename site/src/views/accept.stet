@@ -1,8 +1,12 @@
 // The recount list's controls for accepting differences.
+import icons { Icon }
+import widgets/dialog
 import widgets/toasts
 import ../reading/numbers { read_cost, write_cost }
 import ../rules/stock { Place }
+import ../rules/worth
 import ../session
+import ./amounts { money }
 
 fn set_tolerance(typed: Str) {
   tolerance = read_cost(typed, session.number_style) else {
@@ -32,6 +36,36 @@ pub view ToleranceField() {
     />
     <small class="muted">"{session.currency} a line"</small>
   </label>
+}
+
+action accept_all() {
+  skip if running
+
+  (asked_about, acceptances) = (copy session.ledger, copy session.to_accept)
+  if acceptances.is_empty() {
+    return toasts.show(
+      "There's nothing to accept. Each line needs something first, or has a card waiting."
+    )
+  }
+
+  (written_in, written_off) = worth.gains_and_losses(asked_about, acceptances)
+  question = "Accept {acceptances.size.with_noun("line", "lines")}?"
+  detail = "{money(written_off, session.currency)} will be written off, and {money(written_in, session.currency)} written in."
+  if not await dialog.confirm(question, detail: detail, accept: "Yes, accept") { return }
+
+  // The yes was to those lines and figures, which may no longer be true.
+  if session.ledger == asked_about and session.to_accept == acceptances {
+    session.confirm(acceptances)
+  } else {
+    toasts.show("The count has changed in another tab, so nothing was accepted.", kind: :warning)
+  }
+}
+
+// This stays enabled while any line is open, since the click may be what enters a new tolerance.
+pub view AcceptAll() {
+  <button disabled={session.to_recount.is_empty()} on.click={accept_all()}>
+    <Icon name={icons.check_check}/>"Accept all"
+  </button>
 }
 
 // A line's button, or else what the line needs first.

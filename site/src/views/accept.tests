@@ -1,6 +1,7 @@
 import test_tabs { BrowserTab, css, in_row, open_tab }
 import ../pages {
-  downloaded_lines, edit_books, go_to, open_count, table_rows, type_recount, type_tolerance,
+  accept_lines, downloaded_lines, edit_books, go_to, open_count, table_rows, type_recount,
+  type_tolerance,
 }
 
 with test_tabs
@@ -133,11 +134,11 @@ test "a write-off goes with a move on its line, however the move is taken back" 
   expect corrections(tab) == ["On the wrong shelf", "Written off"]
 }
 
+const small_books =
+  "CLIP,A-1,100,0.50\nTAPE,C-3,20,10.0001\nHOSE,E-5,8,3\nGLUE,G-7,2,1\nSIGN,J-9,5,0"
+
 fn with_small_differences() -> BrowserTab {
-  tab = open_count(
-    "CLIP,A-1,100,0.50\nTAPE,C-3,20,10.0001\nHOSE,E-5,8,3\nGLUE,G-7,2,1\nSIGN,J-9,5,0",
-    "CLIP,A-1,80\nTAPE,C-3,19\nHOSE,E-5,10\nSIGN,J-9,2\nROPE,L-11,4",
-  )
+  tab = open_count(small_books, "CLIP,A-1,80\nTAPE,C-3,19\nHOSE,E-5,10\nSIGN,J-9,2\nROPE,L-11,4")
   type_tolerance(tab, "10")
   tab
 }
@@ -211,4 +212,75 @@ test "the tolerance is written as the sheets' costs are" {
   expect tab.value("Tolerance") == "2,4999" and tab.is_visible("Needs a recount")
   type_tolerance(tab, "2,5")
   expect tab.value("Tolerance") == "2,50" and tab.is_visible("Accept PIN on A-1")
+}
+
+test "accepting all takes the small lines, and then the recounted ones, but no unknown code" {
+  tab = with_small_differences()
+  accept_lines(tab, "2 lines", "$10.00", "$6.00")
+  expect open_codes(tab) == ["TAPE", "GLUE", "SIGN", "ROPE"]
+  expect tab.texts(css(".result b")) == ["$10.00", "$6.00", "Loss of $4.00"]
+
+  type_recount(tab, "TAPE on C-3", "19")
+  type_recount(tab, "GLUE on G-7", "0")
+  type_recount(tab, "SIGN on J-9", "2")
+  type_recount(tab, "ROPE on L-11", "4")
+  accept_lines(tab, "3 lines", "$12.00", "$0.00")
+  expect tab.texts(css(".result b")) == ["$22.00", "$6.00", "Loss of $16.00"]
+  expect tab.texts(css("#unexplained b")) == ["$0.00"] and open_codes(tab) == ["ROPE"]
+  expect not tab.is_visible("The count is closed")
+
+  edit_books(tab, "{small_books}\nROPE,L-11,0,7")
+  accept_lines(tab, "1 line", "$0.00", "$28.00")
+  expect tab.is_visible("The count is closed")
+}
+
+test "accepting all leaves a line with a card, though it can be accepted by itself" {
+  tab = open_count("BOLT,A-1,20,1", "BOLT,A-1,11\nBOLT,A-2,7")
+  type_tolerance(tab, "10")
+  tab.click("Accept all")
+  expect tab.has_text(css(".toasts"), "There's nothing to accept.")
+    and tab.count(css("dialog")) == 0
+
+  go_to(tab, "Explain")
+  tab.click("Confirm")
+  accept_lines(tab, "1 line", "$2.00", "$0.00")
+  expect corrections(tab) == ["On the wrong shelf", "Written off"]
+  tab.click(in_row("On the wrong shelf", "Take back"))
+  expect corrections(tab) == []
+
+  go_to(tab, "Recount")
+  expect tab.count(css(".badge", text: "Card waiting")) == 2
+  tab.click("Accept BOLT on A-2")
+  go_to(tab, "Explain")
+  expect tab.is_visible("No cards are waiting") and tab.is_visible("$9.00 short")
+  expect tab.texts(css(".result b")) == ["$0.00", "$7.00", "Gain of $7.00"]
+}
+
+test "accepting all goes by a tolerance that was only just typed, and a no accepts nothing" {
+  tab = with_small_differences()
+  tab.type("Tolerance", "6")
+  tab.click("Accept all")
+  expect tab.is_visible("Accept 1 line?")
+  tab.click("Cancel")
+  expect corrections(tab) == []
+}
+
+test "a yes accepts nothing if another tab has changed what was asked about" {
+  set_time_limit(120s)
+  tab = open_count("BOLT,A-1,20,1\nPUMP,F-9,2,50", "BOLT,A-1,11\nBOLT,A-2,7\nPUMP,F-9,1")
+  tab.click("Dismiss")
+  type_tolerance(tab, "10")
+  tab.click("Accept all")
+  expect tab.is_visible("Accept 2 lines?")
+
+  other = open_tab("/")
+  match each(0..3) {
+    0 => type_tolerance(other, "50")
+    1 => edit_books(other, "BOLT,A-1,20,1.10\nPUMP,F-9,2,50")
+    else => other.click("Bring back 1 dismissed card")
+  }
+
+  tab.click("Yes, accept")
+  expect tab.is_visible("The count has changed in another tab, so nothing was accepted.")
+  expect corrections(tab) == []
 }

@@ -8,7 +8,7 @@ import ../reports { LineRow, line_row, spreadsheet }
 import ../rules/stock { Place }
 import ../session
 import ../work { Recount }
-import ./accept { AcceptLine, ToleranceField }
+import ./accept { AcceptAll, AcceptLine, ToleranceField }
 import ./amounts { money, signed, units }
 import ./tags { Difference, DownloadButton, Item, Shelf }
 
@@ -55,6 +55,7 @@ pub view RecountList() {
     <div class="row screen-only">
       <data_table.Search table={@table}/>
       <ToleranceField/>
+      <AcceptAll/>
       <button class="end" disabled={@rows.is_empty()} on.click={Window.print()}>
         <Icon name={icons.printer}/>"Print"
       </button>
