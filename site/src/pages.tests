@@ -54,13 +54,19 @@ pub fn table_rows(tab: BrowserTab) -> List<Text> {
   cells.chunks(tab.count(css("thead th"))).list().map(row => row.join(" | "))
 }
 
-pub fn download(tab: BrowserTab) -> Text {
+pub fn download(tab: BrowserTab, button: Str = "Download CSV") -> Text {
   earlier = tab.downloads().size
-  tab.click("Download CSV")
+  tab.click(button)
   (tab.downloads().get(earlier) else panic("nothing was downloaded")).text()
 }
 
 // The writer quotes some rows and not others, so this reads the cells back.
 pub fn downloaded_lines(tab: BrowserTab) -> List<Text> {
   csv.rows(download(tab), ',').map(row => row.join(","))
+}
+
+// The adjustments' rows, just as they're written.
+pub fn adjustment_lines(tab: BrowserTab) -> List<Text> {
+  go_to(tab, "Corrections")
+  download(tab, button: "Download adjustments").lines()[1..].map(line => Text(line))
 }

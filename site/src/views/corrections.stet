@@ -1,8 +1,10 @@
 // The explanations that have been confirmed, and what to change for each.
 import browser
 import fields
+import icons { Icon }
 import extra/data_table { DataTable, column }
 import widgets/toasts
+import ../adjustments { adjustments_for, plain_csv }
 import ../reports { posting_rows, spreadsheet }
 import ../rules/postings { postings_for, record_to_fix }
 import ../rules/stock { Money }
@@ -42,6 +44,10 @@ fn download() {
   Files.download(File([spreadsheet(posting_rows(session.ledger))], "corrections.csv"))
 }
 
+fn download_adjustments() {
+  Files.download(File([plain_csv(adjustments_for(session.ledger))], "adjustments.csv"))
+}
+
 pub view Corrections() {
   live rows = List.filled_by(session.ledger.confirmed.size, position => row_at(position))
   live columns = [
@@ -60,6 +66,7 @@ pub view Corrections() {
         "Moves, mix-ups and accepted differences go in the books. A miscount is fixed on the count sheet, since the books were right."
       </p>
     </hgroup>
+    <AdjustmentsFile/>
     <DataTable
       table={@table}
       label="Corrections"
@@ -71,6 +78,30 @@ pub view Corrections() {
       view cell(row, field) { <Cell row={row} field={field}/> }
     </DataTable>
   </section>
+}
+
+view AdjustmentsFile() {
+  open = session.to_recount.size
+
+  <div class="adjustments">
+    <p>
+      <b>
+        "{open.with_noun("line is", "lines are")} still open."
+        if session.unreadable > 0 {
+          " {session.unreadable.with_noun("pasted line", "pasted lines")} couldn't be read."
+        }
+      </b>
+      " The adjustments file is for the stock system, and isn't for a spreadsheet."
+      " It has all the changes so far, so load only one."
+    </p>
+    <button
+      class="outlined"
+      disabled={session.ledger.confirmed.all(it => it.cause.is_miscount())}
+      on.click={download_adjustments()}
+    >
+      <Icon name={icons.download}/>"Download adjustments"
+    </button>
+  </div>
 }
 
 view Cell(row: Row, field: Str) {
