@@ -1,7 +1,7 @@
 input { width: 5.5rem; text-align: end; }
 
 @media screen {
-  .answers { display: grid; grid-template-columns: 5.5rem 6rem; align-items: center; gap: 0.5rem; }
+  .answers { display: grid; grid-template-columns: 5.5rem minmax(0, 6rem); align-items: center; gap: 0.5rem; }
   .long { max-height: 78vh; }
 
   /* On a tablet the table scrolls sideways, and the fields have to stay in reach. */

@@ -34,13 +34,13 @@ fn enter(place: Place, counted: Recount?) {
 pub view RecountList() {
   live rows = session.to_recount.map(line_row)
   live columns = [
-    column("code", "Item", width: 280, cell_class: "wrap", also_shows: ["name"]),
+    column("code", "Item", width: 220, cell_class: "wrap", also_shows: ["name"]),
     column("shelf", "Shelf", cell_class: "card-top"),
     column("at_stake", "Money"),
     column("unexplained", "Unexplained"),
     column("book", "Books"),
-    column("counted", "Count"),
-    column("note", "Note", sortable: false, width: 170, cell_class: "wrap"),
+    column("counted", "Count", width: 100),
+    column("note", "Note", sortable: false, width: 150, cell_class: "wrap"),
     column("again", "Recount", width: 220, has_data: false),
   ]
   live table = data_table.table(@rows, row => json.encode(row.place()), @columns, is_paged: false)
@@ -49,7 +49,8 @@ pub view RecountList() {
     <hgroup>
       <h2>"Recount list"</h2>
       <p>
-        "The most money that's still unexplained comes first. A recount takes the place of the first count. Accepting a line writes its difference off, or in."
+        "The most money that's still unexplained comes first. A recount takes the place of the first count."
+        <span class="screen-only">" Accepting a line writes its difference off, or in."</span>
       </p>
     </hgroup>
     <div class="row screen-only">
@@ -122,8 +123,10 @@ view Settled() {
         row = line_row(balance)
         <li>
           <Shelf name={row.shelf}/>" "
-          <div><Item code={row.code} name="{row.note} and now {units(row.counted)}"/></div>
-          if balance.accepted != 0 { <span class="badge">{row.status}</span> }
+          <div>
+            <Item code={row.code} name="{row.note} and now {units(row.counted)}"/>
+            if balance.accepted != 0 { <span class="badge">{row.status}</span> }
+          </div>
           <button class="ghost small" on.click={enter(row.place(), none)}>"Take back"</button>
         </li>
       }

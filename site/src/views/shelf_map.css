@@ -42,6 +42,6 @@ g { fill: var(--foreground); stroke: var(--foreground); stroke-width: 1.25; stro
 g.lit { stroke-width: 2.5; opacity: 1; }
 path { fill: none; }
 
-ul { display: flex; flex-wrap: wrap; justify-content: center; gap: 0 0.8rem; margin: 0; padding: 0; font-size: 0.75rem; }
+ul { display: flex; flex-wrap: wrap; justify-content: center; gap: 0 0.5rem; margin: 0; padding: 0; font-size: 0.75rem; }
 li { display: flex; align-items: center; gap: 0.3rem; margin: 0; }
 li i { width: 0.7rem; height: 0.7rem; border-radius: 2px; background: color-mix(in oklab, var(--heat, var(--fill)), var(--fill)); }
