@@ -1,8 +1,8 @@
-// Reads the figures on every screen, and in the corrections' download, and compares them with the
-// model's.
+// Reads the figures on every screen, and in the corrections' two downloads, and compares them with
+// the model's.
 import test_tabs { BrowserTab, css }
 import ./model { Correction, Mistake, Pairing, Storeroom, dollars }
-import ./pages { downloaded_lines, go_to, table_rows }
+import ./pages { adjustment_lines, downloaded_lines, go_to, table_rows }
 
 fn signed(units: Int) -> Text {
   if units > 0 { "+{units}" } else if units < 0 { "−{-units}" } else { "0" }
@@ -49,23 +49,26 @@ fn expect_cards(tab: BrowserTab, room: Storeroom) {
   var later = room
   for card in cards { expect later.confirm(card) }
 
-  explained = room.positions().sum(line => room.worth(line, room.corrected(line).abs()))
+  accepted = room.corrections.filter(it => it.is_acceptance()).sum(it => room.gain(it).abs())
+  explained = room.positions().sum(line => room.worth(line, room.corrected(line).abs())) - accepted
   on_cards = cards.map(
     it => room.worth(it.pairing.short, it.missing()) + room.worth(it.pairing.over, it.extra())
   )
   expect tab.texts(css(".sentence b")) == on_cards.map(dollars)
-  expect tab.texts(css(".legend li")) == [
+  var legend: List<Text> = [
     "{dollars(explained)} explained",
     "{dollars(on_cards.sum())} on cards",
     "{dollars(later.positions().sum(line => later.at_stake(line)))} with no card",
   ]
+  if accepted > 0 { legend.insert(1, "{dollars(accepted)} accepted") }
+  expect tab.texts(css(".legend li")) == legend
 }
 
 fn expect_summary(tab: BrowserTab, room: Storeroom) {
   open = room.to_recount()
   short = open.filter(line => room.unexplained(line) < 0).sum(line => room.at_stake(line))
   over = open.filter(line => room.unexplained(line) > 0).sum(line => room.at_stake(line))
-  (gains, losses) = room.gains_and_losses(room.corrections)
+  (gains, losses) = room.gains_and_losses(room.corrections.filter(it => not it.is_acceptance()))
   expect tab.texts(css(".summary :is(h1, .figure > b, .figure > small)")) == [
     dollars(short + over),
     "{dollars(short)} short, {dollars(over)} over",
@@ -73,6 +76,15 @@ fn expect_summary(tab: BrowserTab, room: Storeroom) {
     outcome(gains - losses),
     "{dollars(gains)} gained, {dollars(losses)} lost",
   ]
+
+  (written_in, written_off) =
+    room.gains_and_losses(room.corrections.filter(it => it.is_acceptance()))
+  expect tab.texts(css(".result b")) == [
+    dollars(written_off),
+    dollars(written_in),
+    outcome(room.corrections.sum(it => room.gain(it))),
+  ]
+  expect tab.is_visible("The count is closed") == open.is_empty()
 }
 
 fn expect_corrections(tab: BrowserTab, room: Storeroom) {
@@ -98,6 +110,29 @@ fn expect_corrections(tab: BrowserTab, room: Storeroom) {
   if not rows.is_empty() { expect downloaded_lines(tab)[1..] == rows }
 }
 
+fn expect_adjustments(tab: BrowserTab, room: Storeroom) {
+  in_books = Storeroom {
+    ..room,
+    corrections: room.corrections.filter(it => not it.pairing.mistake.is_miscount),
+  }
+
+  var rows = List<Text>()
+  for line, it in room.lines {
+    change = in_books.corrected(line)
+    if change == 0 { continue }
+    worth = (F64(room.worth(line, change)) / 100.0).to_fixed(4)
+    rows.push("{it.code},{it.shelf},{it.book},{change},{it.book + change},{worth}")
+  }
+
+  expect tab.is_disabled("Download adjustments") == rows.is_empty()
+  if not rows.is_empty() { expect adjustment_lines(tab) == rows }
+}
+
+fn answer_on(room: Storeroom, line: Int) -> Text {
+  if room.acceptance(line) is not none { return "Accept" }
+  if room.lines[line].cents is none { "Needs adding to the books" } else { "Needs a recount" }
+}
+
 fn expect_recount_list(tab: BrowserTab, room: Storeroom) {
   var cells = List<Text>()
   for line in room.to_recount() {
@@ -107,6 +142,8 @@ fn expect_recount_list(tab: BrowserTab, room: Storeroom) {
   }
 
   expect tab.texts(css("tbody :is(.code, .shelf, b)")) == cells
+  expect tab.texts(css(".answers")) == room.to_recount().map(line => answer_on(room, line))
+  expect "${tab.value("Tolerance")}" == dollars(room.tolerance)
 }
 
 fn expect_sums(tab: BrowserTab, room: Storeroom) {
@@ -124,6 +161,7 @@ pub fn expect_figures(tab: BrowserTab, room: Storeroom) {
   expect_summary(tab, room)
   go_to(tab, "Corrections")
   expect_corrections(tab, room)
+  expect_adjustments(tab, room)
   go_to(tab, "Recount")
   expect_recount_list(tab, room)
   go_to(tab, "All lines")

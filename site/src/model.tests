@@ -10,6 +10,8 @@ pub table Mistake    | title: Str                   | missing: Int | extra: Int 
   singles_as_cartons | "Singles counted as cartons" | 0            | 5          | true
   unpacked           | "Cartons found as singles"   | 1            | 6          | false
   packed             | "Singles found as cartons"   | 6            | 1          | false
+  written_off        | "Written off"                | 1            | 0          | false
+  written_in         | "Written in"                 | 0            | 1          | false
 }
 
 // `short` and `over` are positions in the lines. A mistake on one line has it as both.
@@ -19,17 +21,23 @@ pub data Correction { pairing: Pairing, times: Int }
 pub fn Correction.missing(self) -> Int { @times * @pairing.mistake.missing }
 pub fn Correction.extra(self) -> Int { @times * @pairing.mistake.extra }
 
-fn Pairing.touches(self, line: Int) -> Bool { @short == line or @over == line }
+pub fn Correction.is_acceptance(self) -> Bool { @pairing.mistake is :written_off | :written_in }
+
+pub fn Pairing.touches(self, line: Int) -> Bool { @short == line or @over == line }
 
 // `cents` is none for a code that isn't in the books.
 pub data Stock { code: Text, shelf: Text, cents: Int?, book: Int, first: Int, again: Int? = none }
 
 pub fn Stock.counted(self) -> Int { @again else @first }
 
+// The counters leave out a booked line on which they found nothing.
+pub fn Stock.is_on_count_sheet(self) -> Bool { @first > 0 or @cents is none }
+
 pub data Storeroom {
   lines: List<Stock>,
   corrections: List<Correction> = [],
   dismissed: List<Pairing> = [],
+  tolerance: Int = 0,
 }
 
 pub fn Storeroom.books_text(self) -> Text {
@@ -37,7 +45,10 @@ pub fn Storeroom.books_text(self) -> Text {
 }
 
 pub fn Storeroom.count_text(self) -> Text {
-  @lines.map(it => "{it.code},{it.shelf},{it.first}").join("\n")
+  @lines
+    .filter(it => it.is_on_count_sheet())
+    .map(it => "{it.code},{it.shelf},{it.first}")
+    .join("\n")
 }
 
 pub fn Storeroom.positions(self) -> List<Int> { List.filled_by(@lines.size, i => i) }
@@ -88,13 +99,49 @@ pub fn Storeroom.confirm(edit self, correction: Correction) -> Bool {
   true
 }
 
+fn Storeroom.allows(self, line: Int, units: Int) -> Bool {
+  cents = @lines[line].cents else return false
+  if @lines[line].again is not none { return true }
+  has_other = @corrections.any(it => it.pairing.touches(line) and not it.is_acceptance())
+  cents > 0 and cents * units <= @tolerance and (@lines[line].is_on_count_sheet() or has_other)
+}
+
+pub fn Storeroom.acceptance(self, line: Int) -> Correction? {
+  units = @unexplained(line)
+  if units == 0 or not @allows(line, units.abs()) { return none }
+  mistake: Mistake = if units < 0 { :written_off } else { :written_in }
+  Correction { pairing: Pairing { mistake, short: line, over: line }, times: units.abs() }
+}
+
+pub fn Storeroom.set_tolerance(edit self, cents: Int) {
+  @tolerance = cents
+  @corrections =
+    @corrections.filter(it => not it.is_acceptance() or @allows(it.pairing.short, it.times))
+}
+
+// Takes back the acceptances on the lines of corrections that have gone.
+fn Storeroom.reopen(edit self, gone: [Correction]) {
+  @corrections.retain(
+    it => not (it.is_acceptance() and gone.any(other => other.pairing.touches(it.pairing.short)))
+  )
+}
+
+pub fn Storeroom.take_back(edit self, at: Int) {
+  gone = @corrections.remove(at)
+  @reopen([gone])
+}
+
 pub fn Storeroom.recount(edit self, line: Int, again: Int?) {
   is_same_count = again == @lines[line].again
   @lines[line].again = again
+  var gone = List<Correction>()
   for it in replace(edit @corrections, []) {
-    is_about_the_count = it.pairing.mistake.is_miscount and it.pairing.touches(line)
-    if not is_about_the_count or is_same_count { _ = @confirm(it) }
+    is_about_the_count =
+      (it.pairing.mistake.is_miscount or it.is_acceptance()) and it.pairing.touches(line)
+    if (is_about_the_count and not is_same_count) or not @confirm(it) { gone.push(it) }
   }
+
+  @reopen(gone)
 }
 
 // Editing a line's figures takes back every decision about it. Its recount goes with its first
@@ -107,7 +154,9 @@ pub fn Storeroom.rewrite(edit self, line: Int, take stock: Stock) {
     Stock { ..stock, again: none }
   }
 
+  gone = @corrections.filter(it => it.pairing.touches(line))
   @corrections.retain(it => not it.pairing.touches(line))
+  @reopen(gone)
   @dismissed.retain(it => not it.touches(line))
 }
 

@@ -3,7 +3,7 @@ import random { Rng }
 import test_tabs { BrowserTab, css, open_tab, wait }
 import ./figures { cards_on, expect_figures }
 import ./model { Correction, Mistake, Stock, Storeroom, dollars }
-import ./pages { go_to, open_count }
+import ./pages { accept_lines, go_to, open_count, type_tolerance }
 
 with test_tabs
 
@@ -64,7 +64,37 @@ fn take_back(tab: BrowserTab, edit room: Storeroom, edit rng: Rng) {
   at = rng.below(room.corrections.size)
   go_to(tab, "Corrections")
   tab.click(css("tbody tr:nth-child({at + 1}) button"))
-  _ = room.corrections.remove(at)
+  room.take_back(at)
+}
+
+fn accept_one(tab: BrowserTab, edit room: Storeroom, edit rng: Rng) {
+  chosen = rng.choice(room.positions().filter_map(line => room.acceptance(line))) else return
+  stock = room.lines[chosen.pairing.short]
+  go_to(tab, "Recount")
+  tab.click("Accept {stock.code} on {stock.shelf}")
+  expect room.confirm(chosen)
+}
+
+fn accept_all(tab: BrowserTab, edit room: Storeroom) {
+  cards = cards_on(tab, room)
+  wanted = room.positions()
+    .filter(line => not cards.any(it => it.correction.pairing.touches(line)))
+    .filter_map(line => room.acceptance(line))
+  if wanted.is_empty() { return }
+  (written_in, written_off) = room.gains_and_losses(wanted)
+  accept_lines(
+    tab,
+    wanted.size.with_noun("line", "lines"),
+    dollars(written_off),
+    dollars(written_in),
+  )
+  for it in wanted { expect room.confirm(it) }
+}
+
+fn change_tolerance(tab: BrowserTab, edit room: Storeroom, edit rng: Rng) {
+  cents = rng.choice([0, 375, 700, 1000, 2170, 5000]) else return
+  type_tolerance(tab, dollars(cents))
+  room.set_tolerance(cents)
 }
 
 fn enter_recount(tab: BrowserTab, edit room: Storeroom, line: Int, again: Int?) {
@@ -90,7 +120,11 @@ fn count_again(tab: BrowserTab, edit room: Storeroom, edit rng: Rng) {
 
 fn clear_recount(tab: BrowserTab, edit room: Storeroom, edit rng: Rng) {
   done = room.positions().filter(line => room.lines[line].again is not none)
-  line = rng.choice(done) else return
+
+  // There's more to go wrong on a line that has been accepted.
+  accepted =
+    done.filter(at => room.corrections.any(it => it.is_acceptance() and it.pairing.touches(at)))
+  line = rng.choice(if accepted.is_empty() { done } else { accepted }) else return
   go_to(tab, "Recount")
   if done.filter(it => room.unexplained(it) == 0).find(line) is some(at) {
     tab.click(css(".settled li:nth-child({at + 1}) button"))
@@ -123,19 +157,23 @@ fn edit_sheets(tab: BrowserTab, edit room: Storeroom, edit rng: Rng) {
   tab.click("Find explanations")
 }
 
-table Step       | times: Int {
-  confirm_part   | 26
-  confirm_likely | 6
-  dismiss        | 7
-  bring_back     | 4
-  take_back      | 10
-  count_again    | 14
-  clear_recount  | 6
-  edit_sheets    | 8
-  undo           | 14
-  redo           | 12
-  reload         | 4
-  switch_tabs    | 4
+// How many times each step is taken in a mix about cards, and in one about closing the count.
+table Step         | explaining: Int | closing: Int {
+  confirm_part     | 26              | 10
+  confirm_likely   | 6               | 0
+  dismiss          | 7               | 4
+  bring_back       | 4               | 0
+  take_back        | 10              | 7
+  count_again      | 14              | 8
+  clear_recount    | 6               | 6
+  edit_sheets      | 8               | 6
+  accept_one       | 0               | 12
+  accept_all       | 0               | 8
+  change_tolerance | 0               | 10
+  undo             | 14              | 5
+  redo             | 12              | 0
+  reload           | 4               | 2
+  switch_tabs      | 4               | 2
 }
 
 // Two tabs on the same count. Only the one that made the last change can undo it.
@@ -161,6 +199,9 @@ fn Session.take_step(edit self, step: Step, edit rng: Rng) {
     :count_again => count_again(tab, edit @room, edit rng)
     :clear_recount => clear_recount(tab, edit @room, edit rng)
     :edit_sheets => edit_sheets(tab, edit @room, edit rng)
+    :accept_one => accept_one(tab, edit @room, edit rng)
+    :accept_all => accept_all(tab, edit @room)
+    :change_tolerance => change_tolerance(tab, edit @room, edit rng)
     :undo => {
       tab.press("ctrl+z")
       if has_history and @earlier.pop() is some(room) { @later.push(replace(edit @room, room)) }
@@ -185,31 +226,61 @@ fn Session.take_step(edit self, step: Step, edit rng: Rng) {
   @last_to_change = @in_use
 }
 
-test "the figures are the model's after each of a long mix of steps" {
-  set_time_limit(10m)
-  var rng = random.new(8)
-  var steps = Step.all.flat_map(step => List.filled(step.times, step))
+// What a mix turned out to have. `reopening` has the steps that took back an acceptance.
+data Coverage {
+  effective: Set<Step>,
+  reopening: Set<Step> = Set(),
+  confirmed: Set<Mistake> = Set(),
+}
+
+fn compare_after_each(room: Storeroom, seed: u64, times: fn(Step) -> Int) -> Coverage {
+  var rng = random.new(seed)
+  var steps = Step.all.flat_map(step => List.filled(times(step), step))
   rng.shuffle(edit steps)
 
   // The reload keeps Undo from going back to before there were any sheets.
-  first = open_count(crowded().books_text(), crowded().count_text())
+  first = open_count(room.books_text(), room.count_text())
   first.reload()
-  var run = Session { tabs: [first, open_tab("/")], room: crowded() }
+  var run = Session { tabs: [first, open_tab("/")], room }
   expect_figures(first, run.room)
 
-  var effective = Set.of([Step.reload, :switch_tabs]), confirmed = Set<Mistake>()
+  var seen = Coverage { effective: Set.of([Step.reload, :switch_tabs]) }
   for step in steps {
     before = copy run.room
     run.take_step(step, edit rng)
     expect_figures(run.tabs[run.in_use], run.room)
-    if run.room != before { _ = effective.add(step) }
-    for it in run.room.corrections { _ = confirmed.add(it.pairing.mistake) }
+    if run.room != before { _ = seen.effective.add(step) }
+    for it in run.room.corrections { _ = seen.confirmed.add(it.pairing.mistake) }
+    if before.corrections.any(it => it.is_acceptance() and not run.room.corrections.has(it)) {
+      _ = seen.reopening.add(step)
+    }
 
     // Toasts can cover the next button, and a page holds back downloads that come in a burst.
     wait(30s)
   }
 
+  seen
+}
+
+test "the figures are the model's after each of a long mix of steps" {
+  set_time_limit(10m)
+  seen = compare_after_each(crowded(), 8, step => step.explaining)
+
   // If a change to the cards makes these fail, choose another seed, so that the mix has everything.
-  expect Step.all.filter(it => not effective.has(it)) == []
-  expect Mistake.all.filter(it => not confirmed.has(it)) == []
+  expect Step.all.filter(it => it.explaining > 0 and not seen.effective.has(it)) == []
+  expect Mistake.all.filter(it => not seen.confirmed.has(it)) == [:written_off, :written_in]
+}
+
+test "and so they are as differences are accepted, and go stale" {
+  set_time_limit(10m)
+  var room = crowded()
+  room.lines.push(Stock { code: "PIN-21", shelf: "A3", cents: 310, book: 3, first: 0 })
+  seen = compare_after_each(room, 1, step => step.closing)
+
+  // These depend on the seed too.
+  expect Step.all.filter(it => it.closing > 0 and not seen.effective.has(it)) == []
+  expect seen.confirmed.has(:written_off) and seen.confirmed.has(:written_in)
+  for step in [Step.take_back, :clear_recount, :edit_sheets, :change_tolerance] {
+    expect seen.reopening.has(step)
+  }
 }

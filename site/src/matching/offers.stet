@@ -141,7 +141,8 @@ pub fn likely_among(offers: [Offer]) -> List<Explanation> {
 // What accepting all takes: every line that may be accepted and is on none of these cards.
 pub fn acceptable_without_card(ledger: Ledger, offers: [Offer]) -> List<Explanation> {
   claim every place, _ in ledger.balances {
-    if ledger.acceptance(place) is some(it) and not offers.any(card => card.explanation.cause.is_at(place)) {
+    if ledger.acceptance(place) is some(it)
+        and not offers.any(card => card.explanation.cause.is_at(place)) {
       result.has(it)
     }
   }
@@ -151,7 +152,9 @@ pub fn acceptable_without_card(ledger: Ledger, offers: [Offer]) -> List<Explanat
   // Goods that a card could explain are never swept up.
   claim every it in result {
     every card in offers {
-      every place: Place { not (it.cause.is_at(place) and card.explanation.cause.is_at(place)) }
+      every place: Place {
+        not (it.cause.is_at(place) and card.explanation.cause.is_at(place))
+      }
     }
   }
 

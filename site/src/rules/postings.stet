@@ -57,17 +57,27 @@ pub fn postings_for(explanation: Explanation) -> List<Posting> {
 
 // How far these corrections raise a line's quantity in the books.
 pub spec fn book_change_at(explanations: [Explanation], place: Place) -> Int {
-  explanations.sum(it => if it.cause.is_miscount() { 0 } else { it.extra_at(place) - it.missing_at(place) })
+  explanations.sum(it => if it.cause.is_miscount() {
+    0
+  } else {
+    it.extra_at(place) - it.missing_at(place)
+  })
 }
 
 // How far fixing the miscounts among them raises its count.
 pub spec fn count_change_at(explanations: [Explanation], place: Place) -> Int {
-  explanations.sum(it => if it.cause.is_miscount() { it.missing_at(place) - it.extra_at(place) } else { 0 })
+  explanations.sum(it => if it.cause.is_miscount() {
+    it.missing_at(place) - it.extra_at(place)
+  } else {
+    0
+  })
 }
 
 // Nets what these corrections post to the books. A line that they leave alone has no entry.
 pub fn book_changes(explanations: [Explanation]) -> Map<Place, Int> {
-  claim every place: Place { (result.get(place) else 0) == book_change_at(explanations, place) }
+  claim every place: Place {
+    (result.get(place) else 0) == book_change_at(explanations, place)
+  }
 
   var changes = Map<Place, Int>()
   for it in explanations {

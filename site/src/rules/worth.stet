@@ -110,9 +110,9 @@ pub fn recount_list(ledger: Ledger) -> List<Balance> {
 
 // It goes by units, since a line that's worth nothing can still be open.
 pub fn is_closed(ledger: Ledger, unreadable_lines: Int) -> Bool {
-  claim result == (unreadable_lines == 0 and every _, it in ledger.balances {
-    it.line.book + it.corrected == it.line.counted
-  })
+  claim result
+    == (unreadable_lines == 0
+      and every _, it in ledger.balances { it.line.book + it.corrected == it.line.counted })
 
   unreadable_lines == 0 and ledger.balances.all((_, it) => it.unexplained == 0)
 }
