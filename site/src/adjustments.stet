@@ -53,6 +53,13 @@ pub fn adjustments_for(books: Ledger) -> List<Adjustment> {
   changes = book_changes(books.confirmed)
   var rows = List<Adjustment>()
   for place, balance in books.balances {
+    invariant every it in rows { books.balances.has(it.place()) and not _rest.has(it.place()) }
+    invariant rows.all_distinct(it => it.place())
+    invariant every here, _ in books.balances {
+      adjustment_at(rows, here)
+        == if _rest.has(here) { 0 } else { book_change_at(books.confirmed, here) }
+    }
+
     change = changes.get(place) else 0
     if change == 0 { continue }
     rows.push(Adjustment {
@@ -63,6 +70,14 @@ pub fn adjustments_for(books: Ledger) -> List<Adjustment> {
       new_quantity: balance.line.book + change,
       worth_change: worth.cost_at(books, place) * change,
     })
+  }
+
+  proof worth.book_change_adds_up(books)
+  proof worth.lines_add_up(books, books.confirmed)
+  prove rows.sum(it => it.worth_change.units)
+    == worth.worth_posted(books, books.balances.values(), books.confirmed)
+  prove every place, it in books.balances {
+    it.corrected == book_change_at(books.confirmed, place) - count_change_at(books.confirmed, place)
   }
 
   // Two shelves can have one key, and their rows still shouldn't mingle.

@@ -4,7 +4,7 @@ import json { Json }
 import ./reading/pastes { Pastes }
 import ./rules/acceptance { Tolerance }
 import ./rules/explanation { Cause, Explanation }
-import ./rules/ledger { Ledger, extra_explained, missing_explained }
+import ./rules/ledger { Ledger, extra_explained, is_due, missing_explained }
 import ./rules/stock { Line, Place, are_joined, most_units }
 
 pub type Recount = Int where 0 <= it <= most_units, "Enter a whole number, from 0 to 9,999,999."
@@ -48,10 +48,15 @@ pub fn replay(lines: [Line], explanations: [Explanation], tolerance: Tolerance) 
   }
 
   claim every it in explanations {
-    if result.is_uncontested(it.cause, explanations) { result.confirmed.has(it) }
+    if result.is_uncontested(it.cause, explanations) and not it.cause.is_acceptance() {
+      result.confirmed.has(it)
+    }
   }
 
-  claim if every it in explanations { result.is_uncontested(it.cause, explanations) } {
+  claim if every i, it in explanations {
+    result.is_uncontested(it.cause, explanations)
+      and is_due(result.balances, tolerance, it, explanations[..i])
+  } {
     result.confirmed == explanations
   }
 
@@ -61,11 +66,12 @@ pub fn replay(lines: [Line], explanations: [Explanation], tolerance: Tolerance) 
 }
 
 // A ledger that's rebuilt from its lines and its explanations, as on a reload, loses none of them.
-pub proof fn replays_in_full(earlier: Ledger, lines: [Line]) {
-  require are_joined(lines)
+// Nor does one whose tolerance is raised.
+pub proof fn replays_in_full(earlier: Ledger, lines: [Line], tolerance: Tolerance) {
+  require are_joined(lines) and tolerance >= earlier.tolerance
   require every _, it in earlier.balances { lines.has(it.line) }
 
-  claim if replay(lines, earlier.confirmed, earlier.tolerance) returns rebuilt {
+  claim if replay(lines, earlier.confirmed, tolerance) returns rebuilt {
     rebuilt.confirmed == earlier.confirmed
   }
 }
@@ -104,10 +110,13 @@ pub fn Work.recount(edit self, pasted: [Line], place: Place, counted: Recount?) 
     every it in @confirmed { not rests_on_count(it.cause, place) }
   }
 
-  // Any other correction stays, if its lines still have room for all that was confirmed on them.
+  // Any other correction but an acceptance stays, if its lines still have room for all that was
+  // confirmed on them.
   claim if Ledger(recounted(pasted, @recounts)) returns after {
     every it in old @confirmed {
-      if after.is_uncontested(it.cause, old @confirmed) and not rests_on_count(it.cause, place) {
+      if after.is_uncontested(it.cause, old @confirmed)
+          and not rests_on_count(it.cause, place)
+          and not it.cause.is_acceptance() {
         @confirmed.has(it)
       }
     }
@@ -160,6 +169,9 @@ fn without_those_on_count(explanations: [Explanation], place: Place) -> List<Exp
 pub fn Work.set_tolerance(edit self, lines: [Line], tolerance: Tolerance) {
   proved require are_joined(lines)
   claim identical(self, Work { ..old self, tolerance, confirmed: @confirmed })
+  claim every one: Explanation {
+    @confirmed.count(it => it == one) <= (old @confirmed).count(it => it == one)
+  }
 
   @tolerance = tolerance
   @confirmed = replay(lines, @confirmed, tolerance).confirmed
@@ -179,6 +191,15 @@ fn without_stale(kept: [Explanation], taken_back: [Explanation]) -> List<Explana
   claim result == kept.filter(it => not falls_with(it, taken_back))
 
   reopened = Set.of(taken_back.flat_map(it => it.cause.places()))
+  prove every it in taken_back {
+    every place in it.cause.places() { reopened.has(place) }
+  }
+
+  prove every place: Place {
+    reopened.has(place)
+      == taken_back.any(it => it.cause.short() == place or it.cause.over() == place)
+  }
+
   kept.filter(it => match it.cause {
     :written_off(place) | :written_in(place) => not reopened.has(place)
     else => true
@@ -252,7 +273,7 @@ fn is_within(cause: Cause, places: Set<Place>) -> Bool {
 // Replaces the sheets. A decision stands only if the figures that it was made on are unchanged. A
 // recount says what's on the shelf, so it stands whatever happens to the books.
 pub fn Work.repaste(edit self, take pastes: Pastes) {
-  claim @pastes == old pastes and @currency == old @currency
+  claim @pastes == old pastes and @currency == old @currency and @tolerance == old @tolerance
   claim if (old @pastes).read() returns before and @pastes.read() returns after {
     kept = (old @confirmed).filter(it => stands(before.lines, after.lines, it.cause))
     taken_back = (old @confirmed).filter(it => not stands(before.lines, after.lines, it.cause))
@@ -275,10 +296,14 @@ pub fn Work.repaste(edit self, take pastes: Pastes) {
   unchanged = unchanged_places(earlier.lines, later.lines)
   same_count = places_with_same_count(earlier.lines, later.lines)
   @pastes = pastes
-  @confirmed = without_stale(
-    @confirmed.filter(it => is_within(it.cause, unchanged)),
-    @confirmed.filter(it => not is_within(it.cause, unchanged)),
+  kept = @confirmed.filter(it => is_within(it.cause, unchanged))
+  taken_back = @confirmed.filter(it => not is_within(it.cause, unchanged))
+  prove identical(kept, @confirmed.filter(it => stands(earlier.lines, later.lines, it.cause)))
+  prove identical(
+    taken_back,
+    @confirmed.filter(it => not stands(earlier.lines, later.lines, it.cause)),
   )
+  @confirmed = without_stale(kept, taken_back)
   @dismissed.retain(cause => is_within(cause, unchanged))
   @recounts.retain((place, _) => same_count.has(place))
 }

@@ -89,7 +89,7 @@ pub fn Explanation.extra_at(self, place: Place) -> Int {
 
 // What the count sheet would show on a line, less what the books would, if nothing else had
 // happened. This is worked out from what each cause means, and not from the functions above.
-spec fn difference_made(explanation: Explanation, place: Place) -> Int {
+pub spec fn difference_made(explanation: Explanation, place: Place) -> Int {
   many = explanation.quantity
   match explanation.cause {
     :wrong_shelf(booked, found) | :mix_up(booked, found) | :mistyped(booked, found) =>

@@ -1,7 +1,7 @@
 // The lines of a count, and the explanations that have been confirmed for them. Every figure that
 // the page shows comes from a Ledger, and only this file can change one.
 import ./acceptance { Need, Tolerance, is_acceptable, need_of }
-import ./explanation { Cause, Explanation, Quantity }
+import ./explanation { Cause, Explanation, Quantity, difference_made }
 import ./stock { Line, Place, are_joined }
 
 // `accepted` is the part of `corrected` that was written off or written in.
@@ -16,11 +16,7 @@ pub spec fn extra_explained(explanations: [Explanation], place: Place) -> Int {
 }
 
 pub spec fn accepted_at(explanations: [Explanation], place: Place) -> Int {
-  explanations.sum(it => if it.cause.is_acceptance() {
-    it.extra_at(place) - it.missing_at(place)
-  } else {
-    0
-  })
+  explanations.sum(it => if it.cause.is_acceptance() { difference_made(it, place) } else { 0 })
 }
 
 spec fn has_cost(balances: Map<Place, Balance>, place: Place) -> Bool {
@@ -40,6 +36,25 @@ spec fn is_allowed(balances: Map<Place, Balance>, cause: Cause) -> Bool {
   short.code != over.code and has_cost(balances, short) and has_cost(balances, over)
 }
 
+// An acceptance takes just what the corrections before it have left, on a line that allows it.
+pub spec fn is_due(
+  balances: Map<Place, Balance>,
+  tolerance: Tolerance,
+  next: Explanation,
+  earlier: [Explanation],
+) -> Bool {
+  match next.cause {
+    :written_off(place) | :written_in(place) => {
+      units = next.extra_at(place) - next.missing_at(place)
+      corrected = extra_explained(earlier, place) - missing_explained(earlier, place)
+      balances.get(place) is some(it)
+        and it.line.book + corrected + units == it.line.counted
+        and is_acceptable(it.line, units, tolerance)
+    }
+    else => true
+  }
+}
+
 pub type Ledger {
   pub readonly balances: Map<Place, Balance>,
   pub readonly confirmed: List<Explanation>,
@@ -51,6 +66,9 @@ pub type Ledger {
   }
   claim every place, it in @balances {
     it.corrected == extra_explained(@confirmed, place) - missing_explained(@confirmed, place)
+  }
+  claim every place, it in @balances {
+    it.corrected == @confirmed.sum(each => difference_made(each, place))
   }
   // No missing unit is explained twice, and nor is an extra one.
   claim every place, it in @balances {
@@ -85,6 +103,8 @@ pub type Ledger {
   claim every _, it in @balances {
     0 <= it.accepted <= it.corrected or it.corrected <= it.accepted <= 0
   }
+  // This is why the corrections can be confirmed again, in their order, after a reload.
+  claim every i, it in @confirmed { is_due(@balances, @tolerance, it, @confirmed[..i]) }
 
 // Starts with nothing explained.
 pub fn Ledger.new(lines: [Line], tolerance: Tolerance = 0) -> Ledger {
@@ -241,16 +261,22 @@ pub fn Ledger.confirm_each(edit self, explanations: [Explanation]) {
 
   // Nothing is passed over without a reason.
   claim every it in explanations {
-    if (old self).is_uncontested(it.cause, wanted) { @confirmed.has(it) }
+    if (old self).is_uncontested(it.cause, wanted) and not it.cause.is_acceptance() {
+      @confirmed.has(it)
+    }
   }
 
-  claim if every it in explanations { (old self).is_uncontested(it.cause, wanted) } {
+  claim if every i, it in explanations {
+    (old self).is_uncontested(it.cause, wanted)
+      and is_due(old @balances, @tolerance, it, old @confirmed + explanations[..i])
+  } {
     @confirmed == wanted
   }
 
   for at, each in explanations {
     spec done = explanations[..at]
 
+    invariant @tolerance == old @tolerance
     invariant every place: Place { @line(place) == (old self).line(place) }
     invariant every one: Explanation {
       @confirmed.count(it => it == one) <= (old @confirmed + done).count(it => it == one)
@@ -267,10 +293,15 @@ pub fn Ledger.confirm_each(edit self, explanations: [Explanation]) {
     }
 
     invariant every it in done {
-      if (old self).is_uncontested(it.cause, wanted) { @confirmed.has(it) }
+      if (old self).is_uncontested(it.cause, wanted) and not it.cause.is_acceptance() {
+        @confirmed.has(it)
+      }
     }
 
-    invariant if every it in done { (old self).is_uncontested(it.cause, wanted) } {
+    invariant if every i, it in done {
+      (old self).is_uncontested(it.cause, wanted)
+        and is_due(old @balances, @tolerance, it, old @confirmed + explanations[..i])
+    } {
       @confirmed == old @confirmed + done
     }
 
@@ -282,8 +313,9 @@ pub fn Ledger.confirm_each(edit self, explanations: [Explanation]) {
       each.extra_at(place) <= extra_explained(explanations[at..], place)
     }
 
+    spec was_due = is_due(old @balances, @tolerance, each, @confirmed)
     is_confirmed = @confirm(each)
-    prove if (old self).is_uncontested(each.cause, wanted) { is_confirmed }
+    prove if (old self).is_uncontested(each.cause, wanted) and was_due { is_confirmed }
   }
 }
 

@@ -1,5 +1,5 @@
 // What has to be changed, and where, to carry out an explanation.
-import ./explanation { Explanation }
+import ./explanation { Explanation, difference_made }
 import ./stock { Place }
 
 pub table Record | label: Str {
@@ -57,20 +57,12 @@ pub fn postings_for(explanation: Explanation) -> List<Posting> {
 
 // How far these corrections raise a line's quantity in the books.
 pub spec fn book_change_at(explanations: [Explanation], place: Place) -> Int {
-  explanations.sum(it => if it.cause.is_miscount() {
-    0
-  } else {
-    it.extra_at(place) - it.missing_at(place)
-  })
+  explanations.sum(it => if it.cause.is_miscount() { 0 } else { difference_made(it, place) })
 }
 
 // How far fixing the miscounts among them raises its count.
 pub spec fn count_change_at(explanations: [Explanation], place: Place) -> Int {
-  explanations.sum(it => if it.cause.is_miscount() {
-    it.missing_at(place) - it.extra_at(place)
-  } else {
-    0
-  })
+  explanations.sum(it => if it.cause.is_miscount() { -difference_made(it, place) } else { 0 })
 }
 
 // Nets what these corrections post to the books. A line that they leave alone has no entry.
