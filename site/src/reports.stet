@@ -140,9 +140,7 @@ fn correction_rows(books: Ledger, explanation: Explanation, number: Int) -> List
     worth.unit_cost(books, it.place) * it.change
   } else {
     0
-  }) == worth.true_gain(books, explanation) by {
-    cases explanation.cause
-  }
+  }) == worth.true_gain(books, explanation)
 
   entries.map(posting => {
     cost: Money = if posting.record == :books { worth.cost_at(books, posting.place) } else { 0 }

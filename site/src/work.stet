@@ -191,9 +191,6 @@ fn without_stale(kept: [Explanation], taken_back: [Explanation]) -> List<Explana
   claim result == kept.filter(it => not falls_with(it, taken_back))
 
   reopened = Set.of(taken_back.flat_map(it => it.cause.places()))
-  prove every it in taken_back {
-    every place in it.cause.places() { reopened.has(place) }
-  }
 
   prove every place: Place {
     reopened.has(place)

@@ -189,6 +189,14 @@ spec fn worth_among(ledger: Ledger, lines: [Balance], place: Place?, units: Int)
   if lines.any(it => it.line.place == here) { unit_cost(ledger, here) * units } else { 0 }
 }
 
+// What one correction posts to the books on each of its sides that's among these lines.
+spec fn worth_of_sides(ledger: Ledger, lines: [Balance], explanation: Explanation) -> Int {
+  (cause, many) = (explanation.cause, explanation.quantity)
+  if cause.is_miscount() { return 0 }
+  worth_among(ledger, lines, cause.over(), many * cause.extra_each())
+    - worth_among(ledger, lines, cause.short(), many * cause.missing_each())
+}
+
 // The last correction adds what it posts to its own one or two lines, and nothing on the others.
 proof fn posts_to_its_lines(ledger: Ledger, lines: [Balance], explanations: [Explanation]) {
   require lines.all_distinct(it => it.line.place) and explanations.size > 0
@@ -196,12 +204,7 @@ proof fn posts_to_its_lines(ledger: Ledger, lines: [Balance], explanations: [Exp
   spec last = explanations[explanations.size - 1]
   claim worth_posted(ledger, lines, explanations)
       - worth_posted(ledger, lines, explanations[..explanations.size - 1])
-    == if last.cause.is_miscount() {
-      0
-    } else {
-      worth_among(ledger, lines, last.cause.over(), last.quantity * last.cause.extra_each())
-        - worth_among(ledger, lines, last.cause.short(), last.quantity * last.cause.missing_each())
-    }
+    == worth_of_sides(ledger, lines, last)
 
   if lines.size > 0 {
     posts_to_its_lines(ledger, lines[..lines.size - 1], explanations)
@@ -228,17 +231,7 @@ pub proof fn lines_add_up(ledger: Ledger, explanations: [Explanation]) {
       unit_cost(ledger, from) == unit_cost(ledger, to)
     }
 
-    prove last.cause.is_miscount()
-        or worth_among(ledger, lines, last.cause.over(), last.quantity * last.cause.extra_each())
-            - worth_among(
-              ledger,
-              lines,
-              last.cause.short(),
-              last.quantity * last.cause.missing_each(),
-            )
-          == true_gain(ledger, last) by {
-      cases last.cause
-    }
+    prove worth_of_sides(ledger, lines, last) == true_gain(ledger, last)
   }
 }
 
