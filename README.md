@@ -17,7 +17,7 @@ It's written in Stet, whose pages are experimental. It has only been tried in Ch
 
 - **Accepting** a line puts all that's unexplained on it in the books, as "Written off" or "Written in", at the item's cost. It's a correction like any other, but it doesn't count as explained, or as a mix-up. The shelf map has a color for it.
 - **A line may be accepted** if it has been recounted, or if its money unexplained, before rounding, is at most the tolerance. The tolerance doesn't cover an item that costs 0, or a line that's not on the count sheet and has no other correction. A code that isn't in the books has to be added to them first.
-- **The tolerance** is 0 or more, with up to four decimals. It's saved with the count, and is 0 for a new count or an older save.
+- **The tolerance** is 0 or more, with up to four decimals, and is typed as the sheets' costs are. It's saved with the count, and is 0 for a new count or an older save.
 - **Accept all** asks first, and takes every line that may be accepted and has no card waiting, even one that a search is hiding. A dismissed card isn't waiting.
 - **An acceptance is taken back,** with a notice, when its line's recount changes or is cleared, when another correction on its line is taken back for any reason, when an edit changes its line's figures, or when a lower tolerance no longer allows it. One Undo restores the whole step. Raising the tolerance again doesn't.
 - **The count is closed** when no line has a unit unexplained and no pasted line was unreadable. That locks nothing. The net change in book value is the mix-ups' gains and what's written in, less their losses and what's written off.
@@ -41,6 +41,8 @@ These hold for all inputs, for calls that return. A sum that overflows panics, a
 - **The book quantity plus confirmed corrections plus the unexplained remainder equals the count,** on every line. Confirming never changes what was booked or counted.
 - **No missing unit is explained twice,** and nor is an extra one. That covers the cards on offer too, so they can all be confirmed together. Confirming never enlarges a difference, or turns a shortage into a surplus.
 - **A mix-up between items of different cost has a gain or loss,** which is the quantity times the difference in cost. It can't be confirmed without both costs, or passed off as a move, and rounding never makes it zero. That the page *shows* it is only tested.
+- **Every acceptance that stands** is on a line that was recounted or that the present tolerance covers, and leaves nothing unexplained there. The three rules above count it as a correction.
+- **The books plus the adjustment plus what's unexplained equal the count with its miscounts fixed,** on every line. The adjustments' values add up to the net change in book value.
 
 The proofs also reach back toward the sheets, and on toward the screen:
 
@@ -51,28 +53,30 @@ The proofs also reach back toward the sheets, and on toward the screen:
 | Costs | An item has one cost on every shelf, worked out from the rows that were read by the rule below. The order of those rows never changes it, and it lies between their lowest and highest. Only a code that isn't in the books has none. | The note on the paste screen. |
 | Units | Each kind of explanation takes just the units that its mistake would cause, so a carton of 12 that was counted as one takes 11. No suggested card brings a line's carton miscounts to more than was counted there. | Finding and ranking the cards, and guessing a pack size. |
 | Likely cards | Confirming all the likely cards never takes an unknown code for a booked one, unless the two were found to differ only by lookalike characters, punctuation or zeros at the start. | Comparing the two codes, which cards are Likely otherwise, and the button that passes them on. |
-| Recounts | A recount replaces that line's count and no other, and confirms nothing. Entering, changing or clearing one takes back the line's miscounts. Any other correction stays if its lines have room for all that was confirmed on them. | Which stay when only some fit, and that two equal corrections both stay. |
-| Editing | Editing the sheets keeps exactly the corrections and dismissals whose lines are the same apart from their descriptions, and the recounts whose lines have the same first count. | The notice of how many were taken back. |
-| Reloading | A ledger that's rebuilt from its lines and corrections has just those corrections. | Saving, and reading the save back. |
-| Totals | The money short, over, unexplained and explained are the sums over the lines. The gains and the losses are the sums over the corrections, or in the question before confirming the likely cards, over the cards that it's given. | Which cards those are, and the split into "on cards" and "with no card". |
+| Recounts | A recount replaces that line's count and no other, and confirms nothing. Entering, changing or clearing one takes back the line's miscounts and its acceptance. Any other correction but an acceptance stays if its lines have room for all that was confirmed on them. | Which stay when only some fit, that two equal corrections both stay, and that other lines' acceptances do. |
+| Accepting | A line is offered for acceptance exactly when the rule allows it. The list for Accept all has every such line that's on no card, and no other. Taking back a correction takes the acceptances on its lines, and nothing else. | Marking a line as recounted or as not on the count sheet, the question and the notices, and that a lower tolerance keeps what it still covers. |
+| Editing | Editing the sheets keeps exactly the corrections and dismissals whose lines are the same apart from their descriptions, and the recounts whose lines have the same first count. But an acceptance goes with any other correction on its line. | The notice of how many were taken back. |
+| Reloading | A ledger that's rebuilt from its lines and corrections has just those corrections, at the same tolerance or a higher one. | Saving, and reading the save back. |
+| Totals | The money short, over, unexplained, explained, written off and written in are the sums over the lines. The mix-ups' gains and losses are the sums over the corrections other than acceptances, and the net change is the sum over them all. A question's figures are the sums over the cards or lines that it's given. The count is closed exactly when nothing is unexplained or unreadable. | Which cards those are, counting the unreadable lines, and the split into "on cards" and "with no card". |
 | Corrections | In the rows to download, a correction's changes in book value add up to its gain or loss, which is 0 for a move or a miscount. Posting every row leaves each line off by just what's unexplained. A miscount never changes the books, and nothing else changes the count sheet. | Writing the rows as CSV. |
+| Adjustments | Each line whose book quantity changes has just one row, and no other line has any. Its new quantity is its books plus its change, and its value is the change at the item's cost. | The rows' order, and writing them as CSV. |
 | Recount list | It has each line with something unexplained exactly once, and is in order of money. | The table that draws it. |
 
 "New count" is proved to clear the work only after you've said yes. That, and that the page only makes a ledger from lines with places of their own, rely on Stet's experimental model of a page.
 
 ### Only tested
 
-Besides the last column, that's dismissing, taking back, undo, pairing by hand, and everything that's drawn. Four files of tests reach widest:
+Besides the last column, that's dismissing, undo, pairing by hand, and everything that's drawn. Four files of tests reach widest:
 
 - reading/grid.tests reads back drawn exports, whose descriptions have commas and line breaks, and drawn sheets with stray quotes in any column.
 - reading/pastes.tests writes drawn rows out as sheets, with stray quotes, cut numbers and unreadable figures, and reads them back.
-- session.tests takes 115 drawn steps in two tabs: confirming in part or all at once, dismissing, taking back, recounting, editing, undoing and reloading. After each, it compares the summary, the cards, the three lists and the corrections' download with a plain model. Its seed is fixed.
+- session.tests takes 115 drawn steps in two tabs: confirming in part or all at once, dismissing, taking back, recounting, editing, undoing and reloading. Another 80 mix in accepting and changing the tolerance. After each, it compares the summary, the cards, the three lists, the corrections' download and the adjustments with a plain model. Its seeds are fixed.
 - app.tests clicks at random, and checks the three rules every ten steps.
 
 ### Checked as the page runs
 
 - Sheets or a recount that would be worth too much to add up are refused. A saved count that's worth that much opens at its sheets, so that the cost can be corrected.
-- If another tab changes a line or a correction while you're being asked about the likely cards, your yes confirms nothing, and the page says so.
+- If another tab changes a line or a correction while you're being asked about the likely cards, your yes confirms nothing, and the page says so. The same goes for a change of tolerance, and for Accept all, which also checks that its lines still have no card.
 
 ## What else you'll notice
 
@@ -94,7 +98,7 @@ Besides the last column, that's dismissing, taking back, undo, pairing by hand, 
 - A recount takes back any correction that no longer fits, and any miscount on its line, even if it finds the same figure. If the mistake was made twice, confirm its card again. Editing the sheets takes back the decisions about lines whose figures changed, but a recount stays unless its first count changed or its line has gone.
 - In any download but the adjustments, a code, shelf or description that a spreadsheet could take for a number or a formula gets an apostrophe, which Excel shows. So 00123 comes out as `'00123`, and the sample's E-01 as `'E-01`, while 123 and A-01 are left alone. Pasting the file back here takes the apostrophes off. A name that only looks like a date, such as DEC-01, gets none, and a spreadsheet may change it.
 - Pasted text is saved when you press "Find explanations". Until then, Undo is hidden and the browser asks before you leave. If another tab has changed the sheets meanwhile, you're asked before yours replace them.
-- With 5,000 lines, finding explanations took about a second, a key in a sheet's box 0.4 s, and confirming a card 0.1 s.
+- With 5,000 lines, finding explanations took about a second, a key in a sheet's box 0.4 s, and confirming a card 0.1 s. When all of them differed, finding took 2 s and confirming up to 0.4 s, while accepting all and downloading the adjustments took about 0.1 s each.
 
 ## The code
 
