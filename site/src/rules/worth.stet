@@ -87,6 +87,7 @@ pub fn gains_and_losses(ledger: Ledger, explanations: [Explanation]) -> (Money, 
   claim result.1.units == explanations.sum(it => max(-true_gain(ledger, it), 0))
 
   amounts = explanations.map(it => gain(ledger, it))
+  prove every i, it in explanations { amounts[i].units == true_gain(ledger, it) }
   (amounts.filter(it => it > 0).sum(), amounts.filter(it => it < 0).sum().abs())
 }
 
