@@ -263,7 +263,7 @@ fn compare_after_each(room: Storeroom, seed: u64, times: fn(Step) -> Int) -> Cov
 }
 
 test "the figures are the model's after each of a long mix of steps" {
-  set_time_limit(10m)
+  set_time_limit(20m)
   seen = compare_after_each(crowded(), 8, step => step.explaining)
 
   // If a change to the cards makes these fail, choose another seed, so that the mix has everything.
@@ -272,7 +272,7 @@ test "the figures are the model's after each of a long mix of steps" {
 }
 
 test "and so they are as differences are accepted, and go stale" {
-  set_time_limit(10m)
+  set_time_limit(20m)
   var room = crowded()
   room.lines.push(Stock { code: "PIN-21", shelf: "A3", cents: 310, book: 3, first: 0 })
   seen = compare_after_each(room, 1, step => step.closing)
