@@ -9,9 +9,17 @@ It's written in Stet, whose pages are experimental. It has only been tried in Ch
 1. **Paste** the books and the count from a spreadsheet, open them as CSV files, or try the sample. Both need an item code, a shelf and a quantity, and the books need a unit cost. Descriptions and pack sizes give better cards.
 2. **Explain.** Each card shows its evidence and its gain or loss. Confirm all or part of it, or dismiss it to free its units for the next best explanation. You can pair two lines by hand too. The cards are guesses, so check before you confirm.
 3. **Corrections** lists what to change. Moves and mix-ups go in the books. A miscount is fixed on the count sheet, so that goods which are there don't get written off. Its second download, the adjustments, is for the stock system.
-4. **Recount** lists what's left, with the most money first. Print it, and type in what's found. Accept a difference that's real, or too small to be worth the walk, until the count is closed.
+4. **Recount** lists what's left, with the most money first. Print it, and type in what's found, or say that a line was counted in cartons. Accept a difference that's real, or too small to be worth the walk, until the count is closed.
 
 **All lines** shows the sum for each line. Every list can be downloaded. Undo goes back up to 100 steps, until the page is reloaded or another tab changes the count.
+
+## A line that was counted in cartons
+
+- **"Counted in cartons",** on the recount list, opens a "Cartons counted as singles" card at the pack size in the books. The card has no grade, and can be confirmed or canceled. The button isn't printed.
+- **"How many"** starts at the books less the count, divided by one less than the pack size and rounded down, or at the count if that's smaller. It can be lowered as far as 1, but not raised.
+- **On a line that already has corrections,** it goes by the shortage that they leave, and by the count less the cartons already confirmed there. Otherwise a missing unit, or a carton, could be explained twice.
+- **A line has no button** if its item has no pack size in the books, or if that number would be below 1. A card that's waiting or dismissed makes no difference.
+- **Confirming** makes the same correction as a suggested card, so it never changes the books. It isn't a recount: the rest of the shortage stays on the list, and can be accepted only by the rule below.
 
 ## Closing the count
 
