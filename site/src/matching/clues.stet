@@ -5,6 +5,7 @@ import ./lookalikes { read_the_same }
 
 pub table Clue    | weight: Int | text: Str {
   by_hand         | 7           | "You paired these yourself"
+  said_in_cartons | 7           | "You said it was counted in cartons"
   same_item       | 6           | "It's the same item"
   item_adds_up    | 3           | "Its total over all shelves is right"
   same_shapes     | 3           | "The codes look the same when written"

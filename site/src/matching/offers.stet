@@ -59,6 +59,12 @@ spec fn miscounted(ledger: Ledger, place: Place) -> Int {
   ledger.confirmed.sum(it => miscounted_at(it, place))
 }
 
+// How much of a line's count no carton miscount has used yet.
+fn count_left(ledger: Ledger, place: Place) -> Int {
+  earlier = ledger.confirmed.sum(it => miscounted_at(it, place))
+  (ledger.balances.get(place)?.line.counted else 0) - earlier
+}
+
 // Taking back a move can leave a gap of whole cartons on a line whose count is already used up.
 fn is_within_count(ledger: Ledger, explanation: Explanation) -> Bool {
   claim if result {
@@ -74,8 +80,7 @@ fn is_within_count(ledger: Ledger, explanation: Explanation) -> Bool {
     else => return true
   }
 
-  earlier = ledger.confirmed.sum(it => miscounted_at(it, place))
-  earlier + miscounted_at(explanation, place) <= (ledger.balances.get(place)?.line.counted else 0)
+  miscounted_at(explanation, place) <= count_left(ledger, place)
 }
 
 fn Proposal.consider(edit self, leads: [Lead], dismissed: Set<Cause>) {
@@ -178,4 +183,16 @@ pub fn by_hand(ledger: Ledger, short: Place, over: Place) -> Offer? {
 
   cause = try one_for_one(from, to)
   Offer { explanation: try fullest(ledger, cause), lead: Lead { cause, clues: [:by_hand] } }
+}
+
+// The card for a line that the supervisor says was counted in cartons. Pieces may be gone as well,
+// so the gap needn't be whole cartons.
+pub fn counted_in_cartons(ledger: Ledger, place: Place) -> Offer? {
+  cause = Cause.cartons_as_singles(place, try ledger.balances.get(place)?.line.pack)
+  most = (try fullest(ledger, cause)).quantity
+  quantity = try Quantity.of(min(most, count_left(ledger, place)))
+  Offer {
+    explanation: Explanation { cause, quantity },
+    lead: Lead { cause, clues: [:said_in_cartons] },
+  }
 }
