@@ -133,6 +133,11 @@ fn answer_on(room: Storeroom, line: Int) -> Text {
   if room.lines[line].cents is none { "Needs adding to the books" } else { "Needs a recount" }
 }
 
+fn answers_on(room: Storeroom, line: Int) -> Text {
+  answer = answer_on(room, line)
+  if room.in_cartons(line) is none { answer } else { "{answer} Counted in cartons" }
+}
+
 fn expect_recount_list(tab: BrowserTab, room: Storeroom) {
   var cells = List<Text>()
   for line in room.to_recount() {
@@ -142,7 +147,7 @@ fn expect_recount_list(tab: BrowserTab, room: Storeroom) {
   }
 
   expect tab.texts(css("tbody :is(.code, .shelf, b)")) == cells
-  expect tab.texts(css(".answers")) == room.to_recount().map(line => answer_on(room, line))
+  expect tab.texts(css(".answers")) == room.to_recount().map(line => answers_on(room, line))
   expect "${tab.value("Tolerance")}" == dollars(room.tolerance)
 }
 

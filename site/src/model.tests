@@ -99,6 +99,20 @@ pub fn Storeroom.confirm(edit self, correction: Correction) -> Bool {
   true
 }
 
+// The most that the supervisor can say was counted in cartons, tried one carton at a time.
+pub fn Storeroom.in_cartons(self, line: Int) -> Correction? {
+  if @lines[line].cents is none { return none }
+  pairing = Pairing { mistake: :cartons_as_singles, short: line, over: line }
+  earlier = @corrections.filter(it => it.pairing == pairing).sum(it => it.times)
+  var most: Correction? = none
+  for times in 1..=@lines[line].counted() - earlier {
+    correction = Correction { pairing, times }
+    if correction.missing() <= -@unexplained(line) { most = correction }
+  }
+
+  most
+}
+
 fn Storeroom.allows(self, line: Int, units: Int) -> Bool {
   cents = @lines[line].cents else return false
   if @lines[line].again is not none { return true }

@@ -10,6 +10,7 @@ import ../session
 import ../work { Recount }
 import ./accept { AcceptAll, AcceptLine, ToleranceField }
 import ./amounts { money, signed, units }
+import ./in_cartons { CartonsButton, CartonsDialog }
 import ./tags { Difference, DownloadButton, Item, Shelf }
 
 // The row may move or go, so a toast says what came of it.
@@ -32,6 +33,7 @@ fn enter(place: Place, counted: Recount?) {
 }
 
 pub view RecountList() {
+  var in_cartons: Place? = none
   live rows = session.to_recount.map(line_row)
   live columns = [
     column("code", "Item", width: 220, cell_class: "wrap", also_shows: ["name"]),
@@ -45,6 +47,9 @@ pub view RecountList() {
   ]
   live table = data_table.table(@rows, row => json.encode(row.place()), @columns, is_paged: false)
 
+  if @in_cartons is some(place) {
+    <CartonsDialog place={place} on.close={@in_cartons = none}/>
+  }
   <section class="report">
     <hgroup>
       <h2>"Recount list"</h2>
@@ -71,13 +76,15 @@ pub view RecountList() {
       class="long"
       empty="There's nothing to recount. Every line agrees, is explained or was accepted."
     >
-      view cell(row, field) { <Cell row={row} field={field}/> }
+      view cell(row, field) {
+        <Cell row={row} field={field} on.cartons={@in_cartons = row.place()}/>
+      }
     </data_table.Table>
     <Settled/>
   </section>
 }
 
-view Cell(row: LineRow, field: Str) {
+view Cell(row: LineRow, field: Str, on.cartons) {
   match field {
     "code" => <Item code={row.code} name={row.name}/>
     "shelf" => <Shelf name={row.shelf}/>
@@ -106,6 +113,7 @@ view Cell(row: LineRow, field: Str) {
         on.change={enter(row.place(), value)}
       />
       <AcceptLine place={row.place()}/>
+      <CartonsButton place={row.place()} on.open={on.cartons()}/>
     </div>
   }
 }

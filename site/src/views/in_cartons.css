@@ -1,0 +1,1 @@
+button.small { grid-column: 1 / -1; }
