@@ -67,6 +67,18 @@ fn take_back(tab: BrowserTab, edit room: Storeroom, edit rng: Rng) {
   room.take_back(at)
 }
 
+fn say_in_cartons(tab: BrowserTab, edit room: Storeroom, edit rng: Rng) {
+  most = rng.choice(room.positions().filter_map(line => room.in_cartons(line))) else return
+  stock = room.lines[most.pairing.short]
+  go_to(tab, "Recount")
+  tab.click("Counted in cartons: {stock.code} on {stock.shelf}")
+  expect tab.texts(css(".sentence b")) == [dollars(room.worth(most.pairing.short, most.missing()))]
+  times = 1 + rng.below(most.times)
+  if times < most.times { tab.type("How many", "{times}") }
+  tab.click("Confirm")
+  expect room.confirm(Correction { ..most, times })
+}
+
 fn accept_one(tab: BrowserTab, edit room: Storeroom, edit rng: Rng) {
   chosen = rng.choice(room.positions().filter_map(line => room.acceptance(line))) else return
   stock = room.lines[chosen.pairing.short]
@@ -157,23 +169,25 @@ fn edit_sheets(tab: BrowserTab, edit room: Storeroom, edit rng: Rng) {
   tab.click("Find explanations")
 }
 
-// How many times each step is taken in a mix about cards, and in one about closing the count.
-table Step         | explaining: Int | closing: Int {
-  confirm_part     | 26              | 10
-  confirm_likely   | 6               | 0
-  dismiss          | 7               | 4
-  bring_back       | 4               | 0
-  take_back        | 10              | 7
-  count_again      | 14              | 8
-  clear_recount    | 6               | 6
-  edit_sheets      | 8               | 6
-  accept_one       | 0               | 12
-  accept_all       | 0               | 8
-  change_tolerance | 0               | 10
-  undo             | 14              | 5
-  redo             | 12              | 0
-  reload           | 4               | 2
-  switch_tabs      | 4               | 2
+// How many times each step is taken in a mix about cards, in one about closing the count, and in
+// one about lines that were counted in cartons.
+table Step         | explaining: Int | closing: Int | cartons: Int {
+  confirm_part     | 26              | 10           | 5
+  confirm_likely   | 6               | 0            | 0
+  dismiss          | 7               | 4            | 2
+  bring_back       | 4               | 0            | 0
+  take_back        | 10              | 7            | 4
+  count_again      | 14              | 8            | 3
+  clear_recount    | 6               | 6            | 0
+  edit_sheets      | 8               | 6            | 2
+  say_in_cartons   | 0               | 0            | 12
+  accept_one       | 0               | 12           | 4
+  accept_all       | 0               | 8            | 0
+  change_tolerance | 0               | 10           | 2
+  undo             | 14              | 5            | 3
+  redo             | 12              | 0            | 0
+  reload           | 4               | 2            | 1
+  switch_tabs      | 4               | 2            | 2
 }
 
 // Two tabs on the same count. Only the one that made the last change can undo it.
@@ -199,6 +213,7 @@ fn Session.take_step(edit self, step: Step, edit rng: Rng) {
     :count_again => count_again(tab, edit @room, edit rng)
     :clear_recount => clear_recount(tab, edit @room, edit rng)
     :edit_sheets => edit_sheets(tab, edit @room, edit rng)
+    :say_in_cartons => say_in_cartons(tab, edit @room, edit rng)
     :accept_one => accept_one(tab, edit @room, edit rng)
     :accept_all => accept_all(tab, edit @room)
     :change_tolerance => change_tolerance(tab, edit @room, edit rng)
@@ -283,4 +298,16 @@ test "and so they are as differences are accepted, and go stale" {
   for step in [Step.take_back, :clear_recount, :edit_sheets, :change_tolerance] {
     expect seen.reopening.has(step)
   }
+}
+
+test "and as lines are said to have been counted in cartons" {
+  set_time_limit(20m)
+  var room = crowded()
+
+  // The count limits this line's cartons, where the shortage limits the others'.
+  room.lines.push(Stock { code: "PIN-21", shelf: "A3", cents: 310, book: 40, first: 4 })
+  seen = compare_after_each(room, 1, step => step.cartons)
+
+  // This depends on the seed too.
+  expect Step.all.filter(it => it.cartons > 0 and not seen.effective.has(it)) == []
 }
