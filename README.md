@@ -51,6 +51,7 @@ These hold for all inputs, for calls that return. A sum that overflows panics, a
 - **A mix-up between items of different cost has a gain or loss,** which is the quantity times the difference in cost. It can't be confirmed without both costs, or passed off as a move, and rounding never makes it zero. That the page *shows* it is only tested.
 - **Every acceptance that stands** is on a line that was recounted or that the present tolerance covers, and leaves nothing unexplained there. The three rules above count it as a correction.
 - **The books plus the adjustment plus what's unexplained equal the count with its miscounts fixed,** on every line. The adjustments' values add up to the net change in book value.
+- **Saying that a line was counted in cartons never changes the books, and isn't a recount.** Whatever number is confirmed on its card, no line's book quantity, adjustment or mark as recounted changes. What's left can be accepted only if the line had been recounted, or the tolerance covers it.
 
 The proofs also reach back toward the sheets, and on toward the screen:
 
@@ -60,6 +61,7 @@ The proofs also reach back toward the sheets, and on toward the screen:
 | Lines | Each item and shelf that was read has exactly one line, unless the item has a reported row, and then it has none. A line's books and count are the sums of its rows. | Descriptions, pack sizes and the order of the lines. |
 | Costs | An item has one cost on every shelf, worked out from the rows that were read by the rule below. The order of those rows never changes it, and it lies between their lowest and highest. Only a code that isn't in the books has none. | The note on the paste screen. |
 | Units | Each kind of explanation takes just the units that its mistake would cause, so a carton of 12 that was counted as one takes 11. No suggested card brings a line's carton miscounts to more than was counted there. | Finding and ranking the cards, and guessing a pack size. |
+| Counted in cartons | A line has that card exactly when the rule gives it 1 carton or more. The card is for that number, at the line's pack size, and never brings its cartons to more than was counted. Any number from 1 to that can be confirmed. | Reading the pack size, the button and its dialog, and that "How many" can't be raised. |
 | Likely cards | Confirming all the likely cards never takes an unknown code for a booked one, unless the two were found to differ only by lookalike characters, punctuation or zeros at the start. | Comparing the two codes, which cards are Likely otherwise, and the button that passes them on. |
 | Recounts | A recount replaces that line's count and no other, and confirms nothing. Entering, changing or clearing one takes back the line's miscounts and its acceptance. Any other correction but an acceptance stays if its lines have room for all that was confirmed on them. | Which stay when only some fit, that two equal corrections both stay, and that other lines' acceptances do. |
 | Accepting | A line is offered for acceptance exactly when the rule allows it. The list for Accept all has every such line that's on no card, and no other. Taking back a correction takes the acceptances on its lines, and nothing else. | Marking a line as recounted or as not on the count sheet, the question and the notices, and that a lower tolerance keeps what it still covers. |
@@ -78,7 +80,7 @@ Besides the last column, that's dismissing, undo, pairing by hand, and everythin
 
 - reading/grid.tests reads back drawn exports, whose descriptions have commas and line breaks, and drawn sheets with stray quotes in any column.
 - reading/pastes.tests writes drawn rows out as sheets, with stray quotes, cut numbers and unreadable figures, and reads them back.
-- session.tests takes 115 drawn steps in two tabs: confirming in part or all at once, dismissing, taking back, recounting, editing, undoing and reloading. Another 80 mix in accepting and changing the tolerance. After each, it compares the summary, the cards, the three lists, the corrections' download and the adjustments with a plain model. Its seeds are fixed.
+- session.tests takes 115 drawn steps in two tabs: confirming in part or all at once, dismissing, taking back, recounting, editing, undoing and reloading. Another 80 mix in accepting and changing the tolerance, and 40 more saying that a line was counted in cartons. After each, it compares the summary, the cards, the three lists, the corrections' download and the adjustments with a plain model. Its seeds are fixed.
 - app.tests clicks at random, and checks the three rules every ten steps.
 
 ### Checked as the page runs
