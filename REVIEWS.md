@@ -1,0 +1,69 @@
+# Reviews
+
+## 2027-01-08, of 09d2b08
+
+I read the code, and drove the built page in Chromium. These all held up:
+
+- 600 random steps over 24 small counts, with cards, cartons, recounts, tolerances, accepting, taking back, undo and reloads. After each, the downloads' sums, the acceptances and the net change in book value agreed with my own sums.
+- Two tabs on one count, Undo after "New count", a double click on Accept, tabbing down the recount list, odd text in a recount field, and full storage, which gets a notice.
+- 5,000 differing lines on one shelf. Finding the cards took 3 s, and a recount 2.4 s.
+
+I also gave the reader 4,000 generated pairs of sheets, with three separators, both styles of number, quotes and line breaks. It got 37 wrong. The small ones, which I read, had no headings, and were bug 7 or README.md's limit on two-line descriptions.
+
+### Bugs, worst first
+
+Rows with no headings are code, shelf, quantity, cost, description and pack size in the books, and code, shelf and quantity in the count.
+
+**1. Mending one row undoes the columns that were chosen by hand, and a loss vanishes.** The books are `PUMP,A-1,10,250` and `NUT,C-3,1200,2`, under the headings `Item code,Shelf,On hand,Unit cost`. The count is:
+
+```
+Item code,Shelf,Qty,Tally
+PUMP,A-1,10,4
+NUT,C-3,1200,1,200
+```
+
+Choose Tally as the count's Quantity. The page reports line 3, so delete the comma in `1,200`, and press "Find explanations".
+
+- Right: $1,500.00 short. The headings haven't changed, and nobody chose another column.
+- Seen: that key sets Quantity back to Qty, with no notice. The page says $0.00 unexplained, and "The count is closed".
+- It happens in "Edit sheets" too. With Price (400) and Our cost (250) in the books, and Our cost chosen, I added a row that ended in a spare tab. Every item went back to its Price, six missing pumps became $2,400.00, and their write-off was taken back as if their line had changed.
+
+**2. A line's pack size is silently replaced by another shelf's.** Books: `NUT,A-1,1200,2,,100` and `NUT,D-5,601,2,,50`. Count: `NUT,A-1,1200` and `NUT,D-5,12`. Press "Counted in cartons" for D-5, and confirm.
+
+- Right: 12 cartons of 50, leaving $2.00 short, since the card is "at the pack size in the books". If an item may have only one size, the paste screen should say which is used, as it does for costs.
+- Seen: "5 cartons of NUT were counted as 5 instead of 500", leaving $188.00 short, with no note anywhere. With the books' two rows swapped, it's 12 cartons and $2.00.
+
+**3. Pair by hand shows a made-up loss, and its Confirm does nothing.** Books: `FUSE-BX,A-1,15,15,,10`. Count: `FUSE-BX,A-1,12` and `FUSE,A-1,30`. Pair FUSE-BX with FUSE.
+
+- Right: the warning that FUSE has no cost, so there's no telling the gain or loss. README.md says that such a code can only be explained as one that was written wrong.
+- Seen: "Cartons found as singles", with "Loss of $45.00" and "30 × $0.00 in". Confirm closes the dialog as if it had worked, but there's no correction and no notice. It's the same if the carton's code is the unknown one.
+
+**4. A code that isn't in the books gets a carton card.** Books: `BRG-6204,A-1,2,80`. Count: `BRG-62O4,A-1,24`, with a letter O.
+
+- Right: one card, for 2 written wrong, and 22 left open, by the same rule of README.md.
+- Seen: a second card, "2 of BRG-62O4 were counted as 24", at a guessed pack of 12, which "explains $0.00". Confirming both closes the count. If the 22 are real, that's $1,760.00 of bearings, which no figure ever shows.
+
+**5. The recount list cuts off long shelf names.** Books: `PUMP,MAIN-A-01-02-1,10,250` and `PUMP,MAIN-A-01-02-2,10,250`. Count 4 on each.
+
+- Right: each row shows its shelf, so that a recount can be typed on the right one.
+- Seen: both rows say `MAIN-A-01-0…`, even in a window 1,920 pixels wide, and pointing at the name shows no more.
+
+**6. A good row is refused if its description is a number.** Under `Item code,Description,Shelf,On hand,Unit cost`, the books have `BRG-6205,6205,A-1,5,120` and `TAP,Tap,A-2,6,1`. Count: `BRG-6205,A-1,3` and `TAP,A-2,6`.
+
+- Right: $240.00 short. The row has five cells for five headings, and a cut quantity can't push anything into a column on its left.
+- Seen: "A comma seems to cut a number in two", and the item is left out, with the usual warning.
+
+**7. A CSV with no headings is split at its descriptions' semicolons.** Books: `TAPE,A-1,12,2.50,Tape; blue; 50m` and `GLUE,A-2,3,4,Glue; clear; 1l`.
+
+- Right: two lines are read, as they are with a row of headings.
+- Seen: the first column is `TAPE,A-1,12,2.50,Tape`, and the page asks for a cost column that can't be chosen.
+
+### For the owner to decide
+
+Each of these follows README.md or a ticket, but could hurt. I tried them all.
+
+1. **Should "Confirm N likely" overrule a recount?** Books: `SEAL,B-2,120,3,,12`. Count 10, and recount 10. The cartons card is still Likely, and doesn't mention the recount. Confirming all the likely cards explains away a $330.00 loss that was counted twice.
+2. **Is a decimal point or a slash just punctuation?** With FUSE-1.5A in the books and FUSE-15A counted, "Code written wrong" is Likely, with no gain or loss and no advice. So is PIPE-12 for PIPE-1/2. These are probably other items.
+3. **Should the adjustments spell codes as the books do?** `cap-10µF` on `a-1` comes out as `CAP-10ΜF` on `A-1`, with a Greek capital mu. A stock system may not know either name.
+4. **Should an unquoted 1,200 ever be misread in silence?** Under `Item code,Shelf,On hand,Unit cost,Pack size`, the row `NUT,A-1,1,200,2,` is read as 1 at $200, with no note. A count of 1,200 is then $239,800.00 over.
+5. **What about cartons that were written under a wrong code?** Books: `NUT-100,A-1,1201,2,,100`. Count: `NUT-1OO,A-1,12`. Once the code is put right, $2,378.00 is short, and there's no "Counted in cartons", since the line's own count is 0. All that's left is to type a recount that nobody made.
