@@ -44,39 +44,41 @@ It's written in Stet, whose pages are experimental. It has only been tried in Ch
 
 ### Proved
 
-These hold for all inputs, for calls that return. A sum that overflows panics, and is outside the proofs.
+These rules are proved for every input, unless a sum is so large that it overflows, which stops that step with an error. **What's around them is only tested:** that each button calls the right rule and saves its answer, that the screen shows that answer, and that a line is marked as recounted, or as not on the count sheet, only when it should be. REVIEWS.md lists the known bugs.
 
 - **The book quantity plus confirmed corrections plus the unexplained remainder equals the count,** on every line. Confirming never changes what was booked or counted.
-- **No missing unit is explained twice,** and nor is an extra one. That covers the cards on offer too, so they can all be confirmed together. Confirming never enlarges a difference, or turns a shortage into a surplus.
-- **A mix-up between items of different cost has a gain or loss,** which is the quantity times the difference in cost. It can't be confirmed without both costs, or passed off as a move, and rounding never makes it zero. That the page *shows* it is only tested.
+- **No missing unit is explained twice,** and nor is an extra one. All the suggested cards can be confirmed together. Confirming never enlarges a difference, or turns a shortage into a surplus.
+- **A mix-up between booked items of different cost has a gain or loss,** which is the quantity times the difference in cost. It can't be passed off as a move or a miscount, and rounding never makes it zero. But a code that isn't in the books has no cost, so it can be confirmed as "Code written wrong", with no gain or loss, even if it's really another item.
 - **Every acceptance that stands** is on a line that was recounted or that the present tolerance covers, and leaves nothing unexplained there. The three rules above count it as a correction.
 - **The books plus the adjustment plus what's unexplained equal the count with its miscounts fixed,** on every line. The adjustments' values add up to the net change in book value.
-- **Saying that a line was counted in cartons never changes the books, and isn't a recount.** Whatever number is confirmed on its card, no line's book quantity, adjustment or mark as recounted changes. What's left can be accepted only if the line had been recounted, or the tolerance covers it.
+- **Saying that a line was counted in cartons never changes the books, and isn't a recount,** whatever number is confirmed. What's left can be accepted only if the line had been recounted, or the tolerance covers it.
 
-The proofs also reach back toward the sheets, and on toward the screen:
+A miscount is a correction to the count sheet: a code written wrong, cartons counted as singles, or singles counted as cartons.
 
-| | What's proved | Where that stops, and tests take over |
+These smaller rules are proved too:
+
+| | Proved | Only tested |
 |-|-|-|
-| Reading | Once a sheet's columns are known, each of its rows is either read or reported, just once. Its code, shelf, quantity and cost come from their own cells. | Splitting the text into rows and cells, finding the headings and each column, reading a cell as a number, and that a good row isn't refused. |
-| Lines | Each item and shelf that was read has exactly one line, unless the item has a reported row, and then it has none. A line's books and count are the sums of its rows. | Descriptions, pack sizes and the order of the lines. |
-| Costs | An item has one cost on every shelf, worked out from the rows that were read by the rule below. The order of those rows never changes it, and it lies between their lowest and highest. Only a code that isn't in the books has none. | The note on the paste screen. |
-| Units | Each kind of explanation takes just the units that its mistake would cause, so a carton of 12 that was counted as one takes 11. No suggested card brings a line's carton miscounts to more than was counted there. | Finding and ranking the cards, and guessing a pack size. |
-| Counted in cartons | A line has that card exactly when the rule gives it 1 carton or more. The card is for that number, at the line's pack size, and never brings its cartons to more than was counted. Any number from 1 to that can be confirmed. | Reading the pack size, the button and its dialog, and that "How many" can't be raised. |
-| Likely cards | Confirming all the likely cards never takes an unknown code for a booked one, unless the two were found to differ only by lookalike characters, punctuation or zeros at the start. | Comparing the two codes, which cards are Likely otherwise, and the button that passes them on. |
-| Recounts | A recount replaces that line's count and no other, and confirms nothing. Entering, changing or clearing one takes back the line's miscounts and its acceptance. Any other correction but an acceptance stays if its lines have room for all that was confirmed on them. | Which stay when only some fit, that two equal corrections both stay, and that other lines' acceptances do. |
-| Accepting | A line is offered for acceptance exactly when the rule allows it. The list for Accept all has every such line that's on no card, and no other. Taking back a correction takes the acceptances on its lines, and nothing else. | Marking a line as recounted or as not on the count sheet, the question and the notices, and that a lower tolerance keeps what it still covers. |
-| Editing | Editing the sheets keeps exactly the corrections and dismissals whose lines are the same apart from their descriptions, and the recounts whose lines have the same first count. But an acceptance goes with any other correction on its line. | The notice of how many were taken back. |
-| Reloading | A ledger that's rebuilt from its lines and corrections has just those corrections, at the same tolerance or a higher one. | Saving, and reading the save back. |
-| Totals | The money short, over, unexplained, explained, written off and written in are the sums over the lines. The mix-ups' gains and losses are the sums over the corrections other than acceptances, and the net change is the sum over them all. A question's figures are the sums over the cards or lines that it's given. The count is closed exactly when nothing is unexplained or unreadable. | Which cards those are, counting the unreadable lines, and the split into "on cards" and "with no card". |
-| Corrections | In the rows to download, a correction's changes in book value add up to its gain or loss, which is 0 for a move or a miscount. Posting every row leaves each line off by just what's unexplained. A miscount never changes the books, and nothing else changes the count sheet. | Writing the rows as CSV. |
+| Reading | Once a sheet's columns are known, each of its rows is either read or reported, just once. Its code, shelf, quantity and cost come from their own cells. | Splitting the text into rows and cells, finding the headings and each column, keeping the columns that you chose, reading a cell as a number, and that a good row isn't refused. |
+| Lines | Each item and shelf that was read has exactly one line, unless the item has a reported row, and then it has none. A line's books and count are the sums of its rows. | Descriptions, and the order of the lines. Pack sizes too: an item gets the first one that the books give it, on every shelf. |
+| Costs | An item has one cost on every shelf, by the rule under "What else you'll notice". The order of its rows never changes that cost, which lies between their lowest and highest. Only a code that isn't in the books has none. | The note on the paste screen. |
+| Units | Each kind of explanation takes just the units that its mistake would cause, so a carton of 12 that was counted as one takes 11. No suggested card, or "Counted in cartons", uses more of a line's count than its earlier carton miscounts have left. | How much of the count each carton miscount uses. Finding and ranking the cards, and guessing a pack size. |
+| Counted in cartons | A line has that card exactly when "How many" would start at 1 or more. The card is for that number, at the item's pack size. Any number from 1 to that can be confirmed. | That "How many" can't be raised. |
+| Likely cards | Confirming all the likely cards never takes an unknown code for a booked one, unless the page finds that they differ only by lookalike characters, punctuation or zeros at the start. | Comparing the two codes, and which other cards are Likely. |
+| Recounts | A recount replaces that line's count and no other, and confirms nothing. Entering, changing or clearing one takes back the line's miscounts and its acceptance. A move, a mix-up, a repacking or another line's miscount stays, if its lines are still short or over by enough for all their corrections. | Which stay when only some fit, that two equal corrections both stay, and that other lines' acceptances do. |
+| Accepting | A line can be accepted exactly when "Closing the count" says that it may. Accept all takes every such line that has no card waiting, and no other. Taking back a correction also takes back the acceptances on its lines, and nothing else. | That lowering the tolerance keeps the acceptances that it still covers. |
+| Editing | Editing the sheets keeps a correction or a dismissal exactly when its lines are read as before, apart from their descriptions. But an acceptance is taken back if another correction on its line is. A recount is kept exactly when its line has the same first count. | The notice of how many were taken back. |
+| Reloading | Working the count out again from its lines and corrections, as a reload does, loses no correction and adds none. Nor does raising the tolerance. | Saving, and reading the save back. |
+| Totals | The money short, over, unexplained, explained, written off and written in are each the sum over the lines. The mix-ups' gains and losses leave out acceptances, and the net change includes them. The figures shown before you confirm or accept all are the sums over those cards or lines. The count is closed exactly when no unit is unexplained and no line is unreadable. | Which cards the filters leave, counting the unreadable lines, and the split into "on cards" and "with no card". |
+| Corrections | In the download, a correction's changes in book value add up to its gain or loss, which is 0 for a move or a miscount. Making every change leaves each line off by just what's unexplained. A miscount never changes the books, and nothing else changes the count sheet. | Writing the rows as CSV. |
 | Adjustments | Each line whose book quantity changes has just one row, and no other line has any. Its new quantity is its books plus its change, and its value is the change at the item's cost. | The rows' order, and writing them as CSV. |
-| Recount list | It has each line with something unexplained exactly once, and is in order of money. | The table that draws it. |
+| Recount list | It has each line with something unexplained exactly once, with the most money first. | The table that draws it. |
 
-"New count" is proved to clear the work only after you've said yes. That, and that the page only makes a ledger from lines with places of their own, rely on Stet's experimental model of a page.
+Two more proofs rely on Stet's experimental model of a page. "New count" clears the work only after you've said yes, and the page never works with two lines for the same item and shelf.
 
 ### Only tested
 
-Besides the last column, that's dismissing, undo, pairing by hand, and everything that's drawn. Four files of tests reach widest:
+Besides what's named above, that's dismissing, undo and pairing by hand. Four files of tests reach widest:
 
 - reading/grid.tests reads back drawn exports, whose descriptions have commas and line breaks, and drawn sheets with stray quotes in any column.
 - reading/pastes.tests writes drawn rows out as sheets, with stray quotes, cut numbers and unreadable figures, and reads them back.
