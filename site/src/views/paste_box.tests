@@ -1,0 +1,54 @@
+import test_tabs { BrowserTab, css, open_tab }
+import ../pages { edit_books, go_to, type_recount }
+
+with test_tabs
+
+const dropped =
+  "The headings changed, so your column choices were dropped. Check the columns below."
+
+test "mending a row leaves the columns as they were chosen" {
+  count = "Item code,Shelf,Qty,Tally\nPUMP,A-1,10,4\nNUT,C-3,1200,1,200"
+  tab = open_tab("/")
+  tab.paste("The books", "PUMP,A-1,10,250\nNUT,C-3,1200,2")
+  tab.paste("The count", count)
+  tab.type("The count, column 4", "Quantity")
+  expect tab.texts(css(".problems li")) == ["Line 3, NUT: There are more cells than headings."]
+  tab.type("The count", count.replace("1,200", "1200"))
+  expect tab.value("The count, column 4") == "quantity" and not tab.is_visible(dropped)
+  tab.click("Find explanations")
+  expect tab.is_visible("$1,500.00 short")
+  tab.reload()
+  expect tab.is_visible("$1,500.00 short")
+}
+
+const headings = "Item code\tShelf\tOn hand\tPrice\tOur cost\n"
+const pumps = "PUMP\tA-1\t10\t400\t250"
+
+fn with_pumps_written_off(books: Str) -> BrowserTab {
+  tab = open_tab("/")
+  tab.paste("The books", books)
+  tab.paste("The count", "PUMP,A-1,4")
+  tab.type("The books, column 5", "Unit cost")
+  tab.click("Find explanations")
+  go_to(tab, "Recount")
+  type_recount(tab, "PUMP on A-1", "4")
+  tab.click("Accept PUMP on A-1")
+  tab
+}
+
+test "a new row with a spare tab leaves the chosen cost, and the write-off" {
+  books = each(headings, "") + pumps
+  tab = with_pumps_written_off(books)
+  edit_books(tab, "{books}\nTAP\tC-3\t0\t2\t1\t")
+  expect tab.texts(css(".result b")) == ["$1,500.00", "$0.00", "Loss of $1,500.00"]
+  expect tab.is_visible("The count is closed")
+}
+
+test "new headings drop the chosen columns, and the paste screen says so" {
+  tab = with_pumps_written_off(headings + pumps)
+  tab.click("Edit sheets")
+  tab.type("The books", headings.replace("Our cost", "Margin") + pumps)
+  expect tab.value("The books, column 4") == "cost"
+  expect tab.value("The books, column 5") == "ignored"
+  expect tab.texts(css("[data-side=books] .alert")) == [dropped]
+}
