@@ -17,6 +17,11 @@ pub data Pastes is Json {
 }
 
 fn Paste.grid(self, side: Side) -> Grid {
+  // A column that was chosen is read as that, however wide or narrow the sheet has become.
+  claim if @roles is some(chosen) {
+    every column, role in result.roles { column >= chosen.size or role == chosen[column] }
+  }
+
   found = read_grid(@text, side)
   if @roles is some(roles) and roles.size == found.roles.size {
     Grid { ..found, roles }

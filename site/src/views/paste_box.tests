@@ -52,3 +52,52 @@ test "new headings drop the chosen columns, and the paste screen says so" {
   expect tab.value("The books, column 5") == "ignored"
   expect tab.texts(css("[data-side=books] .alert")) == [dropped]
 }
+
+table Top | written: Str                         | headings: Str {
+  bare    | ""                                   | ""
+  known   | "Code,Shelf,Qty,Tally\n"             | "known"
+  padded  | "Code,Shelf,Qty,Tally,\n"            | "known"
+  titled  | "Main store\nCode,Shelf,Qty,Tally\n" | "known"
+  renamed | "Code,Shelf,Qty,Total\n"             | "renamed"
+}
+
+type Width = Int where 3 <= it <= 7
+type Widths = List<Width> where 1 <= it.size <= 3
+data Draft { top: Top, widths: Widths }
+data Edit { draft: Draft, empties_first: Bool }
+type Edits = List<Edit> where 1 <= it.size <= 5
+
+fn Draft.text(self) -> Text {
+  @top.written + @widths.map(width => "NUT,A1" + ",5".repeat(width - 2)).join("\n")
+}
+
+fn roles_shown(tab: BrowserTab) -> List<Text> {
+  List.filled_by(tab.count(css(".choices select")), i => tab.value("The count, column {i + 1}"))
+}
+
+test "after any edits, the columns are as they were chosen, or the page says that they aren't" (
+  top: Top,
+  width: Width,
+  edits: Edits,
+) {
+  set_time_limit(2m)
+  tab = open_tab("/")
+  tab.paste("The count", Draft { top, widths: [4, width] }.text())
+  tab.type("The count, column 4", "Quantity")
+  chosen = roles_shown(tab)
+
+  for it in edits {
+    if it.empties_first { tab.type("The count", "") }
+    tab.type("The count", it.draft.text())
+    shown = roles_shown(tab)
+    is_kept = it.draft.top.headings == top.headings
+    expect tab.is_visible(dropped) != is_kept
+    if is_kept {
+      shared = min(shown.size, chosen.size)
+      expect shown[..shared] == chosen[..shared]
+      expect shown.count(role => role == "quantity") == if shown.size < 4 { 0 } else { 1 }
+    } else {
+      expect shown[2] == "quantity"
+    }
+  }
+}
