@@ -98,6 +98,7 @@ Besides what's named above, that's dismissing, undo and pairing by hand. Four fi
 - Both sheets have one style of numbers, which is guessed. If a figure such as 1.250 could be read two ways, the paste screen says how it was read.
 - Between commas, an unquoted 1,200 makes two cells. The line is reported if that pushes a cell past the headings, or a number into the description, and is otherwise misread.
 - Up to ten lines above the headings are skipped as a title, and the paste screen says how many. One that has three cells, of which one is a number, is read as stock. In a sheet with no headings, a first row without a digit, or an early one with two words such as "Rack" and "Pack", is taken for them, and you're asked to choose the columns. Add a row of headings instead.
+- Columns that you choose last while the sheet's headings are unchanged, or there are still none, however wide any row becomes. If the headings change, the columns are guessed afresh, and the paste screen says that your choices were dropped. They return if you put the headings back before you choose again or find the explanations. So a sheet with no headings that's pasted over another keeps its choices.
 - A cell in quotes can run over several lines, and the paste screen says which. If its quotes are taken for inch or ditto marks instead (see Limits), each line of that sheet may be read by itself. A line with a ditto mark for its code or shelf can't be read.
 - A code that isn't in the books has no cost, so it adds nothing to the totals. It can only be explained as another code on its shelf that was written wrong. To give it a cost, add it to the books with a quantity of 0.
 - "Code written wrong" can be Likely only if the codes differ just by lookalike characters (O, Q and 0; I, L and 1; Z and 2; S and 5; B and 8), punctuation (with spaces and symbols), or zeros at the start. Any other such card is at most Possible, and says how to see the gain or loss if the code is really another item. A code that has lost its zeros gets a card however short it is.

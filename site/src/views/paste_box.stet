@@ -1,7 +1,7 @@
 // One side's text, and what the page makes of it.
 import icons { Icon }
 import uploads
-import ../reading/grid { Grid, Role, Side, reassigned }
+import ../reading/grid { Grid, Role, Side }
 import ../reading/pastes { Paste }
 import ../reading/sheet { Sheet }
 import ./amounts { exact_money }
@@ -21,9 +21,20 @@ table example(side: Side) -> Str {
 pub view PasteBox(side: Side, edit paste: Paste, found: Sheet, currency: Str) {
   var file_problem = ""
 
+  // The sheet as it was before new headings dropped its chosen columns. They return with its
+  // headings, since emptying the box or typing a new first row changes those for a moment.
+  var dropped: Paste? = none
+
   fn retype(text: Str) {
-    @paste = @paste.retyped(text, side)
+    earlier = @dropped.take() else @paste
+    @paste = earlier.retyped(text, side)
+    if @paste.roles != earlier.roles { @dropped = earlier }
     @file_problem = ""
+  }
+
+  fn choose(column: Int, role: Role) {
+    @paste.choose(found.grid.roles, column, role)
+    @dropped = none
   }
 
   action open(files: List<File>) {
@@ -62,13 +73,18 @@ pub view PasteBox(side: Side, edit paste: Paste, found: Sheet, currency: Str) {
     ></textarea>
     if not @file_problem.is_empty() { <p class="alert danger" role="alert">{@file_problem}</p> }
     if not found.grid.rows.is_empty() {
-      <ColumnChoices side={side} cells={found.grid} on.change={@paste.roles = value}/>
+      if @dropped is not none {
+        <p class="alert warning" role="alert">
+          "The headings changed, so your column choices were dropped. Check the columns below."
+        </p>
+      }
+      <ColumnChoices side={side} cells={found.grid} on.change={choose(value.0, value.1)}/>
       <Verdict side={side} found={found} currency={currency}/>
     }
   </uploads.DropZone>
 }
 
-view ColumnChoices(side: Side, cells: Grid, on.change: List<Role>) {
+view ColumnChoices(side: Side, cells: Grid, on.change: (Int, Role)) {
   <div class="choices">
     for column, role in cells.roles key column {
       <label>
@@ -78,7 +94,7 @@ view ColumnChoices(side: Side, cells: Grid, on.change: List<Role>) {
         <select
           aria-label="{side.title}, column {column + 1}"
           value={role}
-          on.change={on.change(reassigned(cells.roles, column, value))}
+          on.change={on.change((column, value))}
         >
           for choice in side.roles() + [Role.ignored] {
             <option value={choice.name}>{choice.label}</option>

@@ -101,3 +101,36 @@ test "after any edits, the columns are as they were chosen, or the page says tha
     }
   }
 }
+
+test "a first row that's half typed doesn't lose the choices for good" {
+  tab = open_tab("/")
+  tab.paste("The count", "A1,NUT,5")
+  for (column, role) in [(1, "Shelf"), (2, "Item code")] {
+    tab.type("The count, column {column}", role)
+  }
+
+  tab.type("The count", "B2,TAP,7\nA1,NUT,5")
+  expect roles_shown(tab) == ["shelf", "code", "quantity"] and not tab.is_visible(dropped)
+}
+
+test "a choice outlasts an edit that takes its column away" {
+  tab = open_tab("/")
+  tab.paste("The count", "NUT,A1,Nut,9,5")
+  tab.type("The count, column 5", "Quantity")
+  tab.type("The count", "NUT,A1,Nut")
+  expect tab.is_visible("Choose a column for: quantity")
+  tab.type("The count, column 3", "Description")
+  tab.type("The count", "NUT,A1,Nut,9,5,8")
+  expect roles_shown(tab) == ["code", "shelf", "name", "ignored", "quantity", "ignored"]
+}
+
+test "choosing again ends the notice, and the old headings don't undo that choice in silence" {
+  tab = open_tab("/")
+  tab.paste("The count", "Code,Shelf,Qty,Tally\nNUT,A1,5,6")
+  tab.type("The count, column 4", "Quantity")
+  tab.type("The count", "Code,Shelf,Qty,Note\nNUT,A1,5,6")
+  tab.type("The count, column 4", "Description")
+  expect not tab.is_visible(dropped)
+  tab.type("The count", "Code,Shelf,Qty,Tally\nNUT,A1,5,6")
+  expect tab.is_visible(dropped)
+}
