@@ -101,7 +101,7 @@ pub fn Storeroom.confirm(edit self, correction: Correction) -> Bool {
 
 // The most that the supervisor can say was counted in cartons, tried one carton at a time.
 pub fn Storeroom.in_cartons(self, line: Int) -> Correction? {
-  if @lines[line].cents is none { return none }
+  if @lines[line].cents is none or @lines[line].code.ends_with("-BX") { return none }
   pairing = Pairing { mistake: :cartons_as_singles, short: line, over: line }
   earlier = @corrections.filter(it => it.pairing == pairing).sum(it => it.times)
   var most: Correction? = none

@@ -90,14 +90,3 @@ pub fn are_names_alike(a: [Text], b: [Text]) -> Bool {
 
   differing == 0 or (differing == 1 and a.size >= 3)
 }
-
-const carton_endings: List<Text> = ["BX", "BOX", "CT", "CTN", "CS", "CASE", "PK", "PACK"]
-
-// For a carton's code, such as "FUSE-10A-BX", this returns the code of what's inside.
-pub fn single_code(code: Str) -> Text? {
-  for mark in "-/_. ".bytes {
-    if code.cut_last(mark) is (stem, some(ending)) and carton_endings.has(ending) { return stem }
-  }
-
-  none
-}

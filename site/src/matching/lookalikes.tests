@@ -41,9 +41,6 @@ expect not are_names_alike(words_of("Safety vest"), words_of("Safety glasses"))
 expect not are_names_alike(words_of("Hex bolt M8 zinc"), words_of("Hex nut M8 brass"))
 expect not are_names_alike(words_of(""), words_of(""))
 
-expect single_code("FUSE-10A-BX") == "FUSE-10A"
-expect single_code("TAPE-DUCT") is none
-
 type Choice = Int where 0 <= it <= 3
 
 test "the search keys never miss a pair that's alike" (

@@ -1,6 +1,6 @@
 // Finds the shortages and surpluses that could explain each other.
 import ../rules/explanation { Cause }
-import ../rules/stock { Line, Pack }
+import ../rules/stock { Line, Pack, single_code }
 import ./cartons { usual_pack }
 import ./clues { Clue, Lead }
 import ./lookalikes
@@ -25,7 +25,7 @@ fn suspect(line: Line) -> Suspect {
     line,
     characters: lookalikes.characters(line.place.code),
     words: lookalikes.words_of(line.name),
-    single_code: lookalikes.single_code(line.place.code),
+    single_code: single_code(line.place.code),
     neighbors: shelves.neighbors(position),
     position,
   }

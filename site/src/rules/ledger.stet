@@ -88,6 +88,10 @@ pub type Ledger {
     (if it.cause.short() is some(short) { @balances.has(short) })
       and (if it.cause.over() is some(over) { @balances.has(over) })
   }
+  // A line with a carton's code is already in cartons, so no carton on it stands for a whole pack.
+  claim every it in @confirmed {
+    if it.cause is :cartons_as_singles(line, _) { not line.is_in_cartons() }
+  }
   // Every acceptance is on a line that was recounted or that the tolerance covers, and leaves
   // nothing unexplained there.
   claim every place, it in @balances { it.accepted == accepted_at(@confirmed, place) }

@@ -10,6 +10,19 @@ pub type Pack = Int where it >= 2
 
 pub data Place is Json { code: Text, shelf: Text }
 
+const carton_endings: List<Text> = ["BX", "BOX", "CT", "CTN", "CS", "CASE", "PK", "PACK"]
+
+// For a carton's code, such as "FUSE-10A-BX", this returns the code of what's inside.
+pub fn single_code(code: Str) -> Text? {
+  for mark in "-/_. ".bytes {
+    if code.cut_last(mark) is (stem, some(ending)) and carton_endings.has(ending) { return stem }
+  }
+
+  none
+}
+
+pub fn Place.is_in_cartons(self) -> Bool { single_code(@code) is not none }
+
 // Where a line's count came from. One that's absent from the count sheet is counted as 0.
 pub type Source = sheet | absent | recount(first: Int)
 

@@ -1,0 +1,2 @@
+expect single_code("FUSE-10A-BX") == "FUSE-10A"
+expect single_code("TAPE-DUCT") is none
