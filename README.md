@@ -18,7 +18,7 @@ It's written in Stet, whose pages are experimental. It has only been tried in Ch
 - **"Counted in cartons",** on the recount list, opens a "Cartons counted as singles" card at the pack size in the books. The card has no grade, and can be confirmed or canceled. The button isn't printed.
 - **"How many"** starts at the books less the count, divided by one less than the pack size and rounded down, or at the count if that's smaller. It can be lowered as far as 1, but not raised.
 - **On a line that already has corrections,** it goes by the shortage that they leave, and by the count less the cartons already confirmed there. Otherwise a missing unit, or a carton, could be explained twice.
-- **A line has no button** if its item has no pack size in the books, or if that number would be below 1. A card that's waiting or dismissed makes no difference.
+- **A line has no button** if its item has no pack size in the books, if it has a carton's code, or if that number would be below 1. A card that's waiting or dismissed makes no difference.
 - **Confirming** makes the same correction as a suggested card, so it never changes the books. It isn't a recount: the rest of the shortage stays on the list, and can be accepted only by the rule below.
 
 ## Closing the count
@@ -35,6 +35,7 @@ It's written in Stet, whose pages are experimental. It has only been tried in Ch
 
 - Quantities are whole. 12.5 m of cable is reported as unreadable, and its item is left out. So is a cost with more than four decimals, such as 0.333333, or in a form that isn't known, such as "4,20 zł".
 - Cards are ranked on the first differences, so that confirming one doesn't reshuffle the rest. So a card can say "It accounts for the whole line" after another has taken part of it. And a shortage is only tried against its ten best lookalikes, so among dozens of equal ones, most get no card.
+- A carton is known only by its code's ending, whether or not its singles are in the books. So ICE-PACK, or boxes that really came in cases, get no "Cartons counted as singles" card or button, and have to be recounted. A box with a code such as FUSEBX or FUSE-10 can still be taken for a box of boxes.
 - All the downloads but the adjustments are for spreadsheets, so some codes and shelves get an apostrophe (see below).
 - Text can't always settle whether two quotes enclose a description of several lines, or are inch or ditto marks around a row. Where a row would fit between them, spaces decide. It's a description if most of its commas (or other separators) have a space or a line break after them, and most of those between the row's cells don't.
   - So `BOLT,HEX,M8,ZINC` with `GRADE,8.8` below it is taken for two rows, which are reported or misread. So may be a description that begins or ends with a comma or a line break, or one whose row is wider than every one-line row, headings included.
@@ -106,7 +107,8 @@ Besides what's named above, that's dismissing, undo and pairing by hand. Four fi
 - A mix-up between two booked codes always goes in the books. If the counter may have written the wrong code, recount both lines instead, as its card says.
 - A carton and its singles that are off by the same number, in opposite directions, are offered as a one-for-one mix-up, on any shelves. It's always Possible, and comes ahead of a repacking of those lines that only partly cancels, and of any miscount of either, even a Likely one. Like any mix-up, it's listed under Lookalikes.
 - Money unexplained is shortages *plus* surpluses. It's kept to four decimals and shown in cents, so figures on screen may not add up to the last cent.
-- Shelves are neighbors if their names are one step apart in one number or single letter, as A-03 is from A-04 and B-03. A code that ends in -BX, -CTN or the like is the carton of the code without it. It holds its own pack size, unless it has none or its singles' size fits exactly.
+- Shelves are neighbors if their names are one step apart in one number or single letter, as A-03 is from A-04 and B-03.
+- A code that ends in BX, BOX, CT, CTN, CS, CASE, PK or PACK, after a hyphen, slash, underscore, point or space, is the carton of the code without that. It holds its own pack size, unless it has none or its singles' size fits exactly. Its line is already in cartons, so it's never explained as "Cartons counted as singles".
 - A move changes the shelf in the books, so the goods should stay where they were counted.
 - A recount takes back any correction that no longer fits, and any miscount on its line, even if it finds the same figure. If the mistake was made twice, confirm its card again. Editing the sheets takes back the decisions about lines whose figures changed, but a recount stays unless its first count changed or its line has gone.
 - In any download but the adjustments, a code, shelf or description that a spreadsheet could take for a number or a formula gets an apostrophe, which Excel shows. So 00123 comes out as `'00123`, and the sample's E-01 as `'E-01`, while 123 and A-01 are left alone. Pasting the file back here takes the apostrophes off. A name that only looks like a date, such as DEC-01, gets none, and a spreadsheet may change it.

@@ -190,7 +190,9 @@ pub fn by_hand(ledger: Ledger, short: Place, over: Place) -> Offer? {
 // so the gap needn't be whole cartons.
 pub fn counted_in_cartons(ledger: Ledger, place: Place) -> Offer? {
   spec shortage = -ledger.unexplained(place)
-  claim if ledger.line(place) is some(line) and line.pack is some(pack) {
+  claim if ledger.line(place) is some(line)
+      and line.pack is some(pack)
+      and not place.is_in_cartons() {
     cartons = min(shortage / (pack - 1), line.counted - miscounted(ledger, place))
     match result {
       some(it) => it.explanation.cause == :cartons_as_singles(place, pack)
@@ -209,6 +211,7 @@ pub fn counted_in_cartons(ledger: Ledger, place: Place) -> Offer? {
   }
 
   cause = Cause.cartons_as_singles(place, try ledger.balances.get(place)?.line.pack)
+  if not ledger.suits(cause) { return none }
   most = (try fullest(ledger, cause)).quantity
   quantity = try Quantity.of(min(most, count_left(ledger, place)))
   Offer {

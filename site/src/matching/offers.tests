@@ -149,8 +149,8 @@ test "a carton and its singles that are off by the same number are a Possible mi
 test "dismissing that mix-up frees its lines for a repacking, or for a miscount" {
   (carton, single) = (at("FUSE-BX@A1"), at("FUSE@A1"))
   (gone, next) =
-    each((10, Cause.unpacked(carton, single, 10)), (9, Cause.cartons_as_singles(carton, 10)))
-  lines = [stocked("FUSE-BX@A1", 10, 10 - gone, pack: 10), stocked("FUSE@A1", 40, 40 + gone)]
+    each((10, Cause.unpacked(carton, single, 10)), (5, Cause.singles_as_cartons(single, 6)))
+  lines = [stocked("FUSE-BX@A1", 10, 10 - gone, pack: 10), stocked("FUSE@A1", 1, 1 + gone)]
   expect offered(lines, dismissed: [:mix_up(carton, single)]) == [times(1, next)]
 }
 
