@@ -1,5 +1,5 @@
 import test_tabs { BrowserTab, css }
-import ../pages { open_count }
+import ../pages { go_to, open_count, type_recount }
 
 with test_tabs
 
@@ -41,4 +41,14 @@ test "boxes that are paired with their singles aren't swapped one for one" {
   tab = open_count("FUSE-BX,C1,12,16\nFUSE,C2,14,1.85,Fuse,10", "FUSE-BX,C1,9\nFUSE,C2,44")
   choose(tab, "c1", "c2")
   expect tab.texts(css("dialog .outcome b")) == ["Gain of $7.50"]
+}
+
+test "a recounted line can still be paired with a code that was written wrong" {
+  tab = open_count("PUMP-100,A-1,12,250", "PUMP-1OO,A-1,10")
+  go_to(tab, "Recount")
+  type_recount(tab, "PUMP-100 on A-1", "0")
+  go_to(tab, "Explain")
+  choose(tab, "pump", "pump")
+  tab.click(css("dialog .primary"))
+  expect tab.is_visible("$500.00 short") and tab.is_visible("$2,500.00 explained")
 }
