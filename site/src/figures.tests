@@ -43,7 +43,9 @@ fn expect_cards(tab: BrowserTab, room: Storeroom) {
   expect shown.all(it => room.may_be_likely(it.correction.pairing) or not it.is_likely)
   cards = shown.map(it => it.correction)
   expect tab.texts(css(".offer .outcome b")) == cards.map(it => outcome(room.gain(it)))
-  expect not cards.any(it => room.dismissed.has(it.pairing))
+  expect cards.all(it => room.may_be_suggested(it.pairing) and not room.dismissed.has(it.pairing))
+  expect tab.texts(css(".offer .clues")).map(clues => clues.contains("recounted"))
+    == cards.map(it => room.doubts_a_recount(it.pairing))
 
   // No two cards want the same unit.
   var later = room
@@ -130,7 +132,13 @@ fn expect_adjustments(tab: BrowserTab, room: Storeroom) {
 
 fn answer_on(room: Storeroom, line: Int) -> Text {
   if room.acceptance(line) is not none { return "Accept" }
-  if room.lines[line].cents is none { "Needs adding to the books" } else { "Needs a recount" }
+  stock = room.lines[line]
+  if stock.cents is not none { return "Needs a recount" }
+  if stock.again is none {
+    "Recount it or add it to the books"
+  } else {
+    "Needs adding to the books"
+  }
 }
 
 fn answers_on(room: Storeroom, line: Int) -> Text {

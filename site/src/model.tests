@@ -80,9 +80,21 @@ pub fn Storeroom.gains_and_losses(self, corrections: [Correction]) -> (Int, Int)
   (corrections.sum(it => max(@gain(it), 0)), corrections.sum(it => max(-@gain(it), 0)))
 }
 
+pub fn Storeroom.doubts_a_recount(self, pairing: Pairing) -> Bool {
+  pairing.mistake.is_miscount
+    and [pairing.short, pairing.over].any(line => @lines[line].again is not none)
+}
+
+pub fn Storeroom.may_be_suggested(self, pairing: Pairing) -> Bool {
+  pairing.mistake != :mistyped
+    or @lines[pairing.short].again is none
+    or @lines[pairing.over].again is not none
+}
+
 // A carton is never a likely mix-up for its singles. Of the lookalikes, these codes only have 1 for
 // I.
 pub fn Storeroom.may_be_likely(self, pairing: Pairing) -> Bool {
+  if @doubts_a_recount(pairing) { return false }
   (short, over) = (@lines[pairing.short].code, @lines[pairing.over].code)
   match pairing.mistake {
     :mix_up => short != "{over}-BX" and over != "{short}-BX"

@@ -1,7 +1,7 @@
 // Turns leads into cards. The strongest lead takes its units first, so no two cards overlap.
 import ../rules/explanation { Cause, Explanation, Quantity }
 import ../rules/ledger { Ledger }
-import ../rules/postings { book_change_at }
+import ../rules/postings { book_change_at, count_change_at }
 import ../rules/stock { Line, Place, are_joined }
 import ./cartons { carton_leads }
 import ./clues { Clue, Lead }
@@ -84,6 +84,19 @@ fn is_within_count(ledger: Ledger, explanation: Explanation) -> Bool {
   miscounted_at(explanation, place) <= count_left(ledger, place)
 }
 
+spec fn was_recounted(ledger: Ledger, place: Place?) -> Bool {
+  place is some(here) and ledger.line(here)?.source is some(:recount(_))
+}
+
+// No Likely card says that a recount was a miscount. And the goods under an unknown code may be
+// the very ones that a recount of the right code found, until that line is recounted too.
+spec fn heeds_recounts(ledger: Ledger, offer: Offer) -> Bool {
+  cause = offer.explanation.cause
+  (short, over) = (was_recounted(ledger, cause.short()), was_recounted(ledger, cause.over()))
+  (if cause.is_miscount() and (short or over) { offer.lead.likelihood() != :likely })
+    and (if cause is :mistyped(_, _) and short { over })
+}
+
 fn Proposal.consider(edit self, leads: [Lead], dismissed: Set<Cause>) {
   claim @offers.size >= old @offers.size and @offers[..old @offers.size] == old @offers
   claim @if_confirmed.confirmed
@@ -112,6 +125,8 @@ pub fn propose(ledger: Ledger, leads: [Lead], dismissed: [Cause]) -> Proposal {
     miscounted(result.if_confirmed, place)
       <= max(miscounted(ledger, place), ledger.line(place)?.counted else 0)
   }
+
+  claim every it in result.offers { heeds_recounts(ledger, it) }
 
   turned_down = Set.of(dismissed)
   var proposal = Proposal { offers: [], if_confirmed: ledger }
@@ -142,6 +157,21 @@ pub fn likely_among(offers: [Offer]) -> List<Explanation> {
   }
 
   offers.filter(it => it.lead.likelihood() == :likely).map(it => it.explanation)
+}
+
+// Confirming all the likely cards, or those that a filter leaves, never corrects a recount.
+pub proof fn likely_cards_leave_recounts(
+  ledger: Ledger,
+  leads: [Lead],
+  dismissed: [Cause],
+  listed: [Offer],
+  place: Place,
+) {
+  require propose(ledger, leads, dismissed) returns _
+  require every it in listed { propose(ledger, leads, dismissed).offers.has(it) }
+  require was_recounted(ledger, place)
+
+  claim if likely_among(listed) returns likely { count_change_at(likely, place) == 0 }
 }
 
 // What accepting all takes: every line that may be accepted and is on none of these cards.
