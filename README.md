@@ -103,6 +103,7 @@ Besides what's named above, that's dismissing, undo and pairing by hand. Four fi
 - A cell in quotes can run over several lines, and the paste screen says which. If its quotes are taken for inch or ditto marks instead (see Limits), each line of that sheet may be read by itself. A line with a ditto mark for its code or shelf can't be read.
 - A code that isn't in the books has no cost, so it adds nothing to the totals. It can only be explained as another code on its shelf that was written wrong. To give it a cost, add it to the books with a quantity of 0.
 - "Code written wrong" can be Likely only if the codes differ just by lookalike characters (O, Q and 0; I, L and 1; Z and 2; S and 5; B and 8), punctuation (with spaces and symbols), or zeros at the start. Any other such card is at most Possible, and says how to see the gain or loss if the code is really another item. A code that has lost its zeros gets a card however short it is.
+- A miscount that's suggested for a recounted line is at most Possible, and says that the line was recounted. "Code written wrong" isn't suggested for a recounted line of the books until the unknown code's line has been recounted too, since the same goods may be on both. You can still pair them by hand. Until an unknown code's line is recounted, its row says to recount it or add it to the books.
 - Where cards want the same units, a Likely one takes them before a Possible one.
 - A mix-up between two booked codes always goes in the books. If the counter may have written the wrong code, recount both lines instead, as its card says.
 - A carton and its singles that are off by the same number, in opposite directions, are offered as a one-for-one mix-up, on any shelves. It's always Possible, and comes ahead of a repacking of those lines that only partly cancels, and of any miscount of either, even a Likely one. Like any mix-up, it's listed under Lookalikes.

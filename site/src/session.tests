@@ -279,7 +279,7 @@ fn compare_after_each(room: Storeroom, seed: u64, times: fn(Step) -> Int) -> Cov
 
 test "the figures are the model's after each of a long mix of steps" {
   set_time_limit(20m)
-  seen = compare_after_each(crowded(), 8, step => step.explaining)
+  seen = compare_after_each(crowded(), 11, step => step.explaining)
 
   // If a change to the cards makes these fail, choose another seed, so that the mix has everything.
   expect Step.all.filter(it => it.explaining > 0 and not seen.effective.has(it)) == []

@@ -18,13 +18,31 @@ pub data Proposal { offers: List<Offer>, if_confirmed: Ledger }
 pub fn ranked_leads(lines: [Line]) -> List<Lead> {
   proved require are_joined(lines)
 
-  pairs = pair_leads(lines)
+  (ledger, pairs) = (Ledger(lines), pair_leads(lines))
 
   // A miscount of one line would hide a carton mix-up of two, so it waits for what's left over.
   mixed_up = Set.of(pairs.filter(it => it.is_carton_mix_up()).flat_map(it => it.cause.places()))
-  miscounts = carton_leads(Ledger(lines))
-    .filter(it => not it.cause.places().any(place => mixed_up.has(place)))
-  (pairs + miscounts).sorted_by(lead => (Int(lead.likelihood()), -lead.score()))
+  miscounts =
+    carton_leads(ledger).filter(it => not it.cause.places().any(place => mixed_up.has(place)))
+  (pairs + miscounts).sorted_by(
+    lead => (Int(noting_recounts(ledger, lead).likelihood()), -lead.score())
+  )
+}
+
+// A miscount says that a count was wrong, which is harder to believe of one that was checked.
+fn noting_recounts(ledger: Ledger, lead: Lead) -> Lead {
+  clue: Clue = match lead.cause {
+    :cartons_as_singles(line, _) | :singles_as_cartons(line, _) if ledger.is_recounted(line) =>
+      :recounted
+    :mistyped(short, over) if ledger.is_recounted(over) => if ledger.is_recounted(short) {
+      :both_recounted
+    } else {
+      :over_recounted
+    }
+    else => return lead
+  }
+
+  Lead { ..lead, clues: lead.clues + [clue] }
 }
 
 // The most that this cause could explain of what's still unexplained.
@@ -38,11 +56,13 @@ fn fullest(ledger: Ledger, cause: Cause) -> Explanation? {
   Explanation { cause, quantity: try Quantity.of(most) }
 }
 
-// The only evidence for a miscount is that the gap is a whole number of cartons.
 fn is_still_plausible(ledger: Ledger, cause: Cause) -> Bool {
   match cause {
+    // The only evidence for these is that the gap is a whole number of cartons.
     :cartons_as_singles(place, pack) | :singles_as_cartons(place, pack) =>
       ledger.unexplained(place) % (pack - 1) == 0
+    // A recount of the right code has found whatever was first written under the wrong one.
+    :mistyped(short, over) => not ledger.is_recounted(short) or ledger.is_recounted(over)
     else => true
   }
 }
@@ -88,8 +108,8 @@ spec fn was_recounted(ledger: Ledger, place: Place?) -> Bool {
   place is some(here) and ledger.line(here)?.source is some(:recount(_))
 }
 
-// No Likely card says that a recount was a miscount. And the goods under an unknown code may be
-// the very ones that a recount of the right code found, until that line is recounted too.
+// No Likely card says that a recount was a miscount. And no card adds a first count under an
+// unknown code to a recount under the right one.
 spec fn heeds_recounts(ledger: Ledger, offer: Offer) -> Bool {
   cause = offer.explanation.cause
   (short, over) = (was_recounted(ledger, cause.short()), was_recounted(ledger, cause.over()))
@@ -107,11 +127,14 @@ fn Proposal.consider(edit self, leads: [Lead], dismissed: Set<Cause>) {
       <= max(miscounted(old @if_confirmed, place), @if_confirmed.line(place)?.counted else 0)
   }
 
+  claim every it in @offers[old @offers.size..] { heeds_recounts(old @if_confirmed, it) }
+
   for lead in leads {
     if dismissed.has(lead.cause) or not is_still_plausible(@if_confirmed, lead.cause) { continue }
     explanation = fullest(@if_confirmed, lead.cause) else continue
     if not is_within_count(@if_confirmed, explanation) { continue }
-    if @if_confirmed.confirm(explanation) { @offers.push(Offer { explanation, lead }) }
+    offer = Offer { explanation, lead: noting_recounts(@if_confirmed, lead) }
+    if @if_confirmed.confirm(explanation) { @offers.push(offer) }
   }
 }
 
@@ -172,6 +195,11 @@ pub proof fn likely_cards_leave_recounts(
   require was_recounted(ledger, place)
 
   claim if likely_among(listed) returns likely { count_change_at(likely, place) == 0 }
+
+  prove every it in listed { heeds_recounts(ledger, it) }
+  prove if likely_among(listed) returns likely {
+    every it in likely { not (it.cause.is_miscount() and it.cause.is_at(place)) }
+  }
 }
 
 // What accepting all takes: every line that may be accepted and is on none of these cards.

@@ -21,6 +21,13 @@ test "a card that can only be Possible doesn't take a Likely one's units" {
   expect offered(lines) == [times(5, :mistyped(at("BRG-6204@A1"), at("BRG-62O4@A1")))]
 }
 
+test "nor does a miscount that a recount has made doubtful" {
+  short = stocked("TAPE@A1", 24, 2, pack: 12)
+  over = stocked("TAPE@A2", 0, 30, pack: 12)
+  expect offered([short, over]) == [times(2, :cartons_as_singles(short.place, 12))]
+  expect offered([Line { ..short, source: :recount(2) }, over]) == [moved(22, "TAPE@A1", "TAPE@A2")]
+}
+
 test "one shortage can be shared among several cards" {
   lines = [stocked("BOLT@A1", 10, 0), stocked("BOLT@F9", 0, 7), stocked("BOLT@A2", 0, 6)]
   expect offered(lines) == [moved(6, "BOLT@A1", "BOLT@A2"), moved(4, "BOLT@A1", "BOLT@F9")]

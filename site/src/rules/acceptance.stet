@@ -6,6 +6,7 @@ pub type Tolerance = Money where it >= 0, "Enter an amount of 0 or more."
 pub table Need | label: Str {
   recount      | "Needs a recount"
   booking      | "Needs adding to the books"
+  either       | "Recount it or add it to the books"
 }
 
 // `units` is what the line's other corrections leave of its difference, so it's the whole
@@ -22,14 +23,19 @@ pub spec fn is_acceptable(line: Line, units: Int, tolerance: Tolerance) -> Bool 
 pub fn need_of(line: Line, unexplained: Int, tolerance: Tolerance) -> Need? {
   claim (result is none) == is_acceptable(line, unexplained, tolerance)
 
-  // Nobody is sent to recount a line for which that wouldn't be enough.
-  claim (result == :booking) == (line.cost is none)
+  // An unknown code may be a slip of the pen, which a recount would clear. If it's still there
+  // after one, only the books can help.
+  claim (result == :either) == (line.cost is none and line.source is not :recount(_))
+  claim (result == :booking) == (line.cost is none and line.source is :recount(_))
 
   // Until a tolerance is set, no unit is accepted on one count alone.
   claim if result is none and tolerance == 0 and unexplained != 0 { line.source is :recount(_) }
 
-  cost: Money = line.cost else return :booking
-  if line.source is :recount(_) { return none }
+  if line.source is :recount(_) {
+    return if line.cost is none { :booking } else { none }
+  }
+
+  cost: Money = line.cost else return :either
   may_have_been_missed = line.source == :absent and unexplained == line.difference()
   if cost == 0 or may_have_been_missed or cost * unexplained.abs() > tolerance { return :recount }
   none

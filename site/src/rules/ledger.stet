@@ -131,6 +131,10 @@ pub fn Ledger.line(self, place: Place) -> Line? { (try @balances.get(place)).lin
 
 pub fn Ledger.unexplained(self, place: Place) -> Int { @balances.get(place)?.unexplained else 0 }
 
+pub fn Ledger.is_recounted(self, place: Place) -> Bool {
+  @balances.get(place)?.line.source is some(:recount(_))
+}
+
 fn Ledger.is_priced(self, place: Place) -> Bool { @balances.get(place)?.line.cost is not none }
 
 // Whether these are the right kinds of line for the cause, whatever their quantities.

@@ -66,7 +66,7 @@ test "neither the buttons nor what a line needs are on the printed list" {
   for is_printing in [false, true] {
     tab.set_printing(is_printing)
     expect tab.is_visible("Recount HOSE on E-5")
-    for text in ["Accept PUMP on A-1", "Needs a recount", "Needs adding to the books"] {
+    for text in ["Accept PUMP on A-1", "Needs a recount", "Recount it or add it to the books"] {
       expect tab.is_visible(text) != is_printing
     }
   }
@@ -154,7 +154,7 @@ test "a line that the tolerance doesn't cover says what it needs" {
     "Accept",
     "Needs a recount",
     "Needs a recount",
-    "Needs adding to the books",
+    "Recount it or add it to the books",
   ]
 }
 

@@ -46,8 +46,8 @@ pub view Card(offer: Offer, is_suggested: Bool = true, on.confirm, ...article) {
     <Diagram explanation={@shown}/>
     <ul class="clues">
       for clue in offer.lead.clues {
-        <li class.against={clue.weight < 0}>
-          <Icon name={if clue.weight < 0 { icons.circle_alert } else { icons.check }}/>
+        <li class.against={clue.is_against()}>
+          <Icon name={if clue.is_against() { icons.circle_alert } else { icons.check }}/>
           {clue.text}
         </li>
       }

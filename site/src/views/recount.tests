@@ -30,7 +30,7 @@ test "the list and its download go by the money that's still unexplained" {
     "MOP | B1 | $50.00 | +1 | 4 | 5 |  | Needs a recount",
     "PIN | C1 | $30.00 | −30 | 90 | 60 |  | Needs a recount",
     "NUT | A1 | $20.00 | −2 | 30 −8 corrected | 20 |  | Needs a recount",
-    "ODD | D1 | No cost | +7 | 0 | 7 | Not in the books | Needs adding to the books",
+    "ODD | D1 | No cost | +7 | 0 | 7 | Not in the books | Recount it or add it to the books",
   ]
   expect downloaded_lines(tab)[1..].map(line => Text(line.cut(',').0))
     == ["MOP", "PIN", "NUT", "ODD"]
@@ -108,7 +108,7 @@ test "a recount that finds the shelf empty isn't overruled by a miscount of the 
   expect tab.texts(css("#unexplained b")) == ["$300.00"]
   expect tab.is_visible("That count rules out 1 correction, now taken back.")
   go_to(tab, "Explain")
-  expect tab.texts(css(".offer h3")) == ["Code written wrong"]
+  expect tab.is_visible("No cards are waiting")
 }
 
 fn open_pumps() -> BrowserTab {
