@@ -1,0 +1,39 @@
+import test_tabs { BrowserTab, css, open_tab }
+import ../pages { go_to }
+
+with test_tabs
+
+const nuts: List<Text> = ["NUT,A-1,1200,2,,100", "NUT,D-5,601,2,,50", "NUT,G-7,1201,2,,"]
+
+fn pasted(books: [Text], count: Str) -> BrowserTab {
+  tab = open_tab("/")
+  tab.paste("The books", books.join("\n"))
+  tab.paste("The count", count)
+  tab
+}
+
+test "each shelf's cartons are of its own size, in any order of the rows" {
+  (a, b, c) = each((0, 1, 2), (0, 2, 1), (1, 0, 2), (1, 2, 0), (2, 0, 1), (2, 1, 0))
+  tab = pasted([nuts[a], nuts[b], nuts[c]], "NUT,A-1,1200\nNUT,D-5,12\nNUT,G-7,12")
+  notes = tab.texts(css(".notes li"))
+  tab.click("Find explanations")
+  expect tab.is_visible("No cards are waiting")
+  go_to(tab, "Recount")
+  tab.click("Counted in cartons: NUT on D-5")
+  expect tab.texts(css(".cartons b, .sentence b")) == ["$1,176.00", "12 × 50 = 600"]
+  tab.click("Confirm")
+  expect tab.texts(css("tbody :is(.shelf, b)"))
+    == ["G-7", "$2,378.00", "−1,189", "D-5", "$2.00", "−1"]
+  expect not tab.is_visible("Counted in cartons: NUT on G-7")
+  expect notes
+    == ["NUT has several pack sizes, so a line has one only if its own rows agree on it."]
+}
+
+test "an item's only pack size serves the shelves that give none" {
+  tab = pasted([nuts[2], nuts[0]], "NUT,A-1,1200\nNUT,G-7,12")
+  expect tab.texts(css(".notes li")) == []
+  tab.click("Find explanations")
+  go_to(tab, "Recount")
+  tab.click("Counted in cartons: NUT on G-7")
+  expect tab.texts(css(".cartons b")) == ["12 × 100 = 1,200"]
+}
