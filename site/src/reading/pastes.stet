@@ -5,6 +5,7 @@ import ../rules/stock { Cost, Line, Place, are_joined, can_be_added_up }
 import ./costs { is_cost_of, item_costs }
 import ./grid { Grid, Role, Side, read_grid, reassigned }
 import ./numbers { NumberStyle, guess_style }
+import ./packs { is_pack_of }
 import ./sheet { Entry, Sheet, read_sheet }
 
 // `roles` is none until someone chooses the columns by hand.
@@ -179,6 +180,7 @@ fn join(books: Sheet, count: Sheet) -> List<Line> {
   claim every line in result { line.book == quantity_at(books.entries, line.place) }
   claim every line in result { line.counted == quantity_at(count.entries, line.place) }
   claim every line in result { is_cost_of(books.entries, line.place.code, line.cost) }
+  claim every line in result { is_pack_of(books.entries, line.place, line.pack) }
   claim are_joined(result)
 
   // Each entry is on a line, unless its item has a problem that was reported.
