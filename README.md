@@ -15,10 +15,10 @@ It's written in Stet, whose pages are experimental. It has only been tried in Ch
 
 ## A line that was counted in cartons
 
-- **"Counted in cartons",** on the recount list, opens a "Cartons counted as singles" card at the pack size in the books. The card has no grade, and can be confirmed or canceled. The button isn't printed.
+- **"Counted in cartons",** on the recount list, opens a "Cartons counted as singles" card at the line's pack size. The card has no grade, and can be confirmed or canceled. The button isn't printed.
 - **"How many"** starts at the books less the count, divided by one less than the pack size and rounded down, or at the count if that's smaller. It can be lowered as far as 1, but not raised.
 - **On a line that already has corrections,** it goes by the shortage that they leave, and by the count less the cartons already confirmed there. Otherwise a missing unit, or a carton, could be explained twice.
-- **A line has no button** if its item has no pack size in the books, if it has a carton's code, or if that number would be below 1. A card that's waiting or dismissed makes no difference.
+- **A line has no button** if it has no pack size, if it has a carton's code, or if that number would be below 1. A card that's waiting or dismissed makes no difference.
 - **Confirming** makes the same correction as a suggested card, so it never changes the books. It isn't a recount: the rest of the shortage stays on the list, and can be accepted only by the rule below.
 
 ## Closing the count
@@ -95,6 +95,7 @@ Besides what's named above, that's dismissing, undo and pairing by hand. Four fi
 
 - Codes and shelves are put in capitals, and repeated lines are added together. A line that's only on one sheet is 0 on the other.
 - If the books give an item several costs, its cost is their average, weighted by book quantity, over the rows whose quantity is above 0. It's rounded to four decimals, with halves going up. If no row is above 0, it's the highest. The paste screen names the item and the cost. A saved count is costed this way too, and keeps its corrections and recounts.
+- A line's pack size is the one that its own rows give. If they give none, it's the item's, provided that the books give the item just one. Otherwise, or if its own rows disagree, the line has none, and a card may guess one, as it does where the books give none. The paste screen names any item with several. A cell such as 1 or "each" gives no pack size.
 - If a line can't be read and you go on, its whole item is left out, with a warning. If its code is missing or wrong, no item can be left out, and the warning says that its goods may show as short or over. A quantity above 9,999,999 is taken for a stray barcode.
 - Both sheets have one style of numbers, which is guessed. If a figure such as 1.250 could be read two ways, the paste screen says how it was read.
 - Between commas, an unquoted 1,200 makes two cells. The line is reported if that pushes a cell past the headings, or a number into the description, and is otherwise misread.

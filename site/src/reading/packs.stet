@@ -22,6 +22,51 @@ pub spec fn is_pack_of(books: [Entry], place: Place, pack: Pack?) -> Bool {
   }
 }
 
+// Has a key only if one of its rows gives a pack size, and then none if they disagree.
+fn agreed_by<K: Key + Copy>(books: [Entry], key_of: fn(Entry) -> K) -> Map<K, Pack?> {
+  claim every row in books {
+    if row.pack is not none {
+      result.get(key_of(row)) is some(pack) and (pack is none or pack == row.pack)
+    }
+  }
+
+  claim every key, pack in result {
+    any a in books {
+      key_of(a) == key
+        and a.pack is not none
+        and if pack is none {
+          any b in books { key_of(b) == key and b.pack is not none and a.pack != b.pack }
+        } else {
+          a.pack == pack
+        }
+    }
+  }
+
+  var agreed = Map<K, Pack?>()
+  for row in books {
+    if row.pack is none { continue }
+    edit pack = agreed.get_or_insert(key_of(row), row.pack)
+    if pack != row.pack { pack = none }
+  }
+
+  agreed
+}
+
+pub fn line_packs(books: [Entry], count: [Entry]) -> Map<Place, Pack?> {
+  claim every it in books + count { is_pack_of(books, it.place, result.get(it.place) else none) }
+
+  by_line = agreed_by(books, it => it.place)
+  by_item = agreed_by(books, it => it.place.code)
+  Map.of(
+    books + count,
+    it => (it.place, by_line.get(it.place) else by_item.get(it.place.code) else none),
+  )
+}
+
+pub fn items_with_several_packs(books: [Entry]) -> List<Text> {
+  agreed_by(books, it => it.place.code).filter((_, pack) => pack is none).keys().sorted()
+}
+
 // The order of the books' rows never changes a line's pack size.
 pub proof fn order_never_matters(
   books: [Entry],

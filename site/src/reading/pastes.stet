@@ -1,11 +1,11 @@
 // Joins the two pasted sheets into one line for each item and shelf.
 import json { Json }
 import extra/text_order
-import ../rules/stock { Cost, Line, Place, are_joined, can_be_added_up }
+import ../rules/stock { Cost, Line, Pack, Place, are_joined, can_be_added_up }
 import ./costs { is_cost_of, item_costs }
 import ./grid { Grid, Role, Side, read_grid, reassigned }
 import ./numbers { NumberStyle, guess_style }
-import ./packs { is_pack_of }
+import ./packs { is_pack_of, line_packs }
 import ./sheet { Entry, Sheet, read_sheet }
 
 // `roles` is none until someone chooses the columns by hand.
@@ -104,21 +104,25 @@ spec fn quantity_at(entries: [Entry], place: Place) -> Int {
   entries.sum(it => if it.place == place { it.quantity } else { 0 })
 }
 
-// What each item is called and comes in, from the first entry that says.
-fn catalog(entries: [Entry]) -> Map<Text, Entry> {
+// What each item is called, from the first entry that says.
+fn catalog(entries: [Entry]) -> Map<Text, Text> {
   claim every entry in entries { result.has(entry.place.code) }
 
-  var items = Map<Text, Entry>()
+  var names = Map<Text, Text>()
   for entry in entries {
-    edit item = items.get_or_insert(entry.place.code, entry)
-    if item.name.is_empty() { item.name = entry.name }
-    if item.pack is none { item.pack = entry.pack }
+    edit name = names.get_or_insert(entry.place.code, "")
+    if name.is_empty() { name = entry.name }
   }
 
-  items
+  names
 }
 
-fn add_up(books: [Entry], count: [Entry], costs: Map<Text, Cost>) -> Map<Place, Line> {
+fn add_up(
+  books: [Entry],
+  count: [Entry],
+  costs: Map<Text, Cost>,
+  packs: Map<Place, Pack?>,
+) -> Map<Place, Line> {
   claim every place: Place {
     result.has(place) == (books + count).any(it => it.place == place)
   }
@@ -128,10 +132,11 @@ fn add_up(books: [Entry], count: [Entry], costs: Map<Text, Cost>) -> Map<Place, 
       and line.book == quantity_at(books, place)
       and line.counted == quantity_at(count, place)
       and line.cost == costs.get(place.code)
+      and line.pack == (packs.get(place) else none)
   }
 
   entries = books + count
-  items = catalog(entries)
+  names = catalog(entries)
   var lines = Map<Place, Line>()
   for i, entry in entries {
     invariant every place: Place {
@@ -139,7 +144,9 @@ fn add_up(books: [Entry], count: [Entry], costs: Map<Text, Cost>) -> Map<Place, 
     }
 
     invariant every place, line in lines {
-      line.place == place and line.cost == costs.get(place.code)
+      line.place == place
+        and line.cost == costs.get(place.code)
+        and line.pack == (packs.get(place) else none)
     }
 
     invariant every place: Place {
@@ -150,12 +157,11 @@ fn add_up(books: [Entry], count: [Entry], costs: Map<Text, Cost>) -> Map<Place, 
       (lines.get(place)?.counted else 0) == quantity_at(count[..max(i - books.size, 0)], place)
     }
 
-    item = items.get(entry.place.code) else panic("the catalog has every entry's item")
     blank = Line {
       place: entry.place,
-      name: item.name,
+      name: names.get(entry.place.code) else panic("the catalog has every entry's item"),
       cost: costs.get(entry.place.code),
-      pack: item.pack,
+      pack: packs.get(entry.place) else none,
       source: :absent,
     }
 
@@ -193,7 +199,8 @@ fn join(books: Sheet, count: Sheet) -> List<Line> {
     entries.any(it => it.place == line.place) and not is_reported(books, count, line.place.code)
   }
 
-  lines = add_up(books.entries, count.entries, item_costs(books.entries))
+  packs = line_packs(books.entries, count.entries)
+  lines = add_up(books.entries, count.entries, item_costs(books.entries), packs)
 
   // Leaving out just the unreadable line would invent a difference, so its whole item goes.
   left_out = Set.of((books.problems + count.problems).map(problem => problem.code))

@@ -29,6 +29,11 @@ test "repeated lines are added, and the sheet says so" {
   ]
 }
 
+test "a line whose own rows disagree has no pack size, and one that says nothing is no vote" {
+  books = "NUT,A1,1,2,,100\nNUT,A1,1,2,,50\nNUT,A2,1,2,,each\nNUT,A2,1,2,,50\nTAP,A3,1,2,,6"
+  expect reading(books, "NUT,A4,1\nTAP,A5,1").lines.map(it => it.pack else 0) == [0, 50, 6, 0, 6]
+}
+
 test "the books' decimal commas tell how to read the count" {
   expect reading("BOLT\tA1\t1.000\t0,25", "BOLT\tA1\t2.000").lines
     == [stocked("BOLT@A1", 1000, 2000, cost: 0.25)]

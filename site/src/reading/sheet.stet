@@ -4,6 +4,7 @@ import ../rules/stock { Cost, Pack, Place, most_units }
 import ./costs { item_costs }
 import ./grid { Grid, Role, Row, Side, ditto }
 import ./numbers { NumberStyle, is_ambiguous, read_cost, read_quantity }
+import ./packs { items_with_several_packs }
 
 pub data Entry { place: Place, quantity: Int, name: Text, cost: Cost?, pack: Pack? }
 
@@ -173,6 +174,10 @@ pub fn Sheet.notes(self, write_cost: fn(Cost) -> Text) -> List<Text> {
 
   for code, cost in item_costs(@entries.filter(entry => disputed.has(entry.place.code))) {
     notes.push("{code} has more than one cost, so {write_cost(cost)} is used.")
+  }
+
+  for code in items_with_several_packs(@entries) {
+    notes.push("{code} has several pack sizes, so a line has one only if its own rows agree on it.")
   }
 
   for row in @grid.rows {
