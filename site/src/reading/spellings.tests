@@ -1,7 +1,8 @@
 import test_tabs { BrowserTab, css, open_tab }
+import ../matching/pairs { pair_leads }
 import ../pages { adjustment_lines, type_tolerance }
-
-with test_tabs
+import ../rules/fixtures { stocked }
+import ./pastes { Paste, Pastes }
 
 // Returns the tab, and what the paste screen had to say.
 fn compared(books: Str, count: Str) -> (BrowserTab, List<Text>) {
@@ -13,7 +14,7 @@ fn compared(books: Str, count: Str) -> (BrowserTab, List<Text>) {
   (tab, notes)
 }
 
-test "a shelf that the count spells another way is read as the books' shelf" {
+test "a shelf that the count spells another way is read as the books' shelf" with test_tabs {
   (tab, notes) = compared("NUT,A-01,50,2\nBOLT,007,9,1", "NUT,A1,30\nNUT,A-1,18\nBOLT,7,9")
   expect tab.texts(css("[role=tab]")) == ["Explain 0", "Corrections 0", "Recount 1", "All lines 2"]
   expect tab.is_visible("$4.00 short")
@@ -28,7 +29,8 @@ test "a shelf that the count spells another way is read as the books' shelf" {
   ]
 }
 
-test "any other two names are different shelves, and no card says that they're the same" {
+test "any other two names are different shelves, and no card says that they're the same"
+    with test_tabs {
   shelf = each("A-1", "A1")
   (tab, notes) =
     compared("NUT,A-01,50,2\nTAP,A-1,4,1\nBOLT,B-11,9,1", "NUT,{shelf},50\nTAP,A-1,4\nBOLT,B-1-1,9")
@@ -39,4 +41,57 @@ test "any other two names are different shelves, and no card says that they're t
     "9 of BOLT were on B-1-1 instead of B-11. That explains $18.00.",
   ]
   expect not tab.is_visible("They share a shelf")
+}
+
+// Two names match just when they have the same meaning, which is worked out by hand.
+table Name  | written: Str               | meaning: Str {
+  padded    | "A-01"                     | "A 1"
+  dashed    | "A-1"                      | "A 1"
+  joined    | "A1"                       | "A 1"
+  ten       | "A-10"                     | "A 10"
+  turned    | "1-A"                      | "1 A"
+  eleven    | "A-11"                     | "A 11"
+  one_one   | "A-1-1"                    | "A 1 1"
+  spaced    | "A 01/001"                 | "A 1 1"
+  no_number | "A"                        | "A"
+  zero      | "A0"                       | "A 0"
+  zeros     | "A-00"                     | "A 0"
+  word      | "AB-1"                     | "AB 1"
+  letters   | "A-B-1"                    | "A B 1"
+  long      | "000123456789012345678901" | "123456789012345678901"
+  long_bare | "123456789012345678901"    | "123456789012345678901"
+  arabic_3  | "A-٣"                      | "A ٣"
+  arabic_4  | "A-٤"                      | "A ٤"
+  half      | "A1½"                      | "A 1 ½"
+  query     | "?"                        | "?"
+  star      | "*"                        | "*"
+}
+
+fn read_as(name: Name, booked: [Name]) -> Text {
+  matches = Set.of(booked.filter(it => it.meaning == name.meaning))
+  if matches.keys() is [only] { only.written } else { name.written }
+}
+
+test "each name in the count is read as its only match in the books, or else as it's written" {
+  count = Paste { text: Name.all.map(it => "NUT\t{it.written}\t1").join("\n") }
+  for first in Name.all {
+    for second in Name.all {
+      books = Paste { text: "NUT\t{first.written}\t0\t1\nTAP\t{second.written}\t0\t1" }
+      lines = Pastes { books, count }.read().lines
+      expect lines.flat_map(it => List.filled(it.counted, it.place.shelf)).sorted()
+        == Name.all.map(it => read_as(it, [first, second])).sorted()
+    }
+  }
+}
+
+test "a card says that two lines share a shelf just when they do" {
+  for here in Name.all {
+    for there in Name.all {
+      leads = pair_leads([
+        stocked("PIN-12@{here.written}", 9, 4),
+        stocked("PIN-21@{there.written}", 4, 9),
+      ])
+      expect leads.map(it => it.clues.has(:same_shelf)) == [here == there]
+    }
+  }
 }
