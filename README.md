@@ -36,6 +36,7 @@ It's written in Stet, whose pages are experimental. It has only been tried in Ch
 - Quantities are whole. 12.5 m of cable is reported as unreadable, and its item is left out. So is a cost with more than four decimals, such as 0.333333, or in a form that isn't known, such as "4,20 zł".
 - Cards are ranked on the first differences, so that confirming one doesn't reshuffle the rest. So a card can say "It accounts for the whole line" after another has taken part of it. And a shortage is only tried against its ten best lookalikes, so among dozens of equal ones, most get no card.
 - A carton is known only by its code's ending, whether or not its singles are in the books. So ICE-PACK, or boxes that really came in cases, get no "Cartons counted as singles" card or button, and have to be recounted. A box with a code such as FUSEBX or FUSE-10 can still be taken for a box of boxes.
+- Shelves are matched only by their names. A real shelf A-1 that the books don't list is read as their A-01, and so is 1.5 as 1-05. To keep it apart, add it to the books with a quantity of 0. Two spellings stay different shelves if both are in the books, if neither is, or if the count's matches several, so goods may still be offered as a move between them. A name with no letter or digit matches nothing, and numerals other than 0 to 9 count as letters.
 - All the downloads but the adjustments are for spreadsheets, so some codes and shelves get an apostrophe (see below).
 - Text can't always settle whether two quotes enclose a description of several lines, or are inch or ditto marks around a row. Where a row would fit between them, spaces decide. It's a description if most of its commas (or other separators) have a space or a line break after them, and most of those between the row's cells don't.
   - So `BOLT,HEX,M8,ZINC` with `GRADE,8.8` below it is taken for two rows, which are reported or misread. So may be a description that begins or ends with a comma or a line break, or one whose row is wider than every one-line row, headings included.
@@ -94,6 +95,7 @@ Besides what's named above, that's dismissing, undo and pairing by hand. Four fi
 ## What else you'll notice
 
 - Codes and shelves are put in capitals, and repeated lines are added together. A line that's only on one sheet is 0 on the other.
+- Two shelf names match if they have the same runs of letters and of digits, in the same order, ignoring a number's leading zeros. So A-01, A-1 and A1 match, but B-11 and B-1-1 don't. A shelf in the count that's nowhere in the books, and matches exactly one shelf there, is read as that one, and the paste screen says so. Any other two names are different shelves.
 - If the books give an item several costs, its cost is their average, weighted by book quantity, over the rows whose quantity is above 0. It's rounded to four decimals, with halves going up. If no row is above 0, it's the highest. The paste screen names the item and the cost. A saved count is costed this way too, and keeps its corrections and recounts.
 - A line's pack size is the one that its own rows give. If they give none, it's the item's, provided that the books give the item just one. Otherwise, or if its own rows disagree, the line has none, and a card may guess one, as it does where the books give none. The paste screen names any item with several. A cell such as 1 or "each" gives no pack size.
 - If a line can't be read and you go on, its whole item is left out, with a warning. If its code is missing or wrong, no item can be left out, and the warning says that its goods may show as short or over. A quantity above 9,999,999 is taken for a stray barcode.

@@ -32,7 +32,7 @@ fn suspect(line: Line) -> Suspect {
 }
 
 fn distance_clue(short: Suspect, over: Suspect) -> Clue {
-  if short.position == over.position { return :same_shelf }
+  if short.line.place.shelf == over.line.place.shelf { return :same_shelf }
   if short.neighbors.has(over.position) { :next_shelf } else { :far_apart }
 }
 

@@ -6,13 +6,18 @@ pub type Part = number(Int) | letter(Int) | word(Text)
 // "A-03" and "A3" are both the letter A and then the number 3.
 pub type Position = List<Part>
 
+// An accent, or a numeral such as ٣ or ½, tells shelves apart as a letter does.
+fn is_significant(char: Char) -> Bool {
+  unicode.is_word_char(char) or unicode.category(char) == :other_number
+}
+
 // Splits a name into its runs of digits and its runs of letters.
 pub fn runs(name: Str) -> List<Text> {
   var spaced = "", was_digit = false
   for char in name.chars {
     if char.is_digit() != was_digit { spaced.push(' ') }
     was_digit = char.is_digit()
-    spaced.push_char(if was_digit or unicode.is_letter(char) { char } else { ' ' })
+    spaced.push_char(if was_digit or is_significant(char) { char } else { ' ' })
   }
 
   spaced.words().list().map(run => Text(run))

@@ -7,6 +7,7 @@ import ./grid { Grid, Role, Side, read_grid, reassigned }
 import ./numbers { NumberStyle, guess_style }
 import ./packs { is_pack_of, line_packs }
 import ./sheet { Entry, Sheet, read_sheet }
+import ./spellings { on_books_shelves }
 
 // `roles` is none until someone chooses the columns by hand.
 pub data Paste is Json { text: Text = "", roles: List<Role>? = none }
@@ -66,14 +67,15 @@ pub type Reading {
 
 pub fn Pastes.read(self) -> Reading {
   claim result.books == read_sheet(@books.grid(:books), :books, result.style)
-  claim result.count == read_sheet(@count.grid(:count), :count, result.style)
+  claim result.count
+    == on_books_shelves(read_sheet(@count.grid(:count), :count, result.style), result.books)
   claim result.lines == join(result.books, result.count)
 
   (book_grid, count_grid) = (@books.grid(:books), @count.grid(:count))
   quantities = book_grid.column(:quantity) + count_grid.column(:quantity)
   style = @style else guess_style(quantities, book_grid.column(:cost))
   books = read_sheet(book_grid, :books, style)
-  count = read_sheet(count_grid, :count, style)
+  count = on_books_shelves(read_sheet(count_grid, :count, style), books)
   Reading { lines: join(books, count), books, count, style }
 }
 

@@ -20,6 +20,13 @@ pub data Sheet {
   style: NumberStyle,
   entries: List<Entry> = [],
   problems: List<Problem> = [],
+  // The books' name for each shelf that this sheet spells another way.
+  spellings: Map<Text, Text> = Map(),
+}
+
+// What a place that's written this way on the sheet is read as.
+pub fn Sheet.respell(self, place: Place) -> Place {
+  Place { ..place, shelf: @spellings.get(place.shelf) else place.shelf }
 }
 
 type Unreadable { reason: Text }
@@ -185,6 +192,13 @@ pub fn Sheet.notes(self, write_cost: fn(Cost) -> Text) -> List<Text> {
     notes.push(
       "Quotes join lines {row.line} to {row.line + row.line_breaks}, so they're read as one."
     )
+  }
+
+  var other_names = Map<Text, List<Text>>()
+  for name, shelf in @spellings { other_names.get_or_insert(shelf, []).push(name) }
+  for shelf, names in other_names {
+    are = if names.size == 1 { "is" } else { "are" }
+    notes.push("{names.join(" and ")} {are} read as {shelf}, the shelf in the books.")
   }
 
   notes

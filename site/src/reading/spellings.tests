@@ -95,3 +95,10 @@ test "a card says that two lines share a shelf just when they do" {
     }
   }
 }
+
+test "a shelf is in the books even if its row can't be read, and the books' names stay apart" {
+  books = Paste { text: "NUT,A-01,5,2\nTAP,A-1,4,free\nPIN,b-02,1,1\nPIN,B-02,1,1" }
+  count = Paste { text: "NUT,A-1,5\nPIN,b2,2\nNUT,C-1,1\nNUT,C-01,1" }
+  expect Pastes { books, count }.read().lines.map(it => (it.place.shelf, it.counted)).sorted()
+    == [("A-01", 0), ("A-1", 5), ("B-02", 2), ("C-01", 1), ("C-1", 1)]
+}
