@@ -31,6 +31,13 @@ It's written in Stet, whose pages are experimental. It has only been tried in Ch
 - **The count is closed** when no line has a unit unexplained and no pasted line was unreadable. That locks nothing. The net change in book value is the mix-ups' gains and what's written in, less their losses and what's written off.
 - **The adjustments** have one row for each line whose book quantity changes, netting all its corrections but the miscounts. They go by shelf and then by code, with E-2 before E-10. The file is plain CSV, with no byte-order mark or added apostrophes, so it isn't for a spreadsheet. It can be downloaded as soon as it has a row. Each has all the changes so far, so load only one.
 
+## A count that an older page saved
+
+It's read by today's rules, and keeps each recount and correction that still fits its lines, under the books' name for the shelf. A notice says how many were taken back, until the count is next changed.
+
+- **Where two spellings of a shelf become one line,** a move between them goes. An acceptance stays if it's still all that's unexplained. A recount stays unless it may be of just some of the goods, or more than one of the lines' recounts found any. If it goes, so do the line's miscounts and its acceptance.
+- **Cartons** go if they were "Cartons counted as singles" on a carton's code, or if a line's pack size has changed and no card would have theirs now.
+
 ## Limits
 
 - Quantities are whole. 12.5 m of cable is reported as unreadable, and its item is left out. So is a cost with more than four decimals, such as 0.333333, or in a form that isn't known, such as "4,20 zł".
@@ -131,7 +138,7 @@ Besides what's named above, that's dismissing, undo and pairing by hand. Four fi
 | rules/ | The ledger, money and postings, with the three rules' claims. Start at ledger.stet |
 | matching/ | The search for explanations. It only proposes, and the ledger decides |
 | reading/ | From pasted text to lines |
-| work.stet, session.stet | What's saved, and the page's state |
+| work.stet, older_saves.stet, session.stet | What's saved, bringing an older save up to date, and the page's state |
 | reports.stet, floor.stet | The rows to download, and the shelf map's layout |
 | model.tests, figures.tests | The plain model, and the comparison of each screen with it |
 | views/ | The screens, each beside its styles and page tests |

@@ -2,6 +2,7 @@
 import storage
 import extra/undo { History }
 import ./matching/offers { acceptable_without_card, propose, ranked_leads }
+import ./older_saves { up_to_date }
 import ./reading/pastes { Pastes }
 import ./rules/acceptance { Tolerance }
 import ./rules/explanation { Cause, Explanation }
@@ -15,10 +16,14 @@ var history = History<Work>.new(max_steps: 100)
 
 // Each of these is a value of its own, so that a decision doesn't make the sheets be read again.
 pub live pasted = @saved.value.pastes
-pub live currency = @saved.value.currency
-pub live dismissed = @saved.value.dismissed
-pub live recounts = @saved.value.recounts
 live reading = @pasted.read()
+
+// An older save is left as it is until the next change, so the page goes on saying what it lost.
+pub live update = up_to_date(@saved.value, @reading)
+live current = @update.work
+pub live currency = @current.currency
+pub live dismissed = @current.dismissed
+pub live recounts = @current.recounts
 pub live number_style = @reading.style
 pub live unreadable = @reading.problem_count()
 pub live has_stray_problem = @reading.has_stray_problem()
@@ -29,7 +34,7 @@ live leads = ranked_leads(@lines)
 pub live is_worth_too_much = not can_be_added_up(@lines)
 pub live has_figures = not @lines.is_empty() and not @is_worth_too_much
 
-pub live ledger = replay(@lines, @saved.value.confirmed, @saved.value.tolerance)
+pub live ledger = replay(@lines, @current.confirmed, @current.tolerance)
 pub live proposal = propose(@ledger, @leads, @dismissed)
 pub live to_recount = worth.recount_list(@ledger)
 pub live to_accept = acceptable_without_card(@ledger, @proposal.offers)
@@ -39,26 +44,26 @@ pub live can_redo = @history.can_redo()
 
 // Saves a change as one step that can be undone.
 fn change(make_change: fn(edit Work)) {
-  var changed = copy @saved.value
+  var changed = copy @current
   make_change(edit changed)
-  if changed == @saved.value { return }
-  @history.record(@saved.value)
+  if changed == @current { return }
+  @history.record(@current)
   @saved.set(changed)
 }
 
 pub fn undo() {
-  var earlier = copy @saved.value
+  var earlier = copy @current
   if @history.undo(edit earlier) { @saved.set(earlier) }
 }
 
 pub fn redo() {
-  var later = copy @saved.value
+  var later = copy @current
   if @history.redo(edit later) { @saved.set(later) }
 }
 
 // Returns false, and changes nothing, if the recounts would be worth too much at the new costs.
 pub fn compare(sheets: Pastes, currency_code: Str) -> Bool {
-  var changed = Work { ..@saved.value, currency: currency_code }
+  var changed = Work { ..@current, currency: currency_code }
   changed.repaste(sheets)
   if not changed.recounts.is_empty()
       and not can_be_added_up(recounted(sheets.read().lines, changed.recounts)) {
@@ -70,7 +75,7 @@ pub fn compare(sheets: Pastes, currency_code: Str) -> Bool {
 }
 
 pub fn start_over() {
-  change(it => it = Work { currency: it.currency, tolerance: 0 })
+  change(it => it = Work { currency: it.currency, tolerance: 0, edition: it.edition })
 }
 
 pub fn confirm(explanations: [Explanation]) {
@@ -93,7 +98,7 @@ pub fn restore_dismissed() { change(it => it.dismissed.clear()) }
 
 // Returns false, and changes nothing, if the stock would be worth too much to add up.
 pub fn recount(place: Place, counted: Recount?) -> Bool {
-  var changed = copy @saved.value
+  var changed = copy @current
   changed.recount(@reading.lines, place, counted)
   if not can_be_added_up(recounted(@reading.lines, changed.recounts)) { return false }
   change(it => it = copy changed)

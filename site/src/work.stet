@@ -16,6 +16,8 @@ pub data Work is Json {
   dismissed: List<Cause> = [],
   recounts: Map<Place, Recount> = Map(),
   tolerance: Tolerance = 0,
+  // Which rules for reading the sheets these decisions were made under. See older_saves.stet.
+  edition: Int = 0,
 }
 
 // A recount takes the place of the first count.
@@ -146,7 +148,7 @@ pub fn Work.recount(edit self, pasted: [Line], place: Place, counted: Recount?) 
   @confirmed = rebuilt.confirmed
 }
 
-fn without_those_on_count(explanations: [Explanation], place: Place) -> List<Explanation> {
+pub fn without_those_on_count(explanations: [Explanation], place: Place) -> List<Explanation> {
   claim every it: Explanation {
     result.has(it) == (explanations.has(it) and not rests_on_count(it.cause, place))
   }

@@ -7,7 +7,7 @@ import ../reading/numbers { NumberStyle }
 import ../sample/sample
 import ../session
 import ./paste_box { PasteBox }
-import ./tags { StrayWarning }
+import ./tags { OlderSaveWarning, StrayWarning }
 
 const currencies: List<Text> = [
   "USD", "EUR", "GBP", "CAD", "AUD", "CHF", "SEK", "PLN", "INR", "JPY", "CNY", "BRL", "MXN", "ZAR",
@@ -83,6 +83,7 @@ pub view PasteScreen(on.draft: Bool, on.close) {
         "The saved count is worth too much to add up. Check the cost column."
       </p>
     }
+    <OlderSaveWarning/>
     if session.lines.is_empty() {
       <Welcome offers_sample={@is_blank} on.sample={try_sample()}/>
     } else {

@@ -4,7 +4,7 @@ import ../rules/stock { Money }
 import ../rules/worth { Totals }
 import ../session
 import ./amounts { gain_or_loss }
-import ./tags { StrayWarning }
+import ./tags { OlderSaveWarning, StrayWarning }
 
 fn shown(amount: Money) -> Text { amounts.money(amount, session.currency) }
 
@@ -50,6 +50,7 @@ pub view Summary() {
     </div>
     <CountResult sums={@sums}/>
   </section>
+  <OlderSaveWarning/>
   if session.unreadable > 0 {
     <p class="alert warning">
       "{session.unreadable.with_noun("pasted line", "pasted lines")} couldn't be read. Items with such a line aren't in these figures."

@@ -20,6 +20,20 @@ pub view StrayWarning() {
   " But where a line has no known code, its goods may show as short or over."
 }
 
+pub view OlderSaveWarning() {
+  lost = [
+    (session.update.recounts_lost, "recount"),
+    (session.update.corrections_lost, "correction"),
+  ]
+    .filter(it => it.0 > 0)
+    .map(((many, noun)) => many.with_noun(noun, "{noun}s"))
+
+  if lost.is_empty() { return }
+  <p class="alert warning">
+    "The saved count is now read by new rules. Took back {lost.join(" and ")} that no longer fit its lines."
+  </p>
+}
+
 pub view Difference(count: Int) {
   <b class="difference" class.short={count < 0} class.over={count > 0}>{signed(count)}</b>
 }
