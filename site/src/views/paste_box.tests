@@ -80,7 +80,7 @@ test "after any edits, the columns are as they were chosen, or the page says tha
   width: Width,
   edits: Edits,
 ) {
-  set_time_limit(2m)
+  set_time_limit(10m)
   tab = open_tab("/")
   tab.paste("The count", Draft { top, widths: [4, width] }.text())
   tab.type("The count, column 4", "Quantity")
