@@ -44,6 +44,12 @@ It's read by today's rules, and keeps each recount and correction that still fit
 - Cards are ranked on the first differences, so that confirming one doesn't reshuffle the rest. So a card can say "It accounts for the whole line" after another has taken part of it. And a shortage is only tried against its ten best lookalikes, so among dozens of equal ones, most get no card.
 - A carton is known only by its code's ending, whether or not its singles are in the books. So ICE-PACK, or boxes that really came in cases, get no "Cartons counted as singles" card or button, and have to be recounted. A box with a code such as FUSEBX or FUSE-10 can still be taken for a box of boxes.
 - Shelves are matched only by their names. A real shelf A-1 that the books don't list is read as their A-01, and so is 1.5 as 1-05. To keep it apart, add it to the books with a quantity of 0. Two spellings stay different shelves if both are in the books, if neither is, or if the count's matches several, so goods may still be offered as a move between them. A name with no letter or digit matches nothing, and numerals other than 0 to 9 count as letters.
+- A decimal point or a slash in a code counts as punctuation. So FUSE-15A for FUSE-1.5A, or PIPE-12 for PIPE-1/2, can be a Likely "Code written wrong", with no gain or loss, though it's probably another item.
+- Cartons that were written under a wrong code get no "Counted in cartons" once the code is put right, since that line's own count is 0. Mend the code in the count's sheet, or recount the line.
+- If a sheet has two columns that could be its quantity or its cost, the page picks one without asking, and shows the other as "Not used". It takes Quantity before Physical count, and Price before Cost price, so check the columns.
+- Between commas, an unquoted 1,200 makes two cells. The line is reported if that pushes a cell past the headings, or a number into the description. Otherwise it's misread with no note, as `NUT,A-1,1,200,2,` is for 1 at $200 when the last column is the pack size.
+- Accept goes by the last recount that was valid, even if what you've just typed over it is refused by the same click. Undo takes it back.
+- The adjustments have codes and shelves in capitals, however the books spell them. So `cap-10µF` on `a-1` comes out as `CAP-10ΜF` on `A-1`, which a stock system may not know.
 - All the downloads but the adjustments are for spreadsheets, so some codes and shelves get an apostrophe (see below).
 - Text can't always settle whether two quotes enclose a description of several lines, or are inch or ditto marks around a row. Where a row would fit between them, spaces decide. It's a description if most of its commas (or other separators) have a space or a line break after them, and most of those between the row's cells don't.
   - So `BOLT,HEX,M8,ZINC` with `GRADE,8.8` below it is taken for two rows, which are reported or misread. So may be a description that begins or ends with a comma or a line break, or one whose row is wider than every one-line row, headings included.
@@ -107,7 +113,6 @@ Besides what's named above, that's dismissing, undo and pairing by hand. Four fi
 - A line's pack size is the one that its own rows give. If they give none, it's the item's, provided that the books give the item just one. Otherwise, or if its own rows disagree, the line has none, and a card may guess one, as it does where the books give none. The paste screen names any item with several. A cell such as 1 or "each" gives no pack size.
 - If a line can't be read and you go on, its whole item is left out, with a warning. If its code is missing or wrong, no item can be left out, and the warning says that its goods may show as short or over. A quantity above 9,999,999 is taken for a stray barcode.
 - Both sheets have one style of numbers, which is guessed. If a figure such as 1.250 could be read two ways, the paste screen says how it was read.
-- Between commas, an unquoted 1,200 makes two cells. The line is reported if that pushes a cell past the headings, or a number into the description, and is otherwise misread.
 - Up to ten lines above the headings are skipped as a title, and the paste screen says how many. One that has three cells, of which one is a number, is read as stock. In a sheet with no headings, a first row without a digit, or an early one with two words such as "Rack" and "Pack", is taken for them, and you're asked to choose the columns. Add a row of headings instead.
 - Columns that you choose last while the sheet's headings are unchanged, or there are still none, however wide any row becomes. If the headings change, the columns are guessed afresh, and the paste screen says that your choices were dropped. They return if you put the headings back before you choose again or find the explanations. So a sheet with no headings that's pasted over another keeps its choices.
 - A cell in quotes can run over several lines, and the paste screen says which. If its quotes are taken for inch or ditto marks instead (see Limits), each line of that sheet may be read by itself. A line with a ditto mark for its code or shelf can't be read.
@@ -116,12 +121,12 @@ Besides what's named above, that's dismissing, undo and pairing by hand. Four fi
 - A miscount that's suggested for a recounted line is at most Possible, and says that the line was recounted. "Code written wrong" isn't suggested for a recounted line of the books until the unknown code's line has been recounted too, since the same goods may be on both. You can still pair them by hand. Until an unknown code's line is recounted, its row says to recount it or add it to the books.
 - Where cards want the same units, a Likely one takes them before a Possible one.
 - A mix-up between two booked codes always goes in the books. If the counter may have written the wrong code, recount both lines instead, as its card says.
-- A carton and its singles that are off by the same number, in opposite directions, are offered as a one-for-one mix-up, on any shelves. It's always Possible, and comes ahead of a repacking of those lines that only partly cancels, and of any miscount of either, even a Likely one. Like any mix-up, it's listed under Lookalikes.
+- A carton and its singles that are off by the same number, in opposite directions, are offered as a one-for-one mix-up, on any shelves. It's always Possible, and comes ahead of a repacking of those lines that only partly cancels, and of any carton miscount of either, even a Likely one. But "Code written wrong" comes first if it ranks higher, as a Likely one does. Like any mix-up, it's listed under Lookalikes.
 - Money unexplained is shortages *plus* surpluses. It's kept to four decimals and shown in cents, so figures on screen may not add up to the last cent.
 - Shelves are neighbors if their names are one step apart in one number or single letter, as A-03 is from A-04 and B-03.
 - A code that ends in BX, BOX, CT, CTN, CS, CASE, PK or PACK, after a hyphen, slash, underscore, point or space, is the carton of the code without that. It holds its own pack size, unless it has none or its singles' size fits exactly. Its line is already in cartons, so it's never explained as "Cartons counted as singles".
 - A move changes the shelf in the books, so the goods should stay where they were counted.
-- A recount takes back any correction that no longer fits, and any miscount on its line, even if it finds the same figure. If the mistake was made twice, confirm its card again. Editing the sheets takes back the decisions about lines whose figures changed, but a recount stays unless its first count changed or its line has gone.
+- A recount takes back any correction that no longer fits, and any miscount on its line, even if it finds the same figure. If the mistake was made twice, confirm its card again, or pair a wrong code by hand. Editing the sheets takes back the decisions about lines whose figures changed, but a recount stays unless its first count changed or its line has gone.
 - In any download but the adjustments, a code, shelf or description that a spreadsheet could take for a number or a formula gets an apostrophe, which Excel shows. So 00123 comes out as `'00123`, and the sample's E-01 as `'E-01`, while 123 and A-01 are left alone. Pasting the file back here takes the apostrophes off. A name that only looks like a date, such as DEC-01, gets none, and a spreadsheet may change it.
 - Pasted text is saved when you press "Find explanations". Until then, Undo is hidden and the browser asks before you leave. If another tab has changed the sheets meanwhile, you're asked before yours replace them.
 - With 5,000 lines, finding explanations took about a second, a key in a sheet's box 0.4 s, and confirming a card 0.1 s. When all of them differed, finding took 2 s and confirming up to 0.4 s, while accepting all and downloading the adjustments took about 0.1 s each.

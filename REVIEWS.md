@@ -1,5 +1,7 @@
 # Reviews
 
+**Still open:** bugs 3 to 7, and 10 to 13. Bugs 1, 2, 8 and 9 have been fixed, and so has what questions 1 and 6 describe. The owner has settled bug 14 and the other questions as the page behaves, and README.md says how.
+
 ## 2027-01-08, of 09d2b08
 
 I read the code, and drove the built page in Chromium. These all held up:
