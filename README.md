@@ -66,6 +66,7 @@ These rules are proved for every input, unless a sum is so large that it overflo
 - **A mix-up between booked items of different cost has a gain or loss,** which is the quantity times the difference in cost. It can't be passed off as a move or a miscount, and rounding never makes it zero. But a code that isn't in the books has no cost, so it can be confirmed as "Code written wrong", with no gain or loss, even if it's really another item.
 - **Every acceptance that stands** is on a line that was recounted or that the present tolerance covers, and leaves nothing unexplained there. The three rules above count it as a correction.
 - **The books plus the adjustment plus what's unexplained equal the count with its miscounts fixed,** on every line. The adjustments' values add up to the net change in book value.
+- **Confirming all the likely cards never corrects the count on a line that was recounted,** whichever of them the filters leave.
 - **Saying that a line was counted in cartons never changes the books, and isn't a recount,** whatever number is confirmed. What's left can be accepted only if the line had been recounted, or the tolerance covers it.
 
 A miscount is a correction to the count sheet: a code written wrong, cartons counted as singles, or singles counted as cartons.
@@ -74,16 +75,18 @@ These smaller rules are proved too:
 
 | | Proved | Only tested |
 |-|-|-|
-| Reading | Once a sheet's columns are known, each of its rows is either read or reported, just once. Its code, shelf, quantity and cost come from their own cells. | Splitting the text into rows and cells, finding the headings and each column, keeping the columns that you chose, reading a cell as a number, and that a good row isn't refused. |
-| Lines | Each item and shelf that was read has exactly one line, unless the item has a reported row, and then it has none. A line's books and count are the sums of its rows. | Descriptions, and the order of the lines. Pack sizes too: an item gets the first one that the books give it, on every shelf. |
+| Reading | While a sheet has chosen columns, each is read as chosen, however wide its rows are. Once its columns are known, each of its rows is either read or reported, just once. Its code, shelf, quantity and cost come from their own cells. | Splitting the text into rows and cells, finding the headings and each column, keeping your choices through an edit or saying that they were dropped, reading a cell as a number, and that a good row isn't refused. |
+| Shelves | Given the two sheets' shelf names, one in the count is read as another exactly when it's not among the books' and matches just one of them. That changes nothing else about its row. | Gathering those names, whether two of them match, the note on the paste screen, and "They share a shelf". |
+| Lines | Each item and shelf that was read has exactly one line, unless the item has a reported row, and then it has none. A line's books and count are the sums of its rows. | Descriptions, and the order of the lines. |
+| Pack sizes | A line has the pack size that "What else you'll notice" gives it, or else none. The order of the rows never changes that. | Reading a cell as a pack size, and the note on the paste screen. |
 | Costs | An item has one cost on every shelf, by the rule under "What else you'll notice". The order of its rows never changes that cost, which lies between their lowest and highest. Only a code that isn't in the books has none. | The note on the paste screen. |
-| Units | Each kind of explanation takes just the units that its mistake would cause, so a carton of 12 that was counted as one takes 11. No suggested card, or "Counted in cartons", uses more of a line's count than its earlier carton miscounts have left. | How much of the count each carton miscount uses. Finding and ranking the cards, and guessing a pack size. |
-| Counted in cartons | A line has that card exactly when "How many" would start at 1 or more. The card is for that number, at the item's pack size. Any number from 1 to that can be confirmed. | That "How many" can't be raised. |
+| Units | Each kind of explanation takes just the units that its mistake would cause, so a carton of 12 that was counted as one takes 11. No suggested card, or "Counted in cartons", uses more of a line's count than its earlier carton miscounts have left. No line with a carton's code is ever explained as "Cartons counted as singles". | Telling a carton's code. How much of the count each carton miscount uses. Finding and ranking the cards, and guessing a pack size. |
+| Counted in cartons | A line has that card exactly when it has a pack size, its code isn't a carton's, and "How many" would start at 1 or more. The card is for that number, at the line's pack size. Any number from 1 to that can be confirmed. | That "How many" can't be raised. |
 | Likely cards | Confirming all the likely cards never takes an unknown code for a booked one, unless the page finds that they differ only by lookalike characters, punctuation or zeros at the start. | Comparing the two codes, and which other cards are Likely. |
-| Recounts | A recount replaces that line's count and no other, and confirms nothing. Entering, changing or clearing one takes back the line's miscounts and its acceptance. A move, a mix-up, a repacking or another line's miscount stays, if its lines are still short or over by enough for all their corrections. | Which stay when only some fit, that two equal corrections both stay, and that other lines' acceptances do. |
+| Recounts | A recount replaces that line's count and no other, and confirms nothing. Entering, changing or clearing one takes back the line's miscounts and its acceptance. A move, a mix-up, a repacking or another line's miscount stays, if its lines are still short or over by enough for all their corrections. "Code written wrong" is never suggested for a recounted line of the books unless its other line was recounted too. | That other miscounts are still suggested, and say that their line was recounted. Which corrections stay when only some fit, that two equal corrections both stay, and that other lines' acceptances do. |
 | Accepting | A line can be accepted exactly when "Closing the count" says that it may. Accept all takes every such line that has no card waiting, and no other. Taking back a correction also takes back the acceptances on its lines, and nothing else. | That lowering the tolerance keeps the acceptances that it still covers. |
 | Editing | Editing the sheets keeps a correction or a dismissal exactly when its lines are read as before, apart from their descriptions. But an acceptance is taken back if another correction on its line is. A recount is kept exactly when its line has the same first count. | The notice of how many were taken back. |
-| Reloading | Working the count out again from its lines and corrections, as a reload does, loses no correction and adds none. Nor does raising the tolerance. | Saving, and reading the save back. |
+| Reloading | Working the count out again from its lines and corrections, as a reload does, loses no correction and adds none. Nor does raising the tolerance. | Saving, reading the save back, and what an older save keeps. |
 | Totals | The money short, over, unexplained, explained, written off and written in are each the sum over the lines. The mix-ups' gains and losses leave out acceptances, and the net change includes them. The figures shown before you confirm or accept all are the sums over those cards or lines. The count is closed exactly when no unit is unexplained and no line is unreadable. | Which cards the filters leave, counting the unreadable lines, and the split into "on cards" and "with no card". |
 | Corrections | In the download, a correction's changes in book value add up to its gain or loss, which is 0 for a move or a miscount. Making every change leaves each line off by just what's unexplained. A miscount never changes the books, and nothing else changes the count sheet. | Writing the rows as CSV. |
 | Adjustments | Each line whose book quantity changes has just one row, and no other line has any. Its new quantity is its books plus its change, and its value is the change at the item's cost. | The rows' order, and writing them as CSV. |
