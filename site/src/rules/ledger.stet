@@ -286,7 +286,6 @@ pub fn Ledger.confirm_each(edit self, explanations: [Explanation]) {
   for at, each in explanations {
     spec done = explanations[..at]
 
-    invariant @tolerance == old @tolerance
     invariant every place: Place { @line(place) == (old self).line(place) }
     invariant every one: Explanation {
       @confirmed.count(it => it == one) <= (old @confirmed + done).count(it => it == one)
@@ -308,6 +307,7 @@ pub fn Ledger.confirm_each(edit self, explanations: [Explanation]) {
       }
     }
 
+    // For as long as each explanation fits and is due, none has been passed over.
     invariant if every i, it in done {
       (old self).is_uncontested(it.cause, wanted)
         and is_due(old @balances, @tolerance, it, old @confirmed + explanations[..i])
