@@ -1,14 +1,13 @@
 import test_tabs { BrowserTab, css }
 import ./pages {
   accept_lines, adjustment_lines, download, downloaded_lines, edit_books, go_to, open_count,
-  type_recount, type_tolerance,
+  pair_by_hand, type_recount, type_tolerance,
 }
 
 with test_tabs
 
 test "the file has headings and plain rows, and no byte-order mark" {
   tab = open_count("PUMP,A-1,10,50", "PUMP,A-1,7")
-  go_to(tab, "Recount")
   type_recount(tab, "PUMP on A-1", "7")
   tab.click("Accept PUMP on A-1")
   tab.reload()
@@ -39,14 +38,8 @@ test "a line's move and write-off are netted, and the file can be had while it's
 
 test "a mix-up and a write-off are apart in the summary, and together in the file" {
   tab = open_count("P100,A-1,10,5\nP101,A-1,5,3", "P100,A-1,4\nP101,A-1,9")
-  tab.click("Pair by hand")
-  for (field, text) in [("Shortage", "P100"), ("Surplus", "P101")] {
-    tab.type(field, text)
-    tab.press("enter")
-  }
-
+  pair_by_hand(tab, "P100", "P101")
   tab.click("Confirm")
-  go_to(tab, "Recount")
   type_recount(tab, "P100 on A-1", "4")
   tab.click("Accept P100 on A-1")
   expect tab.is_visible("$32.00 explained") and tab.texts(css("#mix-ups b")) == ["Loss of $8.00"]

@@ -39,7 +39,7 @@ test "every screen fits a phone" {
   tab.resize(360, 740)
   expect not tab.overflows_horizontally(css("html"))
   tab.click("Try a sample storeroom")
-  confirm_likely(tab)
+  confirm_likely(tab, 10)
   for name in ["Explain", "Corrections", "Recount", "All lines"] {
     go_to(tab, name)
     expect not tab.overflows_horizontally(css("html"))
@@ -62,8 +62,7 @@ test "a storeroom with hundreds of differences is worked through" {
   expect tab.texts(css("h1")) == ["600 of 2,200 lines still to explain"]
   tab.click("Show more cards")
   expect tab.count(css(".offer")) == 60
-  tab.click("Confirm 200 likely")
-  tab.click("Confirm them")
+  confirm_likely(tab, 200)
   expect tab.texts(css("#unexplained b")) == ["$400.00"]
   go_to(tab, "Recount")
   expect downloaded_lines(tab).size == 201

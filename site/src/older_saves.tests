@@ -1,6 +1,6 @@
 import test_tabs { BrowserTab, css, open_tab }
 import ./matching/offers { propose, ranked_leads }
-import ./pages { adjustment_lines, go_to, type_recount }
+import ./pages { adjustment_lines, type_recount }
 import ./reading/pastes { Paste, Pastes }
 import ./rules/fixtures { at, mixed, moved, times }
 import ./sample/sample
@@ -121,7 +121,6 @@ test "the page says what it took back, until the count is next changed" with tes
   expect adjustment_lines(tab) == ["TAP,C-3,5,-2,3,-2.0000"]
 
   // A recount of 0 would be taken back, if the count were still taken for an old one.
-  go_to(tab, "Recount")
   type_recount(tab, "NUT on B-02", "0")
   other = open_tab("/")
   expect other.texts(css(".alert")) == [] and other.is_visible("$235.00 short")

@@ -8,20 +8,36 @@ pub fn open_sample() -> BrowserTab {
   tab
 }
 
-pub fn open_count(books: Str, count: Str) -> BrowserTab {
+// This leaves the tab on the paste screen.
+pub fn paste_sheets(books: Str, count: Str) -> BrowserTab {
   tab = open_tab("/")
   tab.paste("The books", books)
   tab.paste("The count", count)
+  tab
+}
+
+pub fn open_count(books: Str, count: Str) -> BrowserTab {
+  tab = paste_sheets(books, count)
   tab.click("Find explanations")
   tab
 }
 
-pub fn confirm_likely(tab: BrowserTab) {
-  tab.click("Confirm 10 likely")
+pub fn confirm_likely(tab: BrowserTab, cards: Int) {
+  tab.click("Confirm {cards} likely")
   tab.click("Confirm them")
 }
 
+// Picks the first line that matches each text, and leaves their card open.
+pub fn pair_by_hand(tab: BrowserTab, short: Str, over: Str) {
+  tab.click("Pair by hand")
+  for (field, text) in [("Shortage", short), ("Surplus", over)] {
+    tab.type(field, text)
+    tab.press("enter")
+  }
+}
+
 pub fn type_recount(tab: BrowserTab, line: Str, text: Str) {
+  go_to(tab, "Recount")
   tab.type("Recount {line}", text)
   tab.press("enter")
 }
@@ -40,13 +56,18 @@ pub fn accept_lines(tab: BrowserTab, lines: Str, written_off: Str, written_in: S
   tab.click("Yes, accept")
 }
 
-pub fn edit_books(tab: BrowserTab, books: Str) {
+// Retypes one field of the paste screen, and goes on.
+pub fn edit_field(tab: BrowserTab, field: Str, text: Str) {
   tab.click("Edit sheets")
-  tab.type("The books", books)
+  tab.type(field, text)
   tab.click("Find explanations")
 }
 
+pub fn edit_books(tab: BrowserTab, books: Str) { edit_field(tab, "The books", books) }
+
 pub fn go_to(tab: BrowserTab, name: Str) { tab.click(css("[role=tab]", showing: name)) }
+
+pub fn notes_shown(tab: BrowserTab) -> List<Text> { tab.texts(css(".notes li")) }
 
 // Each row of the table that's showing, with bars between its cells.
 pub fn table_rows(tab: BrowserTab) -> List<Text> {

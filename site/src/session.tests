@@ -3,7 +3,7 @@ import random { Rng }
 import test_tabs { BrowserTab, css, open_tab, wait }
 import ./figures { cards_on, expect_figures }
 import ./model { Correction, Mistake, Stock, Storeroom, dollars }
-import ./pages { accept_lines, go_to, open_count, type_tolerance }
+import ./pages { accept_lines, go_to, open_count, type_recount, type_tolerance }
 
 with test_tabs
 
@@ -111,8 +111,7 @@ fn change_tolerance(tab: BrowserTab, edit room: Storeroom, edit rng: Rng) {
 
 fn enter_recount(tab: BrowserTab, edit room: Storeroom, line: Int, again: Int?) {
   stock = room.lines[line]
-  tab.type("Recount {stock.code} on {stock.shelf}", again.map(units => "{units}") else "")
-  tab.press("enter")
+  type_recount(tab, "{stock.code} on {stock.shelf}", again.map(units => "{units}") else "")
   room.recount(line, again)
 }
 
@@ -120,7 +119,6 @@ fn count_again(tab: BrowserTab, edit room: Storeroom, edit rng: Rng) {
   line = rng.choice(room.to_recount()) else return
   (book, counted) = (room.lines[line].book, room.lines[line].counted())
   settling = max(counted - room.unexplained(line), 0)
-  go_to(tab, "Recount")
   enter_recount(tab, edit room, line, rng.choice([
     book,
     counted,
@@ -137,8 +135,8 @@ fn clear_recount(tab: BrowserTab, edit room: Storeroom, edit rng: Rng) {
   accepted =
     done.filter(at => room.corrections.any(it => it.is_acceptance() and it.pairing.touches(at)))
   line = rng.choice(if accepted.is_empty() { done } else { accepted }) else return
-  go_to(tab, "Recount")
   if done.filter(it => room.unexplained(it) == 0).find(line) is some(at) {
+    go_to(tab, "Recount")
     tab.click(css(".settled li:nth-child({at + 1}) button"))
     room.recount(line, none)
   } else {

@@ -1,5 +1,5 @@
 import test_tabs { BrowserTab, css, open_tab }
-import ../pages { downloaded_lines, go_to, open_count }
+import ../pages { downloaded_lines, go_to, notes_shown, open_count, paste_sheets }
 
 with test_tabs
 
@@ -47,7 +47,7 @@ test "the paste screen names each item that has several costs, and the one that'
       PIN,A-2,1,0.0003
       """,
   )
-  expect tab.texts(css(".notes li")) == [
+  expect notes_shown(tab) == [
     "Added 1 line to an earlier one for the same item and shelf.",
     "PUMP has more than one cost, so $250.00 is used.",
     "CLIP has more than one cost, so $1.6667 is used.",
@@ -59,9 +59,7 @@ test "the paste screen names each item that has several costs, and the one that'
 }
 
 test "a barcode among an item's costs is refused, and overflows nothing" {
-  tab = open_tab("/")
-  tab.paste("The books", "BOLT,A1,5,2\nBOLT,A2,9999999,900000000000000")
-  tab.paste("The count", "BOLT,A1,5")
+  tab = paste_sheets("BOLT,A1,5,2\nBOLT,A2,9999999,900000000000000", "BOLT,A1,5")
   expect tab.is_visible("This stock is worth too much to add up. Check the cost column.")
 }
 

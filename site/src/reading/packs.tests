@@ -1,21 +1,14 @@
 import test_tabs { BrowserTab, css, open_tab }
-import ../pages { go_to }
+import ../pages { go_to, notes_shown, paste_sheets }
 
 with test_tabs
 
 const nuts: List<Text> = ["NUT,A-1,1200,2,,100", "NUT,D-5,601,2,,50", "NUT,G-7,1201,2,,"]
 
-fn pasted(books: [Text], count: Str) -> BrowserTab {
-  tab = open_tab("/")
-  tab.paste("The books", books.join("\n"))
-  tab.paste("The count", count)
-  tab
-}
-
 test "each shelf's cartons are of its own size, in any order of the rows" {
   (a, b, c) = each((0, 1, 2), (0, 2, 1), (1, 0, 2), (1, 2, 0), (2, 0, 1), (2, 1, 0))
-  tab = pasted([nuts[a], nuts[b], nuts[c]], "NUT,A-1,1200\nNUT,D-5,12\nNUT,G-7,12")
-  notes = tab.texts(css(".notes li"))
+  tab = paste_sheets([nuts[a], nuts[b], nuts[c]].join("\n"), "NUT,A-1,1200\nNUT,D-5,12\nNUT,G-7,12")
+  notes = notes_shown(tab)
   tab.click("Find explanations")
   expect tab.is_visible("No cards are waiting")
   go_to(tab, "Recount")
@@ -30,8 +23,8 @@ test "each shelf's cartons are of its own size, in any order of the rows" {
 }
 
 test "an item's only pack size serves the shelves that give none" {
-  tab = pasted([nuts[2], nuts[0]], "NUT,A-1,1200\nNUT,G-7,12")
-  expect tab.texts(css(".notes li")) == []
+  tab = paste_sheets([nuts[2], nuts[0]].join("\n"), "NUT,A-1,1200\nNUT,G-7,12")
+  expect notes_shown(tab) == []
   tab.click("Find explanations")
   go_to(tab, "Recount")
   tab.click("Counted in cartons: NUT on G-7")

@@ -1,21 +1,13 @@
 import test_tabs { BrowserTab, css, open_tab }
 import ../matching/pairs { pair_leads }
-import ../pages { adjustment_lines, type_tolerance }
+import ../pages { adjustment_lines, notes_shown, paste_sheets, type_tolerance }
 import ../rules/fixtures { stocked }
 import ./pastes { Paste, Pastes }
 
-// Returns the tab, and what the paste screen had to say.
-fn compared(books: Str, count: Str) -> (BrowserTab, List<Text>) {
-  tab = open_tab("/")
-  tab.paste("The books", books)
-  tab.paste("The count", count)
-  notes = tab.texts(css(".notes li"))
-  tab.click("Find explanations")
-  (tab, notes)
-}
-
 test "a shelf that the count spells another way is read as the books' shelf" with test_tabs {
-  (tab, notes) = compared("NUT,A-01,50,2\nBOLT,007,9,1", "NUT,A1,30\nNUT,A-1,18\nBOLT,7,9")
+  tab = paste_sheets("NUT,A-01,50,2\nBOLT,007,9,1", "NUT,A1,30\nNUT,A-1,18\nBOLT,7,9")
+  notes = notes_shown(tab)
+  tab.click("Find explanations")
   expect tab.texts(css("[role=tab]")) == ["Explain 0", "Corrections 0", "Recount 1", "All lines 2"]
   expect tab.is_visible("$4.00 short")
   type_tolerance(tab, "$4")
@@ -32,8 +24,12 @@ test "a shelf that the count spells another way is read as the books' shelf" wit
 test "any other two names are different shelves, and no card says that they're the same"
     with test_tabs {
   shelf = each("A-1", "A1")
-  (tab, notes) =
-    compared("NUT,A-01,50,2\nTAP,A-1,4,1\nBOLT,B-11,9,1", "NUT,{shelf},50\nTAP,A-1,4\nBOLT,B-1-1,9")
+  tab = paste_sheets(
+    "NUT,A-01,50,2\nTAP,A-1,4,1\nBOLT,B-11,9,1",
+    "NUT,{shelf},50\nTAP,A-1,4\nBOLT,B-1-1,9",
+  )
+  notes = notes_shown(tab)
+  tab.click("Find explanations")
   expect notes == []
   expect tab.texts(css(".offer h3")) == ["On the wrong shelf", "On the wrong shelf"]
   expect tab.texts(css(".sentence")) == [

@@ -36,7 +36,6 @@ test "a loss that a recount confirms can be written off, and stays so after a re
 
 test "a surplus is written in, and that can be undone" {
   tab = open_count("HOSE,E-5,8,3", "HOSE,E-5,11")
-  go_to(tab, "Recount")
   type_recount(tab, "HOSE on E-5", "10")
   tab.click("Accept HOSE on E-5")
   go_to(tab, "Corrections")
@@ -61,7 +60,6 @@ test "taking back a write-off keeps the recount" {
 
 test "neither the buttons nor what a line needs are on the printed list" {
   tab = open_count("PUMP,A-1,10,50\nHOSE,E-5,8,3", "PUMP,A-1,7\nHOSE,E-5,10\nROPE,L-11,4")
-  go_to(tab, "Recount")
   type_recount(tab, "PUMP on A-1", "7")
   for is_printing in [false, true] {
     tab.set_printing(is_printing)
@@ -100,7 +98,6 @@ test "a write-off outlasts a new description, but not a new book quantity" {
 // Seven of nine missing bolts were moved, and the other two written off.
 fn with_the_rest_written_off() -> BrowserTab {
   tab = open_count("BOLT,A-1,20,1", "BOLT,A-1,11\nBOLT,A-2,6")
-  go_to(tab, "Recount")
   type_recount(tab, "BOLT on A-1", "11")
   type_recount(tab, "BOLT on A-2", "7")
   go_to(tab, "Explain")

@@ -1,5 +1,7 @@
 import test_tabs { BrowserTab, css, open_tab }
-import ../pages { downloaded_lines, go_to, open_count, open_sample }
+import ../pages {
+  confirm_likely, downloaded_lines, edit_books, go_to, open_count, open_sample, type_recount,
+}
 
 with test_tabs
 
@@ -73,8 +75,7 @@ test "confirming the likely cards tells their gains and losses first, and leaves
   tab.click("Confirm 10 likely")
   expect tab.is_visible("Together they bring gains of $7.50 and losses of $105.00.")
   tab.click("Cancel")
-  tab.click("Confirm 10 likely")
-  tab.click("Confirm them")
+  confirm_likely(tab, 10)
   expect tab.texts(css(".offer .badge")) == ["Possible", "Possible", "Possible", "Long shot"]
 }
 
@@ -87,9 +88,7 @@ test "the likely cards aren't confirmed at a loss that the question didn't tell"
   expect tab.is_visible("Together they bring gains of $0.00 and losses of $0.00.")
 
   other = open_tab("/")
-  other.click("Edit sheets")
-  other.type("The books", "PIN-12,A1,9,7\nPIN-21,A1,9,2\nNUT,C1,4,1")
-  other.click("Find explanations")
+  edit_books(other, "PIN-12,A1,9,7\nPIN-21,A1,9,2\nNUT,C1,4,1")
 
   tab.click("Confirm them")
   expect tab.texts(css("#mix-ups b")) == ["No gain or loss"]
@@ -135,8 +134,7 @@ test "confirming the likely cards mends a lookalike and lost zeros, and leaves t
   expect tab.texts(css(".offer h3")) == List.filled(3, "Code written wrong")
   expect tab.texts(css(".offer :is(.badge, .bin.over .code)"))
     == ["Likely", "123", "Likely", "BRG-62O4", "Possible", "PRX-12P"]
-  tab.click("Confirm 2 likely")
-  tab.click("Confirm them")
+  confirm_likely(tab, 2)
   expect tab.texts(css("#unexplained small")) == ["$180.00 short, $0.00 over"]
   go_to(tab, "Corrections")
   expect downloaded_lines(tab)[1..] == [
@@ -174,12 +172,8 @@ test "boxes that were taken for pieces get one Possible card, with its gain or l
 
 test "recounting both lines instead leaves no card, no correction and nothing unexplained" {
   tab = open_fuses(12, 43)
-  go_to(tab, "Recount")
-  for (code, found) in [("FUSE-BX", "15"), ("FUSE", "40")] {
-    tab.type("Recount {code} on A-1", found)
-    tab.press("enter")
-  }
-
+  type_recount(tab, "FUSE-BX on A-1", "15")
+  type_recount(tab, "FUSE on A-1", "40")
   expect tab.texts(css("[role=tab]")) == ["Explain 0", "Corrections 0", "Recount 0", "All lines 2"]
   expect tab.texts(css("#unexplained b")) == ["$0.00"]
 }

@@ -1,5 +1,5 @@
 import test_tabs { BrowserTab, css, in_row }
-import ../pages { downloaded_lines, go_to, open_count, open_sample, table_rows }
+import ../pages { confirm_likely, downloaded_lines, go_to, open_count, open_sample, table_rows }
 
 with test_tabs
 
@@ -8,8 +8,7 @@ fn with_two_corrections() -> BrowserTab {
     "VB-A54,B5,18,12.75\nVB-A45,B4,14,9.25\nTAPE,C1,120,1,Tape,12",
     "VB-A54,B5,12\nVB-A45,B4,20\nTAPE,C1,10",
   )
-  tab.click("Confirm 2 likely")
-  tab.click("Confirm them")
+  confirm_likely(tab, 2)
   go_to(tab, "Corrections")
   tab
 }

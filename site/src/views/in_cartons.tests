@@ -78,7 +78,6 @@ test "so does a new pack size" {
 
 test "a recount can be in cartons too, and then the rest may be accepted" {
   tab = open_count("NUT,A-1,1201,2,,100", "NUT,A-1,12")
-  go_to(tab, "Recount")
   type_recount(tab, "NUT on A-1", "11")
   open_card(tab, "NUT on A-1")
   expect tab.value("How many") == "11"

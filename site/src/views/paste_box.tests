@@ -1,5 +1,5 @@
 import test_tabs { BrowserTab, css, open_tab }
-import ../pages { edit_books, go_to, type_recount }
+import ../pages { edit_books, paste_sheets, type_recount }
 
 with test_tabs
 
@@ -8,9 +8,7 @@ const dropped =
 
 test "mending a row leaves the columns as they were chosen" {
   count = "Item code,Shelf,Qty,Tally\nPUMP,A-1,10,4\nNUT,C-3,1200,1,200"
-  tab = open_tab("/")
-  tab.paste("The books", "PUMP,A-1,10,250\nNUT,C-3,1200,2")
-  tab.paste("The count", count)
+  tab = paste_sheets("PUMP,A-1,10,250\nNUT,C-3,1200,2", count)
   tab.type("The count, column 4", "Quantity")
   expect tab.texts(css(".problems li")) == ["Line 3, NUT: There are more cells than headings."]
   tab.type("The count", count.replace("1,200", "1200"))
@@ -25,12 +23,9 @@ const headings = "Item code\tShelf\tOn hand\tPrice\tOur cost\n"
 const pumps = "PUMP\tA-1\t10\t400\t250"
 
 fn with_pumps_written_off(books: Str) -> BrowserTab {
-  tab = open_tab("/")
-  tab.paste("The books", books)
-  tab.paste("The count", "PUMP,A-1,4")
+  tab = paste_sheets(books, "PUMP,A-1,4")
   tab.type("The books, column 5", "Unit cost")
   tab.click("Find explanations")
-  go_to(tab, "Recount")
   type_recount(tab, "PUMP on A-1", "4")
   tab.click("Accept PUMP on A-1")
   tab

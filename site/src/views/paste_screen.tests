@@ -1,5 +1,7 @@
 import test_tabs { BrowserTab, css, open_tab }
-import ../pages { open_count, open_sample }
+import ../pages {
+  confirm_likely, edit_books, edit_field, notes_shown, open_count, open_sample, paste_sheets,
+}
 
 with test_tabs
 
@@ -119,8 +121,7 @@ test "an edit that's canceled changes nothing" {
 
 test "an edit says when it takes a decision back, and leaves the others" {
   tab = open_count("BOLT,A1,5,1\nNUT,C1,4,1", "BOLT,A2,5\nNUT,C2,4")
-  tab.click("Confirm 2 likely")
-  tab.click("Confirm them")
+  confirm_likely(tab, 2)
   tab.click("Edit sheets")
   tab.type("The count", "")
   tab.paste("The count", "BOLT\tA2\t5\nNUT\tC2\t3")
@@ -131,17 +132,11 @@ test "an edit says when it takes a decision back, and leaves the others" {
     == ["€10.00 explained", "€6.00 on cards", "€1.00 with no card"]
 }
 
-fn edit_and_compare(tab: BrowserTab, field: Str, text: Str) {
-  tab.click("Edit sheets")
-  tab.type(field, text)
-  tab.click("Find explanations")
-}
-
 test "an editor that was left open doesn't undo another tab's work" {
   tab = open_count("BOLT,A1,5,1", "BOLT,A1,4")
   tab.click("Edit sheets")
   other = open_tab("/")
-  edit_and_compare(other, "The count", "BOLT,A2,5")
+  edit_field(other, "The count", "BOLT,A2,5")
   other.click("Confirm")
   tab.click("Find explanations")
   expect other.is_visible("Nothing is left to explain")
@@ -159,15 +154,15 @@ type Meanwhile = edits_books | edits_count | changes_currency | undoes | begins_
 test "an editor asks before it replaces what it hasn't seen, and only then" {
   meanwhile = each(Meanwhile.all)
   other = open_count("BOLT,A1,5,1", "BOLT,A1,4")
-  edit_and_compare(other, "The count", "BOLT,A2,4")
+  edit_field(other, "The count", "BOLT,A2,4")
   tab = open_tab("/")
   tab.click("Edit sheets")
   tab.type("The books", "BOLT,A1,5,1\nMOP,B1,1,70")
 
   match meanwhile {
-    :edits_books => edit_and_compare(other, "The books", "BOLT,A1,6,1")
-    :edits_count => edit_and_compare(other, "The count", "BOLT,A1,3")
-    :changes_currency => edit_and_compare(other, "Currency", "EUR")
+    :edits_books => edit_books(other, "BOLT,A1,6,1")
+    :edits_count => edit_field(other, "The count", "BOLT,A1,3")
+    :changes_currency => edit_field(other, "Currency", "EUR")
     :undoes => other.click("Undo")
     :begins_again => for label in ["New count", "Clear it all", "Try a sample storeroom"] {
       other.click(label)
@@ -219,7 +214,7 @@ test "with nothing to lose, Undo is there and a reload isn't questioned" {
   tab.type("The count", "")
   expect tab.is_visible("Undo")
   tab.click("Undo")
-  edit_and_compare(tab, "The count", "BOLT,A1,3")
+  edit_field(tab, "The count", "BOLT,A1,3")
   tab.click("Edit sheets")
   tab.reload()
   expect tab.browser_messages() == []
@@ -237,15 +232,16 @@ test "a save that can't be read isn't passed off as no save at all" {
 
 test "every problem and every note can be seen, however many there are" {
   many = each(1, 5, 6, 40)
-  tab = open_tab("/")
-  tab.paste("The books", List.filled_by(many, i => "P{i},A1,1,2\nP{i},A2,1,3").join("\n"))
-  tab.paste("The count", List.filled_by(many, i => "P{i},A1,lots").join("\n"))
+  tab = paste_sheets(
+    List.filled_by(many, i => "P{i},A1,1,2\nP{i},A2,1,3").join("\n"),
+    List.filled_by(many, i => "P{i},A1,lots").join("\n"),
+  )
   for more in [css(".problems button"), css(".notes button")] {
     if tab.count(more) > 0 { tab.click(more) }
   }
 
   expect tab.texts(css(".problems li"))
     == List.filled_by(many, i => "Line {i + 1}, P{i}: “lots” isn't a whole number.")
-  expect tab.texts(css(".notes li"))
+  expect notes_shown(tab)
     == List.filled_by(many, i => "P{i} has more than one cost, so $2.50 is used.")
 }

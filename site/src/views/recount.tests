@@ -76,7 +76,6 @@ test "a recount that isn't a count changes nothing" {
 
 test "a recount that's worth too much to add up is refused" {
   tab = open_count("JET,A1,2,900000000", "JET,A1,1")
-  go_to(tab, "Recount")
   type_recount(tab, "JET on A1", "9999999")
   expect tab.is_visible("That many would be worth too much to add up.")
   expect tab.texts(css("#unexplained b")) == ["$900,000,000.00"]
@@ -84,7 +83,6 @@ test "a recount that's worth too much to add up is refused" {
 
 test "a recount outlasts a corrected cost" {
   tab = open_count("MOP,B1,9,50", "MOP,B1,2")
-  go_to(tab, "Recount")
   type_recount(tab, "MOP on B1", "8")
   edit_books(tab, "MOP,B1,9,55")
   expect tab.texts(css("#unexplained b")) == ["$55.00"]
@@ -92,7 +90,6 @@ test "a recount outlasts a corrected cost" {
 
 test "a cost at which a recount would be worth too much to add up is refused" {
   tab = open_count("JET,A1,2,1", "JET,A1,1")
-  go_to(tab, "Recount")
   type_recount(tab, "JET on A1", "9999999")
   edit_books(tab, "JET,A1,2,900000000")
   expect tab.is_visible("At these costs, the recounts are worth too much to add up.")
@@ -103,7 +100,6 @@ test "a cost at which a recount would be worth too much to add up is refused" {
 test "a recount that finds the shelf empty isn't overruled by a miscount of the first count" {
   tab = open_count("OR-105,A1,150,2", "0R-105,A1,140")
   tab.click("Confirm")
-  go_to(tab, "Recount")
   type_recount(tab, "OR-105 on A1", "0")
   expect tab.texts(css("#unexplained b")) == ["$300.00"]
   expect tab.is_visible("That count rules out 1 correction, now taken back.")
@@ -113,11 +109,6 @@ test "a recount that finds the shelf empty isn't overruled by a miscount of the 
 
 fn open_pumps() -> BrowserTab {
   open_count("PUMP-100,A-1,12,250,Pump", "PUMP-1OO,A-1,10,Pump")
-}
-
-fn recount_to(tab: BrowserTab, line: Str, text: Str) {
-  go_to(tab, "Recount")
-  type_recount(tab, line, text)
 }
 
 // Each card's title and grade, and what it says against itself.
@@ -130,7 +121,7 @@ test "goods that a recount has put on two lines don't explain those that are gon
   tab = open_pumps()
   expect tab.texts(css(".offer .badge")) == ["Likely"]
   tab.click("Confirm")
-  recount_to(tab, "PUMP-100 on A-1", "10")
+  type_recount(tab, "PUMP-100 on A-1", "10")
   expect tab.is_visible("That count rules out 1 correction, now taken back.")
   expect cards(tab) == [] and tab.is_visible("$500.00 short")
 
@@ -144,9 +135,9 @@ test "goods that a recount has put on two lines don't explain those that are gon
 
 test "a wrong code's card is back, as Possible, once both its lines are recounted" {
   tab = open_pumps()
-  recount_to(tab, "PUMP-100 on A-1", "0")
+  type_recount(tab, "PUMP-100 on A-1", "0")
   expect cards(tab) == []
-  recount_to(tab, "PUMP-1OO on A-1", "10")
+  type_recount(tab, "PUMP-1OO on A-1", "10")
   expect tab.texts(css(".answers")) == ["Accept", "Needs adding to the books"]
   expect cards(tab) == [
     "Code written wrong",
@@ -159,18 +150,18 @@ test "a wrong code's card is back, as Possible, once both its lines are recounte
 
 test "it's only Possible too if just the unknown code was recounted" {
   tab = open_pumps()
-  recount_to(tab, "PUMP-1OO on A-1", "12")
+  type_recount(tab, "PUMP-1OO on A-1", "12")
   expect cards(tab) == ["Code written wrong", "Possible", "The unknown code's line was recounted"]
 }
 
 test "cartons are only Possible on a recounted line, until the recount is cleared" {
   tab = open_count("SEAL,B-2,120,3,,12", "SEAL,B-2,10")
   expect cards(tab) == ["Cartons counted as singles", "Likely"]
-  recount_to(tab, "SEAL on B-2", "10")
+  type_recount(tab, "SEAL on B-2", "10")
   expect cards(tab) == ["Cartons counted as singles", "Possible", "The line was recounted"]
   tab.click("Confirm")
   expect tab.is_visible("$330.00 explained")
   tab.click("Undo")
-  recount_to(tab, "SEAL on B-2", "")
+  type_recount(tab, "SEAL on B-2", "")
   expect cards(tab) == ["Cartons counted as singles", "Likely"]
 }

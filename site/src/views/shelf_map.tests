@@ -1,5 +1,5 @@
 import test_tabs { css }
-import ../pages { open_count, open_sample }
+import ../pages { confirm_likely, open_count, open_sample }
 
 with test_tabs
 
@@ -18,8 +18,7 @@ test "picking a shelf lists only its cards, and only those are confirmed togethe
   tab = open_sample()
   tab.click("E-01: $240.00 unexplained")
   expect tab.texts(css(".sentence b")) == ["$288.00", "$192.00"]
-  tab.click("Confirm 2 likely")
-  tab.click("Confirm them")
+  confirm_likely(tab, 2)
   tab.click("Show every shelf")
   expect tab.count(css(".offer")) == 12
 }

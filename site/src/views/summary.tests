@@ -1,5 +1,5 @@
 import test_tabs { css }
-import ../pages { confirm_likely, edit_books, go_to, open_count, open_sample, type_recount }
+import ../pages { confirm_likely, edit_books, open_count, open_sample, type_recount }
 
 with test_tabs
 
@@ -8,7 +8,7 @@ test "the totals follow what's confirmed" {
   expect tab.texts(css("#unexplained b")) == ["$3,432.41"]
   expect tab.texts(css(".legend li"))
     == ["$0.00 explained", "$2,670.81 on cards", "$761.60 with no card"]
-  confirm_likely(tab)
+  confirm_likely(tab, 10)
   expect tab.texts(css("h1")) == ["13 of 46 lines still to explain"]
   expect tab.texts(css("#unexplained :is(b, small)"))
     == ["$1,505.75", "$1,258.95 short, $246.80 over"]
@@ -29,7 +29,6 @@ test "the bar's parts are as long as their shares of the money" {
 
 test "a write-off closes the count without explaining anything, unless a line was unreadable" {
   tab = open_count("PUMP,A-1,10,50", "PUMP,A-1,7")
-  go_to(tab, "Recount")
   type_recount(tab, "PUMP on A-1", "7")
   expect not tab.is_visible("The count is closed")
   tab.click("Accept PUMP on A-1")
