@@ -1,4 +1,4 @@
-import test_tabs { BrowserTab, css }
+import test_tabs { css }
 import ./pages {
   accept_lines, adjustment_lines, download, downloaded_lines, edit_books, go_to, open_count,
   pair_by_hand, type_recount, type_tolerance,

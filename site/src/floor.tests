@@ -1,4 +1,4 @@
-import ./rules/fixtures { stocked }
+import ./fixtures { stocked }
 
 test "a long aisle wraps, and the next begins below it" {
   lines = List.filled_by(9, i => stocked("NUT@A-{i}", 1, 1)) + [stocked("NUT@B-1-2", 1, 1)]

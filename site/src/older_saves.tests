@@ -1,13 +1,12 @@
 import test_tabs { BrowserTab, css, open_tab }
+import ./fixtures { at, mixed, moved, sheets, times }
 import ./matching/offers { propose, ranked_leads }
-import ./pages { adjustment_lines, type_recount }
-import ./reading/pastes { Paste, Pastes }
-import ./rules/fixtures { at, mixed, moved, times }
+import ./pages { adjustment_lines, go_to, type_recount }
 import ./sample/sample
 
 fn save(books: Str, count: Str, confirmed: [Explanation], recounts: [(Str, Recount)] = []) -> Work {
   Work {
-    pastes: Pastes { books: Paste { text: books }, count: Paste { text: count } },
+    pastes: sheets(books, count),
     confirmed,
     recounts: Map.of(recounts, it => (at(it.0), it.1)),
   }
@@ -96,26 +95,30 @@ test "and so do boxes that were opened" {
     == [all[0]]
 }
 
+// Opens the page in a browser that has this text saved. It's given in pieces, to fit the lines.
+fn open_save(pieces: [Text]) -> BrowserTab {
+  tab = open_tab("/")
+  tab.store(:unsent, "work", pieces.join(""))
+  tab.reload()
+  tab
+}
+
 // This is what the page saved for a box of boxes, a recount of just one spelling, and a write-off.
-fn open_old_save() -> BrowserTab {
-  saved = [
+fn open_box_of_boxes() -> BrowserTab {
+  open_save([
     `{"pastes":{"books":{"text":"FUSE-BX,A-1,10,15,,10\nNUT,B-02,50,2\nTAP,C-3,5,1"},`,
     `"count":{"text":"FUSE-BX,A-1,1\nNUT,B2,30\nNUT,B-2,18\nTAP,C-3,4"}},"currency":"USD",`,
     `"confirmed":[{"cause":{"cartons_as_singles":[{"code":"FUSE-BX","shelf":"A-1"},10]},`,
     `"quantity":1},{"cause":{"written_off":{"code":"TAP","shelf":"C-3"}},"quantity":2}],`,
     `"dismissed":[],"recounts":[[{"code":"NUT","shelf":"B2"},31],`,
     `[{"code":"TAP","shelf":"C-3"},3]],"tolerance":0.0000}`,
-  ]
-  tab = open_tab("/")
-  tab.store(:unsent, "work", saved.join(""))
-  tab.reload()
-  tab
+  ])
 }
 
 const notice = "The saved count is now read by new rules. Took back 1 recount and 1 correction that no longer fit its lines."
 
 test "the page says what it took back, until the count is next changed" with test_tabs {
-  tab = open_old_save()
+  tab = open_box_of_boxes()
   tab.reload()
   expect tab.texts(css(".alert")) == [notice] and tab.is_visible("$139.00 short")
   expect adjustment_lines(tab) == ["TAP,C-3,5,-2,3,-2.0000"]
@@ -129,10 +132,49 @@ test "the page says what it took back, until the count is next changed" with tes
 }
 
 test "an edit starts from what was kept, and brings nothing back" with test_tabs {
-  tab = open_old_save()
+  tab = open_box_of_boxes()
   tab.click("Edit sheets")
   expect tab.texts(css(".alert")) == [notice]
   tab.type("The count", "FUSE-BX,A-1,1\nNUT,B2,30\nTAP,C-3,4")
   tab.click("Find explanations")
   expect tab.texts(css(".alert")) == [] and tab.is_visible("$175.00 short")
+}
+
+// This is what the page saved when an item still had its first cost.
+fn open_with_two_costs(second_cost: Str) -> BrowserTab {
+  open_save([
+    `{"pastes":{"books":{"text":"P100,A-1,10,2\nP100,A-2,30,`,
+    second_cost,
+    `\nP101,A-1,5,2"},`,
+    `"count":{"text":"P100,A-1,6\nP100,A-2,20\nP101,A-1,9"}},"currency":"USD",`,
+    `"confirmed":[{"cause":{"mix_up":[{"code":"P100","shelf":"A-1"},`,
+    `{"code":"P101","shelf":"A-1"}]},"quantity":4}],`,
+    `"dismissed":[],"recounts":[[{"code":"P100","shelf":"A-2"},28]]}`,
+  ])
+}
+
+test "a saved count takes the new costs, and keeps its corrections and recounts" with test_tabs {
+  expect open_with_two_costs("4").texts(css("#unexplained b, #mix-ups b"))
+    == ["$7.00", "Loss of $6.00"]
+}
+
+test "a saved count that's worth too much at its new costs opens at its sheets" with test_tabs {
+  tab = open_with_two_costs("400638133393100")
+  expect tab.texts(css(".alert"))
+    == ["The saved count is worth too much to add up. Check the cost column."]
+  expect not tab.is_visible("Cancel")
+  tab.type("The books", "P100,A-1,10,2\nP100,A-2,30,4\nP101,A-1,5,2")
+  tab.click("Find explanations")
+  expect tab.texts(css("#unexplained small")) == ["$21.00 short, $8.00 over"]
+  tab.click("Undo")
+  expect tab.value("The books").contains("400638133393100")
+}
+
+test "a save from before there was a tolerance has one of 0" with test_tabs {
+  tab = open_save([
+    `{"pastes":{"books":{"text":"PIN,A-1,10,2"},"count":{"text":"PIN,A-1,9"}},`,
+    `"currency":"USD","confirmed":[],"dismissed":[],"recounts":[]}`,
+  ])
+  go_to(tab, "Recount")
+  expect tab.value("Tolerance") == "0.00" and tab.is_visible("Needs a recount")
 }

@@ -1,23 +1,18 @@
-import ./reading/pastes { Paste }
-import ./rules/fixtures { at, moved, times }
+import ./fixtures { at, moved, sheets, times }
 
 const books = "BOLT,A1,30,1\nTAPE,B1,120,2"
 const count = "BOLT,A1,20\nBOLT,A2,8\nTAPE,B1,10"
-
-fn pasted(book_text: Str, count_text: Str) -> Pastes {
-  Pastes { books: Paste { text: book_text }, count: Paste { text: count_text } }
-}
 
 fn move() -> Explanation { moved(8, "BOLT@A1", "BOLT@A2") }
 fn miscount() -> Explanation { times(10, :cartons_as_singles(at("TAPE@B1"), 12)) }
 
 fn decided() -> Work {
-  Work { pastes: pasted(books, count), confirmed: [move(), miscount()] }
+  Work { pastes: sheets(books, count), confirmed: [move(), miscount()] }
 }
 
 fn after_recount(place: Str, counted: Recount) -> Work {
   var work = decided()
-  work.recount(pasted(books, count).read().lines, at(place), counted)
+  work.recount(sheets(books, count).read().lines, at(place), counted)
   work
 }
 
@@ -33,16 +28,16 @@ test "a miscount goes with the count that it explained" {
 
 test "editing the sheets keeps the decisions about lines that didn't change" {
   var work = after_recount("BOLT@A1", 22)
-  work.repaste(pasted("NUT,A0,1,1\nBOLT,A1,30,1,Hex bolt\nTAPE,B1,121,2", count))
+  work.repaste(sheets("NUT,A0,1,1\nBOLT,A1,30,1,Hex bolt\nTAPE,B1,121,2", count))
   expect work.confirmed == [move()] and work.recounts.size == 1
-  work.repaste(pasted(books.replace("30,1", "30,5"), count))
+  work.repaste(sheets(books.replace("30,1", "30,5"), count))
   expect work.confirmed.is_empty() and work.recounts.size == 1
-  work.repaste(pasted(books, count.replace("A1,20", "A1,21")))
+  work.repaste(sheets(books, count.replace("A1,20", "A1,21")))
   expect work.recounts.size == 0
 }
 
 test "a save that lists an explanation twice counts it once" {
-  expect replay(pasted(books, count).read().lines, [move(), move()], 0).confirmed == [move()]
+  expect replay(sheets(books, count).read().lines, [move(), move()], 0).confirmed == [move()]
 }
 
 test "work reads back as it was saved" {
@@ -76,7 +71,7 @@ test "a write-off goes when its line's recount is cleared, even if the tolerance
 }
 
 test "a save can't bring in an acceptance that its tolerance doesn't cover" {
-  lines = pasted(books, count).read().lines
+  lines = sheets(books, count).read().lines
   expect replay(lines, [move(), write_off()], 2).confirmed == [move(), write_off()]
   expect replay(lines, [move(), write_off()], 1.9999).confirmed == [move()]
 }

@@ -1,4 +1,4 @@
-import ../rules/fixtures { at, stocked }
+import ../fixtures { at, stocked }
 
 fn lead_for(book: Int, counted: Int, pack: Pack?) -> Lead? {
   carton_leads(Ledger([stocked("TAPE@A1", book, counted, pack: pack)])).first()

@@ -1,4 +1,4 @@
-import ../rules/fixtures { at, mixed, moved, stocked, times }
+import ../fixtures { at, mixed, moved, stocked, times }
 import ../rules/stock { Pack }
 
 fn offered(lines: [Line], dismissed: [Cause] = []) -> List<Explanation> {

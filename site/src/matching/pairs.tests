@@ -1,4 +1,4 @@
-import ../rules/fixtures { at, stocked }
+import ../fixtures { at, stocked }
 
 fn causes(lines: [Line]) -> List<Cause> { pair_leads(lines).map(found => found.cause) }
 

@@ -1,4 +1,4 @@
-import test_tabs { BrowserTab, css, open_tab }
+import test_tabs { css, open_tab }
 import ../pages { downloaded_lines, go_to, notes_shown, open_count, paste_sheets }
 
 with test_tabs
@@ -61,35 +61,4 @@ test "the paste screen names each item that has several costs, and the one that'
 test "a barcode among an item's costs is refused, and overflows nothing" {
   tab = paste_sheets("BOLT,A1,5,2\nBOLT,A2,9999999,900000000000000", "BOLT,A1,5")
   expect tab.is_visible("This stock is worth too much to add up. Check the cost column.")
-}
-
-// This is what the page saved when an item still had its first cost.
-fn open_old_save(second_cost: Str) -> BrowserTab {
-  saved = [
-    `{"pastes":{"books":{"text":"P100,A-1,10,2\nP100,A-2,30,COST\nP101,A-1,5,2"},`,
-    `"count":{"text":"P100,A-1,6\nP100,A-2,20\nP101,A-1,9"}},"currency":"USD",`,
-    `"confirmed":[{"cause":{"mix_up":[{"code":"P100","shelf":"A-1"},`,
-    `{"code":"P101","shelf":"A-1"}]},"quantity":4}],`,
-    `"dismissed":[],"recounts":[[{"code":"P100","shelf":"A-2"},28]]}`,
-  ]
-  tab = open_tab("/")
-  tab.store(:unsent, "work", saved.join("").replace("COST", second_cost))
-  tab.reload()
-  tab
-}
-
-test "a saved count takes the new costs, and keeps its corrections and recounts" {
-  expect open_old_save("4").texts(css("#unexplained b, #mix-ups b")) == ["$7.00", "Loss of $6.00"]
-}
-
-test "a saved count that's worth too much at its new costs opens at its sheets" {
-  tab = open_old_save("400638133393100")
-  expect tab.texts(css(".alert"))
-    == ["The saved count is worth too much to add up. Check the cost column."]
-  expect not tab.is_visible("Cancel")
-  tab.type("The books", "P100,A-1,10,2\nP100,A-2,30,4\nP101,A-1,5,2")
-  tab.click("Find explanations")
-  expect tab.texts(css("#unexplained small")) == ["$21.00 short, $8.00 over"]
-  tab.click("Undo")
-  expect tab.value("The books").contains("400638133393100")
 }

@@ -1,4 +1,4 @@
-import test_tabs { BrowserTab, css, open_tab }
+import test_tabs { css }
 import ../pages { go_to, notes_shown, paste_sheets }
 
 with test_tabs

@@ -1,9 +1,7 @@
-import ../rules/fixtures { stocked }
+import ../fixtures { sheets, stocked }
 import ../rules/stock { Cost, Money }
 
-fn reading(books: Str, count: Str) -> Reading {
-  Pastes { books: Paste { text: books }, count: Paste { text: count } }.read()
-}
+fn reading(books: Str, count: Str) -> Reading { sheets(books, count).read() }
 
 fn notes_on(sheet: Sheet) -> List<Text> { sheet.notes(cost => "{cost}") }
 
@@ -62,10 +60,10 @@ test "a sheet says so whenever the style of numbers changes what a line is read 
   cost: Numeral?,
 ) {
   books = Paste { text: "BOLT\tA1\t{quantity?.text() else "1"}\t{cost?.text() else "1"}" }
-  sheets = NumberStyle.all.map(style => Pastes { books, style }.read().books)
-  if sheets.all(sheet => sheet.problems.is_empty()) {
-    for sheet in sheets {
-      expect notes_on(sheet).is_empty() == (sheets[0].entries == sheets[1].entries)
+  readings = NumberStyle.all.map(style => Pastes { books, style }.read().books)
+  if readings.all(sheet => sheet.problems.is_empty()) {
+    for sheet in readings {
+      expect notes_on(sheet).is_empty() == (readings[0].entries == readings[1].entries)
     }
   }
 }

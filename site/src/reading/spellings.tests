@@ -1,8 +1,7 @@
-import test_tabs { BrowserTab, css, open_tab }
+import test_tabs { css }
+import ../fixtures { sheets, stocked }
 import ../matching/pairs { pair_leads }
 import ../pages { adjustment_lines, notes_shown, paste_sheets, type_tolerance }
-import ../rules/fixtures { stocked }
-import ./pastes { Paste, Pastes }
 
 test "a shelf that the count spells another way is read as the books' shelf" with test_tabs {
   tab = paste_sheets("NUT,A-01,50,2\nBOLT,007,9,1", "NUT,A1,30\nNUT,A-1,18\nBOLT,7,9")
@@ -69,11 +68,11 @@ fn read_as(name: Name, booked: [Name]) -> Text {
 }
 
 test "each name in the count is read as its only match in the books, or else as it's written" {
-  count = Paste { text: Name.all.map(it => "NUT\t{it.written}\t1").join("\n") }
+  count = Name.all.map(it => "NUT\t{it.written}\t1").join("\n")
   for first in Name.all {
     for second in Name.all {
-      books = Paste { text: "NUT\t{first.written}\t0\t1\nTAP\t{second.written}\t0\t1" }
-      lines = Pastes { books, count }.read().lines
+      books = "NUT\t{first.written}\t0\t1\nTAP\t{second.written}\t0\t1"
+      lines = sheets(books, count).read().lines
       expect lines.flat_map(it => List.filled(it.counted, it.place.shelf)).sorted()
         == Name.all.map(it => read_as(it, [first, second])).sorted()
     }
@@ -93,8 +92,8 @@ test "a card says that two lines share a shelf just when they do" {
 }
 
 test "a shelf is in the books even if its row can't be read, and the books' names stay apart" {
-  books = Paste { text: "NUT,A-01,5,2\nTAP,A-1,4,free\nPIN,b-02,1,1\nPIN,B-02,1,1" }
-  count = Paste { text: "NUT,A-1,5\nPIN,b2,2\nNUT,C-1,1\nNUT,C-01,1" }
-  expect Pastes { books, count }.read().lines.map(it => (it.place.shelf, it.counted)).sorted()
+  books = "NUT,A-01,5,2\nTAP,A-1,4,free\nPIN,b-02,1,1\nPIN,B-02,1,1"
+  count = "NUT,A-1,5\nPIN,b2,2\nNUT,C-1,1\nNUT,C-01,1"
+  expect sheets(books, count).read().lines.map(it => (it.place.shelf, it.counted)).sorted()
     == [("A-01", 0), ("A-1", 5), ("B-02", 2), ("C-01", 1), ("C-1", 1)]
 }

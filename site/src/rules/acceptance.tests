@@ -1,4 +1,4 @@
-import ./fixtures { stocked }
+import ../fixtures { stocked }
 
 test "the tolerance covers a shortage or a surplus up to its own amount, before rounding" {
   units = each(-20, 20)

@@ -1,4 +1,4 @@
-import ./fixtures { at, mixed, moved, stocked, times }
+import ../fixtures { at, mixed, moved, stocked, times }
 
 fn figures(ledger: Ledger) -> List<(Int, Int)> {
   ledger.balances.values().map(balance => (balance.corrected, balance.unexplained))

@@ -1,4 +1,4 @@
-import ./fixtures { at, mixed, moved, stocked, times }
+import ../fixtures { at, mixed, moved, stocked, times }
 
 fn storeroom() -> Ledger {
   Ledger([

@@ -1,5 +1,5 @@
+import ../fixtures { at, mixed, moved, times }
 import ../matching/offers { propose, ranked_leads }
-import ../rules/fixtures { at, mixed, moved, times }
 import ../rules/ledger { Ledger }
 
 test "every planted mistake is found, and no real loss is explained away" {

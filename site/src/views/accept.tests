@@ -193,16 +193,6 @@ test "the tolerance outlasts an edit, and is 0 for a new count" {
   expect tab.value("Tolerance") == "0.00"
 }
 
-test "a save from before there was a tolerance has one of 0" {
-  tab = open_tab("/")
-  sheets = `{"books":{"text":"PIN,A-1,10,2"},"count":{"text":"PIN,A-1,9"}}`
-  rest = `"currency":"USD","confirmed":[],"dismissed":[],"recounts":[]`
-  tab.store(:unsent, "work", `{"pastes":` + "{sheets},{rest}" + `}`)
-  tab.reload()
-  go_to(tab, "Recount")
-  expect tab.value("Tolerance") == "0.00" and tab.is_visible("Needs a recount")
-}
-
 test "the tolerance is written as the sheets' costs are" {
   tab = open_count("PIN;A-1;10;2,50", "PIN;A-1;9")
   type_tolerance(tab, "€2,4999")

@@ -1,5 +1,5 @@
 import messages
-import ../rules/fixtures { at, mixed, moved, times }
+import ../fixtures { at, mixed, moved, times }
 
 with Intl = messages.English {}
 

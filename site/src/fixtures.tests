@@ -1,5 +1,7 @@
-import ./explanation { Cause, Explanation, Quantity }
-import ./stock { Cost, Line, Pack, Place }
+// Values that the tests share.
+import ./reading/pastes { Paste, Pastes }
+import ./rules/explanation { Cause, Explanation, Quantity }
+import ./rules/stock { Cost, Line, Pack, Place }
 
 // Reads a place that's written as "BOLT@A1".
 pub fn at(text: Str) -> Place {
@@ -26,4 +28,9 @@ pub fn moved(quantity: Quantity, short: Str, over: Str) -> Explanation {
 
 pub fn mixed(quantity: Quantity, short: Str, over: Str) -> Explanation {
   times(quantity, :mix_up(at(short), at(over)))
+}
+
+// Two sheets as they're pasted, with their columns and their style of numbers left to be guessed.
+pub fn sheets(books: Str, count: Str) -> Pastes {
+  Pastes { books: Paste { text: books }, count: Paste { text: count } }
 }
