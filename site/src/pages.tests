@@ -69,6 +69,12 @@ pub fn go_to(tab: BrowserTab, name: Str) { tab.click(css("[role=tab]", showing: 
 
 pub fn notes_shown(tab: BrowserTab) -> List<Text> { tab.texts(css(".notes li")) }
 
+// Each card's title and grade, and what it says against itself.
+pub fn cards_shown(tab: BrowserTab) -> List<Text> {
+  go_to(tab, "Explain")
+  tab.texts(css(".offer :is(h3, .badge, .against)"))
+}
+
 // Each row of the table that's showing, with bars between its cells.
 pub fn table_rows(tab: BrowserTab) -> List<Text> {
   cells = tab.texts(css("tbody :is(th, td)"))

@@ -1,6 +1,7 @@
 import test_tabs { BrowserTab, css, open_tab }
 import ../pages {
-  confirm_likely, downloaded_lines, edit_books, go_to, open_count, open_sample, type_recount,
+  adjustment_lines, confirm_likely, downloaded_lines, edit_books, go_to, open_count, open_sample,
+  type_recount,
 }
 
 with test_tabs
@@ -182,4 +183,25 @@ test "boxes that were opened are still a Likely repacking" {
   tab = open_fuses(12, 70)
   expect tab.texts(css(".offer :is(h3, .badge, .outcome > *, .advice)"))
     == ["Cartons found as singles", "Likely", "Gain of $15.00", "3 × $15.00 out, 30 × $2.00 in"]
+}
+
+test "boxes that were opened get the right card, and aren't taken for a box of boxes" {
+  tab = open_count("FUSE-BX,A-1,10,15,,10\nFUSE,D-5,5,1.50", "FUSE-BX,A-1,1\nFUSE,D-5,95")
+  expect tab.texts(css(".sentence, .outcome b"))
+    == ["9 cartons of FUSE-BX turned up as 90 of FUSE. That explains $270.00.", "No gain or loss"]
+  tab.click("Confirm")
+  expect tab.is_visible("The count is closed")
+  expect adjustment_lines(tab) == ["FUSE-BX,A-1,10,-9,1,-135.0000", "FUSE,D-5,5,90,95,135.0000"]
+}
+
+test "boxes that are gone have no card and no button, at a listed pack or a guessed one" {
+  tab = open_count("FUSE-BX,A-1,10,15,,{each("10", "")}", "FUSE-BX,A-1,1")
+  expect tab.is_visible("No cards are waiting") and tab.is_visible("$135.00 short")
+  go_to(tab, "Recount")
+  expect tab.texts(css(".answers")) == ["Needs a recount"]
+}
+
+test "boxes can still have been counted by the fuses in them" {
+  tab = open_count("FUSE-BX,A-1,10,15,,10", "FUSE-BX,A-1,100")
+  expect tab.texts(css(".offer h3, .sentence b")) == ["Singles counted as cartons", "$1,350.00"]
 }
