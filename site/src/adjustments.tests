@@ -6,7 +6,7 @@ import ./pages {
 
 with test_tabs
 
-test "the file has headings and plain rows, and no byte-order mark" {
+test "the adjustments have headings and plain rows, and no byte-order mark" {
   tab = open_count("PUMP,A-1,10,50", "PUMP,A-1,7")
   type_recount(tab, "PUMP on A-1", "7")
   tab.click("Accept PUMP on A-1")
@@ -19,7 +19,7 @@ test "the file has headings and plain rows, and no byte-order mark" {
   expect plain_csv([]).starts_with("Item code,")
 }
 
-test "a line's move and write-off are netted, and the file can be had while it's open" {
+test "the adjustments net a line's move and write-off, and can be had while it's open" {
   tab = open_count("BOLT,A-1,20,1", "BOLT,A-1,11\nBOLT,A-2,7")
   tab.click("Confirm")
   expect adjustment_lines(tab) == ["BOLT,A-1,20,-7,13,-7.0000", "BOLT,A-2,0,7,7,7.0000"]
@@ -36,7 +36,7 @@ test "a line's move and write-off are netted, and the file can be had while it's
     == ["0 lines are still open. 1 pasted line couldn't be read."]
 }
 
-test "a mix-up and a write-off are apart in the summary, and together in the file" {
+test "a mix-up and a write-off are apart in the summary, and together in the adjustments" {
   tab = open_count("P100,A-1,10,5\nP101,A-1,5,3", "P100,A-1,4\nP101,A-1,9")
   pair_by_hand(tab, "P100", "P101")
   tab.click("Confirm")
@@ -47,7 +47,7 @@ test "a mix-up and a write-off are apart in the summary, and together in the fil
   expect adjustment_lines(tab) == ["P100,A-1,10,-6,4,-30.0000", "P101,A-1,5,4,9,12.0000"]
 }
 
-test "the file has no miscounts, and none of the other downloads' apostrophes" {
+test "the adjustments have no miscounts, and none of the other downloads' apostrophes" {
   tab = open_count(
     "00123,E-10,10,4,,\nNUT,C-1,120,0.10,,12\n1E5,E-2,3,2,,",
     "123,E-10,9\nNUT,C-1,10\n1E5,E-2,4",
@@ -64,7 +64,7 @@ test "the file has no miscounts, and none of the other downloads' apostrophes" {
   expect downloaded_lines(tab).last() == "4,Books,'00123,'E-10,-1,-4.0000,Written off"
 }
 
-test "rows go by the whole shelf and then the code, and a name is only quoted as CSV needs" {
+test "adjustments go by the whole shelf and then the code, and are only quoted as CSV needs" {
   places: List<Text> = [
     "=PAN\tA", "P2\tA", "P10\tA", "1/2\"\tA 1", "A,B\tA 1", "B\tE-02", "D\tE-02",
   ]

@@ -28,7 +28,7 @@ test "a save that the new rules don't touch keeps every decision" {
   expect opened(saved) == Update { work: Work { ..saved, edition: present_edition } }
 }
 
-test "corrections follow a shelf to its name in the books, but a move to itself goes" {
+test "a save's corrections follow a shelf to its name in the books, but a move to itself goes" {
   saved = save(
     "NUT,A-01,50,2\nPIN-12,B-02,9,1\nPIN-21,C-03,0,2\nTAP,D-04,6,1",
     "NUT,A-1,50\nPIN-12,B-02,4\nPIN-21,C3,5\nTAP,C3,6",
@@ -44,7 +44,7 @@ test "corrections follow a shelf to its name in the books, but a move to itself 
   expect update.corrections_lost == 1
 }
 
-test "lines that become one keep a recount that's of the whole shelf" {
+test "a save's lines that become one keep a recount that's of the whole shelf" {
   cases: List<(Str, List<(Str, Recount)>, Int?)> = [
     ("NUT,A-1,48", [("NUT@A-1", 49)], 49),
     ("NUT,A-1,48", [("NUT@A-1", 0)], 0),
@@ -65,7 +65,7 @@ test "lines that become one keep a recount that's of the whole shelf" {
   }
 }
 
-test "a miscount goes with the recount that it explained" {
+test "a save's miscount goes with the recount that it explained" {
   cartons = times(3, :cartons_as_singles(at("NUT@A-01"), 10))
   saved = save("NUT,A-01,90,2,,10", "NUT,A-01,4\nNUT,A-1,8", [cartons])
   expect opened(saved).work.confirmed == [cartons]
@@ -75,20 +75,20 @@ test "a miscount goes with the recount that it explained" {
   }).work.confirmed == []
 }
 
-test "a write-off stays if it's still all that's unexplained" {
+test "a save's write-off stays if it's still all that's unexplained" {
   write_off = times(2, :written_off(at("NUT@A-01")))
   saved = save("NUT,A-01,50,2", "NUT,A-1,48", [moved(48, "NUT@A-01", "NUT@A-1"), write_off])
   expect opened(Work { ..saved, tolerance: 4 }).work.confirmed == [write_off]
 }
 
-test "cartons stay only at a pack size that their line could have now" {
+test "a save's cartons stay only at a pack size that their line could have now" {
   books = "NUT,A-1,1201,2,,100\nNUT,D-5,601,2,,50\nNUT,G-7,1201,2,,\nNUT,J-9,1200,2,,"
   count = "NUT,A-1,12\nNUT,D-5,12\nNUT,G-7,12\nNUT,J-9,12"
   all = ["A-1", "D-5", "G-7", "J-9"].map(it => times(5, :cartons_as_singles(at("NUT@{it}"), 100)))
   expect opened(save(books, count, all)).work.confirmed == [all[0], all[3]]
 }
 
-test "and so do boxes that were opened" {
+test "a save's opened boxes stay only at a pack size that their lines could have now" {
   books = "FUSE-BX,A-1,5,15,,10\nFUSE-BX,B-2,5,15,,20\nFUSE,D-5,0,1.50"
   all = ["A-1", "B-2"].map(it => times(1, :unpacked(at("FUSE-BX@{it}"), at("FUSE@D-5"), 10)))
   expect opened(save(books, "FUSE-BX,A-1,4\nFUSE-BX,B-2,4\nFUSE,D-5,30", all)).work.confirmed
@@ -117,7 +117,7 @@ fn open_box_of_boxes() -> BrowserTab {
 
 const notice = "The saved count is now read by new rules. Took back 1 recount and 1 correction that no longer fit its lines."
 
-test "the page says what it took back, until the count is next changed" with test_tabs {
+test "the page says what an older save lost, until the count is next changed" with test_tabs {
   tab = open_box_of_boxes()
   tab.reload()
   expect tab.texts(css(".alert")) == [notice] and tab.is_visible("$139.00 short")
@@ -131,7 +131,7 @@ test "the page says what it took back, until the count is next changed" with tes
   expect other.texts(css(".alert")) == [] and other.is_visible("$139.00 short")
 }
 
-test "an edit starts from what was kept, and brings nothing back" with test_tabs {
+test "an edit starts from what an older save kept, and brings nothing back" with test_tabs {
   tab = open_box_of_boxes()
   tab.click("Edit sheets")
   expect tab.texts(css(".alert")) == [notice]

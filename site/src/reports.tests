@@ -19,7 +19,7 @@ test "a code or a shelf that could be taken for a number or a formula gets an ap
   expect written(name) == "'{name}"
 }
 
-test "any other is written as it is, even one that a spreadsheet may take for a date" {
+test "a name that's no number or formula gets no apostrophe, even if it looks like a date" {
   name = each("A-01", "BRG-6205", "123", "A,B", `PIPE-1/2"`, "ÖL-5", "DEC-01", "MAR12")
   expect written(name) == name
 }

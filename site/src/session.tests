@@ -284,7 +284,7 @@ test "the figures are the model's after each of a long mix of steps" {
   expect Mistake.all.filter(it => not seen.confirmed.has(it)) == [:written_off, :written_in]
 }
 
-test "and so they are as differences are accepted, and go stale" {
+test "the figures are the model's as differences are accepted, and go stale" {
   set_time_limit(20m)
   var room = crowded()
   room.lines.push(Stock { code: "PIN-21", shelf: "A3", cents: 310, book: 3, first: 0 })
@@ -298,7 +298,7 @@ test "and so they are as differences are accepted, and go stale" {
   }
 }
 
-test "and as lines are said to have been counted in cartons" {
+test "the figures are the model's as lines are said to have been counted in cartons" {
   set_time_limit(20m)
   var room = crowded()
 

@@ -26,7 +26,7 @@ test "there can't be more cartons than things that were counted" {
   expect lead_for(-1, 10, 12) is none
 }
 
-test "nothing is offered if the gap isn't whole cartons, or if any gap would fit" {
+test "no cartons are offered if the gap isn't whole cartons, or if any gap would fit" {
   expect lead_for(120, 11, 12) is none
   expect lead_for(0, 0, none) is none
   expect lead_for(40, 37, 2) is none

@@ -21,7 +21,7 @@ test "a card that can only be Possible doesn't take a Likely one's units" {
   expect offered(lines) == [times(5, :mistyped(at("BRG-6204@A1"), at("BRG-62O4@A1")))]
 }
 
-test "nor does a miscount that a recount has made doubtful" {
+test "a miscount that a recount has made doubtful doesn't take a Likely card's units" {
   short = stocked("TAPE@A1", 24, 2, pack: 12)
   over = stocked("TAPE@A2", 0, 30, pack: 12)
   expect offered([short, over]) == [times(2, :cartons_as_singles(short.place, 12))]
@@ -153,7 +153,7 @@ test "a carton and its singles that are off by the same number are a Possible mi
   }
 }
 
-test "dismissing that mix-up frees its lines for a repacking, or for a miscount" {
+test "dismissing a carton's mix-up with its singles frees them for a repacking, or a miscount" {
   (carton, single) = (at("FUSE-BX@A1"), at("FUSE@A1"))
   (gone, next) =
     each((10, Cause.unpacked(carton, single, 10)), (5, Cause.singles_as_cartons(single, 6)))
@@ -198,13 +198,13 @@ test "a line that's said to be in cartons gets as many as fit its shortage and i
   expect cartons_on(Ledger([]), "NUT@A1") is none
 }
 
-test "those cartons take no unit that a move has explained" {
+test "a line that's said to be in cartons takes no unit that a move has explained" {
   var ledger = Ledger([stocked("CLIP@A1", 65, 8, pack: 12), stocked("CLIP@A2", 0, 20, pack: 12)])
   expect ledger.confirm(moved(20, "CLIP@A1", "CLIP@A2"))
   expect cartons_on(ledger, "CLIP@A1") == 3
 }
 
-test "nor is anything that was counted taken for a carton twice" {
+test "saying again that a line is in cartons never takes one of its count for a carton twice" {
   var ledger = Ledger([stocked("BOLT@A1", 500, 3, pack: 50)])
   for left in [3, 2, 1] {
     expect cartons_on(ledger, "BOLT@A1") == left

@@ -39,7 +39,7 @@ test "a wrong code's card is back, as Possible, once both its lines are recounte
   expect tab.value("How many") == "10"
 }
 
-test "it's only Possible too if just the unknown code was recounted" {
+test "a wrong code's card is only Possible if just the unknown code was recounted" {
   tab = open_pumps()
   type_recount(tab, "PUMP-1OO on A-1", "12")
   expect cards_shown(tab)

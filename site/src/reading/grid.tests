@@ -76,7 +76,7 @@ test "a ditto mark hides no row, however the rows are spaced" {
   expect names_in("P,\"Pipe, A1, 5\nQ, \",A2,6") == [`"Pipe`, `"`]
 }
 
-test "nor if it pairs with an inch mark, and the two rows come out as wide as the first" {
+test "a ditto and an inch mark hide no row, though their two rows would be as wide as the first" {
   expect read_grid("P,A1,1,200,Tap\nQ,\",5,Tap\nTEE-1\",A2,6,Tee", :count).column(:code)
     == ["P", "Q", `TEE-1"`]
 }
@@ -99,7 +99,7 @@ test "cells from a spreadsheet are split at their tabs, however many commas they
   expect read_grid(text, :count).column(:quantity) == ["5", "6"]
 }
 
-test "so are those with a description that has more lines than the sheet has rows" {
+test "cells are split at their tabs even if a description has more lines than the sheet has rows" {
   text = "P\tA1\t5\t\"Bolt, hex, M8\n\nzinc, long,\n1/2\"\", grade 8.8, loose\""
   expect read_grid(text, :count).column(:quantity) == ["5"]
 }

@@ -104,7 +104,7 @@ test "a description can run over two lines, and the sheet says so" {
   expect notes_on(found.books) == ["Quotes join lines 1 to 2, so they're read as one."]
 }
 
-test "so can one that isn't in the last column" {
+test "a description that isn't in the last column can run over two lines" {
   found = reading("PIPE,A1,5,2,\"Pipe,\ncopper\",10\nTAP,A1,6,3,Tap,", "")
   expect found.lines.map(line => (line.name, line.pack else 0))
     == [("Pipe,\ncopper", 10), ("Tap", 0)]

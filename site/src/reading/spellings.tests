@@ -20,7 +20,7 @@ test "a shelf that the count spells another way is read as the books' shelf" wit
   ]
 }
 
-test "any other two names are different shelves, and no card says that they're the same"
+test "a name with no single match in the books is its own shelf, and no card says otherwise"
     with test_tabs {
   shelf = each("A-1", "A1")
   tab = paste_sheets(

@@ -58,7 +58,7 @@ test "taking back a write-off keeps the recount" {
   expect tab.value("Recount PUMP on A-1") == "7" and tab.is_visible("Accept PUMP on A-1")
 }
 
-test "neither the buttons nor what a line needs are on the printed list" {
+test "neither the Accept buttons nor what a line needs are on the printed list" {
   tab = open_count("PUMP,A-1,10,50\nHOSE,E-5,8,3", "PUMP,A-1,7\nHOSE,E-5,10\nROPE,L-11,4")
   type_recount(tab, "PUMP on A-1", "7")
   for is_printing in [false, true] {
@@ -252,7 +252,7 @@ test "accepting all goes by a tolerance that was only just typed, and a no accep
   expect corrections(tab) == []
 }
 
-test "a yes accepts nothing if another tab has changed what was asked about" {
+test "a yes to Accept all accepts nothing if another tab has changed what was asked about" {
   set_time_limit(120s)
   tab = open_count("BOLT,A-1,20,1\nPUMP,F-9,2,50", "BOLT,A-1,11\nBOLT,A-2,7\nPUMP,F-9,1")
   tab.click("Dismiss")

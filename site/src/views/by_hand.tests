@@ -17,7 +17,7 @@ test "any two items can be paired by hand, and the loss is shown first" {
   expect tab.texts(css("#unexplained b, #mix-ups b")) == ["$24.00", "Loss of $13.50"]
 }
 
-test "typing over a choice takes the card away" {
+test "typing over a line that was picked by hand takes the pair's card away" {
   tab = pair("mop", "broom")
   tab.type("Surplus", "mop")
   expect tab.count(css(".offer")) == 0 and tab.is_visible("No matches")

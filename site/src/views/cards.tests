@@ -149,7 +149,7 @@ test "confirming the likely cards mends a lookalike and lost zeros, and leaves t
 const advice_to_recount =
   "If the counter may have written the wrong code, recount both lines instead."
 
-test "once the doubtful code is in the books, it's a mix-up, with its gain and advice to recount" {
+test "an unknown code that's added to the books is a mix-up, with its gain and advice to recount" {
   tab = open_count("{sensor_books}\nPRX-12P,A-1,0,60", sensor_count)
   expect tab.texts(css(".offer[aria-label*=PRX-12P] :is(h3, .outcome b, .advice)"))
     == ["Items mixed up", "Gain of $60.00", advice_to_recount]
@@ -171,7 +171,7 @@ test "boxes that were taken for pieces get one Possible card, with its gain or l
   expect tab.value("How many") == many
 }
 
-test "recounting both lines instead leaves no card, no correction and nothing unexplained" {
+test "recounting both lines of a mix-up leaves no card, no correction and nothing unexplained" {
   tab = open_fuses(12, 43)
   type_recount(tab, "FUSE-BX on A-1", "15")
   type_recount(tab, "FUSE on A-1", "40")
@@ -179,7 +179,7 @@ test "recounting both lines instead leaves no card, no correction and nothing un
   expect tab.texts(css("#unexplained b")) == ["$0.00"]
 }
 
-test "boxes that were opened are still a Likely repacking" {
+test "boxes that were opened are a Likely repacking" {
   tab = open_fuses(12, 70)
   expect tab.texts(css(".offer :is(h3, .badge, .outcome > *, .advice)"))
     == ["Cartons found as singles", "Likely", "Gain of $15.00", "3 × $15.00 out, 30 × $2.00 in"]
@@ -201,7 +201,7 @@ test "boxes that are gone have no card and no button, at a listed pack or a gues
   expect tab.texts(css(".answers")) == ["Needs a recount"]
 }
 
-test "boxes can still have been counted by the fuses in them" {
+test "boxes that were counted by the fuses in them are singles counted as cartons" {
   tab = open_count("FUSE-BX,A-1,10,15,,10", "FUSE-BX,A-1,100")
   expect tab.texts(css(".offer h3, .sentence b")) == ["Singles counted as cartons", "$1,350.00"]
 }

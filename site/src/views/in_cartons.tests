@@ -20,7 +20,7 @@ fn with_nuts_in_cartons() -> BrowserTab {
   tab
 }
 
-test "the button opens a card with no grade, and canceling it changes nothing" {
+test "“Counted in cartons” opens a card with no grade, and canceling it changes nothing" {
   tab = open_count("NUT,A-1,1201,2,,100", "NUT,A-1,12")
   expect tab.is_visible("No cards are waiting")
   go_to(tab, "Recount")
@@ -34,7 +34,7 @@ test "the button opens a card with no grade, and canceling it changes nothing" {
   expect tab.screen() == before
 }
 
-test "confirming fixes the count sheet, and leaves the rest to recount, even after a reload" {
+test "confirmed cartons fix the count sheet, and leave the rest to recount, even after a reload" {
   tab = with_nuts_in_cartons()
   for _ in 0..2 {
     go_to(tab, "Recount")
@@ -49,7 +49,7 @@ test "confirming fixes the count sheet, and leaves the rest to recount, even aft
   }
 }
 
-test "only the rest is written off, and that goes when the cartons are taken back" {
+test "only what the cartons leave is written off, and that goes when they're taken back" {
   tab = with_nuts_in_cartons()
   type_tolerance(tab, "$1.99")
   expect tab.is_visible("Needs a recount")
@@ -62,14 +62,14 @@ test "only the rest is written off, and that goes when the cartons are taken bac
   expect tab.is_visible("$2,378.00 short")
 }
 
-test "a recount takes the cartons back" {
+test "a recount takes back the cartons that were confirmed on its line" {
   tab = with_nuts_in_cartons()
   type_recount(tab, "NUT on A-1", "1200")
   expect tab.is_visible("That count rules out 1 correction, now taken back.")
   expect tab.is_visible("$2.00 short") and tab.is_visible("$0.00 explained")
 }
 
-test "so does a new pack size" {
+test "a new pack size takes back the cartons that were confirmed on its line" {
   tab = with_nuts_in_cartons()
   edit_books(tab, "NUT,A-1,1201,2,,50")
   expect tab.is_visible("Took back 1 decision about lines that changed.")
@@ -112,7 +112,7 @@ test "there are never more cartons than were counted, even at a second try" {
   expect tab.is_visible("$350.00 short") and not tab.is_visible("Counted in cartons: BOLT on E-5")
 }
 
-test "only a line that a carton fits has the button, which isn't printed" {
+test "only a line that a carton fits has “Counted in cartons”, which isn't printed" {
   tab = open_count(
     "WIRE,A-1,25,1,,12\nHOSE,C-3,24,1,,12\nGLUE,E-5,24,1,,12\nLAMP,G-7,2,1,,12\nTAPE,J-9,121,1,,",
     "WIRE,A-1,13\nHOSE,C-3,14\nGLUE,E-5,0\nLAMP,G-7,25\nTAPE,J-9,10",
@@ -127,7 +127,7 @@ test "only a line that a carton fits has the button, which isn't printed" {
   expect sentence(tab) == "1 carton of WIRE was counted as 1 instead of 12. That explains $11.00."
 }
 
-test "a dismissed card makes no difference" {
+test "a line can be said to be in cartons though its suggested card was dismissed" {
   tab = open_count("SEAL,B-2,120,3,,12", "SEAL,B-2,10")
   tab.click("Dismiss")
   open_card(tab, "SEAL on B-2")

@@ -97,7 +97,7 @@ test "after any edits, the columns are as they were chosen, or the page says tha
   }
 }
 
-test "a first row that's half typed doesn't lose the choices for good" {
+test "a first row that's half typed doesn't lose the chosen columns for good" {
   tab = open_tab("/")
   tab.paste("The count", "A1,NUT,5")
   for (column, role) in [(1, "Shelf"), (2, "Item code")] {
@@ -108,7 +108,7 @@ test "a first row that's half typed doesn't lose the choices for good" {
   expect roles_shown(tab) == ["shelf", "code", "quantity"] and not tab.is_visible(dropped)
 }
 
-test "a choice outlasts an edit that takes its column away" {
+test "a column's choice outlasts an edit that takes the column away" {
   tab = open_tab("/")
   tab.paste("The count", "NUT,A1,Nut,9,5")
   tab.type("The count, column 5", "Quantity")
@@ -119,7 +119,7 @@ test "a choice outlasts an edit that takes its column away" {
   expect roles_shown(tab) == ["code", "shelf", "name", "ignored", "quantity", "ignored"]
 }
 
-test "choosing again ends the notice, and the old headings don't undo that choice in silence" {
+test "choosing a column ends the dropped notice, and the old headings don't undo it in silence" {
   tab = open_tab("/")
   tab.paste("The count", "Code,Shelf,Qty,Tally\nNUT,A1,5,6")
   tab.type("The count, column 4", "Quantity")

@@ -16,13 +16,13 @@ fn open_list(confirms: Bool) -> BrowserTab {
 
 fn order(tab: BrowserTab) -> List<Text> { tab.texts(css("tbody .shelf")) }
 
-test "a card that's still waiting takes nothing off the list" {
+test "a card that's still waiting takes nothing off the recount list" {
   tab = open_list(false)
   expect order(tab) == ["A1", "A2", "B1", "C1", "D1"]
   expect tab.count(css(".badge", text: "Card waiting")) == 2
 }
 
-test "the list and its download go by the money that's still unexplained" {
+test "the recount list and its download go by the money that's still unexplained" {
   tab = open_list(true)
   expect table_rows(tab) == [
     "MOP | B1 | $50.00 | +1 | 4 | 5 |  | Needs a recount",
