@@ -1,7 +1,7 @@
 import test_tabs { BrowserTab, css, open_tab }
 import ./fixtures { at, mixed, moved, sheets, times }
 import ./matching/offers { propose, ranked_leads }
-import ./pages { adjustment_lines, go_to, type_recount }
+import ./pages { adjustment_lines, go_to, table_rows, type_recount }
 import ./sample/sample
 
 fn save(books: Str, count: Str, confirmed: [Explanation], recounts: [(Str, Recount)] = []) -> Work {
@@ -138,6 +138,23 @@ test "an edit starts from what an older save kept, and brings nothing back" with
   tab.type("The count", "FUSE-BX,A-1,1\nNUT,B2,30\nTAP,C-3,4")
   tab.click("Find explanations")
   expect tab.texts(css(".alert")) == [] and tab.is_visible("$175.00 short")
+}
+
+test "a save's recount and write-in follow their shelf to the books' name, with no notice"
+    with test_tabs {
+  tab = open_save([
+    `{"pastes":{"books":{"text":"PUMP-100,A-01,10,250\nHOSE,A-01,0,3"},`,
+    `"count":{"text":"PUMP-100,A-01,10\nHOSE,A-1,4"}},"currency":"USD",`,
+    `"confirmed":[{"cause":{"written_in":{"code":"HOSE","shelf":"A-1"}},"quantity":5}],`,
+    `"dismissed":[],"recounts":[[{"code":"HOSE","shelf":"A-1"},5]],"tolerance":0.0000}`,
+  ])
+  expect tab.texts(css(".alert")) == [] and tab.is_visible("The count is closed")
+  go_to(tab, "All lines")
+  expect table_rows(tab) == [
+    "HOSE | A-01 | 0 | +5 | 0 | 5 | Written in Recounted, first 4",
+    "PUMP-100 | A-01 | 10 | 0 | 0 | 10 | Agrees",
+  ]
+  expect adjustment_lines(tab) == ["HOSE,A-01,0,5,5,15.0000"]
 }
 
 // This is what the page saved when an item still had its first cost.

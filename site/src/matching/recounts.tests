@@ -57,3 +57,16 @@ test "cartons are only Possible on a recounted line, until the recount is cleare
   type_recount(tab, "SEAL on B-2", "")
   expect cards_shown(tab) == ["Cartons counted as singles", "Likely"]
 }
+
+test "singles counted as cartons are only Possible on a recounted line, and say so once" {
+  tab = open_count("MASK,D-4,8,2,,20", "MASK,D-4,160")
+  expect cards_shown(tab) == ["Singles counted as cartons", "Likely"]
+  expect tab.texts(css(".sentence b")) == ["$304.00"]
+  type_recount(tab, "MASK on D-4", "160")
+  expect cards_shown(tab) == ["Singles counted as cartons", "Possible", "The line was recounted"]
+  expect tab.texts(css(".clues li")) == [
+    "It fits the pack size in the books",
+    "It accounts for the whole line",
+    "The line was recounted",
+  ]
+}

@@ -1,5 +1,5 @@
 import test_tabs { css }
-import ../pages { go_to, notes_shown, paste_sheets }
+import ../pages { cards_shown, go_to, notes_shown, open_count, paste_sheets }
 
 with test_tabs
 
@@ -29,4 +29,16 @@ test "an item's only pack size serves the shelves that give none" {
   go_to(tab, "Recount")
   tab.click("Counted in cartons: NUT on G-7")
   expect tab.texts(css(".cartons b")) == ["12 × 100 = 1,200"]
+}
+
+test "a line with no pack size, whose item has several, gets a guessed card and no button" {
+  tab = open_count(
+    "NUT,A-1,100,2,,100\nNUT,D-5,50,2,,50\nNUT,G-7,72,2,,",
+    "NUT,A-1,100\nNUT,D-5,50\nNUT,G-7,3",
+  )
+  expect cards_shown(tab)
+    == ["Cartons counted as singles", "Possible", "The books give no pack size"]
+  expect tab.texts(css(".sentence b, .cartons b")) == ["$138.00", "3 × 24 = 72"]
+  go_to(tab, "Recount")
+  expect tab.texts(css(".answers")) == ["Needs a recount"]
 }

@@ -1,7 +1,7 @@
 import test_tabs { BrowserTab, css, open_tab }
 import ../pages {
-  adjustment_lines, confirm_likely, downloaded_lines, edit_books, go_to, open_count, open_sample,
-  type_recount,
+  adjustment_lines, cards_shown, confirm_likely, downloaded_lines, edit_books, go_to, open_count,
+  open_sample, type_recount, type_tolerance,
 }
 
 with test_tabs
@@ -98,6 +98,28 @@ test "the likely cards aren't confirmed at a loss that the question didn't tell"
   expect tab.is_visible("Together they bring gains of $0.00 and losses of $15.00.")
   tab.click("Confirm them")
   expect tab.texts(css("#mix-ups b")) == ["Loss of $15.00"]
+}
+
+fn asking_about_two_moves() -> BrowserTab {
+  tab = open_count("BOLT,A-1,5,1\nNUT,C-1,4,2", "BOLT,A-2,5\nNUT,C-2,4")
+  tab.click("Confirm 2 likely")
+  tab
+}
+
+test "a yes confirms no likely card if another tab has changed the tolerance" {
+  tab = asking_about_two_moves()
+  type_tolerance(open_tab("/"), "5")
+  tab.click("Confirm them")
+  expect tab.is_visible("The count has changed in another tab, so nothing was confirmed.")
+  expect tab.texts(css("#unexplained b")) == ["$26.00"]
+}
+
+test "a yes confirms every likely card, even one that another tab has just dismissed" {
+  tab = asking_about_two_moves()
+  open_tab("/").click(css(".offer:first-child .ghost"))
+  expect tab.count(css(".offer")) == 1
+  tab.click("Confirm them")
+  expect tab.is_visible("The count is closed")
 }
 
 test "after the last card, the page leads on to the recount list" {
@@ -204,4 +226,34 @@ test "boxes that are gone have no card and no button, at a listed pack or a gues
 test "boxes that were counted by the fuses in them are singles counted as cartons" {
   tab = open_count("FUSE-BX,A-1,10,15,,10", "FUSE-BX,A-1,100")
   expect tab.texts(css(".offer h3, .sentence b")) == ["Singles counted as cartons", "$1,350.00"]
+}
+
+test "singles that were boxed up are a Likely repacking, with its loss and its adjustments" {
+  tab = open_count("FUSE,A-1,40,2\nFUSE-BX,A-1,5,15,,10", "FUSE,A-1,20\nFUSE-BX,A-1,7")
+  expect tab.texts(css(".offer :is(h3, .badge, .sentence, .outcome b)")) == [
+    "Singles found as cartons",
+    "Likely",
+    "20 of FUSE turned up as 2 cartons of FUSE-BX. That explains $70.00.",
+    "Loss of $10.00",
+  ]
+  tab.click("Confirm")
+  expect tab.is_visible("The count is closed")
+  expect adjustment_lines(tab) == ["FUSE,A-1,40,-20,20,-40.0000", "FUSE-BX,A-1,5,2,7,30.0000"]
+}
+
+test "a carton's ending after a mark rules out cartons counted as singles, and its button" {
+  set_time_limit(120s)
+  code = each("FUSE/CTN", "FUSE_PK", "FUSE.CS", "FUSE CASE", "FUSE-BOX", "FUSE-CT", "FUSE-PACK")
+  tab = open_count("{code},A-1,10,15,,10", "{code},A-1,1")
+  expect cards_shown(tab) == []
+  go_to(tab, "Recount")
+  expect tab.texts(css(".answers")) == ["Needs a recount"]
+}
+
+test "a carton's ending with no mark before it doesn't make a carton's code" {
+  tab = open_count("FUSEBX,A-1,10,15,,10", "FUSEBX,A-1,1")
+  expect cards_shown(tab) == ["Cartons counted as singles", "Likely"]
+  expect tab.texts(css(".sentence b")) == ["$135.00"]
+  go_to(tab, "Recount")
+  expect tab.is_visible("Counted in cartons: FUSEBX on A-1")
 }

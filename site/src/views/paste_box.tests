@@ -129,3 +129,43 @@ test "choosing a column ends the dropped notice, and the old headings don't undo
   tab.type("The count", "Code,Shelf,Qty,Tally\nNUT,A1,5,6")
   expect tab.is_visible(dropped)
 }
+
+fn drop_on_count(tab: BrowserTab, name: Str, text: Str) {
+  tab.add_file(name, "text/csv", text.bytes)
+  tab.drop_files(css("[data-side=count]"), [name])
+}
+
+test "a dropped file keeps the chosen columns just when it has the same headings" {
+  tab = paste_sheets("PUMP,A-1,10,250", "Item code,Shelf,Qty,Tally\nPUMP,A-1,10,4")
+  tab.type("The count, column 4", "Quantity")
+  drop_on_count(tab, "same.csv", "Item code,Shelf,Qty,Tally\nPUMP,A-1,10,7")
+  expect not tab.is_visible(dropped)
+  tab.click("Find explanations")
+  expect tab.is_visible("$750.00 short")
+
+  tab.click("Edit sheets")
+  drop_on_count(tab, "other.csv", "Item code,Shelf,Qty,Note\nPUMP,A-1,10,7")
+  expect tab.is_visible(dropped)
+  tab.click("Find explanations")
+  expect tab.is_visible("$0.00 short")
+}
+
+test "each sheet's notes are under its own box, and come in a fixed order" {
+  books = [
+    "Main store",
+    "Item code\tShelf\tOn hand\tUnit cost\tPack size",
+    "NUT\tA-01\t10\t2\t100",
+    "NUT\tA-01\t30\t4\t50",
+  ]
+  tab = paste_sheets(books.join("\n"), "NUT,A1,39")
+  expect tab.texts(css("[data-side=books] .notes li")) == [
+    "Skipped 1 line above the headings.",
+    "Added 1 line to an earlier one for the same item and shelf.",
+    "NUT has more than one cost, so $3.50 is used.",
+    "NUT has several pack sizes, so a line has one only if its own rows agree on it.",
+  ]
+  expect tab.texts(css("[data-side=count] .notes li"))
+    == ["A1 is read as A-01, the shelf in the books."]
+  tab.click("Find explanations")
+  expect tab.is_visible("$3.50 short")
+}
