@@ -1,7 +1,8 @@
 // The page's state: the saved work, and all that follows from it.
 import storage
 import extra/undo { History }
-import ./matching/offers { acceptable_without_card, propose, ranked_leads }
+import ./matching/in_bulk { acceptable_without_card }
+import ./matching/offers { propose, ranked_leads }
 import ./older_saves { up_to_date }
 import ./reading/pastes { Pastes }
 import ./rules/acceptance { Tolerance }

@@ -2,7 +2,7 @@
 import text_search
 import widgets/combobox { Combobox }
 import widgets/dialog { Dialog }
-import ../matching/offers
+import ../matching/by_hand { paired_by_hand }
 import ../rules/stock { Line, Place }
 import ../session
 import ./card { Card }
@@ -22,7 +22,7 @@ pub view PairByHand(on.close) {
       <Picker label="Shortage" is_short={true} picked={edit @short}/>
       <Picker label="Surplus" is_short={false} picked={edit @over}/>
       if @short is some(short) and @over is some(over) {
-        if offers.by_hand(session.ledger, short, over) is some(offer) {
+        if paired_by_hand(session.ledger, short, over) is some(offer) {
           <Card key={offer.explanation} offer={offer} is_suggested={false} on.confirm={on.close()}/>
         } else if session.ledger.line(over)?.cost is none {
           <p class="alert warning">

@@ -2,7 +2,8 @@
 import icons { Icon }
 import widgets/dialog
 import widgets/toasts
-import ../matching/offers { Offer, likely_among }
+import ../matching/in_bulk { likely_among }
+import ../matching/offers { Offer }
 import ../rules/explanation { Cause, Explanation }
 import ../rules/ledger { Ledger }
 import ../rules/worth

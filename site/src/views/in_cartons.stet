@@ -1,6 +1,6 @@
 // For a line on which the counter wrote down cartons, whether or not the gap is whole cartons.
 import widgets/dialog { Dialog }
-import ../matching/offers { counted_in_cartons }
+import ../matching/by_hand { counted_in_cartons }
 import ../rules/stock { Place }
 import ../session
 import ./card { Card }
