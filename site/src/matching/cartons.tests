@@ -11,12 +11,12 @@ test "ten cartons of 12 were counted as ten, or the other way round" {
 }
 
 test "three cartons and five loose were counted as eight" {
-  expect lead_for(41, 8, 12).map(lead => lead.likelihood()) == :possible
+  expect lead_for(41, 8, 12).map(lead => lead.likelihood_by_clues()) == :possible
 }
 
 test "a pack size is guessed only if it's a common one, and is then less sure" {
   expect lead_for(72, 3, none)?.cause == :cartons_as_singles(at("TAPE@A1"), 24)
-  expect lead_for(72, 3, none).map(lead => lead.likelihood()) == :possible
+  expect lead_for(72, 3, none).map(lead => lead.likelihood_by_clues()) == :possible
   expect lead_for(69, 3, none) is none
 }
 

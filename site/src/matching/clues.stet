@@ -27,15 +27,9 @@ pub table Clue    | weight: Int | text: Str {
   usual_pack      | 3           | "It fits a common pack size"
   guessed_pack    | -1          | "The books give no pack size"
   whole_line      | 3           | "It accounts for the whole line"
-  // These leave the score alone, but keep a miscount from being Likely.
-  recounted       | 0           | "The line was recounted"
-  over_recounted  | 0           | "The unknown code's line was recounted"
-  both_recounted  | 0           | "Its lines were recounted"
 }
 
-fn Clue.is_of_recount(self) -> Bool { self is :recounted | :over_recounted | :both_recounted }
-
-pub fn Clue.is_against(self) -> Bool { @weight < 0 or @is_of_recount() }
+pub fn Clue.is_against(self) -> Bool { @weight < 0 }
 
 pub table Likelihood | label: Str {
   likely             | "Likely"
@@ -58,12 +52,10 @@ pub fn may_hide_an_item(cause: Cause) -> Bool {
 // Whether this takes each carton for one of its singles, or each single for a carton.
 pub fn Lead.is_carton_mix_up(self) -> Bool { @cause is :mix_up(_, _) and @clues.has(:carton_code) }
 
-pub fn Lead.likelihood(self) -> Likelihood {
+// A recount can lower this, by the rule in recounts.stet.
+pub fn Lead.likelihood_by_clues(self) -> Likelihood {
   // It's as likely that the counter took one for the other, which only a recount can show.
   if @is_carton_mix_up() { return :possible }
-  if @score() >= 7 and not may_hide_an_item(@cause) and not @clues.any(it => it.is_of_recount()) {
-    return :likely
-  }
-
+  if @score() >= 7 and not may_hide_an_item(@cause) { return :likely }
   if @score() >= 5 { :possible } else { :long_shot }
 }

@@ -5,12 +5,13 @@ import ../rules/postings { count_change_at }
 import ../rules/stock { Place }
 import ./clues { Lead }
 import ./lookalikes { read_the_same }
-import ./offers { Offer, heeds_recounts, propose, was_recounted }
+import ./offers { Offer, propose }
+import ./recounts { heeds_recounts, was_recounted }
 
 // What confirming all the likely cards takes.
 pub fn likely_among(offers: [Offer]) -> List<Explanation> {
   claim every it in offers {
-    if it.lead.likelihood() == :likely { result.has(it.explanation) }
+    if it.likelihood() == :likely { result.has(it.explanation) }
   }
 
   // No ledger can then take an unknown code for a booked one, unless the two read the same.
@@ -26,7 +27,7 @@ pub fn likely_among(offers: [Offer]) -> List<Explanation> {
     }
   }
 
-  offers.filter(it => it.lead.likelihood() == :likely).map(it => it.explanation)
+  offers.filter(it => it.likelihood() == :likely).map(it => it.explanation)
 }
 
 // Confirming all the likely cards, or those that a filter leaves, never corrects a recount.
@@ -43,7 +44,10 @@ pub proof fn likely_cards_leave_recounts(
 
   claim if likely_among(listed) returns likely { count_change_at(likely, place) == 0 }
 
-  prove every it in listed { heeds_recounts(ledger, it) }
+  prove every it in listed {
+    heeds_recounts(ledger, it.explanation.cause, it.likelihood())
+  }
+
   prove if likely_among(listed) returns likely {
     every it in likely { not (it.cause.is_miscount() and it.cause.is_at(place)) }
   }

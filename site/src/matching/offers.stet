@@ -4,16 +4,23 @@ import ../rules/ledger { Ledger }
 import ../rules/stock { Line, Place, are_joined }
 import ./cartons { carton_leads }
 import ./cartons_used { is_within_count, miscounted }
-import ./clues { Clue, Lead }
+import ./clues { Clue, Lead, Likelihood }
 import ./pairs { pair_leads }
+import ./recounts { Doubt, doubt_about, graded, heeds_recounts, is_ruled_out }
 
-pub type Offer { pub readonly explanation: Explanation, pub readonly lead: Lead }
+pub type Offer {
+  pub readonly explanation: Explanation,
+  pub readonly lead: Lead,
+  pub readonly doubt: Doubt? = none,
+}
   claim @explanation.cause == @lead.cause
 
 // A card that the supervisor asked for.
 pub fn Offer.asked_for(explanation: Explanation, clues: [Clue]) -> Offer {
   Offer { explanation, lead: Lead { cause: explanation.cause, clues } }
 }
+
+pub fn Offer.likelihood(self) -> Likelihood { graded(@lead, @doubt) }
 
 // `if_confirmed` is the ledger as it would be if every offer were confirmed.
 pub data Proposal { offers: List<Offer>, if_confirmed: Ledger }
@@ -29,24 +36,8 @@ pub fn ranked_leads(lines: [Line]) -> List<Lead> {
   miscounts =
     carton_leads(ledger).filter(it => not it.cause.places().any(place => mixed_up.has(place)))
   (pairs + miscounts).sorted_by(
-    lead => (Int(noting_recounts(ledger, lead).likelihood()), -lead.score())
+    lead => (Int(graded(lead, doubt_about(ledger, lead.cause))), -lead.score())
   )
-}
-
-// A miscount says that a count was wrong, which is harder to believe of one that was checked.
-fn noting_recounts(ledger: Ledger, lead: Lead) -> Lead {
-  clue: Clue = match lead.cause {
-    :cartons_as_singles(line, _) | :singles_as_cartons(line, _) if ledger.is_recounted(line) =>
-      :recounted
-    :mistyped(short, over) if ledger.is_recounted(over) => if ledger.is_recounted(short) {
-      :both_recounted
-    } else {
-      :over_recounted
-    }
-    else => return lead
-  }
-
-  Lead { ..lead, clues: lead.clues + [clue] }
 }
 
 // The most that this cause could explain of what's still unexplained.
@@ -60,28 +51,13 @@ pub fn fullest(ledger: Ledger, cause: Cause) -> Explanation? {
   Explanation { cause, quantity: try Quantity.of(most) }
 }
 
+// The only evidence for a carton miscount is that the gap is a whole number of cartons.
 fn is_still_plausible(ledger: Ledger, cause: Cause) -> Bool {
   match cause {
-    // The only evidence for these is that the gap is a whole number of cartons.
     :cartons_as_singles(place, pack) | :singles_as_cartons(place, pack) =>
       ledger.unexplained(place) % (pack - 1) == 0
-    // A recount of the right code has found whatever was first written under the wrong one.
-    :mistyped(short, over) => not ledger.is_recounted(short) or ledger.is_recounted(over)
     else => true
   }
-}
-
-pub spec fn was_recounted(ledger: Ledger, place: Place?) -> Bool {
-  place is some(here) and ledger.line(here)?.source is some(:recount(_))
-}
-
-// No Likely card says that a recount was a miscount. And no card adds a first count under an
-// unknown code to a recount under the right one.
-pub spec fn heeds_recounts(ledger: Ledger, offer: Offer) -> Bool {
-  cause = offer.explanation.cause
-  (short, over) = (was_recounted(ledger, cause.short()), was_recounted(ledger, cause.over()))
-  (if cause.is_miscount() and (short or over) { offer.lead.likelihood() != :likely })
-    and (if cause is :mistyped(_, _) and short { over })
 }
 
 fn Proposal.consider(edit self, leads: [Lead], dismissed: Set<Cause>) {
@@ -94,13 +70,16 @@ fn Proposal.consider(edit self, leads: [Lead], dismissed: Set<Cause>) {
       <= max(miscounted(old @if_confirmed, place), @if_confirmed.line(place)?.counted else 0)
   }
 
-  claim every it in @offers[old @offers.size..] { heeds_recounts(old @if_confirmed, it) }
+  claim every it in @offers[old @offers.size..] {
+    heeds_recounts(old @if_confirmed, it.explanation.cause, it.likelihood())
+  }
 
   for lead in leads {
-    if dismissed.has(lead.cause) or not is_still_plausible(@if_confirmed, lead.cause) { continue }
+    if dismissed.has(lead.cause) or is_ruled_out(@if_confirmed, lead.cause) { continue }
+    if not is_still_plausible(@if_confirmed, lead.cause) { continue }
     explanation = fullest(@if_confirmed, lead.cause) else continue
     if not is_within_count(@if_confirmed, explanation) { continue }
-    offer = Offer { explanation, lead: noting_recounts(@if_confirmed, lead) }
+    offer = Offer { explanation, lead, doubt: doubt_about(@if_confirmed, lead.cause) }
     if @if_confirmed.confirm(explanation) { @offers.push(offer) }
   }
 }
@@ -116,7 +95,9 @@ pub fn propose(ledger: Ledger, leads: [Lead], dismissed: [Cause]) -> Proposal {
       <= max(miscounted(ledger, place), ledger.line(place)?.counted else 0)
   }
 
-  claim every it in result.offers { heeds_recounts(ledger, it) }
+  claim every it in result.offers {
+    heeds_recounts(ledger, it.explanation.cause, it.likelihood())
+  }
 
   turned_down = Set.of(dismissed)
   var proposal = Proposal { offers: [], if_confirmed: ledger }

@@ -148,7 +148,7 @@ test "a carton and its singles that are off by the same number are a Possible mi
       ]
       planted = if gone > 0 { mixed(gone, carton, single) } else { mixed(-gone, single, carton) }
       cards = propose(Ledger(lines), ranked_leads(lines), []).offers
-      expect cards.map(it => (it.explanation, it.lead.likelihood(), it.lead.clues[0]))
+      expect cards.map(it => (it.explanation, it.likelihood(), it.lead.clues[0]))
         == [(planted, :possible, :carton_code)]
     }
   }

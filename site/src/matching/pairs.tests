@@ -47,7 +47,7 @@ test "a code that has lost its zeros is a likely slip on either sheet, however s
   (booked, written) =
     each(("000123", "123"), ("0123", "123"), ("007", "7"), ("7", "07"), ("000", "0"))
   leads = pair_leads([stocked("{booked}@A1", 5, 0), stocked("{written}@A1", 0, 5, cost: none)])
-  expect leads.map(it => (it.cause, it.likelihood()))
+  expect leads.map(it => (it.cause, it.likelihood_by_clues()))
     == [(:mistyped(at("{booked}@A1"), at("{written}@A1")), :likely)]
 }
 

@@ -1,4 +1,3 @@
-// What a recount does to the cards that are suggested.
 import test_tabs { BrowserTab, css }
 import ../pages { adjustment_lines, cards_shown, go_to, open_count, type_recount }
 

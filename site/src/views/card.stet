@@ -19,7 +19,7 @@ pub view Card(offer: Offer, is_suggested: Bool = true, on.confirm, ...article) {
   }
 
   live shown = @chosen else offer.explanation
-  live likelihood = offer.lead.likelihood()
+  live likelihood = offer.likelihood()
 
   fn confirm() {
     session.confirm([@shown])
@@ -46,11 +46,9 @@ pub view Card(offer: Offer, is_suggested: Bool = true, on.confirm, ...article) {
     <Diagram explanation={@shown}/>
     <ul class="clues">
       for clue in offer.lead.clues {
-        <li class.against={clue.is_against()}>
-          <Icon name={if clue.is_against() { icons.circle_alert } else { icons.check }}/>
-          {clue.text}
-        </li>
+        <Evidence text={clue.text} is_against={clue.is_against()}/>
       }
+      if offer.doubt is some(doubt) { <Evidence text={doubt.text} is_against={true}/> }
     </ul>
     <Outcome explanation={@shown}/>
     if wording.advice(@shown.cause) is some(advice) { <p class="advice">{advice}</p> }
@@ -72,4 +70,11 @@ pub view Card(offer: Offer, is_suggested: Bool = true, on.confirm, ...article) {
       }
     </footer>
   </article>
+}
+
+view Evidence(text: Str, is_against: Bool) {
+  <li class.against={is_against}>
+    <Icon name={if is_against { icons.circle_alert } else { icons.check }}/>
+    {text}
+  </li>
 }

@@ -18,9 +18,7 @@ const cards_at_a_time = 30
 
 // The surest come first, and among those, the ones that explain the most money.
 fn in_order(waiting: [Offer], books: Ledger) -> List<Offer> {
-  waiting.sorted_by(
-    it => (Int(it.lead.likelihood()), -worth.explained_by(books, it.explanation).units)
-  )
+  waiting.sorted_by(it => (Int(it.likelihood()), -worth.explained_by(books, it.explanation).units))
 }
 
 fn is_on(offer: Offer, shelf: Text?) -> Bool {
