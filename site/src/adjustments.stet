@@ -30,34 +30,37 @@ spec fn adjustment_at(rows: [Adjustment], place: Place) -> Int {
   rows.sum(it => if it.place() == place { it.change } else { 0 })
 }
 
-pub fn adjustments_for(books: Ledger) -> List<Adjustment> {
+pub fn adjustments_for(ledger: Ledger) -> List<Adjustment> {
   // The books plus the adjustment plus what's unexplained equal the count with its miscounts fixed.
-  claim every place, it in books.balances {
+  claim every place, it in ledger.balances {
     it.line.book + adjustment_at(result, place) + it.unexplained
-      == it.line.counted + count_change_at(books.confirmed, place)
+      == it.line.counted + count_change_at(ledger.confirmed, place)
   }
 
   // The values add up to the summary's net change in book value.
-  claim if worth.totals(books) returns sums {
+  claim if worth.totals(ledger) returns sums {
     result.sum(it => it.worth_change.units) == sums.book_change().units
   }
 
   claim result.all_distinct(it => it.place())
   claim every it in result {
-    books.line(it.place())?.book == it.book
+    ledger.line(it.place())?.book == it.book
       and it.change != 0
       and it.new_quantity == it.book + it.change
-      and it.worth_change.units == worth.unit_cost(books, it.place()) * it.change
+      and it.worth_change.units == worth.unit_cost(ledger, it.place()) * it.change
   }
 
-  changes = book_changes(books.confirmed)
+  changes = book_changes(ledger.confirmed)
   var rows = List<Adjustment>()
-  for place, balance in books.balances {
-    invariant every it in rows { books.balances.has(it.place()) and not _rest.has(it.place()) }
+  for place, balance in ledger.balances {
+    invariant every it in rows {
+      ledger.balances.has(it.place()) and not _rest.has(it.place())
+    }
+
     invariant rows.all_distinct(it => it.place())
-    invariant every here, _ in books.balances {
+    invariant every here, _ in ledger.balances {
       adjustment_at(rows, here)
-        == if _rest.has(here) { 0 } else { book_change_at(books.confirmed, here) }
+        == if _rest.has(here) { 0 } else { book_change_at(ledger.confirmed, here) }
     }
 
     change = changes.get(place) else 0
@@ -68,16 +71,17 @@ pub fn adjustments_for(books: Ledger) -> List<Adjustment> {
       book: balance.line.book,
       change,
       new_quantity: balance.line.book + change,
-      worth_change: worth.cost_at(books, place) * change,
+      worth_change: worth.cost_at(ledger, place) * change,
     })
   }
 
-  proof worth.book_change_adds_up(books)
-  proof worth.lines_add_up(books, books.confirmed)
+  proof worth.book_change_adds_up(ledger)
+  proof worth.lines_add_up(ledger, ledger.confirmed)
   prove rows.sum(it => it.worth_change.units)
-    == worth.worth_posted(books, books.balances.values(), books.confirmed)
-  prove every place, it in books.balances {
-    it.corrected == book_change_at(books.confirmed, place) - count_change_at(books.confirmed, place)
+    == worth.worth_posted(ledger, ledger.balances.values(), ledger.confirmed)
+  prove every place, it in ledger.balances {
+    it.corrected
+      == book_change_at(ledger.confirmed, place) - count_change_at(ledger.confirmed, place)
   }
 
   // Two shelves can have one key, and their rows still shouldn't mingle.

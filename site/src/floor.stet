@@ -42,9 +42,9 @@ fn aisle_and_label(shelf: Str) -> (Text, Text) {
   if parts.size < 2 { ("", shelf) } else { (parts[0], parts[1..].join("·")) }
 }
 
-fn tiles_by_aisle(books: Ledger) -> Map<Text, List<Tile>> {
+fn tiles_by_aisle(ledger: Ledger) -> Map<Text, List<Tile>> {
   var by_shelf = Map<Text, List<Balance>>(), aisles = Map<Text, List<Tile>>()
-  for place, balance in books.balances { by_shelf.get_or_insert(place.shelf, []).push(balance) }
+  for place, balance in ledger.balances { by_shelf.get_or_insert(place.shelf, []).push(balance) }
 
   for shelf, balances in by_shelf {
     state = state_of(balances)
@@ -57,9 +57,9 @@ fn tiles_by_aisle(books: Ledger) -> Map<Text, List<Tile>> {
   aisles
 }
 
-pub fn lay_out(books: Ledger) -> Floor {
+pub fn lay_out(ledger: Ledger) -> Floor {
   var plan = Floor {}
-  for name, tiles in tiles_by_aisle(books) {
+  for name, tiles in tiles_by_aisle(ledger) {
     plan.aisles.push(Aisle { name, y: plan.height })
     top = plan.height + heading_height
     for i, tile in tiles {

@@ -121,29 +121,29 @@ spec fn is_in_right_record(row: PostingRow, explanation: Explanation) -> Bool {
   }
 }
 
-fn correction_rows(books: Ledger, explanation: Explanation, number: Int) -> List<PostingRow> {
-  proved require books.confirmed.has(explanation)
+fn correction_rows(ledger: Ledger, explanation: Explanation, number: Int) -> List<PostingRow> {
+  proved require ledger.confirmed.has(explanation)
   claim every row in result { row.number == number }
   claim every row in result { is_in_right_record(row, explanation) }
-  claim result.sum(row => row.worth_change.units) == worth.true_gain(books, explanation)
+  claim result.sum(row => row.worth_change.units) == worth.true_gain(ledger, explanation)
   claim every place: Place {
     gap_closed(result, place) == explanation.extra_at(place) - explanation.missing_at(place)
   }
 
   prove if explanation.cause is :wrong_shelf(from, to) {
-    worth.unit_cost(books, from) == worth.unit_cost(books, to)
+    worth.unit_cost(ledger, from) == worth.unit_cost(ledger, to)
   }
 
   entries = postings_for(explanation)
   prove entries.size == 1 or entries.size == 2
   prove entries.sum(it => if it.record == :books {
-    worth.unit_cost(books, it.place) * it.change
+    worth.unit_cost(ledger, it.place) * it.change
   } else {
     0
-  }) == worth.true_gain(books, explanation)
+  }) == worth.true_gain(ledger, explanation)
 
   entries.map(posting => {
-    cost: Money = if posting.record == :books { worth.cost_at(books, posting.place) } else { 0 }
+    cost: Money = if posting.record == :books { worth.cost_at(ledger, posting.place) } else { 0 }
     PostingRow {
       number,
       record: posting.record.label,
@@ -156,39 +156,39 @@ fn correction_rows(books: Ledger, explanation: Explanation, number: Int) -> List
   })
 }
 
-pub fn posting_rows(books: Ledger) -> List<PostingRow> {
+pub fn posting_rows(ledger: Ledger) -> List<PostingRow> {
   // A correction's changes in book value add up to its gain or loss.
-  claim every i, it in books.confirmed {
-    worth_of_correction(result, i + 1) == worth.true_gain(books, it)
+  claim every i, it in ledger.confirmed {
+    worth_of_correction(result, i + 1) == worth.true_gain(ledger, it)
   }
 
   claim every row in result {
-    1 <= row.number <= books.confirmed.size
-      and is_in_right_record(row, books.confirmed[row.number - 1])
+    1 <= row.number <= ledger.confirmed.size
+      and is_in_right_record(row, ledger.confirmed[row.number - 1])
   }
 
   // Once every row has been posted, the books and the count differ by just what's unexplained.
-  claim every place, it in books.balances {
+  claim every place, it in ledger.balances {
     it.line.book + gap_closed(result, place) + it.unexplained == it.line.counted
   }
 
   var rows = List<PostingRow>()
-  for i, explanation in books.confirmed {
-    spec done = books.confirmed[..i]
+  for i, explanation in ledger.confirmed {
+    spec done = ledger.confirmed[..i]
 
     invariant every row in rows {
-      1 <= row.number <= i and is_in_right_record(row, books.confirmed[row.number - 1])
+      1 <= row.number <= i and is_in_right_record(row, ledger.confirmed[row.number - 1])
     }
 
     invariant every at in 0..i {
-      worth_of_correction(rows, at + 1) == worth.true_gain(books, books.confirmed[at])
+      worth_of_correction(rows, at + 1) == worth.true_gain(ledger, ledger.confirmed[at])
     }
 
     invariant every place: Place {
       gap_closed(rows, place) == extra_explained(done, place) - missing_explained(done, place)
     }
 
-    rows.append(correction_rows(books, explanation, i + 1))
+    rows.append(correction_rows(ledger, explanation, i + 1))
   }
 
   rows

@@ -28,7 +28,7 @@ pub fn counted_in_cartons(ledger: Ledger, place: Place) -> Offer? {
   spec shortage = -ledger.unexplained(place)
   claim if ledger.line(place) is some(line)
       and line.pack is some(pack)
-      and not place.is_in_cartons() {
+      and not place.has_carton_code() {
     cartons = min(shortage / (pack - 1), line.counted - miscounted(ledger, place))
     match result {
       some(it) => it.explanation.cause == :cartons_as_singles(place, pack)

@@ -1,5 +1,6 @@
-// The evidence for and against an explanation. The weights are a matter of judgment: they only
-// decide what's offered first, and a person confirms each card.
+// The evidence for and against an explanation. The weights are a matter of judgment. Their sum
+// decides whether a lookalike or a carton miscount gets a card, which card takes its units first,
+// and how it's graded. So it decides which cards are Likely, and can all be confirmed by one yes.
 import ../rules/explanation { Cause }
 import ./lookalikes { read_the_same }
 

@@ -3,10 +3,10 @@ import ./stock { Line, Money }
 
 pub type Tolerance = Money where it >= 0, "Enter an amount of 0 or more."
 
-pub table Need | label: Str {
-  recount      | "Needs a recount"
-  booking      | "Needs adding to the books"
-  either       | "Recount it or add it to the books"
+pub table Need       | label: Str {
+  recount            | "Needs a recount"
+  booking            | "Needs adding to the books"
+  recount_or_booking | "Recount it or add it to the books"
 }
 
 // `units` is what the line's other corrections leave of its difference, so it's the whole
@@ -25,7 +25,7 @@ pub fn need_of(line: Line, unexplained: Int, tolerance: Tolerance) -> Need? {
 
   // An unknown code may be a slip of the pen, which a recount would clear. If it's still there
   // after one, only the books can help.
-  claim (result == :either) == (line.cost is none and line.source is not :recount(_))
+  claim (result == :recount_or_booking) == (line.cost is none and line.source is not :recount(_))
   claim (result == :booking) == (line.cost is none and line.source is :recount(_))
 
   // Until a tolerance is set, no unit is accepted on one count alone.
@@ -35,7 +35,7 @@ pub fn need_of(line: Line, unexplained: Int, tolerance: Tolerance) -> Need? {
     return if line.cost is none { :booking } else { none }
   }
 
-  cost: Money = line.cost else return :either
+  cost: Money = line.cost else return :recount_or_booking
   may_have_been_missed = line.source == :absent and unexplained == line.difference()
   if cost == 0 or may_have_been_missed or cost * unexplained.abs() > tolerance { return :recount }
   none

@@ -26,7 +26,7 @@ spec fn has_cost(balances: Map<Place, Balance>, place: Place) -> Bool {
 // A move stays within one item, and a swap of two items needs both their costs. Only a code that
 // the books don't have can be a slip of the pen.
 spec fn is_allowed(balances: Map<Place, Balance>, cause: Cause) -> Bool {
-  if cause is :cartons_as_singles(line, _) { return not line.is_in_cartons() }
+  if cause is :cartons_as_singles(line, _) { return not line.has_carton_code() }
   short = cause.short() else return true
   over = cause.over() else return true
   if cause is :wrong_shelf(_, _) { return short.code == over.code }
@@ -91,7 +91,7 @@ pub type Ledger {
   }
   // A line with a carton's code is already in cartons, so no carton on it stands for a whole pack.
   claim every it in @confirmed {
-    if it.cause is :cartons_as_singles(line, _) { not line.is_in_cartons() }
+    if it.cause is :cartons_as_singles(line, _) { not line.has_carton_code() }
   }
   // Every acceptance is on a line that was recounted or that the tolerance covers, and leaves
   // nothing unexplained there.
@@ -151,7 +151,7 @@ pub fn Ledger.suits(self, cause: Cause) -> Bool {
   match cause {
     :wrong_shelf(short, over) => short.code == over.code
     :mistyped(short, over) => short.shelf == over.shelf and not @is_priced(over)
-    :cartons_as_singles(line, _) => not line.is_in_cartons()
+    :cartons_as_singles(line, _) => not line.has_carton_code()
     :singles_as_cartons(_, _) | :written_off(_) | :written_in(_) => true
     // Without both costs, there would be no way to show the gain or loss.
     :mix_up(short, over) | :unpacked(short, over, _) | :packed(short, over, _) =>

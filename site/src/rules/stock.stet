@@ -21,7 +21,7 @@ pub fn single_code(code: Str) -> Text? {
   none
 }
 
-pub fn Place.is_in_cartons(self) -> Bool { single_code(@code) is not none }
+pub fn Place.has_carton_code(self) -> Bool { single_code(@code) is not none }
 
 // Where a line's count came from. One that's absent from the count sheet is counted as 0.
 pub type Source = sheet | absent | recount(first: Int)

@@ -17,8 +17,8 @@ import ./wording { Kind, kind_of }
 const cards_at_a_time = 30
 
 // The surest come first, and among those, the ones that explain the most money.
-fn in_order(waiting: [Offer], books: Ledger) -> List<Offer> {
-  waiting.sorted_by(it => (Int(it.likelihood()), -worth.explained_by(books, it.explanation).units))
+fn in_order(waiting: [Offer], ledger: Ledger) -> List<Offer> {
+  waiting.sorted_by(it => (Int(it.likelihood()), -worth.explained_by(ledger, it.explanation).units))
 }
 
 fn is_on(offer: Offer, shelf: Text?) -> Bool {
