@@ -8,9 +8,7 @@ import ./reading/sheet { Sheet, read_sheet }
 import ./rules/explanation { Cause, Explanation }
 import ./rules/ledger { Ledger }
 import ./rules/stock { Pack, Place }
-import ./work { Recount, Work, recounted, replay, without_those_on_count }
-
-const present_edition = 1
+import ./work { Recount, Work, present_edition, recounted, replay, without_those_on_count }
 
 pub data Update { work: Work, recounts_lost: Int = 0, corrections_lost: Int = 0 }
 

@@ -1,7 +1,8 @@
+import json
 import test_tabs { BrowserTab, css, open_tab }
 import ./fixtures { at, mixed, moved, sheets, times }
 import ./matching/offers { propose, ranked_leads }
-import ./pages { adjustment_lines, go_to, table_rows, type_recount }
+import ./pages { adjustment_lines, go_to, open_sample, table_rows, type_recount }
 import ./sample/sample
 
 fn save(books: Str, count: Str, confirmed: [Explanation], recounts: [(Str, Recount)] = []) -> Work {
@@ -13,6 +14,17 @@ fn save(books: Str, count: Str, confirmed: [Explanation], recounts: [(Str, Recou
 }
 
 fn opened(saved: Work) -> Update { up_to_date(saved, saved.pastes.read()) }
+
+test "a count that's begun on this page is never taken for an older save" with test_tabs {
+  tab = open_sample()
+  if each(false, true) {
+    tab.click("New count")
+    tab.click("Clear it all")
+  }
+
+  saved = json.decode<Work>(tab.stored(:unsent, "work") else panic("nothing was saved"))
+  expect saved.edition == present_edition
+}
 
 test "a save that the new rules don't touch keeps every decision" {
   recounts = Map.of([("VFD-075@C-08", 3), ("HSE-10@E-05", 0)], it => (at(it.0), Recount(it.1)))

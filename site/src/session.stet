@@ -9,9 +9,9 @@ import ./rules/acceptance { Tolerance }
 import ./rules/explanation { Cause, Explanation }
 import ./rules/stock { Place, can_be_added_up }
 import ./rules/worth
-import ./work { Recount, Work, recounted, replay, withdrawn }
+import ./work { Recount, Work, new_count, recounted, replay, withdrawn }
 
-live saved = storage.slot("work", Work {}, area: :unsent, on.outside_change: @history.clear())
+live saved = storage.slot("work", new_count(), area: :unsent, on.outside_change: @history.clear())
 pub live is_save_unreadable = @saved.is_unreadable
 var history = History<Work>.new(max_steps: 100)
 
@@ -76,7 +76,7 @@ pub fn compare(sheets: Pastes, currency_code: Str) -> Bool {
 }
 
 pub fn start_over() {
-  change(it => it = Work { currency: it.currency, tolerance: 0, edition: it.edition })
+  change(it => it = Work { ..new_count(), currency: it.currency })
 }
 
 pub fn confirm(explanations: [Explanation]) {

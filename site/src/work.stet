@@ -16,9 +16,15 @@ pub data Work is Json {
   dismissed: List<Cause> = [],
   recounts: Map<Place, Recount> = Map(),
   tolerance: Tolerance = 0,
-  // Which rules for reading the sheets these decisions were made under. See older_saves.stet.
+  // Which rules for reading the sheets these decisions were made under. The default has to stay 0,
+  // since that's how older_saves.stet knows a save from before there was such a field.
   edition: Int = 0,
 }
+
+pub const present_edition = 1
+
+// A count that's begun today has nothing to be brought up to date.
+pub fn new_count() -> Work { Work { edition: present_edition } }
 
 // A recount takes the place of the first count.
 pub fn recounted(pasted: [Line], recounts: Map<Place, Recount>) -> List<Line> {
