@@ -43,6 +43,18 @@ pub fn item_costs(books: [Entry]) -> Map<Text, Cost> {
   costs
 }
 
+// The cost that's used for each item whose rows don't all give the same one.
+pub fn items_with_several_costs(books: [Entry]) -> Map<Text, Cost> {
+  var first_costs = Map<Text, Cost?>(), disputed = Set<Text>()
+  for row in books {
+    if first_costs.get_or_insert(row.place.code, row.cost) != row.cost {
+      _ = disputed.add(row.place.code)
+    }
+  }
+
+  item_costs(books.filter(row => disputed.has(row.place.code)))
+}
+
 fn one_cost(rows: [Entry]) -> Cost {
   proved require not rows.is_empty() and rows.all(it => it.cost is not none)
   claim is_fair(rows, result.units)

@@ -1,9 +1,10 @@
 import ../fixtures { sheets, stocked }
 import ../rules/stock { Cost, Money }
+import ./notes { notes_about }
 
 fn reading(books: Str, count: Str) -> Reading { sheets(books, count).read() }
 
-fn notes_on(sheet: Sheet) -> List<Text> { sheet.notes(cost => "{cost}") }
+fn notes_on(sheet: Sheet) -> List<Text> { notes_about(sheet, cost => "{cost}") }
 
 test "lines are joined whatever their case, and put in shelf order" {
   expect reading(

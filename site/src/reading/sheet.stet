@@ -1,10 +1,8 @@
 // Reads one side's rows as stock, and says what's wrong with those that can't be read.
 import unicode
 import ../rules/stock { Cost, Pack, Place, most_units }
-import ./costs { item_costs }
 import ./grid { Grid, Role, Row, Side, ditto }
-import ./numbers { NumberStyle, is_ambiguous, read_cost, read_quantity }
-import ./packs { items_with_several_packs }
+import ./numbers { NumberStyle, read_cost, read_quantity }
 
 pub data Entry { place: Place, quantity: Int, name: Text, cost: Cost?, pack: Pack? }
 
@@ -150,56 +148,4 @@ pub fn read_sheet(grid: Grid, side: Side, style: NumberStyle) -> Sheet {
   }
 
   sheet
-}
-
-// The choices that were made in reading this sheet, which its owner should know about.
-pub fn Sheet.notes(self, write_cost: fn(Cost) -> Text) -> List<Text> {
-  var notes = List<Text>()
-  figures = @grid.column(:quantity) + @grid.column(:cost)
-  if figures.first_where(cell => is_ambiguous(cell)) is some(cell) {
-    how = if cell.contains(@style.group_mark) { "thousands" } else { "having decimals" }
-    notes.push("“{cell}” is read as {how}. If that's wrong, change “Numbers look like”.")
-  }
-
-  if @grid.title_lines > 0 {
-    notes.push("Skipped {@grid.title_lines.with_noun("line", "lines")} above the headings.")
-  }
-
-  repeats = @entries.size - Set.of(@entries.map(entry => entry.place)).size
-  if repeats > 0 {
-    notes.push(
-      "Added {repeats.with_noun("line", "lines")} to an earlier one for the same item and shelf."
-    )
-  }
-
-  var first_costs = Map<Text, Cost?>(), disputed = Set<Text>()
-  for entry in @entries {
-    if first_costs.get_or_insert(entry.place.code, entry.cost) != entry.cost {
-      _ = disputed.add(entry.place.code)
-    }
-  }
-
-  for code, cost in item_costs(@entries.filter(entry => disputed.has(entry.place.code))) {
-    notes.push("{code} has more than one cost, so {write_cost(cost)} is used.")
-  }
-
-  for code in items_with_several_packs(@entries) {
-    notes.push("{code} has several pack sizes, so a line has one only if its own rows agree on it.")
-  }
-
-  for row in @grid.rows {
-    if row.line_breaks == 0 { continue }
-    notes.push(
-      "Quotes join lines {row.line} to {row.line + row.line_breaks}, so they're read as one."
-    )
-  }
-
-  var other_names = Map<Text, List<Text>>()
-  for name, shelf in @spellings { other_names.get_or_insert(shelf, []).push(name) }
-  for shelf, names in other_names {
-    are = if names.size == 1 { "is" } else { "are" }
-    notes.push("{names.join(" and ")} {are} read as {shelf}, the shelf in the books.")
-  }
-
-  notes
 }

@@ -2,6 +2,7 @@
 import icons { Icon }
 import uploads
 import ../reading/grid { Grid, Role, Side }
+import ../reading/notes { notes_about }
 import ../reading/pastes { Paste }
 import ../reading/sheet { Sheet }
 import ./amounts { exact_money }
@@ -115,7 +116,7 @@ view Verdict(side: Side, found: Sheet, currency: Str) {
       <p class="status warning">"Choose a column for: {@lacking.join(", ")}"</p>
     }
     <Remarks class="problems" remarks={found.problems.map(it => it.describe())}/>
-    <Remarks class="notes" remarks={found.notes(cost => exact_money(cost, currency))}/>
+    <Remarks class="notes" remarks={notes_about(found, cost => exact_money(cost, currency))}/>
   </div>
 }
 
