@@ -1,5 +1,6 @@
 // Values that the tests share.
-import ./reading/pastes { Paste, Pastes }
+import ./reading/columns { Paste }
+import ./reading/pastes { Pastes }
 import ./rules/explanation { Cause, Explanation, Quantity }
 import ./rules/stock { Cost, Line, Pack, Place }
 

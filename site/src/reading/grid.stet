@@ -274,14 +274,3 @@ pub fn read_grid(text: Str, side: Side) -> Grid {
   grid.is_split_at_commas = separator == ','
   grid
 }
-
-// Gives a role to one column, and takes it from any other that had it.
-pub fn reassigned(roles: [Role], column: Int, role: Role) -> List<Role> {
-  List.filled_by(roles.size, i => if i == column {
-    role
-  } else if roles[i] == role {
-    Role.ignored
-  } else {
-    roles[i]
-  })
-}

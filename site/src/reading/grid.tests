@@ -112,8 +112,6 @@ test "a stray quote hides neither the separator, nor a quoted code beside it" {
   expect read_grid(`TEE-1";A1;5;"`, :count).column(:code) == [`TEE-1"`]
 }
 
-expect reassigned([:code, :shelf, :quantity], 0, :shelf) == [:shelf, :ignored, :quantity]
-
 type Piece = Int where 0 <= it <= 8
 
 test "any jumble of separators and quotes can be split" (pieces: List<Piece>, side: Side) {

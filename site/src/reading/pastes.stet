@@ -2,59 +2,17 @@
 import json { Json }
 import extra/text_order
 import ../rules/stock { Cost, Line, Pack, Place, are_joined, can_be_added_up }
+import ./columns { Paste }
 import ./costs { is_cost_of, item_costs }
-import ./grid { Grid, Role, Side, read_grid, reassigned }
 import ./numbers { NumberStyle, guess_style }
 import ./packs { is_pack_of, line_packs }
 import ./sheet { Entry, Sheet, read_sheet }
 import ./spellings { on_books_shelves }
 
-// `roles` is none until someone chooses the columns by hand.
-pub data Paste is Json { text: Text = "", roles: List<Role>? = none }
-
 pub data Pastes is Json {
   books: Paste = Paste {},
   count: Paste = Paste {},
   style: NumberStyle? = none,
-}
-
-fn Paste.grid(self, side: Side) -> Grid {
-  // A column that was chosen is read as that, however wide or narrow the sheet has become.
-  claim if @roles is some(chosen) {
-    every column, role in result.roles {
-      if column < chosen.size {
-        role == chosen[column]
-      } else {
-        role == :ignored or not chosen.has(role)
-      }
-    }
-  }
-
-  found = read_grid(@text, side)
-  chosen = @roles else return found
-
-  // A column that has appeared since is guessed, but never as what another was chosen to be.
-  guessed = found.roles.map(role => if chosen.has(role) { Role.ignored } else { role })
-  Grid { ..found, roles: List.filled_by(guessed.size, i => chosen.get(i) else guessed[i]) }
-}
-
-// `shown` is what the columns are read as now. A choice for a column beyond them is kept.
-pub fn Paste.choose(edit self, shown: [Role], column: Int, role: Role) {
-  earlier: List<Role> = @roles else []
-  @roles = reassigned(shown + earlier[min(shown.size, earlier.size)..], column, role)
-}
-
-// A spare separator after the last heading isn't one more.
-fn headings_in(text: Str, side: Side) -> List<Text> {
-  var headings = read_grid(text, side).headings
-  while headings.last() == "" { _ = headings.pop() }
-  headings
-}
-
-// Columns that were chosen by hand last while the headings are the same, or there are still none.
-pub fn Paste.retyped(self, text: Str, side: Side) -> Paste {
-  is_kept = @roles is not none and headings_in(@text, side) == headings_in(text, side)
-  Paste { text, roles: if is_kept { @roles } else { none } }
 }
 
 pub type Reading {

@@ -1,6 +1,7 @@
 import ../fixtures { sheets, stocked }
 import ../rules/stock { Cost, Money }
 import ./notes { notes_about }
+import ./grid { Side }
 
 fn reading(books: Str, count: Str) -> Reading { sheets(books, count).read() }
 
@@ -133,12 +134,6 @@ test "a ditto mark isn't taken for the name of a shelf" {
 test "an empty side, or a fortune, can't be compared" {
   expect reading("BOLT,A1,5,1", "").obstacle() is not none
   expect reading("BOLT,A1,5000,4006381333931", "BOLT,A1,1").obstacle() is not none
-}
-
-test "chosen columns outlast an edit, but not another sheet" {
-  paste = Paste { text: "A1,BOLT,5", roles: [:shelf, :code, :quantity] }
-  expect paste.retyped("A1,BOLT,6", :count).roles == paste.roles
-  expect paste.retyped("Code,Shelf,Count\nBOLT,A1,6", :count).roles is none
 }
 
 // The rest of this file writes drawn rows out as two sheets, and reads them back.

@@ -1,9 +1,9 @@
 // One side's text, and what the page makes of it.
 import icons { Icon }
 import uploads
+import ../reading/columns { Editor, Paste }
 import ../reading/grid { Grid, Role, Side }
 import ../reading/notes { notes_about }
-import ../reading/pastes { Paste }
 import ../reading/sheet { Sheet }
 import ./amounts { exact_money }
 
@@ -21,22 +21,14 @@ table example(side: Side) -> Str {
 
 pub view PasteBox(side: Side, edit paste: Paste, found: Sheet, currency: Str) {
   var file_problem = ""
-
-  // The sheet as it was before new headings dropped its chosen columns. They return with its
-  // headings, since emptying the box or typing a new first row changes those for a moment.
-  var dropped: Paste? = none
+  var editor = Editor()
 
   fn retype(text: Str) {
-    earlier = @dropped.take() else @paste
-    @paste = earlier.retyped(text, side)
-    if @paste.roles != earlier.roles { @dropped = earlier }
+    @editor.retype(edit @paste, text, side)
     @file_problem = ""
   }
 
-  fn choose(column: Int, role: Role) {
-    @paste.choose(found.grid.roles, column, role)
-    @dropped = none
-  }
+  fn choose(column: Int, role: Role) { @editor.choose(edit @paste, found.grid.roles, column, role) }
 
   action open(files: List<File>) {
     restart if running
@@ -74,7 +66,7 @@ pub view PasteBox(side: Side, edit paste: Paste, found: Sheet, currency: Str) {
     ></textarea>
     if not @file_problem.is_empty() { <p class="alert danger" role="alert">{@file_problem}</p> }
     if not found.grid.rows.is_empty() {
-      if @dropped is not none {
+      if @editor.has_dropped_choices() {
         <p class="alert warning" role="alert">
           "The headings changed, so your column choices were dropped. Check the columns below."
         </p>
