@@ -52,6 +52,29 @@ fn change(make_change: fn(edit Work)) {
   @saved.set(changed)
 }
 
+// How many decisions of each kind there are, or how many fewer a change has left.
+data Tally { corrections: Int, dismissals: Int, recounts: Int }
+
+fn tally() -> Tally {
+  Tally {
+    corrections: @ledger.confirmed.size,
+    dismissals: @dismissed.size,
+    recounts: @recounts.size,
+  }
+}
+
+// Saves a change as `change` does, and returns what it took back.
+fn change_and_tally(make_change: fn(edit Work)) -> Tally {
+  before = tally()
+  change(make_change)
+  after = tally()
+  Tally {
+    corrections: before.corrections - after.corrections,
+    dismissals: before.dismissals - after.dismissals,
+    recounts: before.recounts - after.recounts,
+  }
+}
+
 pub fn undo() {
   var earlier = copy @current
   if @history.undo(edit earlier) { @saved.set(earlier) }
@@ -62,17 +85,18 @@ pub fn redo() {
   if @history.redo(edit later) { @saved.set(later) }
 }
 
-// Returns false, and changes nothing, if the recounts would be worth too much at the new costs.
-pub fn compare(sheets: Pastes, currency_code: Str) -> Bool {
+// Returns how many decisions of any kind were taken back. It returns none, and changes nothing, if
+// the recounts would be worth too much at the new costs.
+pub fn compare(sheets: Pastes, currency_code: Str) -> Int? {
   var changed = Work { ..@current, currency: currency_code }
   changed.repaste(sheets)
   if not changed.recounts.is_empty()
       and not can_be_added_up(recounted(sheets.read().lines, changed.recounts)) {
-    return false
+    return none
   }
 
-  change(it => it = copy changed)
-  true
+  taken_back = change_and_tally(it => it = copy changed)
+  taken_back.corrections + taken_back.dismissals + taken_back.recounts
 }
 
 pub fn start_over() {
@@ -85,23 +109,27 @@ pub fn confirm(explanations: [Explanation]) {
   change(it => it.confirmed = copy after.confirmed)
 }
 
-// Two corrections can be equal, so one is known by its position in the ledger.
-pub fn withdraw(position: Int) {
+// Two corrections can be equal, so one is known by its position in the ledger. Returns how many
+// acceptances went with it.
+pub fn withdraw(position: Int) -> Int {
   kept = withdrawn(@ledger.confirmed, position)
-  change(it => it.confirmed = copy kept)
+  change_and_tally(it => it.confirmed = copy kept).corrections - 1
 }
 
-pub fn set_tolerance(tolerance: Tolerance) { change(it => it.set_tolerance(@lines, tolerance)) }
+// Returns how many acceptances were taken back.
+pub fn set_tolerance(tolerance: Tolerance) -> Int {
+  change_and_tally(it => it.set_tolerance(@lines, tolerance)).corrections
+}
 
 pub fn dismiss(cause: Cause) { change(it => it.dismissed.push(cause)) }
 
 pub fn restore_dismissed() { change(it => it.dismissed.clear()) }
 
-// Returns false, and changes nothing, if the stock would be worth too much to add up.
-pub fn recount(place: Place, counted: Recount?) -> Bool {
+// Returns how many corrections were taken back. It returns none, and changes nothing, if the stock
+// would be worth too much to add up.
+pub fn recount(place: Place, counted: Recount?) -> Int? {
   var changed = copy @current
   changed.recount(@reading.lines, place, counted)
-  if not can_be_added_up(recounted(@reading.lines, changed.recounts)) { return false }
-  change(it => it = copy changed)
-  true
+  if not can_be_added_up(recounted(@reading.lines, changed.recounts)) { return none }
+  change_and_tally(it => it = copy changed).corrections
 }

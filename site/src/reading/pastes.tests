@@ -1,7 +1,7 @@
 import ../fixtures { sheets, stocked }
 import ../rules/stock { Cost, Money }
-import ./notes { notes_about }
 import ./grid { Side }
+import ./notes { notes_about }
 
 fn reading(books: Str, count: Str) -> Reading { sheets(books, count).read() }
 

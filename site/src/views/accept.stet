@@ -7,6 +7,7 @@ import ../rules/stock { Place }
 import ../rules/worth
 import ../session
 import ./amounts { money }
+import ./taken_back { tell_taken_back }
 
 fn set_tolerance(typed: Str) {
   tolerance = read_cost(typed, session.number_style) else {
@@ -14,15 +15,12 @@ fn set_tolerance(typed: Str) {
     return toasts.show("Enter a tolerance of 0 or more, such as {example}.", kind: :error)
   }
 
-  confirmed_before = session.ledger.confirmed.size
-  session.set_tolerance(tolerance)
-  dropped = confirmed_before - session.ledger.confirmed.size
-  if dropped > 0 {
-    toasts.show(
-      "Took back {dropped.with_noun("acceptance", "acceptances")} that the tolerance no longer covers.",
-      kind: :warning,
-    )
-  }
+  taken_back = session.set_tolerance(tolerance)
+  tell_taken_back(
+    taken_back,
+    "acceptance",
+    it => "Took back {it} that the tolerance no longer covers.",
+  )
 }
 
 pub view ToleranceField() {

@@ -3,7 +3,6 @@ import browser
 import fields
 import icons { Icon }
 import extra/data_table { DataTable, column }
-import widgets/toasts
 import ../adjustments { adjustments_for, plain_csv }
 import ../reports { posting_rows, spreadsheet }
 import ../rules/postings { postings_for, record_to_fix }
@@ -11,6 +10,7 @@ import ../rules/stock { Money }
 import ../rules/worth
 import ../session
 import ./tags { Difference, DownloadButton, Outcome, Shelf }
+import ./taken_back { tell_taken_back }
 import ./wording
 
 // `position` is the explanation's place among those that are confirmed.
@@ -29,15 +29,8 @@ fn row_at(position: Int) -> Row {
 }
 
 fn take_back(position: Int) {
-  others = session.ledger.confirmed.size - 1
-  session.withdraw(position)
-  dropped = others - session.ledger.confirmed.size
-  if dropped > 0 {
-    toasts.show(
-      "Also took back {dropped.with_noun("acceptance", "acceptances")} that rested on that correction.",
-      kind: :warning,
-    )
-  }
+  others = session.withdraw(position)
+  tell_taken_back(others, "acceptance", it => "Also took back {it} that rested on that correction.")
 }
 
 fn download() {

@@ -8,14 +8,11 @@ import ../sample/sample
 import ../session
 import ./paste_box { PasteBox }
 import ./tags { OlderSaveWarning, StrayWarning }
+import ./taken_back { tell_taken_back }
 
 const currencies: List<Text> = [
   "USD", "EUR", "GBP", "CAD", "AUD", "CHF", "SEK", "PLN", "INR", "JPY", "CNY", "BRL", "MXN", "ZAR",
 ]
-
-fn decision_count() -> Int {
-  session.ledger.confirmed.size + session.dismissed.size + session.recounts.size
-}
 
 fn may_replace_sheets() -> Bool {
   await dialog.confirm(
@@ -53,19 +50,12 @@ pub view PasteScreen(on.draft: Bool, on.close) {
       return
     }
 
-    before = decision_count()
-    if not session.compare(@draft, @currency) {
-      return toasts.show("At these costs, the recounts are worth too much to add up.", kind: :error)
-    }
+    taken_back = session.compare(@draft, @currency) else return toasts.show(
+      "At these costs, the recounts are worth too much to add up.",
+      kind: :error,
+    )
 
-    dropped = before - decision_count()
-    if dropped > 0 {
-      toasts.show(
-        "Took back {dropped.with_noun("decision", "decisions")} about lines that changed.",
-        kind: :warning,
-      )
-    }
-
+    tell_taken_back(taken_back, "decision", it => "Took back {it} about lines that changed.")
     await on.close()
   }
 

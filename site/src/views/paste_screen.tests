@@ -1,6 +1,7 @@
 import test_tabs { BrowserTab, css, open_tab }
 import ../pages {
   confirm_likely, edit_books, edit_field, notes_shown, open_count, open_sample, paste_sheets,
+  type_recount,
 }
 
 with test_tabs
@@ -130,6 +131,15 @@ test "an edit says when it takes a decision back, and leaves the others" {
   expect tab.is_visible("Took back 1 decision about lines that changed.")
   expect tab.texts(css(".legend li"))
     == ["€10.00 explained", "€6.00 on cards", "€1.00 with no card"]
+}
+
+test "an edit's notice counts the dismissals and recounts that went, as well as the corrections" {
+  tab = open_count("BOLT,A1,5,1\nNUT,C1,4,1\nMOP,E1,3,1", "BOLT,A2,5\nNUT,C2,4\nMOP,E1,1")
+  tab.click(css(".offer:first-child .primary"))
+  tab.click("Dismiss")
+  type_recount(tab, "MOP on E1", "2")
+  edit_field(tab, "The count", "BOLT,A1,5\nNUT,C1,4\nMOP,E1,3")
+  expect tab.is_visible("Took back 3 decisions about lines that changed.")
 }
 
 test "an editor that was left open doesn't undo another tab's work" {

@@ -12,24 +12,17 @@ import ./accept { AcceptAll, AcceptLine, ToleranceField }
 import ./amounts { money, signed, units }
 import ./in_cartons { CartonsButton, CartonsDialog }
 import ./tags { Difference, DownloadButton, Item, Shelf }
+import ./taken_back { tell_taken_back }
 
 // The row may move or go, so a toast says what came of it.
 fn enter(place: Place, counted: Recount?) {
-  confirmed_before = session.ledger.confirmed.size
-  if not session.recount(place, counted) {
-    return toasts.show("That many would be worth too much to add up.", kind: :error)
-  }
+  taken_back = session.recount(place, counted)
+    else return toasts.show("That many would be worth too much to add up.", kind: :error)
 
   left = session.ledger.unexplained(place)
   verdict = if left == 0 { "is settled" } else { "has {signed(left)} unexplained" }
   toasts.show("{place.code} on {place.shelf} {verdict}.")
-  dropped = confirmed_before - session.ledger.confirmed.size
-  if dropped > 0 {
-    toasts.show(
-      "That count rules out {dropped.with_noun("correction", "corrections")}, now taken back.",
-      kind: :warning,
-    )
-  }
+  tell_taken_back(taken_back, "correction", it => "That count rules out {it}, now taken back.")
 }
 
 pub view RecountList() {
