@@ -1,12 +1,10 @@
 // The recount list's controls for accepting differences.
 import icons { Icon }
-import widgets/dialog
 import widgets/toasts
 import ../reading/numbers { read_cost, write_cost }
 import ../rules/stock { Place }
-import ../rules/worth
 import ../session
-import ./amounts { money }
+import ./ask_first
 import ./taken_back { tell_taken_back }
 
 fn set_tolerance(typed: Str) {
@@ -36,27 +34,14 @@ pub view ToleranceField() {
   </label>
 }
 
-action accept_all() {
-  skip if running
-
-  (asked_about, acceptances) = (copy session.ledger, copy session.to_accept)
-  if acceptances.is_empty() {
+fn accept_all() {
+  if session.to_accept.is_empty() {
     return toasts.show(
       "There's nothing to accept. Each line needs something first, or has a card waiting."
     )
   }
 
-  (written_in, written_off) = worth.gains_and_losses(asked_about, acceptances)
-  question = "Accept {acceptances.size.with_noun("line", "lines")}?"
-  detail = "{money(written_off, session.currency)} will be written off, and {money(written_in, session.currency)} written in."
-  if not await dialog.confirm(question, detail: detail, accept: "Yes, accept") { return }
-
-  // The yes was to those lines and figures, which may no longer be true.
-  if session.ledger == asked_about and session.to_accept == acceptances {
-    session.confirm(acceptances)
-  } else {
-    toasts.show("The count has changed in another tab, so nothing was accepted.", kind: :warning)
-  }
+  ask_first.confirm(:acceptances, session.to_accept)
 }
 
 // This stays enabled while any line is open, since the click may be what enters a new tolerance.

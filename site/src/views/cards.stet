@@ -1,14 +1,12 @@
 // The cards that are waiting for an answer.
 import icons { Icon }
-import widgets/dialog
-import widgets/toasts
 import ../matching/in_bulk { likely_among }
 import ../matching/offers { Offer }
-import ../rules/explanation { Cause, Explanation }
+import ../rules/explanation { Cause }
 import ../rules/ledger { Ledger }
 import ../rules/worth
 import ../session
-import ./amounts { money }
+import ./ask_first
 import ./by_hand { PairByHand }
 import ./card { Card }
 import ./shelf_map { ShelfMap }
@@ -23,23 +21,6 @@ fn in_order(waiting: [Offer], ledger: Ledger) -> List<Offer> {
 
 fn is_on(offer: Offer, shelf: Text?) -> Bool {
   shelf is none or offer.explanation.cause.places().any(place => place.shelf == shelf)
-}
-
-action confirm_all(explanations: List<Explanation>) {
-  skip if running
-
-  asked_about = copy session.ledger
-  (gains, losses) = worth.gains_and_losses(asked_about, explanations)
-  question = "Confirm {explanations.size} likely cards in full?"
-  detail = "Together they bring gains of {money(gains, session.currency)} and losses of {money(losses, session.currency)}."
-  if not await dialog.confirm(question, detail: detail, accept: "Confirm them") { return }
-
-  // The yes was to those figures, which may no longer be true.
-  if session.ledger == asked_about {
-    session.confirm(explanations)
-  } else {
-    toasts.show("The count has changed in another tab, so nothing was confirmed.", kind: :warning)
-  }
 }
 
 pub view Cards(on.finish) {
@@ -62,7 +43,7 @@ pub view Cards(on.finish) {
           <Icon name={icons.link}/>"Pair by hand"
         </button>
         if @likely.size > 1 {
-          <button class="outlined small" on.click={confirm_all(@likely)}>
+          <button class="outlined small" on.click={ask_first.confirm(:likely_cards, @likely)}>
             <Icon name={icons.check_check}/>"Confirm {@likely.size} likely"
           </button>
         }
