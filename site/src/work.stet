@@ -222,6 +222,18 @@ pub fn withdrawn(explanations: [Explanation], position: Int) -> List<Explanation
   without_stale(explanations[..position] + explanations[position + 1..], [explanations[position]])
 }
 
+// The places that are on both sets of sheets, and whose two lines are alike in this way.
+fn places_alike(before: [Line], after: [Line], are_alike: fn(Line, Line) -> Bool) -> Set<Place> {
+  by_place = Map.of(before, line => (line.place, line))
+  var alike = Set<Place>()
+  for now in after {
+    was = by_place.get(now.place) else continue
+    if are_alike(was, now) { _ = alike.add(now.place) }
+  }
+
+  alike
+}
+
 // Whether this place is on both sets of sheets, and at most its description differs.
 spec fn is_unchanged(before: [Line], after: [Line], place: Place) -> Bool {
   any now in after {
@@ -233,14 +245,7 @@ fn unchanged_places(before: [Line], after: [Line]) -> Set<Place> {
   proved require are_joined(before)
   claim every place: Place { result.has(place) == is_unchanged(before, after, place) }
 
-  by_place = Map.of(before, line => (line.place, line))
-  var unchanged = Set<Place>()
-  for line in after {
-    was = by_place.get(line.place) else continue
-    if line == Line { ..was, name: line.name } { _ = unchanged.add(line.place) }
-  }
-
-  unchanged
+  places_alike(before, after, (was, now) => now == Line { ..was, name: now.name })
 }
 
 // Whether this place is on both sets of sheets, with the same first count.
@@ -254,14 +259,7 @@ fn places_with_same_count(before: [Line], after: [Line]) -> Set<Place> {
   proved require are_joined(before)
   claim every place: Place { result.has(place) == has_same_count(before, after, place) }
 
-  by_place = Map.of(before, line => (line.place, line))
-  var same = Set<Place>()
-  for line in after {
-    was = by_place.get(line.place) else continue
-    if line.counted == was.counted { _ = same.add(line.place) }
-  }
-
-  same
+  places_alike(before, after, (was, now) => now.counted == was.counted)
 }
 
 spec fn stands(before: [Line], after: [Line], cause: Cause) -> Bool {
