@@ -1,6 +1,7 @@
 // The file for the stock system, which has the net change to each line of the books.
 import csv
 import extra/text_order { sort_key }
+import ./rules/book_value { book_change_adds_up, lines_add_up, worth_posted }
 import ./rules/ledger { Ledger }
 import ./rules/postings { book_change_at, book_changes, count_change_at }
 import ./rules/stock { Money, Place }
@@ -75,10 +76,10 @@ pub fn adjustments_for(ledger: Ledger) -> List<Adjustment> {
     })
   }
 
-  proof worth.book_change_adds_up(ledger)
-  proof worth.lines_add_up(ledger, ledger.confirmed)
+  proof book_change_adds_up(ledger)
+  proof lines_add_up(ledger, ledger.confirmed)
   prove rows.sum(it => it.worth_change.units)
-    == worth.worth_posted(ledger, ledger.balances.values(), ledger.confirmed)
+    == worth_posted(ledger, ledger.balances.values(), ledger.confirmed)
   prove every place, it in ledger.balances {
     it.corrected
       == book_change_at(ledger.confirmed, place) - count_change_at(ledger.confirmed, place)

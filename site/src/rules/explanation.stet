@@ -26,6 +26,11 @@ pub fn Cause.is_miscount(self) -> Bool {
 
 pub fn Cause.is_acceptance(self) -> Bool { self is :written_off(_) | :written_in(_) }
 
+// Whether this turns one item into another in the books, which can change what the stock is worth.
+pub fn Cause.swaps_items(self) -> Bool {
+  self is :mix_up(_, _) | :unpacked(_, _, _) | :packed(_, _, _)
+}
+
 pub fn Cause.short(self) -> Place? {
   match self {
     :wrong_shelf(short, _) | :mix_up(short, _) | :mistyped(short, _) => short

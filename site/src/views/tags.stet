@@ -60,7 +60,7 @@ pub view Outcome(explanation: Explanation) {
   <p class="outcome" class.short={@gain < 0} class.over={@gain > 0}>
     <b>{gain_or_loss(@gain, session.currency)}</b>" "
     <small>
-      if worth.swaps_items(explanation.cause) and @costs is [lost, found] {
+      if explanation.cause.swaps_items() and @costs is [lost, found] {
         "{units(explanation.missing())} × {lost} out, {units(explanation.extra())} × {found} in"
       } else if explanation.cause.is_acceptance() and @costs is [cost] {
         "{units(explanation.quantity)} × {cost}"
