@@ -43,6 +43,7 @@ It's read by today's rules, and keeps each recount and correction that still fit
 - Quantities are whole. 12.5 m of cable is reported as unreadable, and its item is left out. So is a cost with more than four decimals, such as 0.333333, or in a form that isn't known, such as "4,20 zł".
 - Cards are ranked on the first differences, so that confirming one doesn't reshuffle the rest. So a card can say "It accounts for the whole line" after another has taken part of it. And a shortage is only tried against its ten best lookalikes, so among dozens of equal ones, most get no card.
 - A carton is known only by its code's ending, whether or not its singles are in the books. So ICE-PACK, or boxes that really came in cases, get no "Cartons counted as singles" card or button, and have to be recounted. A box with a code such as FUSEBX or FUSE-10 can still be taken for a box of boxes.
+- A card with a guessed pack size says "The books give no pack size", even on a line whose item has several.
 - Shelves are matched only by their names. A real shelf A-1 that the books don't list is read as their A-01, and so is 1.5 as 1-05. To keep it apart, add it to the books with a quantity of 0. Two spellings stay different shelves if both are in the books, if neither is, or if the count's matches several, so goods may still be offered as a move between them. A name with no letter or digit matches nothing, and numerals other than 0 to 9 count as letters.
 - A decimal point or a slash in a code counts as punctuation. So FUSE-15A for FUSE-1.5A, or PIPE-12 for PIPE-1/2, can be a Likely "Code written wrong", with no gain or loss, though it's probably another item.
 - Cartons that were written under a wrong code get no "Counted in cartons" once the code is put right, since that line's own count is 0. Mend the code in the count's sheet, or recount the line.
@@ -55,11 +56,23 @@ It's read by today's rules, and keeps each recount and correction that still fit
   - So `BOLT,HEX,M8,ZINC` with `GRADE,8.8` below it is taken for two rows, which are reported or misread. So may be a description that begins or ends with a comma or a line break, or one whose row is wider than every one-line row, headings included.
   - Two rows that have spaces only between their stray quotes are joined, with a note, unless one of the quotes is a ditto mark.
 
+### Known bugs
+
+- Pairing a carton with its singles by hand, when one of the two codes isn't in the books, shows a made-up gain or loss that takes that code's cost as 0. Its Confirm closes the dialog, but makes no correction and gives no notice.
+- A code that isn't in the books can get a "Singles counted as cartons" card, at a guessed pack size, which explains $0.00. Confirming it can close the count, though the goods may be real and no figure has shown their worth.
+- Confirming part of a cartons card can lose the rest of it, if its pack size was guessed and fitted only once a move was taken off. The line then has no card and no "Counted in cartons".
+- On screen, the recount list cuts off a long shelf name, or a long code with no hyphen or space, so two rows can look the same. The printed list has them in full.
+- Searching Corrections for a shelf misses the mix-ups and the cartons on it.
+- Between commas, a good row whose description is a number, as in `BRG-6205,6205,A-1,5,120`, can be refused as if a comma had cut a number in two. Its item is then left out.
+- A CSV with no headings can be split at its descriptions' semicolons instead of its commas. A row of headings prevents that.
+- A title can be taken for the headings, if the real ones are in words that the page doesn't know, or if it has cells such as "Location:" and "Product:". The real headings, or every row, are then reported as unreadable, so delete the title.
+- Shelves that differ by a letter outside A to Z, such as the Cyrillic А-1 and Б-1, aren't neighbors. So a mix-up between them is graded too low.
+
 ## Its rules
 
 ### Proved
 
-These rules are proved for every input, unless a sum is so large that it overflows, which stops that step with an error. **What's around them is only tested:** that each button calls the right rule and saves its answer, that the screen shows that answer, and that a line is marked as recounted, or as not on the count sheet, only when it should be. REVIEWS.md lists the known bugs.
+These rules are proved for every input, unless a sum is so large that it overflows, which stops that step with an error. **What's around them is only tested:** that each button calls the right rule and saves its answer, that the screen shows that answer, and that a line is marked as recounted, or as not on the count sheet, only when it should be.
 
 - **The book quantity plus confirmed corrections plus the unexplained remainder equals the count,** on every line. Confirming never changes what was booked or counted.
 - **No missing unit is explained twice,** and nor is an extra one. All the suggested cards can be confirmed together. Confirming never enlarges a difference, or turns a shortage into a surplus.
@@ -75,7 +88,7 @@ These smaller rules are proved too:
 
 | | Proved | Only tested |
 |-|-|-|
-| Reading | While a sheet has chosen columns, each is read as chosen, however wide its rows are. Once its columns are known, each of its rows is either read or reported, just once. Its code, shelf, quantity and cost come from their own cells. | Splitting the text into rows and cells, finding the headings and each column, keeping your choices through an edit or saying that they were dropped, reading a cell as a number, and that a good row isn't refused. |
+| Reading | While a sheet has chosen columns, each is read as chosen, however wide its rows are. Once its columns are known, each of its rows is either read or reported, just once. Its code, shelf, quantity and cost come from their own cells. | Splitting the text into rows and cells, finding the headings and each column, keeping your choices through an edit or saying that they were dropped, reading a cell as a number, and deciding which rows to refuse. |
 | Shelves | Given the two sheets' shelf names, one in the count is read as another exactly when it's not among the books' and matches just one of them. That changes nothing else about its row. | Gathering those names, whether two of them match, the note on the paste screen, and "They share a shelf". |
 | Lines | Each item and shelf that was read has exactly one line, unless the item has a reported row, and then it has none. A line's books and count are the sums of its rows. | Descriptions, and the order of the lines. |
 | Pack sizes | A line has the pack size that "What else you'll notice" gives it, or else none. The order of the rows never changes that. | Reading a cell as a pack size, and the note on the paste screen. |
@@ -116,17 +129,17 @@ Besides what's named above, that's dismissing, undo and pairing by hand. Four fi
 - A line's pack size is the one that its own rows give. If they give none, it's the item's, provided that the books give the item just one. Otherwise, or if its own rows disagree, the line has none, and a card may guess one, as it does where the books give none. The paste screen names any item with several. A cell such as 1 or "each" gives no pack size.
 - If a line can't be read and you go on, its whole item is left out, with a warning. If its code is missing or wrong, no item can be left out, and the warning says that its goods may show as short or over. A quantity above 9,999,999 is taken for a stray barcode.
 - Both sheets have one style of numbers, which is guessed. If a figure such as 1.250 could be read two ways, the paste screen says how it was read.
-- Up to ten lines above the headings are skipped as a title, and the paste screen says how many. One that has three cells, of which one is a number, is read as stock. In a sheet with no headings, a first row without a digit, or an early one with two words such as "Rack" and "Pack", is taken for them, and you're asked to choose the columns. Add a row of headings instead.
+- Up to ten lines above the headings are skipped as a title, unless one is taken for the headings (see Limits), and the paste screen says how many. One that has three cells, of which one is a number, is read as stock. In a sheet with no headings, a first row without a digit, or an early one with two words such as "Rack" and "Pack", is taken for them, and you're asked to choose the columns. Add a row of headings instead.
 - Columns that you choose last while the sheet's headings are unchanged, or there are still none, however wide any row becomes. If the headings change, the columns are guessed afresh, and the paste screen says that your choices were dropped. They return if you put the headings back before you choose again or find the explanations. So a sheet with no headings that's pasted over another keeps its choices.
 - A cell in quotes can run over several lines, and the paste screen says which. If its quotes are taken for inch or ditto marks instead (see Limits), each line of that sheet may be read by itself. A line with a ditto mark for its code or shelf can't be read.
-- A code that isn't in the books has no cost, so it adds nothing to the totals. It can only be explained as another code on its shelf that was written wrong. To give it a cost, add it to the books with a quantity of 0.
+- A code that isn't in the books has no cost, so it adds nothing to the totals. It can be explained as another code on its shelf that was written wrong (see Limits for its other cards). To give it a cost, add it to the books with a quantity of 0.
 - "Code written wrong" can be Likely only if the codes differ just by lookalike characters (O, Q and 0; I, L and 1; Z and 2; S and 5; B and 8), punctuation (with spaces and symbols), or zeros at the start. Any other such card is at most Possible, and says how to see the gain or loss if the code is really another item. A code that has lost its zeros gets a card however short it is.
 - A miscount that's suggested for a recounted line is at most Possible, and says that the line was recounted. "Code written wrong" isn't suggested for a recounted line of the books until the unknown code's line has been recounted too, since the same goods may be on both. You can still pair them by hand. Until an unknown code's line is recounted, its row says to recount it or add it to the books.
 - Where cards want the same units, a Likely one takes them before a Possible one.
 - A mix-up between two booked codes always goes in the books. If the counter may have written the wrong code, recount both lines instead, as its card says.
 - A carton and its singles that are off by the same number, in opposite directions, are offered as a one-for-one mix-up, on any shelves. It's always Possible, and comes ahead of a repacking of those lines that only partly cancels, and of any carton miscount of either, even a Likely one. But "Code written wrong" comes first if it ranks higher, as a Likely one does. Like any mix-up, it's listed under Lookalikes.
 - Money unexplained is shortages *plus* surpluses. It's kept to four decimals and shown in cents, so figures on screen may not add up to the last cent.
-- Shelves are neighbors if their names are one step apart in one number or single letter, as A-03 is from A-04 and B-03.
+- Shelves are neighbors if their names are one step apart in one number or single letter from A to Z, as A-03 is from A-04 and B-03.
 - A code that ends in BX, BOX, CT, CTN, CS, CASE, PK or PACK, after a hyphen, slash, underscore, point or space, is the carton of the code without that. It holds its own pack size, unless it has none or its singles' size fits exactly. Its line is already in cartons, so it's never explained as "Cartons counted as singles".
 - A move changes the shelf in the books, so the goods should stay where they were counted.
 - A recount takes back any correction that no longer fits, and any miscount on its line, even if it finds the same figure. If the mistake was made twice, confirm its card again, or pair a wrong code by hand. Editing the sheets takes back the decisions about lines whose figures changed, but a recount stays unless its first count changed or its line has gone.
