@@ -1,10 +1,60 @@
 import csv
 import test_tabs { BrowserTab, css, open_tab }
-import ./pages { confirm_likely, download, downloaded_lines, go_to, open_count, open_sample }
+import ./pages {
+  adjustment_lines, confirm_likely, download, downloaded_lines, go_to, open_count, open_sample,
+  type_recount,
+}
 import ./reports { LineRow, PostingRow }
 import ./rules/stock { Money }
 
 with test_tabs
+
+test "README.md's first count gives the cards, figures and adjustments that it shows" {
+  tab = open_count(
+    """
+      Item code,Shelf,On hand,Unit cost,Pack size
+      BRG-6205,B-02,36,11.50,
+      VB-A45,B-04,14,9.25,
+      VB-A54,B-05,18,12.75,
+      TAPE,C-01,120,2.00,12
+      PUMP,D-01,10,50.00,
+      """,
+    """
+      Item code,Shelf,Counted
+      BRG-6205,B-02,12
+      BRG-6205,B-03,24
+      VB-A45,B-04,20
+      VB-A54,B-05,12
+      TAPE,C-01,10
+      PUMP,D-01,7
+      """,
+  )
+  expect tab.texts(css("h1")) == ["6 of 6 lines still to explain"]
+  expect tab.texts(css("#unexplained :is(b, small)"))
+    == ["$1,054.00", "$722.50 short, $331.50 over"]
+  expect tab.texts(css(".offer h3"))
+    == ["On the wrong shelf", "Cartons counted as singles", "Items mixed up"]
+  expect tab.texts(css(".sentence")) == [
+    "24 of BRG-6205 were on B-03 instead of B-02. That explains $552.00.",
+    "10 cartons of TAPE were counted as 10 instead of 120. That explains $220.00.",
+    "6 booked as VB-A54 were really VB-A45. That explains $132.00.",
+  ]
+  expect tab.texts(css(".outcome b")) == ["No gain or loss", "No gain or loss", "Loss of $21.00"]
+
+  confirm_likely(tab, 3)
+  expect tab.texts(css("#unexplained b")) == ["$150.00"]
+  type_recount(tab, "PUMP on D-01", "8")
+  tab.click("Accept PUMP on D-01")
+  expect tab.is_visible("The count is closed")
+  expect tab.texts(css(".result b")) == ["$100.00", "$0.00", "Loss of $121.00"]
+  expect adjustment_lines(tab) == [
+    "BRG-6205,B-02,36,-24,12,-276.0000",
+    "BRG-6205,B-03,0,24,24,276.0000",
+    "VB-A45,B-04,14,6,20,55.5000",
+    "VB-A54,B-05,18,-6,12,-76.5000",
+    "PUMP,D-01,10,-2,8,-100.0000",
+  ]
+}
 
 test "a decision can be undone and redone" {
   tab = open_sample()
